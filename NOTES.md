@@ -1,0 +1,16 @@
+# Notes
+
+## Open questions about the spec
+- **Is a cutoff one date for the whole contract?** It's taken to be, and not a number of days after each delivery. Everything published after it is ignored, even a figure's first release. So a reset that needs later figures is refused.
+- **Does a move that a step limit held back come through later?** Contracts differ, so each formula says, in `carry_over`. By default it does.
+- **Is the minimum movement measured on the price or on the index?** On the price: the formula price is compared with the price in force, so small moves add up until they count.
+- **Whose debit is it?** The words are as on a supplier's notes: after a debit the buyer pays more, and after a credit the supplier pays back.
+- **How are prices rounded?** Every unit price has four places. A supplier that rounds its unit prices to cents will show small adjustments even with no revision.
+
+## Rules that must always hold
+1. A revision published after a contract's cutoff never reopens its deliveries.
+2. Merely rescaling an index changes no price.
+3. Each reset stays within its step limit.
+4. Every delivery's original charge plus its adjustments equals its corrected charge, in cents.
+5. Nobody pays for a correction twice: a supplier's debit or credit is just what's still owed on its own deliveries, each counted once.
+6. No price rests on a guess: if a figure is missing, the book is refused.
