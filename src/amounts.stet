@@ -1,0 +1,8 @@
+// The exact numbers that contracts, indexes and invoices are written in.
+
+pub type Money = Decimal(2)
+pub type Charge = Money where it >= 0, "can't be negative"
+
+// Money for each unit of an ingredient, such as dollars a pound.
+pub type PerUnit = Decimal(4)
+pub type Price = PerUnit where it > 0, "must be above 0"

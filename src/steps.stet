@@ -1,0 +1,86 @@
+// How far one reset may move a price: the minimum movement and the step limits.
+import ./amounts { PerUnit, Price }
+
+pub type Percentage = Decimal(4)
+pub type Percent = Percentage where it >= 0, "can't be negative"
+pub type Amount = PerUnit where it >= 0, "can't be negative"
+
+// The size of a move, as a percentage of the price before it or as money for each unit.
+pub type Movement = percent(Percent) | amount(Amount)
+
+// A rule that's left out doesn't apply.
+pub data StepRules {
+  min_move: Movement? = none,
+  max_rise: Movement? = none,
+  max_fall: Movement? = none,
+}
+
+pub type Outcome = followed | held | rise_limited | fall_limited
+pub data Step { price: Price, outcome: Outcome }
+
+// Moves are compared in millionths of a price's last place, in which any Percent of it is whole.
+const fine = 1_000_000
+
+fn Movement.fine_size(self, last: Price) -> i128 {
+  match self {
+    :percent(percent) => i128(last.units) * percent.units
+    :amount(amount) => i128(amount.units) * fine
+  }
+}
+
+// Returns the price that follows `last`, when the formula alone would give `target`.
+pub fn StepRules.step(self, last: Price, target: Price) -> Step {
+  claim @allows(last.units, result.price.units)
+
+  // The price never moves against the formula, or past it.
+  claim min(last, target) <= result.price <= max(last, target)
+
+  // It stays put if the move is too small, and otherwise goes as far as the limits allow.
+  claim (result.outcome is :held) == @is_too_small(last.units, target.units)
+  claim match result.outcome {
+    :held => result.price == last
+    :followed => result.price == target
+    :rise_limited => result.price < target and not @allows(last.units, result.price.units + 1)
+    :fall_limited => result.price > target and not @allows(last.units, result.price.units - 1)
+  }
+
+  rise = i128(target.units - last.units) * fine
+  if @min_move is some(minimum) and max(rise, -rise) < minimum.fine_size(last) {
+    return Step { price: last, outcome: :held }
+  }
+
+  // A limit is rounded down, since rounding it to the nearest could exceed it.
+  if @max_rise is some(limit) and rise > limit.fine_size(last) {
+    allowed = PerUnit.units(Int(limit.fine_size(last) / fine))
+    return Step { price: last + allowed, outcome: :rise_limited }
+  }
+
+  if @max_fall is some(limit) and -rise > limit.fine_size(last) {
+    allowed = PerUnit.units(Int(limit.fine_size(last) / fine))
+    return Step { price: last - allowed, outcome: :fall_limited }
+  }
+
+  Step { price: target, outcome: :followed }
+}
+
+// Whether a step is within the limits. Prices here count ten-thousandths.
+pub spec fn StepRules.allows(self, last: Int, next: Int) -> Bool {
+  is_within(@max_rise, next - last, last) and is_within(@max_fall, last - next, last)
+}
+
+spec fn is_within(limit: Movement?, change: Int, last: Int) -> Bool {
+  match limit {
+    none => true
+    some(:percent(percent)) => change * 100 * 10_000 <= last * percent.units
+    some(:amount(amount)) => change <= amount.units
+  }
+}
+
+pub spec fn StepRules.is_too_small(self, last: Int, next: Int) -> Bool {
+  change = max(next - last, last - next)
+  match @min_move {
+    none => false
+    some(:percent(percent)) => change * 100 * 10_000 < last * percent.units
+    some(:amount(amount)) => change < amount.units
+  }
+}
