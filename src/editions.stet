@@ -1,0 +1,52 @@
+// The editions of an index, and what they said on a given day.
+import time { Date }
+import ./amounts { Level }
+
+// An edition only has to list the figures that it adds or revises.
+pub data Edition { published: Date, levels: Map<Date, Level> }
+
+pub fn published_by(editions: [Edition], cutoff: Date) -> List<Edition> {
+  claim identical(result, editions.filter(edition => edition.published <= cutoff))
+
+  editions.filter(edition => edition.published <= cutoff)
+}
+
+// Returns each date's level from the latest edition that lists that date.
+pub fn latest_levels(editions: [Edition]) -> Map<Date, Level> {
+  claim every edition in editions {
+    every date, _ in edition.levels { result.has(date) }
+  }
+
+  claim every date, level in result { is_latest(editions, date, level) }
+
+  in_order = editions.sorted_by(edition => edition.published)
+  var levels = Map<Date, Level>()
+  for at, edition in in_order {
+    invariant every i in 0..at {
+      every date, _ in in_order[i].levels { levels.has(date) }
+    }
+
+    invariant every date, level in levels { is_latest(in_order[..at], date, level) }
+
+    revise(edit levels, edition)
+  }
+
+  levels
+}
+
+fn revise(edit levels: Map<Date, Level>, edition: Edition) {
+  claim every date: Date {
+    levels.get(date) == (edition.levels.get(date) else (old levels).get(date))
+  }
+
+  for date, level in edition.levels { levels[date] = level }
+}
+
+// Whether an edition gives this level for this date, and no later one lists the date.
+pub spec fn is_latest(editions: [Edition], date: Date, level: Level) -> Bool {
+  any edition in editions {
+    edition.levels.get(date) == level and every other in editions {
+      if other.levels.has(date) { other.published <= edition.published }
+    }
+  }
+}

@@ -1,0 +1,14 @@
+// Short ways to write the tests' data.
+import time { Date }
+import ./amounts { Level }
+import ./editions { Edition }
+
+pub fn day(text: Str) -> Date { Date.parse(text) else panic("a test has a bad date") }
+
+pub fn levels_of(figures: [(Str, Level)]) -> Map<Date, Level> {
+  Map.of(figures, ((date, level)) => (day(date), level))
+}
+
+pub fn edition_of(published: Str, figures: [(Str, Level)]) -> Edition {
+  Edition { published: day(published), levels: levels_of(figures) }
+}
