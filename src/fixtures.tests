@@ -2,6 +2,7 @@
 import time { Date }
 import ./amounts { Level }
 import ./editions { Edition }
+import ./schedule { Period }
 
 pub fn day(text: Str) -> Date { Date.parse(text) else panic("a test has a bad date") }
 
@@ -12,3 +13,5 @@ pub fn levels_of(figures: [(Str, Level)]) -> Map<Date, Level> {
 pub fn edition_of(published: Str, figures: [(Str, Level)]) -> Edition {
   Edition { published: day(published), levels: levels_of(figures) }
 }
+
+pub fn period_of(first: Str, last: Str) -> Period { Period { first: day(first), last: day(last) } }

@@ -1,0 +1,50 @@
+// When a price resets, and which weeks or months of the index each reset averages.
+import time { Date }
+
+pub type Unit = week | month
+
+// No count can usefully exceed the weeks in the 10,000 years that a Date covers.
+pub type Lag = Int where 0 <= it <= 521_775
+pub type Count = Int where 1 <= it <= 521_775
+
+// All three counts are in `unit`s. `lag` is the gap between an averaging period and its reset.
+pub data Schedule { unit: Unit, reset_every: Count = 1, average_over: Count = 1, lag: Lag = 0 }
+
+// Both days are included.
+pub data Period { first: Date, last: Date }
+
+fn Unit.after(self, date: Date, count: Int) -> Date? {
+  match self {
+    :week => date.plus_days(7 * count)
+    :month => date.plus_months(count)
+  }
+}
+
+// Returns the date of each reset after `start`, up to and including `through`.
+pub fn Schedule.reset_dates(self, start: Date, through: Date) -> List<Date> {
+  var dates = List<Date>()
+
+  // Each is counted from the start, so that a short month doesn't pull the later ones forward.
+  while @unit.after(start, (dates.size + 1) * @reset_every) is some(date) and date <= through {
+    dates.push(date)
+  }
+
+  dates
+}
+
+// Returns the weeks or calendar months that a reset averages, oldest first, or none if they'd begin
+// before the year 0.
+pub fn Schedule.averaged_periods(self, reset: Date) -> List<Period>? {
+  claim if result is some(periods) { periods.size == @average_over }
+
+  var periods = List<Period>()
+  for at in 0..@average_over {
+    date = try @unit.after(reset, at - @average_over - @lag)
+    periods.push(match @unit {
+      :week => Period { first: date, last: try date.plus_days(6) }
+      :month => Period { first: date.year_month().first_day(), last: date.year_month().last_day() }
+    })
+  }
+
+  periods
+}
