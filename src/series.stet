@@ -1,0 +1,80 @@
+// The index that a contract follows, and its averages. These are exact, since rounding a level or
+// an average would make prices depend on the scale that the publisher happened to choose.
+import big { Integer }
+import time { Date }
+import ./amounts { Level }
+import ./schedule { Period }
+
+// Only the ratios between levels mean anything.
+pub type Series { levels: Map<Date, Integer> }
+  claim every _, level in @levels { level.value() > 0 }
+
+pub type Average { pub readonly total: Integer, pub readonly count: Int }
+  claim @total.value() > 0 and @count > 0
+
+pub fn Series.of(published: Map<Date, Level>) -> Series {
+  claim every date: Date { result.at(date) == (published.get(date)?.units else 0) }
+
+  var levels = Map<Date, Integer>()
+  for date, level in published { levels[date] = Integer.from_int(level.units) }
+  Series { levels }
+}
+
+// Returns the mean of the figures that are dated in the period, or none if there are none.
+pub fn Series.average(self, period: Period) -> Average? {
+  claim (result is none) == (@count(period) == 0)
+  claim if result is some(average) {
+    average.total.value() == @total(period) and average.count == @count(period)
+  }
+
+  var total = Integer.from_int(0), count = 0
+  first = period.first.day_number()
+  for day in first..period.last.day_number() + 1 {
+    invariant total.value() == range_list(first, day).sum(each => @on_day(each))
+    invariant count == range_list(first, day).count(each => @on_day(each) > 0)
+    invariant total.value() >= count >= 0
+
+    if @levels.get(Date.from_day_number(day)) is some(level) {
+      total = total.add(level)
+      count += 1
+    }
+  }
+
+  if count == 0 { none } else { Average { total, count } }
+}
+
+// Returns `amount * to / from`, with halves rounded up, or none if that doesn't fit in an Int.
+pub fn in_proportion(amount: Int, from: Average, to: Average) -> Int? {
+  claim if result is some(moved) {
+    big.is_rounded_quotient(
+      moved,
+      amount * to.total.value() * from.count,
+      from.total.value() * to.count,
+      :half_up,
+    )
+  }
+
+  dividend = to.total.mul_int(amount).mul_int(from.count)
+  divisor = from.total.mul_int(to.count)
+  quotient = dividend.div_rounded(divisor, :half_up) else panic("an average is above 0")
+  quotient.to_int()
+}
+
+// The level on a date, or 0 if there's none.
+pub spec fn Series.at(self, date: Date) -> Int {
+  claim result >= 0
+
+  if @levels.get(date) is some(level) { level.value() } else { 0 }
+}
+
+pub spec fn Series.on_day(self, day: Int) -> Int { @at(time.date_of_epoch_day(day)) }
+
+pub spec fn days_of(period: Period) -> [Int] {
+  range_list(period.first.day_number(), period.last.day_number() + 1)
+}
+
+pub spec fn Series.total(self, period: Period) -> Int { days_of(period).sum(day => @on_day(day)) }
+
+pub spec fn Series.count(self, period: Period) -> Int {
+  days_of(period).count(day => @on_day(day) > 0)
+}
