@@ -20,6 +20,53 @@ pub fn Series.of(published: Map<Date, Level>) -> Series {
   Series { levels }
 }
 
+// Continues the series with a replacement, scaled so that the two agree on the overlap date.
+// Returns none unless both have a figure for that date.
+pub fn Series.linked_to(self, replacement: Series, overlap: Date) -> Series? {
+  claim (result is none) == (@at(overlap) == 0 or replacement.at(overlap) == 0)
+  claim if result is some(linked) {
+    every date: Date {
+      linked.at(date)
+        == if date <= overlap {
+          @at(date) * replacement.at(overlap)
+        } else {
+          replacement.at(date) * @at(overlap)
+        }
+    }
+  }
+
+  // Each side is multiplied by the other's level, since dividing would have to round.
+  old_level = try @levels.get(overlap)
+  new_level = try replacement.levels.get(overlap)
+  var linked = Series { levels: Map() }
+  linked.add_scaled(self, new_level, date => date <= overlap)
+  linked.add_scaled(replacement, old_level, date => date > overlap)
+  linked
+}
+
+fn Series.add_scaled(edit self, source: Series, factor: Integer, wants: pure fn(Date) -> Bool) {
+  proved require factor.value() > 0
+  claim every date: Date {
+    if source.levels.has(date) and wants(date) {
+      @at(date) == source.at(date) * factor.value()
+    } else {
+      @at(date) == (old self).at(date)
+    }
+  }
+
+  for date, level in source.levels {
+    invariant every other: Date {
+      if source.levels.has(other) and not _rest.has(other) and wants(other) {
+        @at(other) == source.at(other) * factor.value()
+      } else {
+        @at(other) == (old self).at(other)
+      }
+    }
+
+    if wants(date) { @levels[date] = level.mul(factor) }
+  }
+}
+
 // Returns the mean of the figures that are dated in the period, or none if there are none.
 pub fn Series.average(self, period: Period) -> Average? {
   claim (result is none) == (@count(period) == 0)

@@ -1,4 +1,4 @@
-import ./fixtures { levels_of, period_of }
+import ./fixtures { day, levels_of, period_of }
 
 fn month(name: Str) -> Period { period_of("{name}-01", "{name}-28") }
 
@@ -34,4 +34,25 @@ test "a half is rounded up, and an amount that's too large is none" {
   expect series.move(3, "2026-01", "2026-02") == 5
   expect series.move(2, "2026-02", "2026-01") == 1
   expect series.move(Int.max_value(), "2026-01", "2026-02") is none
+}
+
+test "a linked series follows the old index up to the overlap, and the new one after it" {
+  first = Series.of(levels_of([("2026-01-01", 100), ("2026-02-01", 120), ("2026-03-01", 999)]))
+  second = Series.of(levels_of([("2026-01-01", 999), ("2026-02-01", 3), ("2026-03-01", 4)]))
+  linked = first.linked_to(second, day("2026-02-01")) else panic("both have the overlap")
+  expect linked.move(1000, "2026-01", "2026-02") == 1200
+  expect linked.move(1000, "2026-01", "2026-03") == 1600
+}
+
+test "an average that spans the overlap counts that date once" {
+  first = Series.of(levels_of([("2026-01-01", 100), ("2026-02-01", 100), ("2026-02-10", 200)]))
+  second = Series.of(levels_of([("2026-02-10", 1), ("2026-02-20", 3)]))
+  linked = first.linked_to(second, day("2026-02-10")) else panic("both have the overlap")
+  expect linked.move(1000, "2026-01", "2026-02") == 3000
+}
+
+test "a link needs both figures for the overlap date" {
+  first = Series.of(levels_of([("2026-01-01", 100)]))
+  second = Series.of(levels_of([("2026-02-01", 100)]))
+  expect first.linked_to(second, day(each("2026-01-01", "2026-02-01"))) is none
 }
