@@ -13,6 +13,25 @@ pub data Schedule { unit: Unit, reset_every: Count = 1, average_over: Count = 1,
 // Both days are included.
 pub data Period { first: Date, last: Date }
 
+// A day on which a price is set, and the weeks or months that are averaged for it.
+pub data Fixing { date: Date, periods: List<Period> } where periods.size > 0
+
+pub fn Fixing.averaged(self) -> Period {
+  Period { first: @periods[0].first, last: @periods[@periods.size - 1].last }
+}
+
+// Returns a fixing for `start` and one for each reset, or none if they'd reach before the year 0.
+pub fn Schedule.fixings(self, start: Date, through: Date) -> List<Fixing>? {
+  claim if result is some(fixings) { fixings.size > 0 and fixings[0].date == start }
+
+  var fixings = List<Fixing>()
+  for date in [start] + @reset_dates(start, through) {
+    fixings.push(Fixing { date, periods: try @averaged_periods(date) })
+  }
+
+  fixings
+}
+
 fn Unit.after(self, date: Date, count: Int) -> Date? {
   match self {
     :week => date.plus_days(7 * count)
@@ -21,7 +40,7 @@ fn Unit.after(self, date: Date, count: Int) -> Date? {
 }
 
 // Returns the date of each reset after `start`, up to and including `through`.
-pub fn Schedule.reset_dates(self, start: Date, through: Date) -> List<Date> {
+fn Schedule.reset_dates(self, start: Date, through: Date) -> List<Date> {
   var dates = List<Date>()
 
   // Each is counted from the start, so that a short month doesn't pull the later ones forward.
@@ -34,7 +53,7 @@ pub fn Schedule.reset_dates(self, start: Date, through: Date) -> List<Date> {
 
 // Returns the weeks or calendar months that a reset averages, oldest first, or none if they'd begin
 // before the year 0.
-pub fn Schedule.averaged_periods(self, reset: Date) -> List<Period>? {
+fn Schedule.averaged_periods(self, reset: Date) -> List<Period>? {
   claim if result is some(periods) { periods.size == @average_over }
 
   var periods = List<Period>()

@@ -15,7 +15,7 @@ pub data StepRules {
   max_fall: Movement? = none,
 }
 
-pub type Outcome = followed | held | rise_limited | fall_limited
+pub type Outcome = opening | followed | held | rise_limited | fall_limited
 pub data Step { price: Price, outcome: Outcome }
 
 // Moves are compared in millionths of a price's last place, in which any Percent of it is whole.
@@ -38,6 +38,7 @@ pub fn StepRules.step(self, last: Price, target: Price) -> Step {
   // It stays put if the move is too small, and otherwise goes as far as the limits allow.
   claim (result.outcome is :held) == @is_too_small(last.units, target.units)
   claim match result.outcome {
+    :opening => false
     :held => result.price == last
     :followed => result.price == target
     :rise_limited => result.price < target and not @allows(last.units, result.price.units + 1)

@@ -1,0 +1,137 @@
+// A formula's price path, in which each reset depends on the one before it.
+import big
+import time { Date }
+import ./amounts { PerUnit, Price }
+import ./problems { Problem }
+import ./schedule { Fixing, Period, Schedule }
+import ./series { Average, Series, in_proportion }
+import ./steps { Outcome, StepRules }
+
+pub data Formula {
+  start: Date,
+  opening_price: Price,
+  schedule: Schedule,
+  steps: StepRules = StepRules {},
+
+  // If true, the formula price is always worked out from the opening price, so a move that a limit
+  // held back comes through later. If false, it's worked out from the last reset that wasn't held,
+  // so that move is forfeited.
+  carry_over: Bool = true,
+}
+
+// `price` applies from `date` until the next reset. `formula_price` is what the index alone gives.
+pub data Reset {
+  date: Date,
+  averaged: Period,
+  formula_price: Price,
+  price: Price,
+  outcome: Outcome,
+}
+
+// Returns a reset for each fixing. The first is the opening price.
+pub fn Formula.path(self, series: Series, fixings: [Fixing]) -> List<Reset> {
+  claim if succeeds {
+    result.size == fixings.size and @is_path(series, fixings, result)
+  }
+
+  claim if succeeds { @keeps_limits(result) }
+
+  var path = List<Reset>(), anchor = 0
+  for at, fixing in fixings {
+    invariant path.size == at and anchor == @anchor(path, at)
+    invariant @is_path(series, fixings, path)
+    invariant @keeps_limits(path)
+
+    // Averaging just the part that was published would pass a guess off as the contract's price.
+    if fixing.periods.first_where(period => series.average(period) is none) is some(gap) {
+      fail Problem.no_figure(reset: fixing.date, period: gap)
+    }
+
+    reset = if at == 0 {
+      @opening(fixing)
+    } else {
+      @reset(series, fixing, path[anchor], path[at - 1])
+    }
+
+    if not @carry_over and reset.outcome is not :held { anchor = at }
+    path.push(reset)
+  }
+
+  path
+}
+
+fn Formula.opening(self, fixing: Fixing) -> Reset {
+  price = @opening_price
+  Reset {
+    date: fixing.date,
+    averaged: fixing.averaged(),
+    formula_price: price,
+    price,
+    outcome: :opening,
+  }
+}
+
+fn Formula.reset(self, series: Series, fixing: Fixing, anchor: Reset, last: Reset) -> Reset {
+  claim if succeeds { @is_reset(series, fixing, anchor, last, result) }
+  claim if succeeds { @steps.allows(last.price.units, result.price.units) }
+
+  averaged = fixing.averaged()
+  moved = in_proportion(
+    anchor.price.units,
+    average(series, anchor.averaged),
+    average(series, averaged),
+  ) else fail Problem.price_out_of_range(fixing.date)
+  formula_price = Price.of(PerUnit.units(moved)) else fail Problem.price_out_of_range(fixing.date)
+  step = @steps.step(last.price, formula_price)
+  Reset { date: fixing.date, averaged, formula_price, price: step.price, outcome: step.outcome }
+}
+
+fn average(series: Series, period: Period) -> Average {
+  series.average(period) else panic("each part of the period was seen to have a figure")
+}
+
+pub spec fn Formula.keeps_limits(self, path: [Reset]) -> Bool {
+  every at in 1..path.size {
+    @steps.allows(path[at - 1].price.units, path[at].price.units)
+  }
+}
+
+// Whether `path` is what the formula gives for the first of these fixings.
+pub spec fn Formula.is_path(self, series: Series, fixings: [Fixing], path: [Reset]) -> Bool {
+  path.size <= fixings.size and every at in 0..path.size {
+    if at == 0 {
+      path[0] == @opening(fixings[0])
+    } else {
+      @is_reset(series, fixings[at], path[@anchor(path, at)], path[at - 1], path[at])
+    }
+  }
+}
+
+// The position of the reset from which the one at `at` measures the index's move.
+pub spec fn Formula.anchor(self, path: [Reset], at: Int) -> Int {
+  claim 0 <= result < max(at, 1)
+
+  if @carry_over or not 1 <= at <= path.size { return 0 }
+  if path[at - 1].outcome is :held { @anchor(path, at - 1) } else { at - 1 }
+}
+
+pub spec fn Formula.is_reset(
+  self,
+  series: Series,
+  fixing: Fixing,
+  anchor: Reset,
+  last: Reset,
+  reset: Reset,
+) -> Bool {
+  step = @steps.step(last.price, reset.formula_price)
+  reset.date == fixing.date
+    and reset.averaged == fixing.averaged()
+    and big.is_rounded_quotient(
+      reset.formula_price.units,
+      anchor.price.units * series.total(reset.averaged) * series.count(anchor.averaged),
+      series.total(anchor.averaged) * series.count(reset.averaged),
+      :half_up,
+    )
+    and reset.price == step.price
+    and reset.outcome == step.outcome
+}

@@ -1,0 +1,64 @@
+import ./amounts { Level }
+import ./fixtures { day, levels_of }
+
+fn monthly(steps: StepRules, carry_over: Bool = true) -> Formula {
+  Formula {
+    start: day("2026-02-01"),
+    opening_price: 2,
+    schedule: Schedule { unit: :month },
+    steps,
+    carry_over,
+  }
+}
+
+fn Formula.path_through(self, series: Series, through: Str) -> List<Reset> {
+  @path(series, @schedule.fixings(@start, day(through)) else panic("the dates are ordinary"))
+}
+
+// The levels are for January 2026 and the months that follow.
+fn Formula.prices(self, levels: [Level]) -> List<Price> {
+  var published = Map<Date, Level>()
+  for at, level in levels { published[day("2026-{(at + 1).zero_pad(2)}-01")] = level }
+  @path_through(Series.of(published), "2026-{(levels.size + 1).zero_pad(2)}-01")
+    .map(reset => reset.price)
+}
+
+test "a price moves in proportion to its index" {
+  expect monthly(StepRules {}, each(true, false)).prices([100, 110, 90]) == [2, 2.2, 1.8]
+}
+
+test "small moves add up until they reach the minimum" {
+  formula = monthly(StepRules { min_move: :percent(3) }, each(true, false))
+  expect formula.prices([100, 101, 102, 103, 104]) == [2, 2, 2, 2.06, 2.06]
+}
+
+test "a move that a limit held back is carried over or forfeited" {
+  limited = StepRules { max_rise: :percent(10) }
+  expect monthly(limited).prices([100, 125, 125, 125, 100]) == [2, 2.2, 2.42, 2.5, 2]
+  expect monthly(limited, carry_over: false).prices([100, 125, 125, 125, 100])
+    == [2, 2.2, 2.2, 2.2, 1.76]
+}
+
+test "one revised figure changes resets that never average it" {
+  formula = monthly(StepRules { min_move: :percent(3), max_rise: :percent(10) })
+  expect formula.prices([100, 102, 101, 150]) == [2, 2, 2, 2.2]
+  expect formula.prices([100, 103, 101, 150]) == [2, 2.06, 2.06, 2.266]
+}
+
+test "an average with a month missing is refused" {
+  formula = Formula {
+    ..monthly(StepRules {}),
+    schedule: Schedule { unit: :month, average_over: 3 },
+  }
+
+  series = Series.of(levels_of([("2025-11-01", 100), ("2026-01-01", 100)]))
+  expect formula.path_through(series, "2026-02-01") fails :no_figure(_, Period {
+    first: Date { month: 12, .. },
+    ..,
+  })
+}
+
+test "a formula price of nothing, or one that's too large, is refused" {
+  expect monthly(StepRules {}).prices([100_000, 1]) fails :price_out_of_range(_)
+  expect monthly(StepRules {}).prices([0.000001, 9_000_000_000_000]) fails :price_out_of_range(_)
+}
