@@ -1,0 +1,141 @@
+// Proves that merely rescaling an index changes no price. None of this code runs.
+import big { is_rounded_quotient }
+import time { Date }
+import ./prices { Formula, Reset }
+import ./schedule { Fixing }
+import ./series { Series, days_of }
+
+pub spec data Rescaling { before: Series, after: Series, times: Int, over: Int }
+
+// Whether every level has been multiplied by `times / over`.
+pub spec fn Rescaling.holds(self) -> Bool { is_rescaled(@before, @after, @times, @over) }
+
+pub spec fn is_rescaled(before: Series, after: Series, times: Int, over: Int) -> Bool {
+  times > 0 and over > 0 and every date: Date { after.at(date) * over == before.at(date) * times }
+}
+
+pub proof fn rescaling_changes_no_price(scale: Rescaling, formula: Formula, fixings: [Fixing]) {
+  require scale.holds()
+  claim if formula.path(scale.before, fixings) returns a
+      and formula.path(scale.after, fixings) returns b {
+    a == b
+  }
+
+  if formula.path(scale.before, fixings) returns a
+      and formula.path(scale.after, fixings) returns b {
+    same_prefix(scale, formula, fixings, a, b, a.size)
+  }
+}
+
+// Rescaling an index and its replacement, each by its own factor, only rescales the linked series.
+pub proof fn linking_keeps_a_rescaling(first: Rescaling, next: Rescaling, overlap: Date) {
+  require first.holds(), next.holds()
+  claim if first.before.linked_to(next.before, overlap) is some(a) {
+    if first.after.linked_to(next.after, overlap) returns linked {
+      linked is some(b) and is_rescaled(a, b, first.times * next.times, first.over * next.over)
+    }
+  }
+
+  prove every date: Date { is_product_rescaled(first, date, next, overlap) } by {
+    products_scale(first, date, next, overlap)
+  }
+
+  prove every date: Date { is_product_rescaled(first, overlap, next, date) } by {
+    products_scale(first, overlap, next, date)
+  }
+}
+
+// So does replacing an index with a rescaled copy of itself.
+pub proof fn replacing_by_a_copy_is_a_rescaling(scale: Rescaling, overlap: Date) {
+  require scale.holds()
+  claim if scale.before.linked_to(scale.after, overlap) is some(linked) {
+    is_rescaled(scale.before, linked, scale.after.at(overlap), 1)
+  }
+}
+
+spec fn is_product_rescaled(a: Rescaling, a_date: Date, b: Rescaling, b_date: Date) -> Bool {
+  (a.after.at(a_date) * b.after.at(b_date)) * (a.over * b.over)
+    == (a.before.at(a_date) * b.before.at(b_date)) * (a.times * b.times)
+}
+
+proof fn products_scale(a: Rescaling, a_date: Date, b: Rescaling, b_date: Date) {
+  require a.after.at(a_date) * a.over == a.before.at(a_date) * a.times
+  require b.after.at(b_date) * b.over == b.before.at(b_date) * b.times
+  claim is_product_rescaled(a, a_date, b, b_date)
+}
+
+proof fn same_prefix(
+  scale: Rescaling,
+  formula: Formula,
+  fixings: [Fixing],
+  a: [Reset],
+  b: [Reset],
+  size: Int,
+) {
+  require scale.holds(), 0 <= size <= min(a.size, b.size)
+  require formula.is_path(scale.before, fixings, a), formula.is_path(scale.after, fixings, b)
+  claim every at in 0..size { a[at] == b[at] }
+  claim formula.anchor(a, size) == formula.anchor(b, size)
+
+  if size == 0 { return }
+  at = size - 1
+  same_prefix(scale, formula, fixings, a, b, at)
+  if at > 0 {
+    same_reset(scale, formula, fixings[at], a[formula.anchor(a, at)], a[at - 1], a[at], b[at])
+  }
+}
+
+proof fn same_reset(
+  scale: Rescaling,
+  formula: Formula,
+  fixing: Fixing,
+  anchor: Reset,
+  last: Reset,
+  a: Reset,
+  b: Reset,
+) {
+  require scale.holds()
+  require formula.is_reset(scale.before, fixing, anchor, last, a)
+  require formula.is_reset(scale.after, fixing, anchor, last, b)
+  claim a == b
+
+  sums_scale(scale, days_of(anchor.averaged))
+  sums_scale(scale, days_of(a.averaged))
+  same_quotient(
+    scale,
+    a.formula_price.units,
+    anchor.price.units * scale.before.total(a.averaged) * scale.before.count(anchor.averaged),
+    scale.before.total(anchor.averaged) * scale.before.count(a.averaged),
+    b.formula_price.units,
+    anchor.price.units * scale.after.total(a.averaged) * scale.after.count(anchor.averaged),
+    scale.after.total(anchor.averaged) * scale.after.count(a.averaged),
+  )
+}
+
+proof fn sums_scale(scale: Rescaling, days: [Int]) {
+  require scale.holds()
+  claim days.sum(day => scale.after.on_day(day)) * scale.over
+    == days.sum(day => scale.before.on_day(day)) * scale.times
+  claim days.count(day => scale.after.on_day(day) > 0)
+    == days.count(day => scale.before.on_day(day) > 0)
+}
+
+proof fn same_quotient(
+  scale: Rescaling,
+  a: Int,
+  a_dividend: Int,
+  a_divisor: Int,
+  b: Int,
+  b_dividend: Int,
+  b_divisor: Int,
+) {
+  require scale.times > 0, scale.over > 0
+  require b_dividend * scale.over == a_dividend * scale.times
+  require b_divisor * scale.over == a_divisor * scale.times
+  require is_rounded_quotient(a, a_dividend, a_divisor, :half_up)
+  require is_rounded_quotient(b, b_dividend, b_divisor, :half_up)
+  claim a == b
+
+  prove is_rounded_quotient(a, a_dividend * scale.times, a_divisor * scale.times, :half_up)
+  prove is_rounded_quotient(b, b_dividend * scale.over, b_divisor * scale.over, :half_up)
+}
