@@ -3,6 +3,9 @@
 pub type Money = Decimal(2)
 pub type Charge = Money where it >= 0, "can't be negative"
 
+pub type Units = Decimal(3)
+pub type Quantity = Units where it > 0, "must be above 0"
+
 // Money for each unit of an ingredient, such as dollars a pound.
 pub type PerUnit = Decimal(4)
 pub type Price = PerUnit where it > 0, "must be above 0"

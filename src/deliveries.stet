@@ -1,0 +1,94 @@
+// What each invoiced delivery should have cost, and the adjustment that gets it there.
+import big
+import time { Date }
+import ./amounts { Charge, Money, Price, Quantity }
+import ./prices { Reset }
+import ./problems { Problem }
+
+pub data Delivery {
+  id: Text,
+  date: Date,
+  quantity: Quantity,
+  charged: Charge,
+
+  // What earlier notes have already debited, or credited if it's negative.
+  adjustments: List<Money> = [],
+}
+
+pub data Correction {
+  delivery: Text,
+  date: Date,
+  quantity: Quantity,
+  price: Price,
+  charged: Charge,
+  adjusted_before: Money,
+
+  // What the buyer still has to pay, or gets back if it's negative.
+  adjustment: Money,
+  corrected: Charge,
+}
+
+// A price's last place times a quantity's is this fraction of a cent.
+const parts_of_a_cent = 100_000
+
+pub fn Delivery.correction(self, path: [Reset]) -> Correction {
+  claim if succeeds { @is_corrected_by(result, path) }
+
+  // Nobody pays for a correction twice.
+  claim if succeeds and @paid() == result.corrected.units { result.adjustment == 0 }
+
+  price = price_on(path, @date) else fail Problem.delivered_before_start(@id)
+  @correction_at(price) else fail Problem.charge_too_large(@id)
+}
+
+// Returns none if an amount doesn't fit.
+fn Delivery.correction_at(self, price: Price) -> Correction? {
+  corrected = try price.units.mul_div(@quantity.units, parts_of_a_cent, :half_up)
+  before = try Int.of(@adjustments.sum(each => i128(each.units)))
+  adjustment = try Int.of(i128(corrected) - @charged.units - before)
+  Correction {
+    delivery: @id,
+    date: @date,
+    quantity: @quantity,
+    price,
+    charged: @charged,
+    adjusted_before: Money.units(before),
+    adjustment: Money.units(adjustment),
+    corrected: Money.units(corrected),
+  }
+}
+
+fn price_on(path: [Reset], date: Date) -> Price? {
+  claim if result is some(price) { is_in_force(path, date, price) }
+  claim if result is none { path.is_empty() or date < path[0].date }
+
+  path.get(path.partition_point(reset => reset.date <= date) - 1)?.price
+}
+
+// The cents that have been charged so far.
+pub spec fn Delivery.paid(self) -> Int { @charged.units + @adjustments.sum(each => each.units) }
+
+// Whether the corrected charge is the quantity at the price in force, to the nearest cent, and the
+// original charge and all of the adjustments add up to it.
+pub spec fn Delivery.is_corrected_by(self, correction: Correction, path: [Reset]) -> Bool {
+  cents = correction.corrected.units
+  correction.delivery == @id
+    and is_in_force(path, @date, correction.price)
+    and big.is_rounded_quotient(
+      cents,
+      100 * correction.price.units * @quantity.units,
+      10_000 * 1000,
+      :half_up,
+    )
+    and correction.charged == @charged
+    and correction.charged.units + correction.adjusted_before.units == @paid()
+    and @paid() + correction.adjustment.units == cents
+}
+
+pub spec fn is_in_force(path: [Reset], date: Date, price: Price) -> Bool {
+  any at in 0..path.size {
+    path[at].price == price
+      and path[at].date <= date
+      and (at + 1 == path.size or date < path[at + 1].date)
+  }
+}
