@@ -5,6 +5,9 @@ import ./amounts { Level }
 // An edition only has to list the figures that it adds or revises.
 pub data Edition { published: Date, levels: Map<Date, Level> }
 
+// Every edition of each index, by the index's name. The editions may be in any order.
+pub type Indexes = Map<Text, List<Edition>>
+
 pub fn published_by(editions: [Edition], cutoff: Date) -> List<Edition> {
   claim identical(result, editions.filter(edition => edition.published <= cutoff))
 

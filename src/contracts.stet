@@ -1,0 +1,130 @@
+// Reprices one contract, from what had been published by its cutoff.
+import time { Date }
+import ./deliveries { Correction, Delivery }
+import ./editions { Edition, Indexes, latest_levels, published_by }
+import ./prices { Formula, Reset }
+import ./problems { Problem }
+import ./repeats { first_repeat }
+import ./series { Series }
+
+// An index that takes over on the day after `overlap`, a date for which both have a figure.
+pub data Replacement { index: Text, overlap: Date }
+
+pub data Contract {
+  id: Text,
+  supplier: Text,
+  index: Text,
+  replacements: List<Replacement> = [],
+
+  // The last day on which an edition can be published and still count.
+  cutoff: Date,
+  formula: Formula,
+  deliveries: List<Delivery>,
+}
+
+// The path runs as far as the last delivery. The corrections are in the order of the deliveries.
+pub data Repriced {
+  contract: Text,
+  supplier: Text,
+  path: List<Reset>,
+  corrections: List<Correction>,
+}
+
+pub fn Contract.reprice(self, indexes: Indexes) -> Repriced {
+  claim if succeeds { @is_repriced_by(result) }
+  claim if succeeds {
+    @timely_editions(indexes) returns _ and result == @reprice_from(@timely_editions(indexes))
+  }
+
+  for name in @index_names() {
+    if not indexes.has(name) { fail Problem.unknown_index(name) }
+  }
+
+  // Nothing past this line can see a late edition.
+  @reprice_from(@timely_editions(indexes))
+}
+
+fn Contract.timely_editions(self, indexes: Indexes) -> List<List<Edition>> {
+  claim result.size == @index_names().size
+  claim every at, name in @index_names() {
+    indexes.has(name)
+      and identical(result[at], indexes[name].filter(edition => edition.published <= @cutoff))
+  }
+
+  @index_names().map(name => published_by(indexes[name], @cutoff))
+}
+
+fn Contract.index_names(self) -> List<Text> { [@index] + @replacements.map(each => each.index) }
+
+// `editions` has those of the contract's index, and then those of each replacement.
+fn Contract.reprice_from(self, editions: [List<Edition>]) -> Repriced {
+  claim if succeeds { @is_repriced_by(result) }
+
+  if first_repeat(@deliveries, delivery => delivery.id) is some(id) {
+    fail Problem.repeated_delivery(id)
+  }
+
+  through = @deliveries.max_by(delivery => delivery.date)?.date else @formula.start
+  fixings = @formula.schedule.fixings(@formula.start, through) else fail Problem.before_year_zero
+  if fixings.first_where(fixing => fixing.averaged().last > @cutoff) is some(fixing) {
+    fail Problem.open_at_cutoff(reset: fixing.date, period: fixing.averaged())
+  }
+
+  series = @linked_series(editions, fixings[fixings.size - 1].averaged().last)
+  path = @formula.path(series, fixings)
+  corrections = @deliveries.map(delivery => delivery.correction(path))
+  Repriced { contract: @id, supplier: @supplier, path, corrections }
+}
+
+fn Contract.linked_series(self, editions: [List<Edition>], through: Date) -> Series {
+  if not @replacements.map(each => each.overlap).is_sorted() { fail Problem.overlaps_out_of_order }
+
+  var series = Series.of(latest_levels(editions[0]))
+  for at, replacement in @replacements {
+    // A replacement can be agreed before it has any figures.
+    if replacement.overlap >= through { break }
+
+    series = series.linked_to(Series.of(latest_levels(editions[at + 1])), replacement.overlap)
+      else fail Problem.no_overlap(
+        from: @index_names()[at],
+        to: replacement.index,
+        overlap: replacement.overlap,
+      )
+  }
+
+  series
+}
+
+// Whether the path begins at the opening price and keeps to the step limits, and each delivery is
+// corrected just once, at that path's price.
+pub spec fn Contract.is_repriced_by(self, repriced: Repriced) -> Bool {
+  repriced.contract == @id
+    and repriced.supplier == @supplier
+    and repriced.path.size > 0
+    and repriced.path[0].price == @formula.opening_price
+    and @formula.keeps_limits(repriced.path)
+    and repriced.corrections.size == @deliveries.size
+    and every at, delivery in @deliveries {
+      delivery.is_corrected_by(repriced.corrections[at], repriced.path)
+        and every earlier in 0..at { @deliveries[earlier].id != delivery.id }
+    }
+}
+
+// Adding, changing or removing editions that were published after the cutoff changes nothing.
+pub proof fn late_editions_reopen_nothing(contract: Contract, before: Indexes, after: Indexes) {
+  require every name: Text {
+    if before.has(name) and after.has(name) {
+      identical(
+        before[name].filter(edition => edition.published <= contract.cutoff),
+        after[name].filter(edition => edition.published <= contract.cutoff),
+      )
+    }
+  }
+
+  claim if contract.reprice(before) returns a and contract.reprice(after) returns b { a == b }
+
+  if contract.timely_editions(before) returns a and contract.timely_editions(after) returns b {
+    prove every at in 0..a.size { identical(a[at], b[at]) }
+    prove identical(a, b)
+  }
+}
