@@ -1,0 +1,116 @@
+// The library's entry point. It reprices a buyer's contracts, and settles with each supplier.
+import ./amounts { Charge, Money }
+import ./contracts { Contract, Repriced }
+import ./editions { Indexes }
+import ./problems { Problem }
+import ./repeats { first_repeat }
+
+pub data Book { indexes: Indexes, contracts: List<Contract> }
+
+// The contracts are in the book's order, and the suppliers in the order of their first contracts.
+pub data Statement { contracts: List<Repriced>, notes: List<Note> }
+
+// After a debit the buyer pays `amount`, and after a credit the supplier does.
+pub data Note { supplier: Text, kind: NoteKind, amount: Charge }
+pub type NoteKind = debit | credit | settled
+
+pub type Refusal =
+  | in_contract(contract: Text, problem: Problem)
+  | repeated_contract(contract: Text)
+  | note_too_large(supplier: Text)
+
+pub Refusal is Shown {
+  fn text(self) -> Text {
+    match self {
+      :in_contract(contract, problem) => "contract {contract}: {problem}"
+      :repeated_contract(contract) => "contract {contract} is listed twice"
+      :note_too_large(supplier) => "the total for {supplier} is too large"
+    }
+  }
+}
+
+// One bad contract refuses the whole book, since a supplier's total would be wrong without it.
+pub fn reprice(book: Book) -> Statement fails Refusal {
+  claim if succeeds {
+    result.contracts.size == book.contracts.size and every at, contract in book.contracts {
+      contract.is_repriced_by(result.contracts[at])
+        and every earlier in 0..at { book.contracts[earlier].id != contract.id }
+    }
+  }
+
+  claim if succeeds {
+    every at, contract in book.contracts { result.contracts[at] == contract.reprice(book.indexes) }
+  }
+
+  claim if succeeds { settles(result.notes, result.contracts) }
+
+  if first_repeat(book.contracts, contract => contract.id) is some(id) {
+    fail :repeated_contract(id)
+  }
+
+  var contracts = List<Repriced>()
+  for contract in book.contracts {
+    repriced = contract.reprice(book.indexes) catch problem {
+      fail :in_contract(contract.id, problem)
+    }
+
+    contracts.push(repriced)
+  }
+
+  notes = notes_for(contracts)
+  Statement { contracts, notes }
+}
+
+fn notes_for(contracts: [Repriced]) -> List<Note> fails Refusal {
+  claim if succeeds { settles(result, contracts) }
+
+  var totals = Map<Text, i128>()
+  for at, contract in contracts {
+    invariant every supplier: Text {
+      (totals.get(supplier) else 0) == owed_to(supplier, contracts[..at])
+    }
+
+    invariant every done in contracts[..at] { totals.has(done.supplier) }
+
+    totals.get_or_insert(contract.supplier, 0) += contract.corrections.sum(
+      each => i128(each.adjustment.units)
+    )
+  }
+
+  totals.entry_list().map(total => note_for(total.key, total.value))
+}
+
+fn note_for(supplier: Str, cents: i128) -> Note fails Refusal {
+  claim if succeeds { result.supplier == supplier and result.is_for(cents) }
+
+  amount = Int.of(max(cents, -cents)) else fail :note_too_large(supplier)
+  kind: NoteKind = if cents > 0 { :debit } else if cents < 0 { :credit } else { :settled }
+  Note { supplier, kind, amount: Money.units(amount) }
+}
+
+// Whether each supplier has just one note, which is for the adjustments to its own deliveries.
+pub spec fn settles(notes: [Note], contracts: [Repriced]) -> Bool {
+  (every contract in contracts {
+    any note in notes { note.supplier == contract.supplier }
+  })
+    and every at, note in notes {
+      note.is_for(owed_to(note.supplier, contracts))
+        and every earlier in 0..at { notes[earlier].supplier != note.supplier }
+    }
+}
+
+pub spec fn owed_to(supplier: Str, contracts: [Repriced]) -> Int {
+  contracts.sum(contract => if contract.supplier == supplier { owed_under(contract) } else { 0 })
+}
+
+spec fn owed_under(contract: Repriced) -> Int {
+  contract.corrections.sum(each => each.adjustment.units)
+}
+
+pub spec fn Note.is_for(self, cents: Int) -> Bool {
+  match @kind {
+    :debit => cents > 0 and @amount.units == cents
+    :credit => cents < 0 and @amount.units == -cents
+    :settled => cents == 0 and @amount.units == 0
+  }
+}
