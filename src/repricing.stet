@@ -1,14 +1,18 @@
 // The library's entry point. It reprices a buyer's contracts, and settles with each supplier.
+import json { Json }
 import ./amounts { Charge, Money }
 import ./contracts { Contract, Repriced }
 import ./editions { Indexes }
 import ./problems { Problem }
 import ./repeats { first_repeat }
+import ./rescaling  // This has only proofs.
 
 pub data Book { indexes: Indexes, contracts: List<Contract> }
+pub Book is Json
 
 // The contracts are in the book's order, and the suppliers in the order of their first contracts.
 pub data Statement { contracts: List<Repriced>, notes: List<Note> }
+pub Statement is Json
 
 // After a debit the buyer pays `amount`, and after a credit the supplier does.
 pub data Note { supplier: Text, kind: NoteKind, amount: Charge }
