@@ -1,14 +1,18 @@
-// reprice [BOOK]
+// reprice [--json] [BOOK]
 //
 // Reads a book as JSON, from the named file or standard input, and prints its statement.
 import cli
 import io
 import json
 import system
+import ./report { report }
 import ./repricing { Book, reprice }
 
 // Reprices a book's deliveries, and prints each price path and each supplier's debit or credit.
-data Options { book: cli.File? }
+data Options {
+  book: cli.File?,
+  json: Bool,  // print the statement as JSON
+}
 
 Options is cli.Cli { book as "BOOK" }
 
@@ -31,7 +35,7 @@ fn main() -> u8 {
   // It's read strictly, so that a misspelled limit isn't taken for no limit.
   book = json.decode_strict<Book>(input) catch e { return Failure.refused.report("{e}") }
   statement = reprice(book) catch e { return Failure.refused.report("{e}") }
-  output = json.encode(statement) + "\n"
+  output = if options.json { json.encode(statement) + "\n" } else { report(statement) }
   io.with_stdout(print => print(output)) catch e {
     return Failure.output_lost.report("the output is incomplete: {e}")
   }

@@ -2,17 +2,32 @@
 import server/scenarios { CommandResult, run_command, start_command }
 
 const example: Str = embed "../examples/book.json"
+const example_statement: Str = embed "../examples/statement.txt"
 
 fn with_tool(scene: fn()) {
   scenarios.run(main, autostart: false, files: [("book.json", example)], scene)
 }
 
-test "the example's notes, from a file or standard input" with scenarios {
+test "the example's statement, from a file or standard input" with scenarios {
   with_tool(() => {
-    output = run_command("book.json").stdout
+    expect run_command("book.json") == CommandResult { stdout: example_statement }
+    expect run_command("", input: example) == CommandResult { stdout: example_statement }
+  })
+}
+
+test "a name can't send control characters to the terminal" with scenarios {
+  with_tool(() => {
+    output = run_command("", input: example.replace("Valley", `\u001b[2J`)).stdout
+    expect output.contains("[2J Dairy") and not output.contains("\u{1b}")
+  })
+}
+
+test "the example's notes as JSON" with scenarios {
+  with_tool(() => {
+    output = run_command("--json book.json").stdout
     expect output.contains(`{"supplier":"Valley Dairy","kind":"debit","amount":245.19}`)
     expect output.contains(`{"supplier":"Prairie Mills","kind":"credit","amount":560.72}`)
-    expect run_command("", input: example) == CommandResult { stdout: output }
+    expect run_command("--json", input: example) == CommandResult { stdout: output }
   })
 }
 

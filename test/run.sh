@@ -20,7 +20,7 @@ expect_text() {
 
 echo '{"indexes": {}, "contracts": []}' > in
 echo '{"contracts":[],"notes":[]}' > expected
-expect_exit 0 "$PROGRAM" in
+expect_exit 0 "$PROGRAM" --json in
 diff expected out
 
 expect_exit 2 "$PROGRAM" missing
