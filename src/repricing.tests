@@ -1,6 +1,9 @@
+import random
 import ./deliveries { Delivery }
 import ./fixtures { day, edition_of }
+import ./model { daily_prices }
 import ./prices { Formula }
+import ./random_books { random_book, random_edition }
 import ./schedule { Schedule }
 
 // Each contract has one delivery, which should have cost 200.
@@ -49,4 +52,75 @@ test "a refusal names its contract" {
 test "a total that doesn't fit is refused" {
   most = Money.units(Int.max_value())
   expect reprice(book_of([("Mill", most), ("Mill", most)])) fails :note_too_large("Mill")
+}
+
+test "prices, charges and notes match a plain model" (seed: u64) {
+  book = random_book(seed)
+  statement = reprice(book)
+  var owed = Map<Text, Int>()
+  for at, contract in book.contracts {
+    prices = daily_prices(contract, book.indexes)
+    repriced = statement.contracts[at]
+    for reset in repriced.path { expect reset.price.units == prices[reset.date] }
+
+    edit total = owed.get_or_insert(contract.supplier, 0)
+    for line, delivery in contract.deliveries {
+      cents = (prices[delivery.date] * delivery.quantity.units + 50_000) / 100_000
+      expect repriced.corrections[line].corrected.units == cents
+      total += cents - delivery.charged.units - delivery.adjustments.sum().units
+    }
+  }
+
+  expect owed == Map.of(
+    statement.notes,
+    note => (
+      note.supplier,
+      if note.kind is :credit { -note.amount.units } else { note.amount.units },
+    ),
+  )
+}
+
+test "an edition from the day after a contract's cutoff leaves it as it was" (seed: u64) {
+  var book = random_book(seed), rng = random.new(seed)
+  before = reprice(book).contracts[0]
+  late = book.contracts[0].cutoff.plus_days(1) else panic("the date is ordinary")
+  for name in book.indexes.keys() {
+    book.indexes[name].push(random_edition(edit rng, late, one_in: 2))
+  }
+
+  expect reprice(book).contracts[0] == before
+}
+
+test "rescaling each index by its own factor leaves the statement as it was" (
+  seed: u64,
+  factors: [u32; 3],
+) {
+  var book = random_book(seed)
+  before = reprice(book)
+  for at, name in book.indexes.keys() {
+    for edit edition in book.indexes[name] {
+      for date in edition.levels.keys() { edition.levels[date] *= Int(factors[at]) + 1 }
+    }
+  }
+
+  expect reprice(book) == before
+}
+
+fn Book.post_adjustments(edit self) {
+  statement = reprice(self)
+  for at, repriced in statement.contracts {
+    for line, correction in repriced.corrections {
+      @contracts[at].deliveries[line].adjustments.push(correction.adjustment)
+    }
+  }
+}
+
+test "after each round of revisions is posted, nothing more is owed" (seed: u64) {
+  var book = random_book(seed)
+  book.post_adjustments()
+  expect reprice(book).notes.all(note => note.kind is :settled)
+
+  for edit contract in book.contracts { contract.cutoff = day("9999-12-31") }
+  book.post_adjustments()
+  expect reprice(book).notes.all(note => note.kind is :settled)
 }
