@@ -66,11 +66,11 @@ fn Contract.reprice_from(self, editions: [List<Edition>]) -> Repriced {
 
   through = @deliveries.max_by(delivery => delivery.date)?.date else @formula.start
   fixings = @formula.schedule.fixings(@formula.start, through) else fail Problem.before_year_zero
-  if fixings.first_where(fixing => fixing.averaged().last > @cutoff) is some(fixing) {
-    fail Problem.open_at_cutoff(reset: fixing.date, period: fixing.averaged())
+  if fixings.first_where(fixing => fixing.averaged.last > @cutoff) is some(fixing) {
+    fail Problem.open_at_cutoff(reset: fixing.date, period: fixing.averaged)
   }
 
-  series = @linked_series(editions, fixings[fixings.size - 1].averaged().last)
+  series = @linked_series(editions, fixings[fixings.size - 1].averaged.last)
   path = @formula.path(series, fixings)
   corrections = @deliveries.map(delivery => delivery.correction(path))
   Repriced { contract: @id, supplier: @supplier, path, corrections }

@@ -100,3 +100,10 @@ test "an unknown index, a repeated delivery and a start at the dawn of the calen
   contract.deliveries[2].id = "2026-02-15"
   expect contract.adjustments() fails :repeated_delivery("2026-02-15")
 }
+
+test "a vast schedule is refused before it uses much memory" {
+  var contract = cheese("9999-12-31")
+  contract.formula.schedule = Schedule { unit: :week, average_over: 100_000 }
+  contract.deliveries[0].date = day("9999-12-31")
+  expect contract.adjustments() fails :no_figure(_, _)
+}

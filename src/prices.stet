@@ -43,7 +43,8 @@ pub fn Formula.path(self, series: Series, fixings: [Fixing]) -> List<Reset> {
     invariant @keeps_limits(path)
 
     // Averaging just the part that was published would pass a guess off as the contract's price.
-    if fixing.periods.first_where(period => series.average(period) is none) is some(gap) {
+    periods = @schedule.averaged_periods(fixing.date) else fail Problem.before_year_zero
+    if periods.first_where(period => series.average(period) is none) is some(gap) {
       fail Problem.no_figure(reset: fixing.date, period: gap)
     }
 
@@ -64,7 +65,7 @@ fn Formula.opening(self, fixing: Fixing) -> Reset {
   price = @opening_price
   Reset {
     date: fixing.date,
-    averaged: fixing.averaged(),
+    averaged: fixing.averaged,
     formula_price: price,
     price,
     outcome: :opening,
@@ -75,7 +76,7 @@ fn Formula.reset(self, series: Series, fixing: Fixing, anchor: Reset, last: Rese
   claim if succeeds { @is_reset(series, fixing, anchor, last, result) }
   claim if succeeds { @steps.allows(last.price.units, result.price.units) }
 
-  averaged = fixing.averaged()
+  averaged = fixing.averaged
   moved = in_proportion(
     anchor.price.units,
     average(series, anchor.averaged),
@@ -125,7 +126,7 @@ pub spec fn Formula.is_reset(
 ) -> Bool {
   step = @steps.step(last.price, reset.formula_price)
   reset.date == fixing.date
-    and reset.averaged == fixing.averaged()
+    and reset.averaged == fixing.averaged
     and big.is_rounded_quotient(
       reset.formula_price.units,
       anchor.price.units * series.total(reset.averaged) * series.count(anchor.averaged),

@@ -13,12 +13,8 @@ pub data Schedule { unit: Unit, reset_every: Count = 1, average_over: Count = 1,
 // Both days are included.
 pub data Period { first: Date, last: Date }
 
-// A day on which a price is set, and the weeks or months that are averaged for it.
-pub data Fixing { date: Date, periods: List<Period> } where periods.size > 0
-
-pub fn Fixing.averaged(self) -> Period {
-  Period { first: @periods[0].first, last: @periods[@periods.size - 1].last }
-}
+// A day on which a price is set, and the days that are averaged for it.
+pub data Fixing { date: Date, averaged: Period }
 
 // Returns a fixing for `start` and one for each reset, or none if they'd reach before the year 0.
 pub fn Schedule.fixings(self, start: Date, through: Date) -> List<Fixing>? {
@@ -26,7 +22,9 @@ pub fn Schedule.fixings(self, start: Date, through: Date) -> List<Fixing>? {
 
   var fixings = List<Fixing>()
   for date in [start] + @reset_dates(start, through) {
-    fixings.push(Fixing { date, periods: try @averaged_periods(date) })
+    oldest = try @unit.period_before(date, @lag + @average_over)
+    newest = try @unit.period_before(date, @lag + 1)
+    fixings.push(Fixing { date, averaged: Period { first: oldest.first, last: newest.last } })
   }
 
   fixings
@@ -53,17 +51,21 @@ fn Schedule.reset_dates(self, start: Date, through: Date) -> List<Date> {
 
 // Returns the weeks or calendar months that a reset averages, oldest first, or none if they'd begin
 // before the year 0.
-fn Schedule.averaged_periods(self, reset: Date) -> List<Period>? {
+pub fn Schedule.averaged_periods(self, reset: Date) -> List<Period>? {
   claim if result is some(periods) { periods.size == @average_over }
 
   var periods = List<Period>()
   for at in 0..@average_over {
-    date = try @unit.after(reset, at - @average_over - @lag)
-    periods.push(match @unit {
-      :week => Period { first: date, last: try date.plus_days(6) }
-      :month => Period { first: date.year_month().first_day(), last: date.year_month().last_day() }
-    })
+    periods.push(try @unit.period_before(reset, @lag + @average_over - at))
   }
 
   periods
+}
+
+fn Unit.period_before(self, reset: Date, count: Int) -> Period? {
+  date = try @after(reset, -count)
+  match self {
+    :week => Period { first: date, last: try date.plus_days(6) }
+    :month => Period { first: date.year_month().first_day(), last: date.year_month().last_day() }
+  }
 }
