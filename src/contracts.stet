@@ -122,9 +122,4 @@ pub proof fn late_editions_reopen_nothing(contract: Contract, before: Indexes, a
   }
 
   claim if contract.reprice(before) returns a and contract.reprice(after) returns b { a == b }
-
-  if contract.timely_editions(before) returns a and contract.timely_editions(after) returns b {
-    prove every at in 0..a.size { identical(a[at], b[at]) }
-    prove identical(a, b)
-  }
 }

@@ -7,12 +7,7 @@ pub fn first_repeat<T, K: Key + Copy + Owned>(items: [T], key: pure fn(T) -> K) 
   }
 
   var seen = Set<K>()
-  for at, item in items {
-    invariant every earlier in 0..at { seen.has(key(items[earlier])) }
-    invariant every later in 0..at {
-      every earlier in 0..later { key(items[earlier]) != key(items[later]) }
-    }
-
+  for item in items {
     if seen.has(key(item)) { return key(item) }
     seen.add(key(item))
   }

@@ -36,10 +36,12 @@ pub proof fn linking_keeps_a_rescaling(first: Rescaling, next: Rescaling, overla
     }
   }
 
+  // Up to the overlap, a level is the first index's times the next one's at the overlap.
   prove every date: Date { is_product_rescaled(first, date, next, overlap) } by {
     products_scale(first, date, next, overlap)
   }
 
+  // After it, they swap roles.
   prove every date: Date { is_product_rescaled(first, overlap, next, date) } by {
     products_scale(first, overlap, next, date)
   }
@@ -136,6 +138,9 @@ proof fn same_quotient(
   require is_rounded_quotient(b, b_dividend, b_divisor, :half_up)
   claim a == b
 
+  // Multiplying both parts of a fraction doesn't change how it rounds.
   prove is_rounded_quotient(a, a_dividend * scale.times, a_divisor * scale.times, :half_up)
+
+  // This is now the same fraction as the one above.
   prove is_rounded_quotient(b, b_dividend * scale.over, b_divisor * scale.over, :half_up)
 }
