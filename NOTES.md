@@ -14,3 +14,17 @@
 4. Every delivery's original charge plus its adjustments equals its corrected charge, in cents.
 5. Nobody pays for a correction twice: a supplier's debit or credit is just what's still owed on its own deliveries, each counted once.
 6. No price rests on a guess: if a figure is missing, the book is refused.
+
+## Other rules
+- Of two editions published on one day, the one that's listed later wins.
+- Each week or month of an averaging period needs at least one figure. A day with no figure is taken for a day when the market was closed.
+- An averaging period has to end on or before the cutoff.
+- A reset on a day that its month lacks falls on that month's last day.
+- A move of exactly the minimum counts, and the minimum is tested before the limits.
+- A formula price and a charge round halves up. A limit in percent rounds toward the last price.
+- The old index's figures after an overlap are ignored, and so are the new one's before it.
+- A replacement that no averaging period reaches past needs no figures yet.
+- A charge is corrected to the formula's price whatever made it wrong, so an invoicing slip is adjusted too, and `charged` should leave out tax and freight.
+- A delivery's id is unique within its contract, and it can't be dated before the formula's start.
+- Names of suppliers and indexes are compared exactly as they're spelled.
+- One contract that can't be priced refuses the whole book. So does a formula price that rounds to 0, or an amount that doesn't fit in 64 bits.

@@ -22,3 +22,11 @@ test "an edition counts from the day that it's published" {
   expect levels_on("2026-03-09") == levels_of([("2026-01-01", 100)])
   expect levels_on("2026-03-10") == levels_of([("2026-01-01", 101), ("2026-02-01", 110)])
 }
+
+test "of two editions from one day, the one that's listed later wins" {
+  editions = [
+    edition_of("2026-02-10", [("2026-01-01", 101)]),
+    edition_of("2026-02-10", [("2026-01-01", 100)]),
+  ]
+  expect latest_levels(editions) == levels_of([("2026-01-01", 100)])
+}
