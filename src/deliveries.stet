@@ -68,11 +68,14 @@ fn price_on(path: [Reset], date: Date) -> Price? {
 // The cents that have been charged so far.
 pub spec fn Delivery.paid(self) -> Int { @charged.units + @adjustments.sum(each => each.units) }
 
-// Whether the corrected charge is the quantity at the price in force, to the nearest cent, and the
-// original charge and all of the adjustments add up to it.
+// Whether the correction has the delivery's own details, its corrected charge is the quantity at
+// the price in force, to the nearest cent, and the original charge and the adjustments add up to
+// that.
 pub spec fn Delivery.is_corrected_by(self, correction: Correction, path: [Reset]) -> Bool {
   cents = correction.corrected.units
   correction.delivery == @id
+    and correction.date == @date
+    and correction.quantity == @quantity
     and is_in_force(path, @date, correction.price)
     and big.is_rounded_quotient(
       cents,

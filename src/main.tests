@@ -31,6 +31,20 @@ test "the example's notes as JSON" with scenarios {
   })
 }
 
+test "a reset and a correction as JSON" with scenarios {
+  with_tool(() => {
+    output = run_command("--json book.json").stdout
+    expect output.contains(
+      `{"date":"2026-03-01","averaged":{"first":"2026-02-01","last":"2026-02-28"},`
+        + `"formula_price":37.6320,"price":37.6320,"outcome":"followed"}`
+    )
+    expect output.contains(
+      `{"delivery":"P-8","date":"2026-03-03","quantity":75.000,"price":37.6320,"charged":3000.00,`
+        + `"adjusted_before":-100.00,"adjustment":-77.60,"corrected":2822.40}`
+    )
+  })
+}
+
 // Runs the example with one mistake in it.
 fn expect_refusal(right: Str, wrong: Str, message: Str) {
   expect run_command("", input: example.replace(right, wrong))

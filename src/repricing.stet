@@ -75,6 +75,9 @@ fn notes_for(contracts: [Repriced]) -> List<Note> fails Refusal {
     }
 
     invariant every done in contracts[..at] { totals.has(done.supplier) }
+    invariant every supplier, _ in totals {
+      any done in contracts[..at] { done.supplier == supplier }
+    }
 
     totals.get_or_insert(contract.supplier, 0) += contract.corrections.sum(
       each => i128(each.adjustment.units)
@@ -92,13 +95,15 @@ fn note_for(supplier: Str, cents: i128) -> Note fails Refusal {
   Note { supplier, kind, amount: Money.units(amount) }
 }
 
-// Whether each supplier has just one note, which is for the adjustments to its own deliveries.
+// Whether each supplier has just one note, which is for the adjustments to its own deliveries, and
+// nobody else has any.
 pub spec fn settles(notes: [Note], contracts: [Repriced]) -> Bool {
   (every contract in contracts {
     any note in notes { note.supplier == contract.supplier }
   })
     and every at, note in notes {
       note.is_for(owed_to(note.supplier, contracts))
+        and (any contract in contracts { contract.supplier == note.supplier })
         and every earlier in 0..at { notes[earlier].supplier != note.supplier }
     }
 }
