@@ -1,9 +1,13 @@
 // A slow, plain repricing in fractions. It shares the library's data types, and none of its logic.
 import big { Integer }
 import time { Date }
-import ./contracts { Contract }
+import ./amounts { Money, PerUnit }
+import ./contracts { Contract, Repriced }
+import ./deliveries { Correction, Delivery }
 import ./editions { Indexes }
-import ./steps { Movement }
+import ./prices { Reset }
+import ./schedule { Period }
+import ./steps { Movement, Outcome }
 
 data Fraction { top: Integer, bottom: Integer }
 
@@ -63,17 +67,30 @@ fn days_before(date: Date, days: Int) -> Date {
   date.plus_days(-days) else panic("the date is ordinary")
 }
 
-fn average(contract: Contract, indexes: Indexes, reset: Date) -> Fraction {
+// Returns the days that a reset averages, oldest first, with a list for each week or month.
+fn averaged_days(contract: Contract, reset: Date) -> List<List<Date>> {
   schedule = contract.formula.schedule
-  var total = fraction(0), count = 0
-  for days in 1..=31 * (schedule.lag + schedule.average_over + 1) {
+  var groups = List.filled(schedule.average_over, List<Date>())
+  for days in reverse 1..=31 * (schedule.lag + schedule.average_over + 1) {
     date = days_before(reset, days)
     units_back = match schedule.unit {
       :week => days.ceil_div(7)
       :month => 12 * (reset.year - date.year) + reset.month - date.month
     }
 
-    if not 1 <= units_back - schedule.lag <= schedule.average_over { continue }
+    if 1 <= units_back - schedule.lag <= schedule.average_over {
+      groups[schedule.lag + schedule.average_over - units_back].push(date)
+    }
+  }
+
+  groups
+}
+
+fn period_of(days: [Date]) -> Period { Period { first: days[0], last: days[days.size - 1] } }
+
+fn average(contract: Contract, indexes: Indexes, days: [Date]) -> Fraction {
+  var total = fraction(0), count = 0
+  for date in days {
     total = total.plus(level(contract, indexes, date, contract.replacements.size) else continue)
     count += 1
   }
@@ -99,33 +116,73 @@ fn size_of(movement: Movement, price: Int, rounding: Round) -> Int {
   }
 }
 
-// Returns each day's price in ten-thousandths, from the start to the last delivery.
-pub fn daily_prices(contract: Contract, indexes: Indexes) -> Map<Date, Int> {
+// Returns the start, and each reset up to the last delivery.
+fn pricing_days(contract: Contract) -> List<Date> {
+  start = contract.formula.start
+  last = contract.deliveries.map(each => each.date).max() else start
+  [start] + start.through(last).filter(date => is_reset_day(contract, date))
+}
+
+fn path(contract: Contract, indexes: Indexes) -> List<Reset> {
   formula = contract.formula
-  var prices = Map<Date, Int>(), price: Int = formula.opening_price.units
-  var price_per_point = fraction(price).over(average(contract, indexes, formula.start))
-  for date in formula.start.through(
-    contract.deliveries.map(each => each.date).max() else formula.start
-  ) {
-    if is_reset_day(contract, date) {
-      mean = average(contract, indexes, date)
-      var change = price_per_point.times(mean).rounded() - price
-      if change.abs() >= (formula.steps.min_move.map(least => size_of(least, price, :up)) else 0) {
-        if formula.steps.max_rise is some(most) {
-          change = min(change, size_of(most, price, :down))
-        }
+  var resets = List<Reset>(), price: Int = formula.opening_price.units
+  var price_per_point = fraction(0)
+  for date in pricing_days(contract) {
+    days = averaged_days(contract, date).flat_map(group => group)
+    mean = average(contract, indexes, days)
+    if date == formula.start { price_per_point = fraction(price).over(mean) }
 
-        if formula.steps.max_fall is some(most) {
-          change = max(change, -size_of(most, price, :down))
-        }
-
-        price += change
-        if not formula.carry_over { price_per_point = fraction(price).over(mean) }
-      }
+    target = price_per_point.times(mean).rounded()
+    var change = target - price, outcome = Outcome.followed
+    if date == formula.start {
+      outcome = :opening
+    } else if formula.steps.min_move is some(least) and change.abs() < size_of(least, price, :up) {
+      change = 0
+      outcome = :held
+    } else if formula.steps.max_rise is some(most) and change > size_of(most, price, :down) {
+      change = size_of(most, price, :down)
+      outcome = :rise_limited
+    } else if formula.steps.max_fall is some(most) and change < -size_of(most, price, :down) {
+      change = -size_of(most, price, :down)
+      outcome = :fall_limited
     }
 
-    prices[date] = price
+    price += change
+    if not formula.carry_over and outcome != :held { price_per_point = fraction(price).over(mean) }
+    resets.push(Reset {
+      date,
+      averaged: period_of(days),
+      formula_price: PerUnit.units(target),
+      price: PerUnit.units(price),
+      outcome,
+    })
   }
 
-  prices
+  resets
+}
+
+fn correction(delivery: Delivery, resets: [Reset]) -> Correction {
+  price =
+    resets.last_where(reset => reset.date <= delivery.date)?.price else panic("it's too early")
+  corrected = Money.units((price.units * delivery.quantity.units + 50_000) / 100_000)
+  Correction {
+    delivery: delivery.id,
+    date: delivery.date,
+    quantity: delivery.quantity,
+    price,
+    charged: delivery.charged,
+    adjusted_before: delivery.adjustments.sum(),
+    adjustment: corrected - delivery.charged - delivery.adjustments.sum(),
+    corrected,
+  }
+}
+
+pub fn repriced(contract: Contract, indexes: Indexes) -> Repriced {
+  resets = path(contract, indexes)
+  Repriced {
+    contract: contract.id,
+    supplier: contract.supplier,
+    path: resets,
+    corrections: contract.deliveries.map(delivery => correction(delivery, resets)),
+  }
 }

@@ -1,7 +1,7 @@
 import random
 import ./deliveries { Delivery }
 import ./fixtures { day, edition_of }
-import ./model { daily_prices }
+import ./model
 import ./prices { Formula }
 import ./random_books { random_book, random_edition }
 import ./schedule { Schedule }
@@ -54,30 +54,24 @@ test "a total that doesn't fit is refused" {
   expect reprice(book_of([("Mill", most), ("Mill", most)])) fails :note_too_large("Mill")
 }
 
-test "prices, charges and notes match a plain model" (seed: u64) {
+fn Note.signed_cents(self) -> Int {
+  if @kind is :credit { -@amount.units } else { @amount.units }
+}
+
+test "every reset, correction and note matches a plain model" (seed: u64) {
   book = random_book(seed)
   statement = reprice(book)
   var owed = Map<Text, Int>()
   for at, contract in book.contracts {
-    prices = daily_prices(contract, book.indexes)
-    repriced = statement.contracts[at]
-    for reset in repriced.path { expect reset.price.units == prices[reset.date] }
-
-    edit total = owed.get_or_insert(contract.supplier, 0)
-    for line, delivery in contract.deliveries {
-      cents = (prices[delivery.date] * delivery.quantity.units + 50_000) / 100_000
-      expect repriced.corrections[line].corrected.units == cents
-      total += cents - delivery.charged.units - delivery.adjustments.sum().units
-    }
+    expected = model.repriced(contract, book.indexes)
+    expect statement.contracts[at] == expected
+    owed.get_or_insert(contract.supplier, 0) += expected.corrections.sum(
+      each => each.adjustment.units
+    )
   }
 
-  expect owed == Map.of(
-    statement.notes,
-    note => (
-      note.supplier,
-      if note.kind is :credit { -note.amount.units } else { note.amount.units },
-    ),
-  )
+  expect statement.notes.map(note => (note.supplier, note.signed_cents()))
+    == owed.map((supplier, cents) => (supplier, cents))
 }
 
 test "an edition from the day after a contract's cutoff leaves it as it was" (seed: u64) {
