@@ -6,6 +6,7 @@ import ./contracts { Contract, Repriced }
 import ./deliveries { Correction, Delivery }
 import ./editions { Indexes }
 import ./prices { Reset }
+import ./problems { Problem }
 import ./schedule { Period }
 import ./steps { Movement, Outcome }
 
@@ -177,6 +178,64 @@ fn correction(delivery: Delivery, resets: [Reset]) -> Correction {
   }
 }
 
+// Returns every reason to refuse a contract whose dates and amounts are of an ordinary size.
+pub fn problems(contract: Contract, indexes: Indexes) -> List<Problem> {
+  var found = List<Problem>()
+  for delivery in contract.deliveries {
+    if contract.deliveries.count(other => other.id == delivery.id) > 1 {
+      found.push(:repeated_delivery(delivery.id))
+    }
+
+    if delivery.date < contract.formula.start { found.push(:delivered_before_start(delivery.id)) }
+  }
+
+  var last_averaged = Date { year: 0, month: 1, day: 1 }
+  for reset in pricing_days(contract) {
+    period = period_of(averaged_days(contract, reset).flat_map(group => group))
+    if period.last > contract.cutoff { found.push(:open_at_cutoff(reset, period)) }
+    last_averaged = max(last_averaged, period.last)
+  }
+
+  // It makes no sense to look for figures along a broken chain.
+  broken = chain_problems(contract, indexes, last_averaged)
+  found + if broken.is_empty() { missing_figures(contract, indexes) } else { broken }
+}
+
+fn chain_problems(contract: Contract, indexes: Indexes, last_averaged: Date) -> List<Problem> {
+  names = [contract.index] + contract.replacements.map(link => link.index)
+  var found = names.filter(name => not indexes.has(name)).map(name => Problem.unknown_index(name))
+  if not found.is_empty() { return found }
+
+  for at, link in contract.replacements {
+    if contract.replacements[..at].any(earlier => earlier.overlap > link.overlap) {
+      found.push(:overlaps_out_of_order)
+    }
+
+    if link.overlap < last_averaged
+        and names[at..at + 2].any(
+          name => figure(indexes, name, link.overlap, contract.cutoff) is none
+        ) {
+      found.push(:no_overlap(names[at], link.index, link.overlap))
+    }
+  }
+
+  found
+}
+
+fn missing_figures(contract: Contract, indexes: Indexes) -> List<Problem> {
+  var found = List<Problem>()
+  for reset in pricing_days(contract) {
+    for days in averaged_days(contract, reset) {
+      if days.all(date => level(contract, indexes, date, contract.replacements.size) is none) {
+        found.push(:no_figure(reset, period_of(days)))
+      }
+    }
+  }
+
+  found
+}
+
+// The contract mustn't have any problems.
 pub fn repriced(contract: Contract, indexes: Indexes) -> Repriced {
   resets = path(contract, indexes)
   Repriced {

@@ -1,4 +1,5 @@
-// Makes books that can always be priced, with revisions on both sides of each cutoff.
+// Makes books whose cutoffs fall among their indexes' first releases and revisions, or after them.
+// Some contracts lack a figure or have a mistake.
 import random { Rng }
 import time { Date }
 import ./amounts { Level, Money, PerUnit, Points, Units }
@@ -6,81 +7,177 @@ import ./contracts { Contract, Replacement }
 import ./deliveries { Delivery }
 import ./editions { Edition, Indexes }
 import ./fixtures { day }
+import ./model
 import ./prices { Formula }
 import ./repricing { Book }
-import ./schedule { Schedule }
+import ./schedule { Schedule, Unit }
 import ./steps { Movement, Percentage, StepRules }
 
-// Each index has a figure for every seventh day, from day 0.
-const weeks = 80
+pub type Frequency = daily | weekly | monthly
+
+// Every figure is dated within this many days of day 0.
+const history = 560
 
 fn nth_day(n: Int) -> Date {
   day("2027-06-01").plus_days(n) else panic("the date is ordinary")
 }
 
+fn Frequency.has_day(self, n: Int) -> Bool {
+  match self {
+    :daily => n % 7 != 4 and n % 7 != 5  // Those are Saturday and Sunday.
+    :weekly => n % 7 == 0
+    :monthly => nth_day(n).day == 1
+  }
+}
+
+// There are two indexes of each frequency, with names such as "daily 0".
 pub fn random_book(seed: u64) -> Book {
   var rng = random.new(seed), book = Book { indexes: Indexes(), contracts: [] }
-  for index in 0..3 {
-    var editions: List<Edition> = [random_edition(edit rng, nth_day(560), one_in: 1)]
-    for _ in 0..rng.below(5) {
-      published = nth_day(555 + rng.below(15))
-      editions.push(random_edition(edit rng, published, one_in: 4))
+  for frequency in Frequency.all {
+    for number in 0..2 {
+      book.indexes["{frequency.name} {number}"] = random_editions(edit rng, frequency)
     }
-
-    book.indexes["I{index}"] = editions
   }
 
-  for id in 0..4 { book.contracts.push(random_contract(edit rng, "C{id}")) }
+  for id in 0..8 {
+    var contract = random_contract(edit rng, "C{id}", book.indexes)
+    if rng.below(8) == 0 { make_a_mistake(edit rng, edit contract) }
+    book.contracts.push(contract)
+  }
 
   book
 }
 
-pub fn random_edition(edit rng: Rng, published: Date, one_in: Int) -> Edition {
+// Returns a random book without the contracts that the model refuses.
+pub fn good_book(seed: u64) -> Book {
+  var book = random_book(seed)
+  book.contracts.retain(contract => model.problems(contract, book.indexes).is_empty())
+  book
+}
+
+// The figures are first released in batches, or all at the end. Some indexes skip a few of them.
+fn random_editions(edit rng: Rng, frequency: Frequency) -> List<Edition> {
+  batch = [7, 28, history][rng.below(3)]
+  has_gaps = rng.below(3) == 0
+  var editions = List<Edition>()
+  for first in 0..history by batch {
+    var levels = Map<Date, Level>()
+    for n in first..first + batch {
+      if frequency.has_day(n) and not (has_gaps and rng.below(15) == 0) {
+        levels[nth_day(n)] = random_level(edit rng)
+      }
+    }
+
+    if not levels.is_empty() {
+      editions.push(Edition { published: nth_day(first + batch + rng.below(5)), levels })
+    }
+  }
+
+  // Each revision comes out within a day of another edition, so that some of them tie.
+  for _ in 0..rng.below(8) {
+    published = near(edit rng, editions[rng.below(editions.size)].published)
+    editions.push(random_revision(edit rng, frequency, published))
+  }
+
+  rng.shuffle(edit editions)
+  editions
+}
+
+// Returns an edition with about half of the figures that are dated before it.
+pub fn random_revision(edit rng: Rng, frequency: Frequency, published: Date) -> Edition {
   var levels = Map<Date, Level>()
-  for week in 0..weeks {
-    // Levels this small would show any rounding.
-    if rng.below(one_in) == 0 { levels[nth_day(7 * week)] = Points.units(80 + rng.below(40)) }
+  for n in 0..min(history, time.days_between(nth_day(0), published)) {
+    if frequency.has_day(n) and rng.below(2) == 0 { levels[nth_day(n)] = random_level(edit rng) }
   }
 
   Edition { published, levels }
 }
 
-fn random_contract(edit rng: Rng, id: Str) -> Contract {
-  var replacements = List<Replacement>(), week = 15
+// Levels this small would show any rounding.
+fn random_level(edit rng: Rng) -> Level { Points.units(80 + rng.below(40)) }
+
+fn near(edit rng: Rng, date: Date) -> Date {
+  date.plus_days(rng.between(-1, 1)) else panic("the date is ordinary")
+}
+
+fn random_index(edit rng: Rng, frequency: Frequency) -> Text { "{frequency.name} {rng.below(2)}" }
+
+fn random_contract(edit rng: Rng, id: Str, indexes: Indexes) -> Contract {
+  var frequency = Frequency.all[rng.below(3)]
+  index = random_index(edit rng, frequency)
+
+  // A monthly figure can't fill every week, so such an index is seldom averaged by the week.
+  unit: Unit = if rng.below(if frequency is :monthly { 10 } else { 2 }) == 0 {
+    :week
+  } else {
+    :month
+  }
+
+  var replacements = List<Replacement>(), overlap = 105
   for _ in 0..rng.below(3) {
-    week += rng.below(25)
-    replacements.push(Replacement { index: "I{rng.below(3)}", overlap: nth_day(7 * week) })
+    next = if rng.below(3) == 0 { Frequency.all[rng.below(3)] } else { frequency }
+    overlap += max(0, rng.between(-20, 175))
+    while not (frequency.has_day(overlap) and next.has_day(overlap)) { overlap += 1 }
+    replacements.push(Replacement {
+      index: random_index(edit rng, next),
+      overlap: nth_day(overlap),
+    })
+
+    frequency = next
   }
 
   start = 200 + rng.below(90)
-  var deliveries = List<Delivery>()
-  for number in 0..rng.below(6) {
-    deliveries.push(Delivery {
-      id: "D{number}",
-      date: nth_day(start + rng.below(240)),
-      quantity: Units.units(1 + rng.below(100_000)),
-      charged: Money.units(rng.below(20_000)),
-      adjustments: List.filled(rng.below(3), Money.units(rng.below(200) - 100)),
-    })
+  deliveries = List.filled_by(rng.below(6), number => random_delivery(edit rng, "D{number}", start))
+  last = deliveries.map(delivery => delivery.date).max() else nth_day(start)
+  later = indexes[index].map(edition => edition.published).filter(date => date >= last)
+  cutoff = match rng.below(3) {
+    0 => nth_day(history + rng.below(10))
+    1 => near(edit rng, rng.choice(later) else last)
+    else => last.plus_days(rng.between(-20, 40)) else panic("the date is ordinary")
   }
 
   Contract {
     id,
     supplier: "S{rng.below(3)}",
-    index: "I{rng.below(3)}",
+    index,
     replacements,
-    cutoff: nth_day(560 + rng.below(10)),
-    formula: random_formula(edit rng, nth_day(start)),
+    cutoff,
+    formula: random_formula(edit rng, nth_day(start), unit),
     deliveries,
   }
 }
 
-fn random_formula(edit rng: Rng, start: Date) -> Formula {
+fn random_delivery(edit rng: Rng, id: Str, start: Int) -> Delivery {
+  Delivery {
+    id,
+    date: nth_day(start + rng.below(240)),
+    quantity: Units.units(1 + rng.below(100_000)),
+    charged: Money.units(rng.below(20_000)),
+    adjustments: List.filled(rng.below(3), Money.units(rng.below(200) - 100)),
+  }
+}
+
+// Some of these turn out to be harmless.
+fn make_a_mistake(edit rng: Rng, edit contract: Contract) {
+  extra = random_delivery(edit rng, "D{rng.below(9)}", 200)
+  match rng.below(5) {
+    0 => contract.deliveries.push(extra)
+    1 => contract.deliveries.push(Delivery {
+      ..extra,
+      date: near(edit rng, contract.formula.start),
+    })
+    2 => contract.replacements.push(Replacement { index: "misspelled", overlap: nth_day(history) })
+    3 => contract.replacements.reverse()
+    else => for edit link in contract.replacements { link.overlap = near(edit rng, link.overlap) }
+  }
+}
+
+fn random_formula(edit rng: Rng, start: Date, unit: Unit) -> Formula {
   Formula {
     start,
     opening_price: PerUnit.units(100 + rng.below(40_000)),
     schedule: Schedule {
-      unit: if rng.below(2) == 0 { :week } else { :month },
+      unit,
       reset_every: 1 + rng.below(3),
       average_over: 1 + rng.below(3),
       lag: rng.below(3),

@@ -3,7 +3,7 @@ import ./deliveries { Delivery }
 import ./fixtures { day, edition_of }
 import ./model
 import ./prices { Formula }
-import ./random_books { random_book, random_edition }
+import ./random_books { good_book, random_book, random_revision }
 import ./schedule { Schedule }
 
 // Each contract has one delivery, which should have cost 200.
@@ -59,7 +59,7 @@ fn Note.signed_cents(self) -> Int {
 }
 
 test "every reset, correction and note matches a plain model" (seed: u64) {
-  book = random_book(seed)
+  book = good_book(seed)
   statement = reprice(book)
   var owed = Map<Text, Int>()
   for at, contract in book.contracts {
@@ -74,12 +74,72 @@ test "every reset, correction and note matches a plain model" (seed: u64) {
     == owed.map((supplier, cents) => (supplier, cents))
 }
 
+// Returns the case's name, without what it holds.
+fn Problem.kind(self) -> Text {
+  match self {
+    :unknown_index(_) => "unknown_index"
+    :overlaps_out_of_order => "overlaps_out_of_order"
+    :no_overlap(_, _, _) => "no_overlap"
+    :open_at_cutoff(_, _) => "open_at_cutoff"
+    :no_figure(_, _) => "no_figure"
+    :repeated_delivery(_) => "repeated_delivery"
+    :delivered_before_start(_) => "delivered_before_start"
+    :before_year_zero | :price_out_of_range(_) | :charge_too_large(_) => "out_of_range"
+  }
+}
+
+fn Contract.problem(self, indexes: Indexes) -> Problem? {
+  _ = @reprice(indexes) catch problem { return problem }
+  none
+}
+
+test "a contract is refused just when the model finds a problem, and for one that it finds" (
+  seed: u64,
+) {
+  book = random_book(seed)
+  for contract in book.contracts {
+    expected = model.problems(contract, book.indexes)
+    match contract.problem(book.indexes) {
+      some(problem) => expect expected.has(problem)
+      none => expect expected == []
+    }
+  }
+}
+
+test "a book is refused for the first contract that is" (seed: u64) {
+  book = random_book(seed)
+  for contract in book.contracts {
+    problem = contract.problem(book.indexes) else continue
+    expect reprice(book) fails :in_contract(id, reported)
+      and id == contract.id
+      and reported == problem
+    return
+  }
+}
+
+test "random books have every ordinary refusal, and price every frequency of index" {
+  var seen = Map<Text, Int>()
+  for seed in 0..50 {
+    book = random_book(u64(seed))
+    for contract in book.contracts {
+      seen.increment(contract.problem(book.indexes)?.kind() else contract.index.cut(' ').0)
+    }
+  }
+
+  expect seen.keys().sorted() == [
+    "daily", "delivered_before_start", "monthly", "no_figure", "no_overlap", "open_at_cutoff",
+    "overlaps_out_of_order", "repeated_delivery", "unknown_index", "weekly",
+  ]
+  expect seen["daily"] + seen["weekly"] + seen["monthly"] >= 150
+}
+
 test "an edition from the day after a contract's cutoff leaves it as it was" (seed: u64) {
-  var book = random_book(seed), rng = random.new(seed)
+  var book = good_book(seed), rng = random.new(seed)
+  contract = book.contracts.first() else return
   before = reprice(book).contracts[0]
-  late = book.contracts[0].cutoff.plus_days(1) else panic("the date is ordinary")
+  late = contract.cutoff.plus_days(1) else panic("the date is ordinary")
   for name in book.indexes.keys() {
-    book.indexes[name].push(random_edition(edit rng, late, one_in: 2))
+    book.indexes[name].push(random_revision(edit rng, :daily, late))
   }
 
   expect reprice(book).contracts[0] == before
@@ -87,9 +147,9 @@ test "an edition from the day after a contract's cutoff leaves it as it was" (se
 
 test "rescaling each index by its own factor leaves the statement as it was" (
   seed: u64,
-  factors: [u32; 3],
+  factors: [u32; 6],
 ) {
-  var book = random_book(seed)
+  var book = good_book(seed)
   before = reprice(book)
   for at, name in book.indexes.keys() {
     for edit edition in book.indexes[name] {
@@ -110,7 +170,7 @@ fn Book.post_adjustments(edit self) {
 }
 
 test "after each round of revisions is posted, nothing more is owed" (seed: u64) {
-  var book = random_book(seed)
+  var book = good_book(seed)
   book.post_adjustments()
   expect reprice(book).notes.all(note => note.kind is :settled)
 
