@@ -86,6 +86,34 @@ test "an averaging period has to be over by the cutoff, and published" {
   expect cheese("2026-03-31").adjustments() fails :no_figure(_, _)
 }
 
+test "a figure that's first released after the cutoff is missing" {
+  var indexes = Indexes()
+  indexes["old"] = [
+    edition_of("2026-03-05", [("2026-01-01", 100), ("2026-02-01", 100)]),
+    edition_of("2026-04-05", [("2026-03-01", 110)]),
+  ]
+  expect cheese("2026-04-04").adjustments(indexes) fails :no_figure(Date { month: 4, .. }, _)
+  expect cheese("2026-04-05").adjustments(indexes) == [0, 0, 20]
+}
+
+test "a month's average is of just the daily figures that were out by the cutoff" {
+  var indexes = Indexes()
+  indexes["old"] = [
+    edition_of("2026-03-27", [("2026-01-30", 100), ("2026-02-27", 100), ("2026-03-26", 110)]),
+    edition_of("2026-04-03", [("2026-03-31", 130)]),
+  ]
+  expect cheese("2026-04-02").adjustments(indexes) == [0, 0, 20]
+  expect cheese("2026-04-03").adjustments(indexes) == [0, 0, 40]
+}
+
+test "a replacement with no figures yet still has to be listed" {
+  contract = cheese("2026-05-09", [("planned", "2026-03-31")])
+  var indexes = market()
+  expect contract.adjustments(indexes) fails :unknown_index("planned")
+  indexes["planned"] = []
+  expect contract.adjustments(indexes) == [0, 0, 0]
+}
+
 test "with no deliveries, the path is just the opening price" {
   repriced = Contract { ..cheese("2026-05-10"), deliveries: [] }.reprice(market())
   expect repriced.path.map(reset => reset.outcome) == [:opening]

@@ -1,5 +1,6 @@
 import random
 import ./deliveries { Delivery }
+import ./editions { Edition, latest_levels, published_by }
 import ./fixtures { day, edition_of }
 import ./model
 import ./prices { Formula }
@@ -152,12 +153,60 @@ test "rescaling each index by its own factor leaves the statement as it was" (
   var book = good_book(seed)
   before = reprice(book)
   for at, name in book.indexes.keys() {
-    for edit edition in book.indexes[name] {
-      for date in edition.levels.keys() { edition.levels[date] *= Int(factors[at]) + 1 }
-    }
+    for edit edition in book.indexes[name] { edition = rescaled(edition, factors[at]) }
   }
 
   expect reprice(book) == before
+}
+
+// Expects the same prices and corrections from both sets of indexes, or the same refusal.
+fn Contract.expect_alike(self, before: Indexes, after: Indexes) {
+  expect @problem(after) == @problem(before)
+  if @problem(before) is none { expect @reprice(after) == @reprice(before) }
+}
+
+test "adding or removing late editions changes neither a price nor a refusal" (seed: u64) {
+  book = random_book(seed)
+  var rng = random.new(seed)
+  for contract in book.contracts {
+    late = contract.cutoff.plus_days(1) else panic("the date is ordinary")
+    var more = copy book.indexes, fewer = copy book.indexes
+    for name in book.indexes.keys() {
+      more[name].insert(0, random_revision(edit rng, :daily, late))
+      fewer[name].retain(edition => edition.published < late)
+    }
+
+    contract.expect_alike(book.indexes, more)
+    contract.expect_alike(book.indexes, fewer)
+  }
+}
+
+fn rescaled(take edition: Edition, factor: u32) -> Edition {
+  for date in edition.levels.keys() { edition.levels[date] *= Int(factor) + 1 }
+  edition
+}
+
+test "rescaling changes neither a price nor a refusal" (seed: u64, factors: [u32; 6]) {
+  book = random_book(seed)
+  var indexes = Indexes()
+  for at, name in book.indexes.keys() {
+    indexes[name] = book.indexes[name].map(edition => rescaled(edition, factors[at]))
+  }
+
+  for contract in book.contracts { contract.expect_alike(book.indexes, indexes) }
+}
+
+test "nor does an edition that restates every figure on a new base" (seed: u64, factors: [u32; 6]) {
+  book = random_book(seed)
+  for contract in book.contracts {
+    var indexes = copy book.indexes
+    for at, name in book.indexes.keys() {
+      levels = latest_levels(published_by(indexes[name], contract.cutoff))
+      indexes[name].push(rescaled(Edition { published: contract.cutoff, levels }, factors[at]))
+    }
+
+    contract.expect_alike(book.indexes, indexes)
+  }
 }
 
 fn Book.post_adjustments(edit self) {
