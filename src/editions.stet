@@ -21,6 +21,7 @@ pub fn latest_levels(editions: [Edition]) -> Map<Date, Level> {
   }
 
   claim every date, level in result { is_latest(editions, date, level) }
+  claim every date: Date { (result.get(date)?.units else 0) == figure(editions, date) }
 
   in_order = editions.sorted_by(edition => edition.published)
   var levels = Map<Date, Level>()
@@ -30,6 +31,10 @@ pub fn latest_levels(editions: [Edition]) -> Map<Date, Level> {
     }
 
     invariant every date, level in levels { is_latest(in_order[..at], date, level) }
+
+    invariant every date: Date {
+      (levels.get(date)?.units else 0) == figure(in_order[..at], date)
+    }
 
     revise(edit levels, edition)
   }
@@ -51,5 +56,37 @@ pub spec fn is_latest(editions: [Edition], date: Date, level: Level) -> Bool {
     edition.levels.get(date) == level and every other in editions {
       if other.levels.has(date) { other.published <= edition.published }
     }
+  }
+}
+
+// The level that counts for a date, in millionths, or 0 if no edition lists that date.
+pub spec fn figure(editions: [Edition], date: Date) -> Int {
+  claim result >= 0
+  claim (result > 0) == any edition in editions { edition.levels.has(date) }
+
+  at = source(editions, date)
+  if at < 0 { 0 } else { editions[at].level_on(date) }
+}
+
+pub spec fn Edition.level_on(self, date: Date) -> Int { @levels.get(date)?.units else 0 }
+
+// The position of the latest edition that lists a date, or -1. In a tie, it's the last of them.
+spec fn source(editions: [Edition], date: Date) -> Int {
+  claim -1 <= result < editions.size
+  claim if result >= 0 { editions[result].levels.has(date) }
+  claim every at, edition in editions {
+    if edition.levels.has(date) {
+      result >= 0
+        and edition.published <= editions[result].published
+        and (edition.published < editions[result].published or at <= result)
+    }
+  }
+
+  last = editions.last() else return -1
+  before = source(editions[..editions.size - 1], date)
+  if last.levels.has(date) and (before < 0 or editions[before].published <= last.published) {
+    editions.size - 1
+  } else {
+    before
   }
 }
