@@ -33,6 +33,7 @@ const parts_of_a_cent = 100_000
 
 pub fn Delivery.correction(self, path: [Reset]) -> Correction {
   claim if succeeds { @is_corrected_by(result, path) }
+  claim if fails problem { @is_refused_for(path, problem) }
 
   // Nobody pays for a correction twice.
   claim if succeeds and @paid() == result.corrected.units { result.adjustment == 0 }
@@ -95,3 +96,22 @@ pub spec fn is_in_force(path: [Reset], date: Date, price: Price) -> Bool {
       and (at + 1 == path.size or date < path[at + 1].date)
   }
 }
+
+// Whether `problem` really does stop the delivery from being corrected.
+pub spec fn Delivery.is_refused_for(self, path: [Reset], problem: Problem) -> Bool {
+  match problem {
+    :delivered_before_start(id) => id == @id and (path.is_empty() or @date < path[0].date)
+    :charge_too_large(id) => id == @id and any reset in path {
+      is_in_force(path, @date, reset.price) and @is_too_large_at(reset.price)
+    }
+    else => false
+  }
+}
+
+// Whether the corrected charge, the earlier adjustments or the new one would overflow 64 bits.
+pub spec fn Delivery.is_too_large_at(self, price: Price) -> Bool {
+  cents = (price.units * @quantity.units + 50_000) / 100_000
+  not (fits(cents) and fits(@paid() - @charged.units) and fits(cents - @paid()))
+}
+
+spec fn fits(cents: Int) -> Bool { -(1 << 63) <= cents < 1 << 63 }

@@ -35,12 +35,15 @@ pub fn Formula.path(self, series: Series, fixings: [Fixing]) -> List<Reset> {
   }
 
   claim if succeeds { @keeps_limits(result) }
+  claim if succeeds { @has_figures(series, fixings) }
+  claim if fails problem { @is_refused_for(series, fixings, problem) }
 
   var path = List<Reset>(), anchor = 0
   for at, fixing in fixings {
     invariant path.size == at and anchor == @anchor(path, at)
     invariant @is_path(series, fixings, path)
     invariant @keeps_limits(path)
+    invariant @has_figures(series, fixings[..at])
 
     // Averaging just the part that was published would pass a guess off as the contract's price.
     periods = @schedule.averaged_periods(fixing.date) else fail Problem.before_year_zero
@@ -75,6 +78,9 @@ fn Formula.opening(self, fixing: Fixing) -> Reset {
 fn Formula.reset(self, series: Series, fixing: Fixing, anchor: Reset, last: Reset) -> Reset {
   claim if succeeds { @is_reset(series, fixing, anchor, last, result) }
   claim if succeeds { @steps.allows(last.price.units, result.price.units) }
+  claim if fails problem {
+    problem == :price_out_of_range(fixing.date) and is_out_of_range(series, fixing, anchor)
+  }
 
   averaged = fixing.averaged
   moved = in_proportion(
@@ -135,4 +141,51 @@ pub spec fn Formula.is_reset(
     )
     and reset.price == step.price
     and reset.outcome == step.outcome
+}
+
+// Whether there's a figure for each week or month that these fixings average.
+pub spec fn Formula.has_figures(self, series: Series, fixings: [Fixing]) -> Bool {
+  every fixing in fixings {
+    every period: Period {
+      if @schedule.needs_figure(fixing.date, period) { series.count(period) > 0 }
+    }
+  }
+}
+
+// Whether `problem` really does stop the formula from giving a path.
+pub spec fn Formula.is_refused_for(
+  self,
+  series: Series,
+  fixings: [Fixing],
+  problem: Problem,
+) -> Bool {
+  match problem {
+    :before_year_zero => any fixing in fixings { @schedule.reaches_before_year_zero(fixing.date) }
+    :no_figure(reset, period) => (any fixing in fixings { fixing.date == reset })
+      and @schedule.needs_figure(reset, period)
+      and series.count(period) == 0
+    :price_out_of_range(reset) => any earlier: List<Reset> {
+      @leads_out_of_range(series, fixings, earlier) and fixings[earlier.size].date == reset
+    }
+    else => false
+  }
+}
+
+// Whether the path begins with `earlier`, and the next formula price is out of range.
+pub spec fn Formula.leads_out_of_range(
+  self,
+  series: Series,
+  fixings: [Fixing],
+  earlier: [Reset],
+) -> Bool {
+  0 < earlier.size < fixings.size
+    and @is_path(series, fixings, earlier)
+    and is_out_of_range(series, fixings[earlier.size], earlier[@anchor(earlier, earlier.size)])
+}
+
+// Whether a formula price would round to 0, or to 2^63 or more.
+pub spec fn is_out_of_range(series: Series, fixing: Fixing, anchor: Reset) -> Bool {
+  dividend = anchor.price.units * series.total(fixing.averaged) * series.count(anchor.averaged)
+  divisor = series.total(anchor.averaged) * series.count(fixing.averaged)
+  not divisor <= 2 * dividend < ((1 << 64) - 1) * divisor
 }

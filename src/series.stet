@@ -101,6 +101,10 @@ pub fn in_proportion(amount: Int, from: Average, to: Average) -> Int? {
     )
   }
 
+  claim if result is none and amount > 0 {
+    2 * amount * to.total.value() * from.count >= ((1 << 64) - 1) * from.total.value() * to.count
+  }
+
   dividend = to.total.mul_int(amount).mul_int(from.count)
   divisor = from.total.mul_int(to.count)
   quotient = dividend.div_rounded(divisor, :half_up) else panic("an average is above 0")
