@@ -1,10 +1,13 @@
 // Reprices one contract, from what had been published by its cutoff.
+part contract_specs
+
 import time { Date }
 import ./deliveries { Correction, Delivery }
-import ./editions { Edition, Indexes, latest_levels, published_by }
+import ./editions { Edition, Indexes, figure, latest_levels, published_by }
 import ./prices { Formula, Reset }
 import ./problems { Problem }
 import ./repeats { first_repeat }
+import ./schedule { Fixing }
 import ./series { Series }
 
 // An index that takes over on the day after `overlap`, a date for which both have a figure.
@@ -32,6 +35,7 @@ pub data Repriced {
 
 pub fn Contract.reprice(self, indexes: Indexes) -> Repriced {
   claim if succeeds { @is_repriced_by(result) }
+  claim if succeeds { @is_path(@known(indexes), result.path) }
   claim if succeeds {
     @timely_editions(indexes) returns _ and result == @reprice_from(@timely_editions(indexes))
   }
@@ -45,6 +49,7 @@ pub fn Contract.reprice(self, indexes: Indexes) -> Repriced {
 }
 
 fn Contract.timely_editions(self, indexes: Indexes) -> List<List<Edition>> {
+  claim identical(result, @known(indexes))
   claim result.size == @index_names().size
   claim every at, name in @index_names() {
     indexes.has(name)
@@ -59,6 +64,7 @@ fn Contract.index_names(self) -> List<Text> { [@index] + @replacements.map(each 
 // `editions` has those of the contract's index, and then those of each replacement.
 fn Contract.reprice_from(self, editions: [List<Edition>]) -> Repriced {
   claim if succeeds { @is_repriced_by(result) }
+  claim if succeeds { @is_path(editions, result.path) }
 
   if first_repeat(@deliveries, delivery => delivery.id) is some(id) {
     fail Problem.repeated_delivery(id)
@@ -72,15 +78,27 @@ fn Contract.reprice_from(self, editions: [List<Edition>]) -> Repriced {
 
   series = @linked_series(editions, fixings[fixings.size - 1].averaged.last)
   path = @formula.path(series, fixings)
+  prove through == @last_day()
+  prove @is_path_on(editions, fixings, series, path)
   corrections = @deliveries.map(delivery => delivery.correction(path))
   Repriced { contract: @id, supplier: @supplier, path, corrections }
 }
 
 fn Contract.linked_series(self, editions: [List<Edition>], through: Date) -> Series {
+  claim if succeeds { @is_linked(editions, @links_for(through), result) }
+
   if not @replacements.map(each => each.overlap).is_sorted() { fail Problem.overlaps_out_of_order }
 
   var series = Series.of(latest_levels(editions[0]))
   for at, replacement in @replacements {
+    invariant @is_linked(editions, at, series)
+    invariant every earlier in @replacements[..at] { earlier.overlap < through }
+    invariant every date: Date {
+      if at == 0 or date >= @replacements[at - 1].overlap {
+        (series.at(date) > 0) == (figure_at(editions, at, date) > 0)
+      }
+    }
+
     // A replacement can be agreed before it has any figures.
     if replacement.overlap >= through { break }
 

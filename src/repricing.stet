@@ -38,6 +38,7 @@ pub fn reprice(book: Book) -> Statement fails Refusal {
   claim if succeeds {
     result.contracts.size == book.contracts.size and every at, contract in book.contracts {
       contract.is_repriced_by(result.contracts[at])
+        and contract.is_path(contract.known(book.indexes), result.contracts[at].path)
         and every earlier in 0..at { book.contracts[earlier].id != contract.id }
     }
   }

@@ -1,0 +1,110 @@
+// Says what a contract's prices have to be, for its claims. None of this code runs.
+//
+// A contract's indexes are numbered by link: 0 is the one that it starts on, and 1 is its first
+// replacement. `editions` has a list for each link.
+part of contracts
+
+pub spec fn Contract.index_at(self, link: Int) -> Str {
+  if 1 <= link <= @replacements.size { @replacements[link - 1].index } else { @index }
+}
+
+// The editions that count.
+pub spec fn Contract.known(self, indexes: Indexes) -> [List<Edition>] {
+  range_list(0, @replacements.size + 1).map(link => {
+    (indexes.get(@index_at(link)) else []).filter(edition => edition.published <= @cutoff)
+  })
+}
+
+// Whether `path` is the formula's whole path, on the figures in `editions`.
+pub spec fn Contract.is_path(self, editions: [List<Edition>], path: [Reset]) -> Bool {
+  any fixings: List<Fixing> {
+    any series: Series { @is_path_on(editions, fixings, series, path) }
+  }
+}
+
+pub spec fn Contract.is_path_on(
+  self,
+  editions: [List<Edition>],
+  fixings: [Fixing],
+  series: Series,
+  path: [Reset],
+) -> Bool {
+  @are_fixings(fixings)
+    and (every fixing in fixings { fixing.averaged.last <= @cutoff })
+    and @is_linked(editions, @links_for(last_averaged(fixings)), series)
+    and @formula.has_figures(series, fixings)
+    and path.size == fixings.size
+    and @formula.is_path(series, fixings, path)
+}
+
+// Whether these are the schedule's fixings, from the start to the last delivery.
+pub spec fn Contract.are_fixings(self, fixings: [Fixing]) -> Bool {
+  @formula.schedule.are_fixings(@formula.start, @last_day(), fixings)
+}
+
+pub spec fn Contract.last_day(self) -> Date {
+  claim every delivery in @deliveries { delivery.date <= result }
+  claim if @deliveries.is_empty() {
+    result == @formula.start
+  } else {
+    any delivery in @deliveries { delivery.date == result }
+  }
+
+  @deliveries.map(delivery => delivery.date).max() else @formula.start
+}
+
+pub spec fn last_averaged(fixings: [Fixing]) -> Date {
+  require fixings.size > 0
+
+  fixings[fixings.size - 1].averaged.last
+}
+
+// How many of the replacements have taken over by this date.
+pub spec fn Contract.links_for(self, date: Date) -> Int {
+  claim 0 <= result <= @replacements.size
+
+  @replacements.find_where(replacement => replacement.overlap >= date) else @replacements.size
+}
+
+pub spec fn Contract.has_overlaps_in_order(self) -> Bool {
+  every at in 1..@replacements.size { @replacements[at - 1].overlap <= @replacements[at].overlap }
+}
+
+// Whether `series` is the contract's index, continued by its first `links` replacements.
+pub spec fn Contract.is_linked(
+  self,
+  editions: [List<Edition>],
+  links: Int,
+  series: Series,
+) -> Bool {
+  @has_overlaps_in_order()
+    and (every link in 1..=links { @has_overlap(editions, link) })
+    and every date: Date { series.at(date) == @level(editions, links, date) }
+}
+
+// Whether a replacement and the index before it both have a figure for their overlap.
+pub spec fn Contract.has_overlap(self, editions: [List<Edition>], link: Int) -> Bool {
+  1 <= link <= @replacements.size
+    and figure_at(editions, link - 1, @replacements[link - 1].overlap) > 0
+    and figure_at(editions, link, @replacements[link - 1].overlap) > 0
+}
+
+// The level on a date, or 0 if there's none. Each link puts both of its sides on one scale, on
+// which they agree at the overlap.
+pub spec fn Contract.level(self, editions: [List<Edition>], links: Int, date: Date) -> Int {
+  claim result >= 0
+
+  if not 1 <= links <= @replacements.size { return figure_at(editions, 0, date) }
+  overlap = @replacements[links - 1].overlap
+  if date <= overlap {
+    @level(editions, links - 1, date) * figure_at(editions, links, overlap)
+  } else {
+    figure_at(editions, links, date) * @level(editions, links - 1, overlap)
+  }
+}
+
+pub spec fn figure_at(editions: [List<Edition>], link: Int, date: Date) -> Int {
+  claim result >= 0
+
+  if 0 <= link < editions.size { figure(editions[link], date) } else { 0 }
+}
