@@ -1,4 +1,4 @@
-// Says what a contract's prices have to be, for its claims. None of this code runs.
+// Says what a contract's prices have to be, and when it may be refused. None of this code runs.
 //
 // A contract's indexes are numbered by link: 0 is the one that it starts on, and 1 is its first
 // replacement. `editions` has a list for each link.
@@ -6,6 +6,10 @@ part of contracts
 
 pub spec fn Contract.index_at(self, link: Int) -> Str {
   if 1 <= link <= @replacements.size { @replacements[link - 1].index } else { @index }
+}
+
+pub spec fn Contract.has_indexes(self, indexes: Indexes) -> Bool {
+  every link in 0..=@replacements.size { indexes.has(@index_at(link)) }
 }
 
 // The editions that count.
@@ -29,12 +33,76 @@ pub spec fn Contract.is_path_on(
   series: Series,
   path: [Reset],
 ) -> Bool {
-  @are_fixings(fixings)
+  @is_basis(editions, fixings, series)
     and (every fixing in fixings { fixing.averaged.last <= @cutoff })
-    and @is_linked(editions, @links_for(last_averaged(fixings)), series)
     and @formula.has_figures(series, fixings)
     and path.size == fixings.size
     and @formula.is_path(series, fixings, path)
+}
+
+// Whether `problem` really is something that's wrong with the contract or its indexes.
+pub spec fn Contract.is_refused_for(self, indexes: Indexes, problem: Problem) -> Bool {
+  if problem is :unknown_index(name) {
+    not indexes.has(name) and any link in 0..=@replacements.size { @index_at(link) == name }
+  } else {
+    @has_problem(@known(indexes), problem)
+  }
+}
+
+pub spec fn Contract.has_problem(self, editions: [List<Edition>], problem: Problem) -> Bool {
+  match problem {
+    :unknown_index(_) => false
+    :overlaps_out_of_order => not @has_overlaps_in_order()
+    :before_year_zero => @formula.schedule.reaches_before_year_zero(@formula.start)
+    :repeated_delivery(id) => any at, delivery in @deliveries {
+      delivery.id == id and any earlier in 0..at { @deliveries[earlier].id == id }
+    }
+    :delivered_before_start(id) => any delivery in @deliveries {
+      delivery.id == id and delivery.date < @formula.start
+    }
+    :open_at_cutoff(reset, period) => any fixings: List<Fixing> {
+      @are_fixings(fixings)
+        and fixings.has(Fixing { date: reset, averaged: period })
+        and period.last > @cutoff
+    }
+    :no_overlap(_, _, _) => any fixings: List<Fixing> {
+      @are_fixings(fixings) and @lacks_overlap(editions, last_averaged(fixings), problem)
+    }
+    :no_figure(_, _) | :price_out_of_range(_) => any fixings: List<Fixing> {
+      any series: Series {
+        @is_basis(editions, fixings, series) and @formula.is_refused_for(series, fixings, problem)
+      }
+    }
+    :charge_too_large(_) => any path: List<Reset> {
+      @is_path(editions, path)
+        and any delivery in @deliveries { delivery.is_refused_for(path, problem) }
+    }
+  }
+}
+
+// Whether `problem` names a link that's needed by `through`, and that lacks a figure.
+pub spec fn Contract.lacks_overlap(
+  self,
+  editions: [List<Edition>],
+  through: Date,
+  problem: Problem,
+) -> Bool {
+  problem is :no_overlap(from, to, overlap) and any link in 1..=@links_for(through) {
+    from == @index_at(link - 1)
+      and to == @index_at(link)
+      and overlap == @replacements[link - 1].overlap
+      and not @has_overlap(editions, link)
+  }
+}
+
+// Whether these are the days and the levels that the formula has to be given.
+pub spec fn Contract.is_basis(
+  self,
+  editions: [List<Edition>],
+  fixings: [Fixing],
+  series: Series,
+) -> Bool {
+  @are_fixings(fixings) and @is_linked(editions, @links_for(last_averaged(fixings)), series)
 }
 
 // Whether these are the schedule's fixings, from the start to the last delivery.

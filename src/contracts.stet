@@ -35,7 +35,11 @@ pub data Repriced {
 
 pub fn Contract.reprice(self, indexes: Indexes) -> Repriced {
   claim if succeeds { @is_repriced_by(result) }
-  claim if succeeds { @is_path(@known(indexes), result.path) }
+  claim if succeeds {
+    @has_indexes(indexes) and @is_path(@known(indexes), result.path)
+  }
+
+  claim if fails problem { @is_refused_for(indexes, problem) }
   claim if succeeds {
     @timely_editions(indexes) returns _ and result == @reprice_from(@timely_editions(indexes))
   }
@@ -65,6 +69,7 @@ fn Contract.index_names(self) -> List<Text> { [@index] + @replacements.map(each 
 fn Contract.reprice_from(self, editions: [List<Edition>]) -> Repriced {
   claim if succeeds { @is_repriced_by(result) }
   claim if succeeds { @is_path(editions, result.path) }
+  claim if fails problem { @has_problem(editions, problem) }
 
   if first_repeat(@deliveries, delivery => delivery.id) is some(id) {
     fail Problem.repeated_delivery(id)
@@ -86,6 +91,13 @@ fn Contract.reprice_from(self, editions: [List<Edition>]) -> Repriced {
 
 fn Contract.linked_series(self, editions: [List<Edition>], through: Date) -> Series {
   claim if succeeds { @is_linked(editions, @links_for(through), result) }
+  claim if fails problem {
+    if @has_overlaps_in_order() {
+      @lacks_overlap(editions, through, problem)
+    } else {
+      problem is :overlaps_out_of_order
+    }
+  }
 
   if not @replacements.map(each => each.overlap).is_sorted() { fail Problem.overlaps_out_of_order }
 

@@ -35,19 +35,13 @@ pub Refusal is Shown {
 
 // One bad contract refuses the whole book, since a supplier's total would be wrong without it.
 pub fn reprice(book: Book) -> Statement fails Refusal {
-  claim if succeeds {
-    result.contracts.size == book.contracts.size and every at, contract in book.contracts {
-      contract.is_repriced_by(result.contracts[at])
-        and contract.is_path(contract.known(book.indexes), result.contracts[at].path)
-        and every earlier in 0..at { book.contracts[earlier].id != contract.id }
-    }
-  }
-
+  claim if succeeds { book.is_repriced_by(result.contracts) }
   claim if succeeds {
     every at, contract in book.contracts { result.contracts[at] == contract.reprice(book.indexes) }
   }
 
   claim if succeeds { settles(result.notes, result.contracts) }
+  claim if fails refusal { book.is_refused_for(refusal) }
 
   if first_repeat(book.contracts, contract => contract.id) is some(id) {
     fail :repeated_contract(id)
@@ -68,6 +62,9 @@ pub fn reprice(book: Book) -> Statement fails Refusal {
 
 fn notes_for(contracts: [Repriced]) -> List<Note> fails Refusal {
   claim if succeeds { settles(result, contracts) }
+  claim if fails refusal {
+    refusal is :note_too_large(supplier) and is_too_large(owed_to(supplier, contracts))
+  }
 
   var totals = Map<Text, i128>()
   for at, contract in contracts {
@@ -85,16 +82,46 @@ fn notes_for(contracts: [Repriced]) -> List<Note> fails Refusal {
     )
   }
 
+  prove every total in totals.entry_list() { total.value == owed_to(total.key, contracts) }
   totals.entry_list().map(total => note_for(total.key, total.value))
 }
 
 fn note_for(supplier: Str, cents: i128) -> Note fails Refusal {
   claim if succeeds { result.supplier == supplier and result.is_for(cents) }
+  claim if fails refusal {
+    refusal is :note_too_large(name) and name == supplier and is_too_large(cents)
+  }
 
   amount = Int.of(max(cents, -cents)) else fail :note_too_large(supplier)
   kind: NoteKind = if cents > 0 { :debit } else if cents < 0 { :credit } else { :settled }
   Note { supplier, kind, amount: Money.units(amount) }
 }
+
+// Whether `refusal` names something that really is wrong with the book.
+pub spec fn Book.is_refused_for(self, refusal: Refusal) -> Bool {
+  match refusal {
+    :repeated_contract(id) => any at, contract in @contracts {
+      contract.id == id and any earlier in 0..at { @contracts[earlier].id == id }
+    }
+    :in_contract(id, problem) => any contract in @contracts {
+      contract.id == id and contract.is_refused_for(@indexes, problem)
+    }
+    :note_too_large(supplier) => any contracts: List<Repriced> {
+      @is_repriced_by(contracts) and is_too_large(owed_to(supplier, contracts))
+    }
+  }
+}
+
+pub spec fn Book.is_repriced_by(self, contracts: [Repriced]) -> Bool {
+  contracts.size == @contracts.size and every at, contract in @contracts {
+    contract.is_repriced_by(contracts[at])
+      and contract.has_indexes(@indexes)
+      and contract.is_path(contract.known(@indexes), contracts[at].path)
+      and every earlier in 0..at { @contracts[earlier].id != contract.id }
+  }
+}
+
+spec fn is_too_large(cents: Int) -> Bool { max(cents, -cents) >= 1 << 63 }
 
 // Whether each supplier has just one note, which is for the adjustments to its own deliveries, and
 // nobody else has any.
