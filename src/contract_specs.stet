@@ -12,6 +12,11 @@ pub spec fn Contract.has_indexes(self, indexes: Indexes) -> Bool {
   every link in 0..=@replacements.size { indexes.has(@index_at(link)) }
 }
 
+// Whether each of the contract's indexes is listed in both, or in neither.
+pub spec fn Contract.finds_same_indexes(self, before: Indexes, after: Indexes) -> Bool {
+  every link in 0..=@replacements.size { before.has(@index_at(link)) == after.has(@index_at(link)) }
+}
+
 // The editions that count.
 pub spec fn Contract.known(self, indexes: Indexes) -> [List<Edition>] {
   range_list(0, @replacements.size + 1).map(link => {

@@ -44,6 +44,17 @@ pub fn Contract.reprice(self, indexes: Indexes) -> Repriced {
     @timely_editions(indexes) returns _ and result == @reprice_from(@timely_editions(indexes))
   }
 
+  claim if fails problem {
+    if @has_indexes(indexes) {
+      @timely_editions(indexes) returns _
+        and @reprice_from(@timely_editions(indexes)) fails other
+        and other == problem
+    } else {
+      problem is :unknown_index(name)
+        and @index_names().first_where(each => not indexes.has(each)) == name
+    }
+  }
+
   for name in @index_names() {
     if not indexes.has(name) { fail Problem.unknown_index(name) }
   }
@@ -138,18 +149,4 @@ pub spec fn Contract.is_repriced_by(self, repriced: Repriced) -> Bool {
       delivery.is_corrected_by(repriced.corrections[at], repriced.path)
         and every earlier in 0..at { @deliveries[earlier].id != delivery.id }
     }
-}
-
-// Adding, changing or removing editions that were published after the cutoff changes nothing.
-pub proof fn late_editions_reopen_nothing(contract: Contract, before: Indexes, after: Indexes) {
-  require every name: Text {
-    if before.has(name) and after.has(name) {
-      identical(
-        before[name].filter(edition => edition.published <= contract.cutoff),
-        after[name].filter(edition => edition.published <= contract.cutoff),
-      )
-    }
-  }
-
-  claim if contract.reprice(before) returns a and contract.reprice(after) returns b { a == b }
 }

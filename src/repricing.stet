@@ -2,6 +2,7 @@
 import json { Json }
 import ./amounts { Charge, Money }
 import ./contracts { Contract, Repriced }
+import ./cutoffs  // This has only proofs.
 import ./editions { Indexes }
 import ./problems { Problem }
 import ./repeats { first_repeat }
