@@ -66,7 +66,7 @@ proof fn products_scale(a: Rescaling, a_date: Date, b: Rescaling, b_date: Date) 
   claim is_product_rescaled(a, a_date, b, b_date)
 }
 
-proof fn same_prefix(
+pub proof fn same_prefix(
   scale: Rescaling,
   formula: Formula,
   fixings: [Fixing],

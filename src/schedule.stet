@@ -194,3 +194,14 @@ pub proof fn fixings_are_in_order(
     }
   }
 }
+
+pub proof fn fixings_are_unique(
+  schedule: Schedule,
+  start: Date,
+  through: Date,
+  a: [Fixing],
+  b: [Fixing],
+) {
+  require schedule.are_fixings(start, through, a), schedule.are_fixings(start, through, b)
+  claim a == b
+}
