@@ -55,14 +55,14 @@ pub proof fn rebasing_keeps_the_path(change: Rebasing, a: [Reset], b: [Reset]) {
   } by {
     bases_are_rescaled(change, a_fixings, a_series, b_fixings, b_series)
     prove every factor: Factor {
-      if rescaling(a_series, b_series, factor).holds() { a == b }
+      if by_factor(a_series, b_series, factor).holds() { a == b }
     } by {
-      same_prefix(rescaling(a_series, b_series, factor), contract.formula, a_fixings, a, b, a.size)
+      same_prefix(by_factor(a_series, b_series, factor), contract.formula, a_fixings, a, b, a.size)
     }
   }
 }
 
-pub spec fn rescaling(before: Series, after: Series, factor: Factor) -> Rescaling {
+pub spec fn by_factor(before: Series, after: Series, factor: Factor) -> Rescaling {
   Rescaling { before, after, times: factor.times, over: factor.over }
 }
 
@@ -78,7 +78,7 @@ pub proof fn bases_are_rescaled(
   require change.contract.is_basis(change.before, a_fixings, a)
   require change.contract.is_basis(change.after, b_fixings, b)
   claim a_fixings == b_fixings
-  claim any factor: Factor { rescaling(a, b, factor).holds() }
+  claim any factor: Factor { by_factor(a, b, factor).holds() }
 
   spec formula = change.contract.formula
   fixings_are_unique(
@@ -91,7 +91,7 @@ pub proof fn bases_are_rescaled(
   spec links = change.contract.links_for(last_averaged(a_fixings))
   levels_are_rescaled(change, links)
   prove every factor: Factor {
-    if change.scales_levels(links, factor) { rescaling(a, b, factor).holds() }
+    if change.scales_levels(links, factor) { by_factor(a, b, factor).holds() }
   }
 }
 

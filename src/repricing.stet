@@ -5,7 +5,7 @@ import ./contracts { Contract, Repriced }
 import ./cutoffs  // This has only proofs.
 import ./editions { Indexes }
 import ./problems { Problem }
-import ./rebasing  // This has only proofs.
+import ./refusals  // This has only proofs.
 import ./repeats { first_repeat }
 import ./rescaling  // This has only proofs.
 

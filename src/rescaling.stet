@@ -114,7 +114,7 @@ proof fn same_reset(
   )
 }
 
-proof fn sums_scale(scale: Rescaling, days: [Int]) {
+pub proof fn sums_scale(scale: Rescaling, days: [Int]) {
   require scale.holds()
   claim days.sum(day => scale.after.on_day(day)) * scale.over
     == days.sum(day => scale.before.on_day(day)) * scale.times

@@ -1,0 +1,176 @@
+// Proves that a contract that can be priced has no problem, even once its indexes are rescaled. So
+// a contract is refused just when it has one. None of this code runs.
+import big { is_rounded_quotient }
+import ./contracts { Repriced, last_averaged }
+import ./deliveries { Correction, Delivery }
+import ./prices { Formula, Reset, is_out_of_range }
+import ./problems { Problem }
+import ./rebasing { Factor, Rebasing, bases_are_rescaled, by_factor, rebasing_keeps_the_path }
+import ./rescaling { Rescaling, same_prefix, sums_scale }
+import ./schedule { Fixing, fixings_are_in_order, fixings_are_unique }
+import ./series { Series, days_of }
+
+pub proof fn rebasing_brings_no_problem(change: Rebasing, repriced: Repriced, problem: Problem) {
+  require change.holds()
+  require change.contract.is_repriced_by(repriced),
+    change.contract.is_path(change.before, repriced.path)
+  claim not change.contract.has_problem(change.after, problem)
+
+  prove every fixings: List<Fixing>, series: Series {
+    if change.contract.is_path_on(change.before, fixings, series, repriced.path) {
+      not change.contract.has_problem(change.after, problem)
+    }
+  } by {
+    rule_out(change, fixings, series, repriced, problem)
+  }
+}
+
+proof fn rule_out(
+  change: Rebasing,
+  fixings: [Fixing],
+  series: Series,
+  repriced: Repriced,
+  problem: Problem,
+) {
+  require change.holds(), change.contract.is_repriced_by(repriced)
+  require change.contract.is_path_on(change.before, fixings, series, repriced.path)
+  claim not change.contract.has_problem(change.after, problem)
+
+  spec contract = change.contract
+  spec formula = contract.formula
+  spec path = repriced.path
+  fixings_are_in_order(formula.schedule, formula.start, contract.last_day(), fixings)
+  prove every other: List<Fixing> {
+    if contract.are_fixings(other) { other == fixings }
+  } by {
+    fixings_are_unique(formula.schedule, formula.start, contract.last_day(), other, fixings)
+  }
+
+  prove every at, reset in path { reset.date == fixings[at].date }
+  match problem {
+    :no_overlap(_, _, _) => {
+      prove every link in 1..=contract.replacements.size {
+        if contract.has_overlap(change.before, link) { contract.has_overlap(change.after, link) }
+      }
+    }
+    :no_figure(_, _) | :price_out_of_range(_) => {
+      prove every other: List<Fixing>, rebased: Series {
+        if contract.is_basis(change.after, other, rebased) {
+          not formula.is_refused_for(rebased, other, problem)
+        }
+      } by {
+        bases_are_rescaled(change, fixings, series, other, rebased)
+        prove every factor: Factor {
+          if by_factor(series, rebased, factor).holds() {
+            not formula.is_refused_for(rebased, fixings, problem)
+          }
+        } by {
+          formula_has_no_problem(
+            by_factor(series, rebased, factor),
+            formula,
+            fixings,
+            path,
+            problem,
+          )
+        }
+      }
+    }
+    :charge_too_large(_) => {
+      prove every other: List<Reset> {
+        if contract.is_path(change.after, other) { other == path }
+      } by {
+        rebasing_keeps_the_path(change, path, other)
+      }
+
+      prove every at, delivery in contract.deliveries {
+        not delivery.is_refused_for(path, problem)
+      } by {
+        delivery_has_no_problem(delivery, path, repriced.corrections[at], problem)
+      }
+    }
+    else => {}
+  }
+}
+
+proof fn formula_has_no_problem(
+  scale: Rescaling,
+  formula: Formula,
+  fixings: [Fixing],
+  path: [Reset],
+  problem: Problem,
+) {
+  require scale.holds(), problem is not :before_year_zero
+  require path.size == fixings.size, formula.is_path(scale.before, fixings, path)
+  require formula.has_figures(scale.before, fixings)
+  claim not formula.is_refused_for(scale.after, fixings, problem)
+
+  if problem is :no_figure(_, period) { sums_scale(scale, days_of(period)) }
+  prove every earlier: List<Reset> {
+    if formula.is_path(scale.after, fixings, earlier) and 0 < earlier.size < fixings.size {
+      not formula.leads_out_of_range(scale.after, fixings, earlier)
+    }
+  } by {
+    spec at = earlier.size
+    same_prefix(scale, formula, fixings, path, earlier, at)
+    stays_in_range(
+      scale,
+      formula,
+      fixings[at],
+      path[formula.anchor(path, at)],
+      path[at - 1],
+      path[at],
+    )
+  }
+}
+
+proof fn stays_in_range(
+  scale: Rescaling,
+  formula: Formula,
+  fixing: Fixing,
+  anchor: Reset,
+  last: Reset,
+  reset: Reset,
+) {
+  require scale.holds(), formula.is_reset(scale.before, fixing, anchor, last, reset)
+  claim not is_out_of_range(scale.after, fixing, anchor)
+
+  sums_scale(scale, days_of(anchor.averaged))
+  sums_scale(scale, days_of(fixing.averaged))
+  quotient_stays_in_range(
+    Factor { times: scale.times, over: scale.over },
+    reset.formula_price.units,
+    anchor.price.units * scale.before.total(fixing.averaged) * scale.before.count(anchor.averaged),
+    scale.before.total(anchor.averaged) * scale.before.count(fixing.averaged),
+    anchor.price.units * scale.after.total(fixing.averaged) * scale.after.count(anchor.averaged),
+    scale.after.total(anchor.averaged) * scale.after.count(fixing.averaged),
+  )
+}
+
+proof fn quotient_stays_in_range(
+  factor: Factor,
+  price: Int,
+  dividend: Int,
+  divisor: Int,
+  new_dividend: Int,
+  new_divisor: Int,
+) {
+  require factor.takes(dividend, new_dividend), factor.takes(divisor, new_divisor)
+  require 0 < price < 1 << 63, is_rounded_quotient(price, dividend, divisor, :half_up)
+  claim new_divisor <= 2 * new_dividend < ((1 << 64) - 1) * new_divisor
+
+  prove divisor <= 2 * dividend < ((1 << 64) - 1) * divisor
+}
+
+proof fn delivery_has_no_problem(
+  delivery: Delivery,
+  path: [Reset],
+  correction: Correction,
+  problem: Problem,
+) {
+  require delivery.is_corrected_by(correction, path)
+  require every at, later in path {
+    every earlier in 0..at { path[earlier].date < later.date }
+  }
+
+  claim not delivery.is_refused_for(path, problem)
+}
