@@ -41,6 +41,19 @@ spec fn Rebasing.scales_levels(self, links: Int, factor: Factor) -> Bool {
   }
 }
 
+pub proof fn rebasing_can_be_undone(change: Rebasing) {
+  require change.holds()
+
+  spec back = Rebasing { contract: change.contract, before: change.after, after: change.before }
+  claim back.holds()
+
+  prove every link: Int, factor: Factor {
+    if change.scales_figures(link, factor) {
+      back.scales_figures(link, Factor { times: factor.over, over: factor.times })
+    }
+  }
+}
+
 pub proof fn rebasing_keeps_the_path(change: Rebasing, a: [Reset], b: [Reset]) {
   require change.holds()
   require change.contract.is_path(change.before, a), change.contract.is_path(change.after, b)

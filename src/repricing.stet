@@ -5,9 +5,8 @@ import ./contracts { Contract, Repriced }
 import ./cutoffs  // This has only proofs.
 import ./editions { Indexes }
 import ./problems { Problem }
-import ./refusals  // This has only proofs.
 import ./repeats { first_repeat }
-import ./rescaling  // This has only proofs.
+import ./statements  // This has only proofs.
 
 pub data Book { indexes: Indexes, contracts: List<Contract> }
 pub Book is Json
@@ -43,6 +42,10 @@ pub fn reprice(book: Book) -> Statement fails Refusal {
   }
 
   claim if succeeds { settles(result.notes, result.contracts) }
+  claim if succeeds {
+    notes_for(result.contracts) returns _ and result.notes == notes_for(result.contracts)
+  }
+
   claim if fails refusal { book.is_refused_for(refusal) }
 
   if first_repeat(book.contracts, contract => contract.id) is some(id) {

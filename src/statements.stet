@@ -1,0 +1,126 @@
+// Proves that a book's statement, or its refusal, doesn't depend on the scale of its indexes. None
+// of this code runs.
+import ./contracts { Contract, Repriced }
+import ./deliveries { Correction, Delivery }
+import ./prices { Reset }
+import ./rebasing { Rebasing, rebasing_can_be_undone, rebasing_keeps_the_path }
+import ./refusals { rebasing_brings_no_problem }
+import ./repricing { Book, Refusal, Statement, owed_to, reprice, settles }
+import ./schedule { Fixing, fixings_are_in_order }
+import ./series { Series }
+
+// Whether the books differ only in the scale of the figures that count for each contract. That
+// covers an edition that restates every earlier figure on a new base.
+pub spec fn is_rebased(before: Book, after: Book) -> Bool {
+  identical(before.contracts, after.contracts) and every contract in before.contracts {
+    contract.finds_same_indexes(before.indexes, after.indexes)
+      and change_for(contract, before, after).holds()
+  }
+}
+
+pub spec fn change_for(contract: Contract, before: Book, after: Book) -> Rebasing {
+  Rebasing {
+    contract,
+    before: contract.known(before.indexes),
+    after: contract.known(after.indexes),
+  }
+}
+
+// Both books get the same statement, or both are refused.
+pub proof fn rebasing_changes_no_statement(before: Book, after: Book) {
+  require is_rebased(before, after)
+  claim if reprice(before) returns a and reprice(after) returns b { a == b }
+  claim if reprice(before) returns _ { reprice(after) never fails }
+  claim if reprice(after) returns _ { reprice(before) never fails }
+
+  prove every contract in after.contracts { change_for(contract, after, before).holds() } by {
+    rebasing_can_be_undone(change_for(contract, before, after))
+  }
+
+  if reprice(before) returns a and reprice(after) returns b {
+    same_contracts(before, after, a.contracts, b.contracts)
+  }
+
+  if reprice(before) returns a and reprice(after) fails refusal {
+    no_refusal(before, after, a, refusal)
+  }
+
+  if reprice(after) returns b and reprice(before) fails refusal {
+    no_refusal(after, before, b, refusal)
+  }
+}
+
+proof fn no_refusal(before: Book, after: Book, statement: Statement, refusal: Refusal) {
+  require is_rebased(before, after)
+  require before.is_repriced_by(statement.contracts), settles(statement.notes, statement.contracts)
+  claim not after.is_refused_for(refusal)
+
+  match refusal {
+    :repeated_contract(_) => {}
+    :in_contract(_, problem) => {
+      prove every at, contract in before.contracts {
+        not contract.is_refused_for(after.indexes, problem)
+      } by {
+        rebasing_brings_no_problem(
+          change_for(contract, before, after),
+          statement.contracts[at],
+          problem,
+        )
+      }
+    }
+    :note_too_large(supplier) => {
+      prove every other: List<Repriced> {
+        if after.is_repriced_by(other) { other == statement.contracts }
+      } by {
+        same_contracts(before, after, statement.contracts, other)
+      }
+
+      prove -(1 << 63) < owed_to(supplier, statement.contracts) < 1 << 63
+    }
+  }
+}
+
+proof fn same_contracts(before: Book, after: Book, a: [Repriced], b: [Repriced]) {
+  require is_rebased(before, after), before.is_repriced_by(a), after.is_repriced_by(b)
+  claim a == b
+
+  prove every at, contract in before.contracts { a[at] == b[at] } by {
+    same_contract(change_for(contract, before, after), a[at], b[at])
+  }
+}
+
+proof fn same_contract(change: Rebasing, a: Repriced, b: Repriced) {
+  require change.holds()
+  require change.contract.is_repriced_by(a), change.contract.is_path(change.before, a.path)
+  require change.contract.is_repriced_by(b), change.contract.is_path(change.after, b.path)
+  claim a == b
+
+  spec contract = change.contract
+  rebasing_keeps_the_path(change, a.path, b.path)
+  prove every fixings: List<Fixing>, series: Series {
+    if contract.is_path_on(change.before, fixings, series, a.path) { is_in_order(a.path) }
+  } by {
+    fixings_are_in_order(
+      contract.formula.schedule,
+      contract.formula.start,
+      contract.last_day(),
+      fixings,
+    )
+    prove every at, reset in a.path { reset.date == fixings[at].date }
+  }
+
+  prove every at, delivery in contract.deliveries { a.corrections[at] == b.corrections[at] } by {
+    same_correction(delivery, a.path, a.corrections[at], b.corrections[at])
+  }
+}
+
+spec fn is_in_order(path: [Reset]) -> Bool {
+  every at, later in path {
+    every earlier in 0..at { path[earlier].date < later.date }
+  }
+}
+
+proof fn same_correction(delivery: Delivery, path: [Reset], a: Correction, b: Correction) {
+  require is_in_order(path), delivery.is_corrected_by(a, path), delivery.is_corrected_by(b, path)
+  claim a == b
+}
