@@ -6,7 +6,7 @@ import ./cutoffs  // This has only proofs.
 import ./editions { Indexes }
 import ./problems { Problem }
 import ./repeats { first_repeat }
-import ./statements  // This has only proofs.
+import ./rescaled_books  // This has only proofs.
 
 pub data Book { indexes: Indexes, contracts: List<Contract> }
 pub Book is Json
