@@ -2,6 +2,9 @@
 import time { Date }
 import ./contracts { Contract }
 import ./editions { Indexes }
+import ./rebasing { Factor }
+import ./repricing { Book, reprice }
+import ./statements { change_for, rebasing_changes_no_statement }
 
 // Whether the indexes that are in both differ only in editions published after `cutoff`.
 pub spec fn agree_up_to(cutoff: Date, before: Indexes, after: Indexes) -> Bool {
@@ -32,4 +35,40 @@ pub proof fn late_editions_reopen_nothing(contract: Contract, before: Indexes, a
   if not same_names { return }
   prove identical(contract.known(before), contract.known(after))
   prove contract.has_indexes(before) == contract.has_indexes(after)
+}
+
+// The same goes for a whole book, with editions that are late for each contract that uses them.
+pub proof fn late_editions_change_no_statement(before: Book, after: Book) {
+  require identical(before.contracts, after.contracts)
+  require every contract in before.contracts {
+    sees_no_change(contract, before.indexes, after.indexes)
+  }
+
+  claim if reprice(before) returns a and reprice(after) returns b { a == b }
+  claim if reprice(before) returns _ { reprice(after) never fails }
+  claim if reprice(after) returns _ { reprice(before) never fails }
+
+  // To each contract, that's a rescaling by 1.
+  prove every contract in before.contracts { change_for(contract, before, after).holds() } by {
+    prove identical(contract.known(before.indexes), contract.known(after.indexes))
+    prove every link: Int {
+      change_for(contract, before, after).scales_figures(link, Factor { times: 1, over: 1 })
+    }
+  }
+
+  rebasing_changes_no_statement(before, after)
+}
+
+// Whether each of the indexes that the contract uses has the same editions up to its cutoff.
+spec fn sees_no_change(contract: Contract, before: Indexes, after: Indexes) -> Bool {
+  contract.finds_same_indexes(before, after) and every link in 0..=contract.replacements.size {
+    identical(
+      (before.get(contract.index_at(link)) else []).filter(
+        edition => edition.published <= contract.cutoff
+      ),
+      (after.get(contract.index_at(link)) else []).filter(
+        edition => edition.published <= contract.cutoff
+      ),
+    )
+  }
 }
