@@ -4,6 +4,7 @@ import ./amounts { Charge, Money }
 import ./contracts { Contract, Repriced }
 import ./cutoffs  // This has only proofs.
 import ./editions { Indexes }
+import ./gaps  // This has only proofs.
 import ./problems { Problem }
 import ./repeats { first_repeat }
 import ./rescaled_books  // This has only proofs.

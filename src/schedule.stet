@@ -205,3 +205,46 @@ pub proof fn fixings_are_unique(
   require schedule.are_fixings(start, through, a), schedule.are_fixings(start, through, b)
   claim a == b
 }
+
+// No reset is left out, and none of the weeks or months that one needs is past its fixing's period.
+pub proof fn every_reset_has_a_fixing(
+  schedule: Schedule,
+  start: Date,
+  through: Date,
+  fixings: [Fixing],
+  n: Int,
+  reset: Date,
+) {
+  require schedule.are_fixings(start, through, fixings), schedule.is_reset_day(start, n, reset)
+  require n == 0 or n > 0 and reset <= through
+  claim n < fixings.size and fixings[n].date == reset
+  claim every period: Period {
+    if schedule.needs_figure(reset, period) {
+      fixings[n].averaged.first <= period.first and period.last <= fixings[n].averaged.last
+    }
+  }
+
+  // If it were left out, the reset after the last fixing would be no later than it.
+  if n >= fixings.size {
+    count = fixings.size * schedule.reset_every
+    match schedule.unit {
+      :week => {
+        prove schedule.is_reset_day(
+          start,
+          fixings.size,
+          time.date_of_epoch_day(epoch_day(start) + 7 * count),
+        )
+      }
+      :month => {
+        number = month_number(start) + count - 1
+        year = number / 12
+        month = number % 12 + 1
+        prove schedule.is_reset_day(start, fixings.size, Date {
+          year,
+          month,
+          day: min(start.day, month_length(year, month)),
+        })
+      }
+    }
+  }
+}

@@ -1,0 +1,101 @@
+// Proves that no price rests on a guess. This goes by the book alone, and not by the levels or the
+// fixings that the code works out. None of this code runs.
+import time { Date }
+import ./contracts { Contract, figure_at, last_averaged }
+import ./editions { Edition, Indexes }
+import ./prices { Reset }
+import ./repricing { Book, reprice }
+import ./schedule { Fixing, Period, every_reset_has_a_fixing, fixings_are_in_order }
+import ./series { Series, days_of }
+
+// One of the weeks or months that the `n`th reset averages. The start counts as reset 0.
+pub spec data Need { n: Int, reset: Date, period: Period }
+
+// A book gets no statement if, at the start or at a reset that any delivery comes on or after, one
+// of the weeks or months that's averaged has no figure.
+pub proof fn a_missing_figure_gives_no_statement(book: Book, contract: Contract, need: Need) {
+  require book.contracts.has(contract), has_gap(contract, book.indexes, need)
+  claim not (reprice(book) returns _)
+
+  prove every fixings: List<Fixing>, series: Series, path: List<Reset> {
+    not contract.is_path_on(contract.known(book.indexes), fixings, series, path)
+  } by {
+    a_gap_has_no_path(contract, book.indexes, need, fixings, series, path)
+  }
+}
+
+spec fn has_gap(contract: Contract, indexes: Indexes, need: Need) -> Bool {
+  formula = contract.formula
+  formula.schedule.is_reset_day(formula.start, need.n, need.reset)
+    and (need.n == 0
+      or need.n > 0 and any delivery in contract.deliveries { need.reset <= delivery.date })
+    and formula.schedule.needs_figure(need.reset, need.period)
+    and every date: Date {
+      if need.period.first <= date <= need.period.last { not is_published(contract, indexes, date) }
+    }
+}
+
+// Whether the index that's in force on `date` had a figure for it by the cutoff.
+spec fn is_published(contract: Contract, indexes: Indexes, date: Date) -> Bool {
+  editions = indexes.get(contract.index_at(contract.links_for(date))) else []
+  any edition in editions {
+    edition.published <= contract.cutoff and edition.levels.has(date)
+  }
+}
+
+proof fn a_gap_has_no_path(
+  contract: Contract,
+  indexes: Indexes,
+  need: Need,
+  fixings: [Fixing],
+  series: Series,
+  path: [Reset],
+) {
+  require has_gap(contract, indexes, need)
+
+  spec editions = contract.known(indexes)
+  claim not contract.is_path_on(editions, fixings, series, path)
+
+  if not contract.is_path_on(editions, fixings, series, path) { return }
+  spec formula = contract.formula
+  every_reset_has_a_fixing(
+    formula.schedule,
+    formula.start,
+    contract.last_day(),
+    fixings,
+    need.n,
+    need.reset,
+  )
+  fixings_are_in_order(formula.schedule, formula.start, contract.last_day(), fixings)
+  prove need.period.last <= last_averaged(fixings)
+  spec links = contract.links_for(last_averaged(fixings))
+  prove every date: Date {
+    if need.period.first <= date <= need.period.last { series.at(date) == 0 }
+  } by {
+    no_figure_counts(contract, indexes, date)
+    prove contract.links_for(date) <= links
+    linking_fills_no_gap(contract, editions, links, date)
+  }
+
+  prove every day in days_of(need.period) { series.on_day(day) == 0 }
+  prove series.count(need.period) == 0
+}
+
+proof fn no_figure_counts(contract: Contract, indexes: Indexes, date: Date) {
+  require not is_published(contract, indexes, date)
+  claim figure_at(contract.known(indexes), contract.links_for(date), date) == 0
+}
+
+proof fn linking_fills_no_gap(
+  contract: Contract,
+  editions: [List<Edition>],
+  links: Int,
+  date: Date,
+) {
+  require contract.has_overlaps_in_order(),
+    contract.links_for(date) <= links <= contract.replacements.size
+  require figure_at(editions, contract.links_for(date), date) == 0
+  claim contract.level(editions, links, date) == 0
+
+  if links > contract.links_for(date) { linking_fills_no_gap(contract, editions, links - 1, date) }
+}
