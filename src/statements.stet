@@ -3,7 +3,7 @@
 import ./contracts { Contract, Repriced }
 import ./deliveries { Correction, Delivery }
 import ./prices { Reset }
-import ./rebasing { Rebasing, rebasing_can_be_undone, rebasing_keeps_the_path }
+import ./rebasing { Factor, Rebasing, rebasing_can_be_undone, rebasing_keeps_the_path }
 import ./refusals { rebasing_brings_no_problem }
 import ./repricing { Book, Refusal, Statement, owed_to, reprice, settles }
 import ./schedule { Fixing, fixings_are_in_order }
@@ -48,6 +48,21 @@ pub proof fn rebasing_changes_no_statement(before: Book, after: Book) {
   if reprice(after) returns b and reprice(before) fails refusal {
     no_refusal(after, before, b, refusal)
   }
+}
+
+// `reprice` claims that a refusal names a real problem. This is the other half: none is overlooked.
+pub proof fn a_problem_gives_no_statement(book: Book, refusal: Refusal) {
+  require book.is_refused_for(refusal)
+  claim not (reprice(book) returns _)
+
+  // A book is a rescaling of itself, by 1.
+  prove every contract in book.contracts { change_for(contract, book, book).holds() } by {
+    prove every link: Int {
+      change_for(contract, book, book).scales_figures(link, Factor { times: 1, over: 1 })
+    }
+  }
+
+  if reprice(book) returns statement { no_refusal(book, book, statement, refusal) }
 }
 
 proof fn no_refusal(before: Book, after: Book, statement: Statement, refusal: Refusal) {
