@@ -94,6 +94,8 @@ fn Contract.reprice_from(self, editions: [List<Edition>]) -> Repriced {
 
   series = @linked_series(editions, fixings[fixings.size - 1].averaged.last)
   path = @formula.path(series, fixings)
+
+  // The path runs to the last delivery, on these fixings and this series.
   prove through == @last_day()
   prove @is_path_on(editions, fixings, series, path)
   corrections = @deliveries.map(delivery => delivery.correction(path))

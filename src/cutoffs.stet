@@ -34,7 +34,6 @@ pub proof fn late_editions_reopen_nothing(contract: Contract, before: Indexes, a
 
   if not same_names { return }
   prove identical(contract.known(before), contract.known(after))
-  prove contract.has_indexes(before) == contract.has_indexes(after)
 }
 
 // The same goes for a whole book, with editions that are late for each contract that uses them.
@@ -50,7 +49,6 @@ pub proof fn late_editions_change_no_statement(before: Book, after: Book) {
 
   // To each contract, that's a rescaling by 1.
   prove every contract in before.contracts { change_for(contract, before, after).holds() } by {
-    prove identical(contract.known(before.indexes), contract.known(after.indexes))
     prove every link: Int {
       change_for(contract, before, after).scales_figures(link, Factor { times: 1, over: 1 })
     }

@@ -26,12 +26,6 @@ pub fn latest_levels(editions: [Edition]) -> Map<Date, Level> {
   in_order = editions.sorted_by(edition => edition.published)
   var levels = Map<Date, Level>()
   for at, edition in in_order {
-    invariant every i in 0..at {
-      every date, _ in in_order[i].levels { levels.has(date) }
-    }
-
-    invariant every date, level in levels { is_latest(in_order[..at], date, level) }
-
     invariant every date: Date {
       (levels.get(date)?.units else 0) == figure(in_order[..at], date)
     }

@@ -67,17 +67,14 @@ proof fn a_gap_has_no_path(
     need.reset,
   )
   fixings_are_in_order(formula.schedule, formula.start, contract.last_day(), fixings)
-  prove need.period.last <= last_averaged(fixings)
   spec links = contract.links_for(last_averaged(fixings))
   prove every date: Date {
     if need.period.first <= date <= need.period.last { series.at(date) == 0 }
   } by {
     no_figure_counts(contract, indexes, date)
-    prove contract.links_for(date) <= links
     linking_fills_no_gap(contract, editions, links, date)
   }
 
-  prove every day in days_of(need.period) { series.on_day(day) == 0 }
   prove series.count(need.period) == 0
 }
 
@@ -86,6 +83,7 @@ proof fn no_figure_counts(contract: Contract, indexes: Indexes, date: Date) {
   claim figure_at(contract.known(indexes), contract.links_for(date), date) == 0
 }
 
+// A later link only multiplies the level, so one that's missing stays missing.
 proof fn linking_fills_no_gap(
   contract: Contract,
   editions: [List<Edition>],

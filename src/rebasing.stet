@@ -41,6 +41,7 @@ spec fn Rebasing.scales_levels(self, links: Int, factor: Factor) -> Bool {
   }
 }
 
+// It's undone by the reciprocal of each factor.
 pub proof fn rebasing_can_be_undone(change: Rebasing) {
   require change.holds()
 
@@ -103,9 +104,6 @@ pub proof fn bases_are_rescaled(
   )
   spec links = change.contract.links_for(last_averaged(a_fixings))
   levels_are_rescaled(change, links)
-  prove every factor: Factor {
-    if change.scales_levels(links, factor) { by_factor(a, b, factor).holds() }
-  }
 }
 
 // The linked levels are multiplied by the product of the factors.
@@ -126,43 +124,5 @@ proof fn levels_are_rescaled(change: Rebasing, links: Int) {
     if change.scales_levels(links - 1, so_far) and change.scales_figures(links, next) {
       change.scales_levels(links, so_far.and_then(next))
     }
-  } by {
-    one_more_link(change, links, so_far, next)
   }
-}
-
-proof fn one_more_link(change: Rebasing, link: Int, so_far: Factor, next: Factor) {
-  require 1 <= link <= change.contract.replacements.size
-  require change.scales_levels(link - 1, so_far), change.scales_figures(link, next)
-  claim change.scales_levels(link, so_far.and_then(next))
-
-  spec contract = change.contract
-  spec overlap = contract.replacements[link - 1].overlap
-  prove every date: Date {
-    so_far.and_then(next)
-      .takes(contract.level(change.before, link, date), contract.level(change.after, link, date))
-  } by {
-    spec old_date = min(date, overlap)
-    spec new_date = max(date, overlap)
-    factors_multiply(
-      so_far,
-      contract.level(change.before, link - 1, old_date),
-      contract.level(change.after, link - 1, old_date),
-      next,
-      figure_at(change.before, link, new_date),
-      figure_at(change.after, link, new_date),
-    )
-  }
-}
-
-proof fn factors_multiply(
-  a: Factor,
-  a_before: Int,
-  a_after: Int,
-  b: Factor,
-  b_before: Int,
-  b_after: Int,
-) {
-  require a.takes(a_before, a_after), b.takes(b_before, b_after)
-  claim a.and_then(b).takes(a_before * b_before, a_after * b_after)
 }

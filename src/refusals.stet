@@ -25,6 +25,7 @@ pub proof fn rebasing_brings_no_problem(change: Rebasing, repriced: Repriced, pr
   }
 }
 
+// Each problem contradicts some part of the answer that the contract already has.
 proof fn rule_out(
   change: Rebasing,
   fixings: [Fixing],

@@ -78,7 +78,6 @@ fn notes_for(contracts: [Repriced]) -> List<Note> fails Refusal {
       (totals.get(supplier) else 0) == owed_to(supplier, contracts[..at])
     }
 
-    invariant every done in contracts[..at] { totals.has(done.supplier) }
     invariant every supplier, _ in totals {
       any done in contracts[..at] { done.supplier == supplier }
     }
@@ -88,7 +87,6 @@ fn notes_for(contracts: [Repriced]) -> List<Note> fails Refusal {
     )
   }
 
-  prove every total in totals.entry_list() { total.value == owed_to(total.key, contracts) }
   totals.entry_list().map(total => note_for(total.key, total.value))
 }
 

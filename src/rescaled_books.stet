@@ -7,6 +7,7 @@ import ./rebasing { Factor }
 import ./repricing { Book, reprice }
 import ./statements { change_for, rebasing_changes_no_statement }
 
+// Whether the books differ only in that each index's levels have been multiplied by some factor.
 pub spec fn is_rescaled(before: Book, after: Book) -> Bool {
   identical(before.contracts, after.contracts) and every name: Text {
     before.indexes.has(name) == after.indexes.has(name) and any factor: Factor {
@@ -27,6 +28,7 @@ spec fn scales_edition(factor: Factor, before: Edition, after: Edition) -> Bool 
     and every date: Date { factor.takes(before.level_on(date), after.level_on(date)) }
 }
 
+// Both books get the same statement, or both are refused.
 pub proof fn rescaling_changes_no_statement(before: Book, after: Book) {
   require is_rescaled(before, after)
   claim if reprice(before) returns a and reprice(after) returns b { a == b }
@@ -51,7 +53,6 @@ proof fn rescaling_is_a_rebasing(contract: Contract, before: Book, after: Book) 
   } by {
     spec a = before.indexes.get(contract.index_at(link)) else []
     spec b = after.indexes.get(contract.index_at(link)) else []
-    prove any factor: Factor { scales(factor, a, b) }
     prove every factor: Factor {
       if scales(factor, a, b) { change.scales_figures(link, factor) }
     } by {

@@ -23,15 +23,12 @@ pub fn Schedule.fixings(self, start: Date, through: Date) -> List<Fixing>? {
   claim (result is none) == @reaches_before_year_zero(start)
 
   dates = [start] + @reset_dates(start, through)
-  prove every n, date in dates { @is_reset_day(start, n, date) and date >= start }
   var fixings = List<Fixing>()
   for at, date in dates {
     invariant fixings.size == at
     invariant every n, fixing in fixings {
       fixing.date == dates[n] and @is_fixing(start, n, fixing)
     }
-
-    invariant at == 0 or not @reaches_before_year_zero(start)
 
     oldest = try @unit.period_before(date, @lag + @average_over)
     newest = try @unit.period_before(date, @lag + 1)
@@ -195,6 +192,7 @@ pub proof fn fixings_are_in_order(
   }
 }
 
+// A schedule gives just one list of fixings.
 pub proof fn fixings_are_unique(
   schedule: Schedule,
   start: Date,

@@ -90,6 +90,7 @@ proof fn no_refusal(before: Book, after: Book, statement: Statement, refusal: Re
         same_contracts(before, after, statement.contracts, other)
       }
 
+      // The supplier's total is the same, and it fitted in a note before.
       prove -(1 << 63) < owed_to(supplier, statement.contracts) < 1 << 63
     }
   }
@@ -112,6 +113,8 @@ proof fn same_contract(change: Rebasing, a: Repriced, b: Repriced) {
 
   spec contract = change.contract
   rebasing_keeps_the_path(change, a.path, b.path)
+
+  // Only one price is in force on each day, so the path decides the corrections.
   prove every fixings: List<Fixing>, series: Series {
     if contract.is_path_on(change.before, fixings, series, a.path) { is_in_order(a.path) }
   } by {
@@ -123,19 +126,10 @@ proof fn same_contract(change: Rebasing, a: Repriced, b: Repriced) {
     )
     prove every at, reset in a.path { reset.date == fixings[at].date }
   }
-
-  prove every at, delivery in contract.deliveries { a.corrections[at] == b.corrections[at] } by {
-    same_correction(delivery, a.path, a.corrections[at], b.corrections[at])
-  }
 }
 
 spec fn is_in_order(path: [Reset]) -> Bool {
   every at, later in path {
     every earlier in 0..at { path[earlier].date < later.date }
   }
-}
-
-proof fn same_correction(delivery: Delivery, path: [Reset], a: Correction, b: Correction) {
-  require is_in_order(path), delivery.is_corrected_by(a, path), delivery.is_corrected_by(b, path)
-  claim a == b
 }
