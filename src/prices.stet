@@ -107,11 +107,19 @@ pub spec fn Formula.keeps_limits(self, path: [Reset]) -> Bool {
 pub spec fn Formula.is_path(self, series: Series, fixings: [Fixing], path: [Reset]) -> Bool {
   path.size <= fixings.size and every at in 0..path.size {
     if at == 0 {
-      path[0] == @opening(fixings[0])
+      @is_opening(fixings[0], path[0])
     } else {
       @is_reset(series, fixings[at], path[@anchor(path, at)], path[at - 1], path[at])
     }
   }
+}
+
+spec fn Formula.is_opening(self, fixing: Fixing, reset: Reset) -> Bool {
+  reset.date == fixing.date
+    and reset.averaged == fixing.averaged
+    and reset.formula_price == @opening_price
+    and reset.price == @opening_price
+    and reset.outcome is :opening
 }
 
 // The position of the reset from which the one at `at` measures the index's move.
