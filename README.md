@@ -55,18 +55,40 @@ At each reset, up to the last delivery:
 
 ## What's proved
 
-These hold whenever the library returns an answer.
+These are about `reprice(book)`, for every book, whenever it returns a statement or a refusal.
 
-- Adding, changing or removing editions published after a contract's cutoff changes none of its prices or adjustments.
-- Each reset stays within its step limits. A step never moves against the formula price or past it, and is held just when the move is below the minimum.
-- Multiplying all of an index's levels by any positive fraction leaves the price path as it was. Rescaling either side of a link, or linking an index to a rescaled copy of itself, only rescales the linked levels. That a whole book's editions and replacements are put together from those steps correctly is only tested.
-- Every delivery's original charge plus its adjustments equals its corrected charge, which is its quantity at the path's price for that day, to the nearest cent.
-- Each supplier has one note, for exactly what's still owed on its own deliveries. No delivery's id is counted twice in a contract, and no contract's in a book.
+**Prices**
+
+- Each contract's path has the opening price, and then a reset for each day of its schedule up to its last delivery, with none left out. Each formula price is worked out as above, from the right weeks or months.
+- Each figure comes from the index that's in force on its date, linked at the overlaps, and from the latest edition that lists it and was published by the cutoff.
+- Each reset stays within its step limits. A step never moves against the formula price or past it. It's held just when the move is below the minimum, and otherwise goes as far as its limit allows.
+
+**Money**
+
+- Every delivery has one correction, with its own id, date, quantity and original charge. That charge plus its adjustments equals its corrected charge, which is its quantity at the path's price for that day, to the nearest cent.
+- Each supplier has one note, for exactly what's still owed on its own deliveries, and nobody else has any. No delivery's id is counted twice in a contract, and no contract's in a book.
+
+**Refusals**
+
+- A book is refused just when it has one of the problems in [src/problems.stet](src/problems.stet), lists a contract twice, or has a total that's too large. The refusal names a problem that it really has.
+- In particular, it gets no statement if a week or month that's averaged has no figure that was published by the cutoff. One figure is enough, as [NOTES.md](NOTES.md) explains.
+
+**What changes nothing**
+
+- Adding, changing or removing editions published after a contract's cutoff changes none of its prices or adjustments, nor whether it's refused, nor why. If they're late for every contract that uses them, the book gets the same statement, or is still refused. The index's name has to stay in the book, even with no editions.
+- Multiplying all of an index's levels by a positive fraction gives the same statement, or the book is still refused. Each index, and so each replacement in a chain, may have its own fraction. It's enough that the figures which count at each cutoff are in proportion, as they are after an edition that restates them all on a new base.
+
+The proofs stop at `reprice`. They don't show that it never crashes or runs out of memory, and they take the toolchain's claims about dates and big integers as given. What a path has to be, and what counts as a problem, is written in [src/contract_specs.stet](src/contract_specs.stet) and the spec functions that it calls.
+
+## What's checked at run time
+
+A book that's read from JSON is checked for its numbers' ranges and decimal places, and for real dates.
 
 ## What's only tested
 
-- Which days a schedule resets on and averages.
-- That a good book is accepted, and that one with a missing figure or another mistake is refused.
-- Reading JSON, and printing the statement.
+- That `reprice` doesn't crash.
+- Which problem is reported when a book has several, and that rescaling doesn't change which.
+- The order of the notes.
+- Reading JSON, printing the statement and the refusals, and the exit codes.
 
-Random books are compared with a plain model in fractions, and are tried with late editions, rescaled indexes and posted adjustments. A script reprices 238,000 deliveries over ten years, which takes about two seconds.
+Random books are compared with a plain model in fractions, for every reset, correction, note and refusal. They have daily, weekly and monthly indexes with gaps and revisions, chains of replacements, cutoffs that fall among the first releases, and some mistakes. They're also tried with late editions, rescaled and restated indexes, and posted adjustments. A script reprices 238,000 deliveries over ten years, which takes about two seconds.
