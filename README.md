@@ -4,9 +4,9 @@ A library that reprices delivered ingredients when a market index is revised or 
 
 ## The command
 
-    stet build
-    tmp/main examples/book.json
-    tmp/main --json < examples/book.json
+    stet build src/reprice/main.stet -o tmp/reprice
+    tmp/reprice examples/book.json
+    tmp/reprice --json < examples/book.json
 
 For [that book](examples/book.json) it prints [this statement](examples/statement.txt), which ends:
 
@@ -18,7 +18,9 @@ It exits with 1 if the book is refused, 2 for a wrong option or an unreadable fi
 
 ## The library
 
-Call `reprice(book)` in [src/repricing.stet](src/repricing.stet). It uses no ports, and returns a `Statement` or fails with a `Refusal` that says why. A `Book` is plain data, which you can build in code or read from JSON, as [examples/demo.stet](examples/demo.stet) does:
+Add it to your own project with `stet add FOLDER buyer/repricing`, in a scope of your choice, and write `import buyer/repricing { Book, reprice }`. [repricing.stet](repricing.stet) has all that you can use.
+
+`reprice(book)` uses no ports, and returns a `Statement` or fails with a `Refusal` that says why. A `Book` is plain data, which you can build in code, as [tests/caller.tests](tests/caller.tests) does, or read from JSON, as [examples/demo.stet](examples/demo.stet) does:
 
     stet build examples/demo.stet -o tmp/demo
     tmp/demo

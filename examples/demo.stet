@@ -1,7 +1,7 @@
 // Uses the library to ask what a later cutoff would be worth.
 import json
+import repricing { Book, reprice }
 import time { Date }
-import /src/repricing { Book, reprice }
 
 const example: Str = embed "book.json"
 

@@ -4,7 +4,7 @@
 // replacement. `editions` has a list for each link.
 part of contracts
 
-pub spec fn Contract.index_at(self, link: Int) -> Str {
+internal spec fn Contract.index_at(self, link: Int) -> Str {
   if 1 <= link <= @replacements.size { @replacements[link - 1].index } else { @index }
 }
 
@@ -13,7 +13,7 @@ pub spec fn Contract.has_indexes(self, indexes: Indexes) -> Bool {
 }
 
 // Whether each of the contract's indexes is listed in both, or in neither.
-pub spec fn Contract.finds_same_indexes(self, before: Indexes, after: Indexes) -> Bool {
+internal spec fn Contract.finds_same_indexes(self, before: Indexes, after: Indexes) -> Bool {
   every link in 0..=@replacements.size { before.has(@index_at(link)) == after.has(@index_at(link)) }
 }
 
@@ -31,7 +31,7 @@ pub spec fn Contract.is_path(self, editions: [List<Edition>], path: [Reset]) -> 
   }
 }
 
-pub spec fn Contract.is_path_on(
+internal spec fn Contract.is_path_on(
   self,
   editions: [List<Edition>],
   fixings: [Fixing],
@@ -54,7 +54,7 @@ pub spec fn Contract.is_refused_for(self, indexes: Indexes, problem: Problem) ->
   }
 }
 
-pub spec fn Contract.has_problem(self, editions: [List<Edition>], problem: Problem) -> Bool {
+internal spec fn Contract.has_problem(self, editions: [List<Edition>], problem: Problem) -> Bool {
   match problem {
     :unknown_index(_) => false
     :overlaps_out_of_order => not @has_overlaps_in_order()
@@ -86,7 +86,7 @@ pub spec fn Contract.has_problem(self, editions: [List<Edition>], problem: Probl
 }
 
 // Whether `problem` names a link that's needed by `through`, and that lacks a figure.
-pub spec fn Contract.lacks_overlap(
+internal spec fn Contract.lacks_overlap(
   self,
   editions: [List<Edition>],
   through: Date,
@@ -101,7 +101,7 @@ pub spec fn Contract.lacks_overlap(
 }
 
 // Whether these are the days and the levels that the formula has to be given.
-pub spec fn Contract.is_basis(
+internal spec fn Contract.is_basis(
   self,
   editions: [List<Edition>],
   fixings: [Fixing],
@@ -111,11 +111,11 @@ pub spec fn Contract.is_basis(
 }
 
 // Whether these are the schedule's fixings, from the start to the last delivery.
-pub spec fn Contract.are_fixings(self, fixings: [Fixing]) -> Bool {
+internal spec fn Contract.are_fixings(self, fixings: [Fixing]) -> Bool {
   @formula.schedule.are_fixings(@formula.start, @last_day(), fixings)
 }
 
-pub spec fn Contract.last_day(self) -> Date {
+internal spec fn Contract.last_day(self) -> Date {
   claim every delivery in @deliveries { delivery.date <= result }
   claim if @deliveries.is_empty() {
     result == @formula.start
@@ -133,18 +133,18 @@ pub spec fn last_averaged(fixings: [Fixing]) -> Date {
 }
 
 // How many of the replacements have taken over by this date.
-pub spec fn Contract.links_for(self, date: Date) -> Int {
+internal spec fn Contract.links_for(self, date: Date) -> Int {
   claim 0 <= result <= @replacements.size
 
   @replacements.find_where(replacement => replacement.overlap >= date) else @replacements.size
 }
 
-pub spec fn Contract.has_overlaps_in_order(self) -> Bool {
+internal spec fn Contract.has_overlaps_in_order(self) -> Bool {
   every at in 1..@replacements.size { @replacements[at - 1].overlap <= @replacements[at].overlap }
 }
 
 // Whether `series` is the contract's index, continued by its first `links` replacements.
-pub spec fn Contract.is_linked(
+internal spec fn Contract.is_linked(
   self,
   editions: [List<Edition>],
   links: Int,
@@ -156,7 +156,7 @@ pub spec fn Contract.is_linked(
 }
 
 // Whether a replacement and the index before it both have a figure for their overlap.
-pub spec fn Contract.has_overlap(self, editions: [List<Edition>], link: Int) -> Bool {
+internal spec fn Contract.has_overlap(self, editions: [List<Edition>], link: Int) -> Bool {
   1 <= link <= @replacements.size
     and figure_at(editions, link - 1, @replacements[link - 1].overlap) > 0
     and figure_at(editions, link, @replacements[link - 1].overlap) > 0
@@ -164,7 +164,7 @@ pub spec fn Contract.has_overlap(self, editions: [List<Edition>], link: Int) -> 
 
 // The level on a date, or 0 if there's none. Each link puts both of its sides on one scale, on
 // which they agree at the overlap.
-pub spec fn Contract.level(self, editions: [List<Edition>], links: Int, date: Date) -> Int {
+internal spec fn Contract.level(self, editions: [List<Edition>], links: Int, date: Date) -> Int {
   claim result >= 0
 
   if not 1 <= links <= @replacements.size { return figure_at(editions, 0, date) }

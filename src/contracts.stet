@@ -33,7 +33,7 @@ pub data Repriced {
   corrections: List<Correction>,
 }
 
-pub fn Contract.reprice(self, indexes: Indexes) -> Repriced {
+pub fn Contract.reprice(self, indexes: Indexes) -> Repriced fails Problem {
   claim if succeeds { @is_repriced_by(result) }
   claim if succeeds {
     @has_indexes(indexes) and @is_path(@known(indexes), result.path)

@@ -3,7 +3,7 @@ import time { Date }
 import ./contracts { Contract }
 import ./editions { Indexes }
 import ./rebasing { Factor }
-import ./repricing { Book, reprice }
+import ../repricing { Book, reprice }
 import ./statements { change_for, rebasing_changes_no_statement }
 
 // Whether the indexes that are in both differ only in editions published after `cutoff`.

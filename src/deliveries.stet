@@ -31,7 +31,7 @@ pub data Correction {
 // A price's last place times a quantity's is this fraction of a cent.
 const parts_of_a_cent = 100_000
 
-pub fn Delivery.correction(self, path: [Reset]) -> Correction {
+internal fn Delivery.correction(self, path: [Reset]) -> Correction {
   claim if succeeds { @is_corrected_by(result, path) }
   claim if fails problem { @is_refused_for(path, problem) }
 
@@ -67,12 +67,14 @@ fn price_on(path: [Reset], date: Date) -> Price? {
 }
 
 // The cents that have been charged so far.
-pub spec fn Delivery.paid(self) -> Int { @charged.units + @adjustments.sum(each => each.units) }
+internal spec fn Delivery.paid(self) -> Int {
+  @charged.units + @adjustments.sum(each => each.units)
+}
 
 // Whether the correction has the delivery's own details, its corrected charge is the quantity at
 // the price in force, to the nearest cent, and the original charge and the adjustments add up to
 // that.
-pub spec fn Delivery.is_corrected_by(self, correction: Correction, path: [Reset]) -> Bool {
+internal spec fn Delivery.is_corrected_by(self, correction: Correction, path: [Reset]) -> Bool {
   cents = correction.corrected.units
   correction.delivery == @id
     and correction.date == @date
@@ -98,7 +100,7 @@ pub spec fn is_in_force(path: [Reset], date: Date, price: Price) -> Bool {
 }
 
 // Whether `problem` really does stop the delivery from being corrected.
-pub spec fn Delivery.is_refused_for(self, path: [Reset], problem: Problem) -> Bool {
+internal spec fn Delivery.is_refused_for(self, path: [Reset], problem: Problem) -> Bool {
   match problem {
     :delivered_before_start(id) => id == @id and (path.is_empty() or @date < path[0].date)
     :charge_too_large(id) => id == @id and any reset in path {
@@ -109,7 +111,7 @@ pub spec fn Delivery.is_refused_for(self, path: [Reset], problem: Problem) -> Bo
 }
 
 // Whether the corrected charge, the earlier adjustments or the new one would overflow 64 bits.
-pub spec fn Delivery.is_too_large_at(self, price: Price) -> Bool {
+internal spec fn Delivery.is_too_large_at(self, price: Price) -> Bool {
   cents = (price.units * @quantity.units + 50_000) / 100_000
   not (fits(cents) and fits(@paid() - @charged.units) and fits(cents - @paid()))
 }

@@ -62,7 +62,7 @@ pub spec fn figure(editions: [Edition], date: Date) -> Int {
   if at < 0 { 0 } else { editions[at].level_on(date) }
 }
 
-pub spec fn Edition.level_on(self, date: Date) -> Int { @levels.get(date)?.units else 0 }
+internal spec fn Edition.level_on(self, date: Date) -> Int { @levels.get(date)?.units else 0 }
 
 // The position of the latest edition that lists a date, or -1. In a tie, it's the last of them.
 spec fn source(editions: [Edition], date: Date) -> Int {

@@ -4,7 +4,7 @@ import time { Date }
 import ./contracts { Contract, figure_at, last_averaged }
 import ./editions { Edition, Indexes }
 import ./prices { Reset }
-import ./repricing { Book, reprice }
+import ../repricing { Book, reprice }
 import ./schedule { Fixing, Period, every_reset_has_a_fixing, fixings_are_in_order }
 import ./series { Series, days_of }
 

@@ -29,7 +29,7 @@ pub data Reset {
 }
 
 // Returns a reset for each fixing. The first is the opening price.
-pub fn Formula.path(self, series: Series, fixings: [Fixing]) -> List<Reset> {
+internal fn Formula.path(self, series: Series, fixings: [Fixing]) -> List<Reset> {
   claim if succeeds {
     result.size == fixings.size and @is_path(series, fixings, result)
   }
@@ -97,14 +97,14 @@ fn average(series: Series, period: Period) -> Average {
   series.average(period) else panic("each part of the period was seen to have a figure")
 }
 
-pub spec fn Formula.keeps_limits(self, path: [Reset]) -> Bool {
+internal spec fn Formula.keeps_limits(self, path: [Reset]) -> Bool {
   every at in 1..path.size {
     @steps.allows(path[at - 1].price.units, path[at].price.units)
   }
 }
 
 // Whether `path` is what the formula gives for the first of these fixings.
-pub spec fn Formula.is_path(self, series: Series, fixings: [Fixing], path: [Reset]) -> Bool {
+internal spec fn Formula.is_path(self, series: Series, fixings: [Fixing], path: [Reset]) -> Bool {
   path.size <= fixings.size and every at in 0..path.size {
     if at == 0 {
       @is_opening(fixings[0], path[0])
@@ -123,14 +123,14 @@ spec fn Formula.is_opening(self, fixing: Fixing, reset: Reset) -> Bool {
 }
 
 // The position of the reset from which the one at `at` measures the index's move.
-pub spec fn Formula.anchor(self, path: [Reset], at: Int) -> Int {
+internal spec fn Formula.anchor(self, path: [Reset], at: Int) -> Int {
   claim 0 <= result < max(at, 1)
 
   if @carry_over or not 1 <= at <= path.size { return 0 }
   if path[at - 1].outcome is :held { @anchor(path, at - 1) } else { at - 1 }
 }
 
-pub spec fn Formula.is_reset(
+internal spec fn Formula.is_reset(
   self,
   series: Series,
   fixing: Fixing,
@@ -152,7 +152,7 @@ pub spec fn Formula.is_reset(
 }
 
 // Whether there's a figure for each week or month that these fixings average.
-pub spec fn Formula.has_figures(self, series: Series, fixings: [Fixing]) -> Bool {
+internal spec fn Formula.has_figures(self, series: Series, fixings: [Fixing]) -> Bool {
   every fixing in fixings {
     every period: Period {
       if @schedule.needs_figure(fixing.date, period) { series.count(period) > 0 }
@@ -161,7 +161,7 @@ pub spec fn Formula.has_figures(self, series: Series, fixings: [Fixing]) -> Bool
 }
 
 // Whether `problem` really does stop the formula from giving a path.
-pub spec fn Formula.is_refused_for(
+internal spec fn Formula.is_refused_for(
   self,
   series: Series,
   fixings: [Fixing],
@@ -180,7 +180,7 @@ pub spec fn Formula.is_refused_for(
 }
 
 // Whether the path begins with `earlier`, and the next formula price is out of range.
-pub spec fn Formula.leads_out_of_range(
+internal spec fn Formula.leads_out_of_range(
   self,
   series: Series,
   fixings: [Fixing],

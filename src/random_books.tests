@@ -9,7 +9,7 @@ import ./editions { Edition, Indexes }
 import ./fixtures { day }
 import ./model
 import ./prices { Formula }
-import ./repricing { Book }
+import ../repricing { Book }
 import ./schedule { Schedule, Unit }
 import ./steps { Movement, Percentage, StepRules }
 

@@ -4,7 +4,7 @@ import time { Date }
 import ./contracts { Contract }
 import ./editions { Edition, figure }
 import ./rebasing { Factor }
-import ./repricing { Book, reprice }
+import ../repricing { Book, reprice }
 import ./statements { change_for, rebasing_changes_no_statement }
 
 // Whether the books differ only in that each index's levels have been multiplied by some factor.

@@ -17,7 +17,7 @@ pub data Period { first: Date, last: Date }
 pub data Fixing { date: Date, averaged: Period }
 
 // Returns a fixing for `start` and one for each reset, or none if they'd reach before the year 0.
-pub fn Schedule.fixings(self, start: Date, through: Date) -> List<Fixing>? {
+internal fn Schedule.fixings(self, start: Date, through: Date) -> List<Fixing>? {
   claim if result is some(fixings) { fixings.size > 0 and fixings[0].date == start }
   claim if result is some(fixings) { @are_fixings(start, through, fixings) }
   claim (result is none) == @reaches_before_year_zero(start)
@@ -72,7 +72,7 @@ fn Schedule.reset_dates(self, start: Date, through: Date) -> List<Date> {
 
 // Returns the weeks or calendar months that a reset averages, oldest first, or none if they'd begin
 // before the year 0.
-pub fn Schedule.averaged_periods(self, reset: Date) -> List<Period>? {
+internal fn Schedule.averaged_periods(self, reset: Date) -> List<Period>? {
   claim if result is some(periods) { periods.size == @average_over }
   claim (result is none) == @reaches_before_year_zero(reset)
   claim if result is some(periods) {
@@ -110,7 +110,7 @@ fn Unit.period_before(self, reset: Date, count: Int) -> Period? {
 }
 
 // Whether these are the fixings for `start` and for every reset up to `through`, in order.
-pub spec fn Schedule.are_fixings(self, start: Date, through: Date, fixings: [Fixing]) -> Bool {
+internal spec fn Schedule.are_fixings(self, start: Date, through: Date, fixings: [Fixing]) -> Bool {
   fixings.size > 0
     and (every n, fixing in fixings {
       @is_fixing(start, n, fixing) and (n == 0 or fixing.date <= through)
@@ -121,22 +121,22 @@ pub spec fn Schedule.are_fixings(self, start: Date, through: Date, fixings: [Fix
 }
 
 // Whether this is the `n`th reset's fixing. The start counts as reset 0.
-pub spec fn Schedule.is_fixing(self, start: Date, n: Int, fixing: Fixing) -> Bool {
+internal spec fn Schedule.is_fixing(self, start: Date, n: Int, fixing: Fixing) -> Bool {
   @is_reset_day(start, n, fixing.date)
     and @unit.spans(fixing.averaged, fixing.date, @lag + @average_over, @lag + 1)
 }
 
-pub spec fn Schedule.is_reset_day(self, start: Date, n: Int, date: Date) -> Bool {
+internal spec fn Schedule.is_reset_day(self, start: Date, n: Int, date: Date) -> Bool {
   @unit.is_after(start, n * @reset_every, date)
 }
 
 // Whether `period` is one of the weeks or months that a reset averages.
-pub spec fn Schedule.needs_figure(self, reset: Date, period: Period) -> Bool {
+internal spec fn Schedule.needs_figure(self, reset: Date, period: Period) -> Bool {
   back = @unit.count_between(period.first, reset)
   @lag < back <= @lag + @average_over and @unit.spans(period, reset, back, back)
 }
 
-pub spec fn Schedule.reaches_before_year_zero(self, reset: Date) -> Bool {
+internal spec fn Schedule.reaches_before_year_zero(self, reset: Date) -> Bool {
   @unit.since_year_zero(reset) < @lag + @average_over
 }
 

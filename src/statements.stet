@@ -5,7 +5,7 @@ import ./deliveries { Correction, Delivery }
 import ./prices { Reset }
 import ./rebasing { Factor, Rebasing, rebasing_can_be_undone, rebasing_keeps_the_path }
 import ./refusals { rebasing_brings_no_problem }
-import ./repricing { Book, Refusal, Statement, owed_to, reprice, settles }
+import ../repricing { Book, Refusal, Statement, owed_to, reprice, settles }
 import ./schedule { Fixing, fixings_are_in_order }
 import ./series { Series }
 

@@ -29,7 +29,7 @@ fn Movement.fine_size(self, last: Price) -> i128 {
 }
 
 // Returns the price that follows `last`, when the formula alone would give `target`.
-pub fn StepRules.step(self, last: Price, target: Price) -> Step {
+internal fn StepRules.step(self, last: Price, target: Price) -> Step {
   claim @allows(last.units, result.price.units)
 
   // The price never moves against the formula, or past it.
@@ -65,7 +65,7 @@ pub fn StepRules.step(self, last: Price, target: Price) -> Step {
 }
 
 // Whether a step is within the limits. Prices here count ten-thousandths.
-pub spec fn StepRules.allows(self, last: Int, next: Int) -> Bool {
+internal spec fn StepRules.allows(self, last: Int, next: Int) -> Bool {
   is_within(@max_rise, next - last, last) and is_within(@max_fall, last - next, last)
 }
 
@@ -77,7 +77,7 @@ spec fn is_within(limit: Movement?, change: Int, last: Int) -> Bool {
   }
 }
 
-pub spec fn StepRules.is_too_small(self, last: Int, next: Int) -> Bool {
+internal spec fn StepRules.is_too_small(self, last: Int, next: Int) -> Bool {
   change = max(next - last, last - next)
   match @min_move {
     none => false

@@ -2,7 +2,7 @@
 # Adds the library to a new project, as a buyer's programmer would, and reprices the example there.
 set -eu
 
-library=$(cd "$(dirname "$0")/.." && pwd)
+library=$PWD
 work=$(mktemp -d)
 trap 'rm -rf "$work"' EXIT
 cd "$work"

@@ -3,6 +3,10 @@
 # weekly resets and 238,000 deliveries between them.
 set -eu
 
+work=$(mktemp -d)
+trap 'rm -rf "$work"' EXIT
+cd "$work"
+
 awk '
 function date(month, day) { return sprintf("\"%d-%02d-%02d\"", 2016 + int(month / 12), month % 12 + 1, day) }
 function comma(is_needed) { return is_needed ? "," : "" }

@@ -1,9 +1,7 @@
 // Lays a statement out for a buyer to read.
 import printf
+import repricing { Note, Outcome, Repriced, Statement }
 import unicode { format_table }
-import ./contracts { Repriced }
-import ./repricing { Note, Statement }
-import ./steps { Outcome }
 
 pub fn report(statement: Statement) -> Text {
   var sections = List<Text>()

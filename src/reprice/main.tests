@@ -1,8 +1,8 @@
 // These tests run the real main on a simulated machine.
 import server/scenarios { CommandResult, run_command, start_command }
 
-const example: Str = embed "../examples/book.json"
-const example_statement: Str = embed "../examples/statement.txt"
+const example: Str = embed "../../examples/book.json"
+const example_statement: Str = embed "../../examples/statement.txt"
 
 fn with_tool(scene: fn()) {
   scenarios.run(main, autostart: false, files: [("book.json", example)], scene)

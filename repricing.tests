@@ -1,11 +1,11 @@
 import random
-import ./deliveries { Delivery }
-import ./editions { Edition, latest_levels, published_by }
-import ./fixtures { day, edition_of }
-import ./model
-import ./prices { Formula }
-import ./random_books { good_book, random_book, random_revision }
-import ./schedule { Schedule }
+import ./src/deliveries { Delivery }
+import ./src/editions { Edition, latest_levels, published_by }
+import ./src/fixtures { day, edition_of }
+import ./src/model
+import ./src/prices { Formula }
+import ./src/random_books { good_book, random_book, random_revision }
+import ./src/schedule { Schedule }
 
 // Each contract has one delivery, which should have cost 200.
 fn book_of(invoices: [(Str, Charge)]) -> Book {
@@ -76,8 +76,8 @@ test "every reset, correction and note matches a plain model" (seed: u64) {
 }
 
 // Returns the case's name, without what it holds.
-fn Problem.kind(self) -> Text {
-  match self {
+fn kind_of(problem: Problem) -> Text {
+  match problem {
     :unknown_index(_) => "unknown_index"
     :overlaps_out_of_order => "overlaps_out_of_order"
     :no_overlap(_, _, _) => "no_overlap"
@@ -89,8 +89,8 @@ fn Problem.kind(self) -> Text {
   }
 }
 
-fn Contract.problem(self, indexes: Indexes) -> Problem? {
-  _ = @reprice(indexes) catch problem { return problem }
+fn problem_of(contract: Contract, indexes: Indexes) -> Problem? {
+  _ = contract.reprice(indexes) catch problem { return problem }
   none
 }
 
@@ -100,7 +100,7 @@ test "a contract is refused just when the model finds a problem, and for one tha
   book = random_book(seed)
   for contract in book.contracts {
     expected = model.problems(contract, book.indexes)
-    match contract.problem(book.indexes) {
+    match problem_of(contract, book.indexes) {
       some(problem) => expect expected.has(problem)
       none => expect expected == []
     }
@@ -110,7 +110,7 @@ test "a contract is refused just when the model finds a problem, and for one tha
 test "a book is refused for the first contract that is" (seed: u64) {
   book = random_book(seed)
   for contract in book.contracts {
-    problem = contract.problem(book.indexes) else continue
+    problem = problem_of(contract, book.indexes) else continue
     expect reprice(book) fails :in_contract(id, reported)
       and id == contract.id
       and reported == problem
@@ -123,7 +123,7 @@ test "random books have every ordinary refusal, and price every frequency of ind
   for seed in 0..50 {
     book = random_book(u64(seed))
     for contract in book.contracts {
-      seen.increment(contract.problem(book.indexes)?.kind() else contract.index.cut(' ').0)
+      seen.increment(problem_of(contract, book.indexes).map(kind_of) else contract.index.cut(' ').0)
     }
   }
 
@@ -160,9 +160,11 @@ test "rescaling each index by its own factor leaves the statement as it was" (
 }
 
 // Expects the same prices and corrections from both sets of indexes, or the same refusal.
-fn Contract.expect_alike(self, before: Indexes, after: Indexes) {
-  expect @problem(after) == @problem(before)
-  if @problem(before) is none { expect @reprice(after) == @reprice(before) }
+fn expect_alike(contract: Contract, before: Indexes, after: Indexes) {
+  expect problem_of(contract, after) == problem_of(contract, before)
+  if problem_of(contract, before) is none {
+    expect contract.reprice(after) == contract.reprice(before)
+  }
 }
 
 test "adding or removing late editions changes neither a price nor a refusal" (seed: u64) {
@@ -176,8 +178,8 @@ test "adding or removing late editions changes neither a price nor a refusal" (s
       fewer[name].retain(edition => edition.published < late)
     }
 
-    contract.expect_alike(book.indexes, more)
-    contract.expect_alike(book.indexes, fewer)
+    expect_alike(contract, book.indexes, more)
+    expect_alike(contract, book.indexes, fewer)
   }
 }
 
@@ -193,7 +195,7 @@ test "rescaling changes neither a price nor a refusal" (seed: u64, factors: [u32
     indexes[name] = book.indexes[name].map(edition => rescaled(edition, factors[at]))
   }
 
-  for contract in book.contracts { contract.expect_alike(book.indexes, indexes) }
+  for contract in book.contracts { expect_alike(contract, book.indexes, indexes) }
 }
 
 test "nor does an edition that restates every figure on a new base" (seed: u64, factors: [u32; 6]) {
@@ -205,7 +207,7 @@ test "nor does an edition that restates every figure on a new base" (seed: u64, 
       indexes[name].push(rescaled(Edition { published: contract.cutoff, levels }, factors[at]))
     }
 
-    contract.expect_alike(book.indexes, indexes)
+    expect_alike(contract, book.indexes, indexes)
   }
 }
 

@@ -4,9 +4,9 @@
 import cli
 import io
 import json
+import repricing { Book, reprice }
 import system
 import ./report { report }
-import ./repricing { Book, reprice }
 
 // Reprices a book's deliveries, and prints each price path and each supplier's debit or credit.
 data Options {

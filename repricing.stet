@@ -1,13 +1,54 @@
 // The library's entry point. It reprices a buyer's contracts, and settles with each supplier.
+pub module
+
 import json { Json }
-import ./amounts { Charge, Money }
-import ./contracts { Contract, Repriced }
-import ./cutoffs  // This has only proofs.
-import ./editions { Indexes }
-import ./gaps  // This has only proofs.
-import ./problems { Problem }
-import ./repeats { first_repeat }
-import ./rescaled_books  // This has only proofs.
+import ./src/amounts
+import ./src/contracts
+import ./src/cutoffs  // This has only proofs.
+import ./src/deliveries
+import ./src/editions
+import ./src/gaps  // This has only proofs.
+import ./src/prices
+import ./src/problems
+import ./src/repeats { first_repeat }
+import ./src/rescaled_books  // This has only proofs.
+import ./src/schedule
+import ./src/steps
+
+// The parts of a book.
+pub type Indexes = editions.Indexes
+pub type Edition = editions.Edition
+pub type Contract = contracts.Contract
+pub type Replacement = contracts.Replacement
+pub type Formula = prices.Formula
+pub type Schedule = schedule.Schedule
+pub type Unit = schedule.Unit
+pub type StepRules = steps.StepRules
+pub type Movement = steps.Movement
+pub type Delivery = deliveries.Delivery
+
+// The parts of a statement or a refusal.
+pub type Repriced = contracts.Repriced
+pub type Reset = prices.Reset
+pub type Period = schedule.Period
+pub type Outcome = steps.Outcome
+pub type Correction = deliveries.Correction
+pub type Problem = problems.Problem
+
+// The numbers in them.
+pub type Money = amounts.Money
+pub type Charge = amounts.Charge
+pub type Units = amounts.Units
+pub type Quantity = amounts.Quantity
+pub type PerUnit = amounts.PerUnit
+pub type Price = amounts.Price
+pub type Points = amounts.Points
+pub type Level = amounts.Level
+pub type Percentage = steps.Percentage
+pub type Percent = steps.Percent
+pub type Amount = steps.Amount
+pub type Count = schedule.Count
+pub type Lag = schedule.Lag
 
 pub data Book { indexes: Indexes, contracts: List<Contract> }
 pub Book is Json
