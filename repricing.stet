@@ -90,6 +90,13 @@ pub fn reprice(book: Book) -> Statement fails Refusal {
 
   claim if fails refusal { book.is_refused_for(refusal) }
 
+  // The reason is the contract's own, which no late edition can change.
+  claim if fails :in_contract(id, problem) {
+    any contract in book.contracts {
+      contract.id == id and contract.reprice(book.indexes) fails own and own == problem
+    }
+  }
+
   if first_repeat(book.contracts, contract => contract.id) is some(id) {
     fail :repeated_contract(id)
   }
