@@ -15,6 +15,14 @@ test "the example's statement, from a file or standard input" with scenarios {
   })
 }
 
+test "a supplier that's owed nothing is shown as settled" with scenarios {
+  with_tool(() => {
+    // This cutoff is before the cheddar index was revised.
+    output = run_command("", input: example.replace("2026-06-30", "2026-04-30")).stdout
+    expect output.lines().has("Valley Dairy     0.00  settled")
+  })
+}
+
 test "a name can't send control characters to the terminal" with scenarios {
   with_tool(() => {
     output = run_command("", input: example.replace("Valley", `\u001b[2J`)).stdout
