@@ -14,7 +14,7 @@ For [that book](examples/book.json) it prints [this statement](examples/statemen
     Valley Dairy   245.19  debit: the buyer pays
     Prairie Mills  560.72  credit: the supplier pays back
 
-It exits with 1 if the book is refused, 2 for a wrong option or an unreadable file, and 3 if output was lost.
+It exits with 1 if the book is refused, 2 for a wrong option or an unreadable file, and 3 if the statement couldn't be written. A closed pipe ends it with 141.
 
 ## The library
 
@@ -24,6 +24,8 @@ Add it to your own project with `stet add FOLDER buyer/repricing`, in a scope of
 
     stet build examples/demo.stet -o tmp/demo
     tmp/demo
+
+Read a book with `json.decode_strict`. Plain `json.decode` skips fields that it doesn't know, so it would take a misspelled limit for no limit.
 
 ## The book
 
@@ -93,4 +95,4 @@ A book that's read from JSON is checked for its numbers' ranges and decimal plac
 - The order of the notes.
 - Reading JSON, printing the statement and the refusals, and the exit codes.
 
-Random books are compared with a plain model in fractions, for every reset, correction, note and refusal. They have daily, weekly and monthly indexes with gaps and revisions, chains of replacements, cutoffs that fall among the first releases, and some mistakes. They're also tried with late editions, rescaled and restated indexes, and posted adjustments. A script reprices 238,000 deliveries over ten years, which takes a few seconds.
+Random books are compared with a plain model in fractions, for every reset, correction, note and refusal. They have daily, weekly and monthly indexes with gaps and revisions, chains of replacements, cutoffs that fall among the first releases, and some mistakes. They're also tried with late editions, rescaled and restated indexes, and posted adjustments. A script reprices 238,000 deliveries over ten years, which takes a few seconds, and another uses the library from a new project.

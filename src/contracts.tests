@@ -60,6 +60,19 @@ test "an edition that restates the index on a new base changes nothing" {
   expect contract.reprice(indexes) == contract.reprice(market())
 }
 
+test "a new base for only some figures is read as a move, unless it's entered as a replacement" {
+  // The market is flat, and the publisher halves its figures from February on.
+  first = edition_of("2026-03-01", [("2026-01-01", 200), ("2026-02-01", 200)])
+  rebased = edition_of("2026-04-01", [("2026-02-01", 100), ("2026-03-01", 100)])
+  var indexes = Indexes()
+  indexes["old"] = [first, rebased]
+  expect cheese("2026-12-31").adjustments(indexes) == [0, -100, -100]
+
+  indexes["old"] = [first]
+  indexes["new"] = [rebased]
+  expect cheese("2026-12-31", [("new", "2026-02-01")]).adjustments(indexes) == [0, 0, 0]
+}
+
 test "a revised overlap figure moves the prices that follow the link" {
   expect cheese("2026-05-09", [("new", "2026-02-01")]).adjustments() == [0, 0, 50]
   expect cheese("2026-05-10", [("new", "2026-02-01")]).adjustments() == [0, 20, 75]
@@ -104,6 +117,40 @@ test "a month's average is of just the daily figures that were out by the cutoff
   ]
   expect cheese("2026-04-02").adjustments(indexes) == [0, 0, 20]
   expect cheese("2026-04-03").adjustments(indexes) == [0, 0, 40]
+}
+
+test "a daily index that stops early in a month still prices that month" {
+  var indexes = Indexes()
+  indexes["old"] = [
+    edition_of("2026-03-03", [("2026-01-30", 100), ("2026-02-27", 100), ("2026-03-02", 130)]),
+  ]
+  expect cheese("2026-12-31").adjustments(indexes) == [0, 0, 60]
+}
+
+test "a month with more figures weighs more in an average" {
+  var indexes = Indexes()
+  indexes["old"] = [
+    edition_of("2026-02-02", [
+      ("2025-12-31", 100),
+      ("2026-01-28", 100),
+      ("2026-01-29", 100),
+      ("2026-01-30", 100),
+    ]),
+  ]
+  indexes["new"] = [
+    edition_of("2026-04-01", [("2026-01-30", 100), ("2026-02-01", 140), ("2026-03-01", 140)]),
+  ]
+  var contract = cheese("2026-12-31", [("new", "2026-01-30")])
+  contract.formula.schedule.average_over = 2
+
+  // January and February average 110, and not 120.
+  expect contract.adjustments(indexes) == [0, 20, 80]
+}
+
+test "the opening average needs its figures, even before the first reset" {
+  var contract = cheese("2026-03-31")
+  contract.deliveries.truncate(1)
+  expect contract.adjustments() fails :no_figure(Date { month: 2, .. }, _)
 }
 
 test "a replacement with no figures yet still has to be listed" {

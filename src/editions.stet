@@ -5,7 +5,7 @@ import ./amounts { Level }
 // An edition only has to list the figures that it adds or revises.
 pub data Edition { published: Date, levels: Map<Date, Level> }
 
-// Every edition of each index, by the index's name. The editions may be in any order.
+// Every edition of each index, by the index's name. Their order matters only within a day.
 pub type Indexes = Map<Text, List<Edition>>
 
 pub fn published_by(editions: [Edition], cutoff: Date) -> List<Edition> {

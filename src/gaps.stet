@@ -1,5 +1,5 @@
-// Proves that no price rests on a guess. This goes by the book alone, and not by the levels or the
-// fixings that the code works out. None of this code runs.
+// Proves that no price averages a week or month that has no figure. This goes by the book alone,
+// and not by the levels or the fixings that the code works out. None of this code runs.
 import time { Date }
 import ./contracts { Contract, figure_at, last_averaged }
 import ./editions { Edition, Indexes }

@@ -45,7 +45,7 @@ internal fn Formula.path(self, series: Series, fixings: [Fixing]) -> List<Reset>
     invariant @keeps_limits(path)
     invariant @has_figures(series, fixings[..at])
 
-    // Averaging just the part that was published would pass a guess off as the contract's price.
+    // Leaving a whole week or month out would pass a guess off as the contract's price.
     periods = @schedule.averaged_periods(fixing.date) else fail Problem.before_year_zero
     if periods.first_where(period => series.average(period) is none) is some(gap) {
       fail Problem.no_figure(reset: fixing.date, period: gap)
