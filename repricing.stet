@@ -7,6 +7,7 @@ import ./src/contracts
 import ./src/cutoffs  // This has only proofs.
 import ./src/deliveries
 import ./src/editions
+import ./src/gap_limits
 import ./src/gaps  // This has only proofs.
 import ./src/prices
 import ./src/problems
@@ -49,6 +50,7 @@ pub type Percent = steps.Percent
 pub type Amount = steps.Amount
 pub type Count = schedule.Count
 pub type Lag = schedule.Lag
+pub type MaxGap = gap_limits.MaxGap
 
 pub data Book { indexes: Indexes, contracts: List<Contract> }
 pub Book is Json

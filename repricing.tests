@@ -83,6 +83,7 @@ fn kind_of(problem: Problem) -> Text {
     :no_overlap(_, _, _) => "no_overlap"
     :open_at_cutoff(_, _) => "open_at_cutoff"
     :no_figure(_, _) => "no_figure"
+    :gap_too_long(_, _, _) => "gap_too_long"
     :repeated_delivery(_) => "repeated_delivery"
     :delivered_before_start(_) => "delivered_before_start"
     :before_year_zero | :price_out_of_range(_) | :charge_too_large(_) => "out_of_range"

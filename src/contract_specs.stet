@@ -56,7 +56,7 @@ pub spec fn Contract.is_refused_for(self, indexes: Indexes, problem: Problem) ->
 
 internal spec fn Contract.has_problem(self, editions: [List<Edition>], problem: Problem) -> Bool {
   match problem {
-    :unknown_index(_) => false
+    :unknown_index(_) | :gap_too_long(_, _, _) => false
     :overlaps_out_of_order => not @has_overlaps_in_order()
     :before_year_zero => @formula.schedule.reaches_before_year_zero(@formula.start)
     :repeated_delivery(id) => any at, delivery in @deliveries {

@@ -4,6 +4,7 @@ part contract_specs
 import time { Date }
 import ./deliveries { Correction, Delivery }
 import ./editions { Edition, Indexes, figure, latest_levels, published_by }
+import ./gap_limits { MaxGap }
 import ./prices { Formula, Reset }
 import ./problems { Problem }
 import ./repeats { first_repeat }
@@ -11,12 +12,13 @@ import ./schedule { Fixing }
 import ./series { Series }
 
 // An index that takes over on the day after `overlap`, a date for which both have a figure.
-pub data Replacement { index: Text, overlap: Date }
+pub data Replacement { index: Text, overlap: Date, max_gap: MaxGap? = none }
 
 pub data Contract {
   id: Text,
   supplier: Text,
   index: Text,
+  max_gap: MaxGap? = none,  // This is only for `index`, since each replacement has its own.
   replacements: List<Replacement> = [],
 
   // The last day on which an edition can be published and still count.

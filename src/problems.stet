@@ -9,6 +9,7 @@ pub type Problem =
   | before_year_zero
   | open_at_cutoff(reset: Date, period: Period)
   | no_figure(reset: Date, period: Period)
+  | gap_too_long(index: Text, reset: Date, gap: Period)
   | price_out_of_range(reset: Date)
   | repeated_delivery(delivery: Text)
   | delivered_before_start(delivery: Text)
@@ -27,6 +28,9 @@ pub Problem is Shown {
       :no_figure(reset, period) =>
         "the price on {reset} needs an index figure for {period.first} to {period.last}, "
           + "and none was published by the cutoff"
+      :gap_too_long(index, reset, gap) =>
+        "the price on {reset} averages a longer gap in {index} than its max_gap allows: "
+          + "no figure for {gap.first} to {gap.last} was published by the cutoff"
       :price_out_of_range(reset) => "the formula price on {reset} rounds to 0 or is too large"
       :repeated_delivery(id) => "delivery {id} is listed twice"
       :delivered_before_start(id) => "delivery {id} is dated before the formula's start"

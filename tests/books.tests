@@ -1,0 +1,41 @@
+// A small book for the tests in this folder to vary.
+import time { Date }
+import repricing {
+  Book, Charge, Contract, Delivery, Edition, Formula, Indexes, Level, Note, NoteKind, Price,
+  Problem, Refusal, Schedule, reprice,
+}
+
+pub fn day(month: Int, day: Int, year: Int = 2026) -> Date {
+  Date.of(year, month, day) else panic("it's a real date")
+}
+
+pub fn edition_of(published: Date, levels: [(Date, Level)]) -> Edition {
+  Edition { published, levels: Map.of_pairs(levels) }
+}
+
+// Its contract starts on 1 February at 2.00, and resets monthly on the month before. Its one
+// delivery is 1,000 units on 10 March, charged 2,000.00.
+pub fn book_of(take editions: List<Edition>) -> Book {
+  var indexes = Indexes()
+  indexes["cheddar"] = editions
+  contract = Contract {
+    id: "cheese",
+    supplier: "Dairy",
+    index: "cheddar",
+    cutoff: day(12, 31),
+    formula: Formula { start: day(2, 1), opening_price: 2, schedule: Schedule { unit: :month } },
+    deliveries: [Delivery { id: "A", date: day(3, 10), quantity: 1000, charged: 2000 }],
+  }
+
+  Book { indexes, contracts: [contract] }
+}
+
+pub fn expect_priced(book: Book, price: Price, kind: NoteKind, amount: Charge) {
+  statement = reprice(book)
+  expect statement.contracts[0].corrections[0].price == price
+  expect statement.notes == [Note { supplier: "Dairy", kind, amount }]
+}
+
+pub fn expect_refused(book: Book, problem: Problem) {
+  expect reprice(book) fails Refusal.in_contract("cheese", reported) and reported == problem
+}
