@@ -108,6 +108,19 @@ test "a contract is refused just when the model finds a problem, and for one tha
   }
 }
 
+fn is_missing_figures(problem: Problem) -> Bool {
+  problem is :no_figure(_, _) | :gap_too_long(_, _, _)
+}
+
+test "of several gaps and empty weeks or months, the model's first is reported" (seed: u64) {
+  book = random_book(seed)
+  for contract in book.contracts {
+    if problem_of(contract, book.indexes) is some(problem) and is_missing_figures(problem) {
+      expect model.problems(contract, book.indexes).first_where(is_missing_figures) == problem
+    }
+  }
+}
+
 test "a book is refused for the first contract that is" (seed: u64) {
   book = random_book(seed)
   for contract in book.contracts {
@@ -129,8 +142,8 @@ test "random books have every ordinary refusal, and price every frequency of ind
   }
 
   expect seen.keys().sorted() == [
-    "daily", "delivered_before_start", "monthly", "no_figure", "no_overlap", "open_at_cutoff",
-    "overlaps_out_of_order", "repeated_delivery", "unknown_index", "weekly",
+    "daily", "delivered_before_start", "gap_too_long", "monthly", "no_figure", "no_overlap",
+    "open_at_cutoff", "overlaps_out_of_order", "repeated_delivery", "unknown_index", "weekly",
   ]
   expect seen["daily"] + seen["weekly"] + seen["monthly"] >= 150
 }

@@ -8,6 +8,10 @@ internal spec fn Contract.index_at(self, link: Int) -> Str {
   if 1 <= link <= @replacements.size { @replacements[link - 1].index } else { @index }
 }
 
+internal spec fn Contract.max_gap_at(self, link: Int) -> MaxGap? {
+  if 1 <= link <= @replacements.size { @replacements[link - 1].max_gap } else { @max_gap }
+}
+
 pub spec fn Contract.has_indexes(self, indexes: Indexes) -> Bool {
   every link in 0..=@replacements.size { indexes.has(@index_at(link)) }
 }

@@ -1,6 +1,7 @@
-// Proves that no price averages a week or month that has no figure. This goes by the book alone,
-// and not by the levels or the fixings that the code works out. None of this code runs.
-import time { Date }
+// Proves that no price averages a week or month that has no figure, or a longer gap than its
+// contract allows. This goes by the book alone, and not by the levels, the limits or the fixings
+// that the code works out. None of this code runs.
+import time { Date, epoch_day }
 import ./contracts { Contract, figure_at, last_averaged }
 import ./editions { Edition, Indexes }
 import ./prices { Reset }
@@ -27,12 +28,40 @@ pub proof fn a_missing_figure_gives_no_statement(book: Book, contract: Contract,
 spec fn has_gap(contract: Contract, indexes: Indexes, need: Need) -> Bool {
   formula = contract.formula
   formula.schedule.is_reset_day(formula.start, need.n, need.reset)
-    and (need.n == 0
-      or need.n > 0 and any delivery in contract.deliveries { need.reset <= delivery.date })
+    and is_needed(contract, need.n, need.reset)
     and formula.schedule.needs_figure(need.reset, need.period)
     and every date: Date {
       if need.period.first <= date <= need.period.last { not is_published(contract, indexes, date) }
     }
+}
+
+// Some days in a row that the `n`th reset averages, on all of which one link is in force.
+pub spec data Run { n: Int, fixing: Fixing, link: Int, days: Period }
+
+// Nor does it get one if a reset averages more days in a row with no figure than their index's
+// `max_gap`. That includes the opening average.
+pub proof fn a_long_gap_gives_no_statement(book: Book, contract: Contract, run: Run) {
+  require book.contracts.has(contract), is_long_gap(contract, book.indexes, run)
+  claim not (reprice(book) returns _)
+}
+
+spec fn is_long_gap(contract: Contract, indexes: Indexes, run: Run) -> Bool {
+  averaged = run.fixing.averaged
+  contract.formula.schedule.is_fixing(contract.formula.start, run.n, run.fixing)
+    and is_needed(contract, run.n, run.fixing.date)
+    and averaged.first <= run.days.first <= run.days.last <= averaged.last
+    and contract.max_gap_at(run.link) is some(most)
+    and epoch_day(run.days.last) - epoch_day(run.days.first) + 1 > most
+    and every date: Date {
+      if run.days.first <= date <= run.days.last {
+        contract.links_for(date) == run.link and not is_published(contract, indexes, date)
+      }
+    }
+}
+
+// Whether the average for the `n`th reset is needed.
+spec fn is_needed(contract: Contract, n: Int, reset: Date) -> Bool {
+  n == 0 or n > 0 and any delivery in contract.deliveries { reset <= delivery.date }
 }
 
 // Whether the index that's in force on `date` had a figure for it by the cutoff.

@@ -222,6 +222,7 @@ fn chain_problems(contract: Contract, indexes: Indexes, last_averaged: Date) -> 
   found
 }
 
+// These are in the order in which they have to be reported.
 fn missing_figures(contract: Contract, indexes: Indexes) -> List<Problem> {
   var found = List<Problem>()
   for reset in pricing_days(contract) {
@@ -230,9 +231,36 @@ fn missing_figures(contract: Contract, indexes: Indexes) -> List<Problem> {
         found.push(:no_figure(reset, period_of(days)))
       }
     }
+
+    found += long_gaps(contract, indexes, reset)
   }
 
   found
+}
+
+// Returns how many of the replacements have taken over by this date.
+fn link_on(contract: Contract, date: Date) -> Int {
+  contract.replacements.count(link => link.overlap < date)
+}
+
+fn long_gaps(contract: Contract, indexes: Indexes, reset: Date) -> List<Problem> {
+  names = [contract.index] + contract.replacements.map(link => link.index)
+  limits = [contract.max_gap] + contract.replacements.map(link => link.max_gap)
+  var runs = List<List<Date>>()
+  for date in averaged_days(contract, reset).flat_map(group => group) {
+    link = link_on(contract, date)
+    if figure(indexes, names[link], date, contract.cutoff) is not none { continue }
+
+    yesterday = days_before(date, 1)
+    if runs.last()?.last() != yesterday or link_on(contract, yesterday) != link { runs.push([]) }
+    runs[runs.size - 1].push(date)
+  }
+
+  runs.filter_map(run => {
+    link = link_on(contract, run[0])
+    most = try limits[link]
+    if run.size > most { Problem.gap_too_long(names[link], reset, period_of(run)) } else { none }
+  })
 }
 
 // The contract mustn't have any problems.

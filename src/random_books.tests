@@ -7,6 +7,7 @@ import ./contracts { Contract, Replacement }
 import ./deliveries { Delivery }
 import ./editions { Edition, Indexes }
 import ./fixtures { day }
+import ./gap_limits { MaxGap }
 import ./model
 import ./prices { Formula }
 import ../repricing { Book }
@@ -102,9 +103,21 @@ fn near(edit rng: Rng, date: Date) -> Date {
 
 fn random_index(edit rng: Rng, frequency: Frequency) -> Text { "{frequency.name} {rng.below(2)}" }
 
+// Most limits are close to the usual gap between two figures.
+fn random_max_gap(edit rng: Rng, frequency: Frequency) -> MaxGap? {
+  if rng.below(3) > 0 { return none }
+
+  match frequency {
+    :daily => rng.between(0, 5)
+    :weekly => [5, 6, 6, 12, 13][rng.below(5)]
+    :monthly => rng.between(28, 32)
+  }
+}
+
 fn random_contract(edit rng: Rng, id: Str, indexes: Indexes) -> Contract {
   var frequency = Frequency.all[rng.below(3)]
   index = random_index(edit rng, frequency)
+  max_gap = random_max_gap(edit rng, frequency)
 
   // A monthly figure can't fill every week, so such an index is seldom averaged by the week.
   unit: Unit = if rng.below(if frequency is :monthly { 10 } else { 2 }) == 0 {
@@ -121,6 +134,7 @@ fn random_contract(edit rng: Rng, id: Str, indexes: Indexes) -> Contract {
     replacements.push(Replacement {
       index: random_index(edit rng, next),
       overlap: nth_day(overlap),
+      max_gap: random_max_gap(edit rng, next),
     })
 
     frequency = next
@@ -140,6 +154,7 @@ fn random_contract(edit rng: Rng, id: Str, indexes: Indexes) -> Contract {
     id,
     supplier: "S{rng.below(3)}",
     index,
+    max_gap,
     replacements,
     cutoff,
     formula: random_formula(edit rng, nth_day(start), unit),
