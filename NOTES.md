@@ -1,7 +1,6 @@
 # Notes
 
 ## Open questions about the spec
-- **Is a week or month complete once it has one figure?** It's taken to be, since a book has no calendar of trading days. So if a daily index is discontinued on 2 February, that one day stands for all of February, and the book isn't refused. The same goes if the rest of the month came out after the cutoff, or was left out of the book. Refusing because the rest came out later would let a late edition change the answer, against rule 1. To refuse it, a book would have to say how often each index is published, or which days should have a figure.
 - **How should a book say that an index has a new base?** An edition that puts only some figures on a new base can't be told from a revision, so it moves prices, against the spirit of rule 2. If a flat index is halved from February on, so is the formula price. Today the buyer has to enter the new base as a replacement, in each contract whose cutoff it's in time for. Instead, an edition could name its base.
 - **Should each week or month weigh the same in an average?** Today each figure does. That matters where a daily index is replaced by a monthly one: over a daily month at 100 and two monthly figures of 100 and 130, the average is about 101, where the three months' mean is 110.
 - **Should a new contract be priced before its opening average is published?** Today it refuses the whole book, though deliveries before the first reset are at the opening price whatever that average is. Instead, those figures could be needed only from the first reset on.
@@ -19,10 +18,11 @@
 4. Every delivery's original charge plus its adjustments equals its corrected charge, in cents.
 5. Nobody pays for a correction twice: a supplier's debit or credit is just what's still owed on its own deliveries, each counted once.
 6. No figure is guessed: if a week or month that's averaged has none, the book is refused.
+7. No price rests on an average with a longer gap than its contract allows.
 
 ## Other rules
 - Of two editions published on one day, the one that's listed later wins.
-- Each week or month of an averaging period needs at least one figure. A day with no figure is taken for a day when the market was closed.
+- Each week or month of an averaging period needs at least one figure. A day with no figure is taken for a day when the market was closed, unless it's in a run that's longer than `max_gap`.
 - A figure may be dated after the edition that lists it, since some indexes are announced in advance.
 - Levels and quantities are above 0, and a charge isn't negative, so a return can't be entered as a delivery. An edition that breaks this, or has too many decimal places, stops the book from being read, even if it's past every cutoff.
 - An averaging period has to end on or before the cutoff.

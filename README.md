@@ -35,7 +35,8 @@ Read a book with `json.decode_strict`. Plain `json.decode` skips fields that it 
 |-|-|
 | `id`, `supplier` | Contracts with the same supplier are netted into one note. |
 | `index` | The index that it starts on. |
-| `replacements` | Optional. Each has an `index` that takes over after an `overlap` date, for which both have a figure. |
+| `max_gap` | Optional. The most calendar days in a row for which that index may have no figure: a whole number, 0 or more. |
+| `replacements` | Optional. Each has an `index` that takes over after an `overlap` date, for which both have a figure. It may have its own `max_gap`, and doesn't inherit one. |
 | `cutoff` | Editions published after this day are ignored. |
 | `formula.start`, `formula.opening_price` | The first price, which stands for the index's average at the start. |
 | `formula.schedule` | A `unit` of `week` or `month`, and in those units `reset_every` (default 1), `average_over` (1) and `lag` (0). |
@@ -46,6 +47,8 @@ Read a book with `json.decode_strict`. Plain `json.decode` skips fields that it 
 Money has 2 decimal places, quantities 3, prices and percentages 4, and levels 6. More are refused.
 
 **Once a note is issued,** add each delivery's adjustment to its `adjustments`. The next statement then has only what's new.
+
+**Give a `max_gap` to have an index that stops early refused.** Without it, one figure is enough for a week or a month. Each averaging period is judged whole, the opening one too. Only its own days count, and only those on which the index is in force, with the overlap day belonging to the old index. The refusal names the earliest gap of the earliest reset that has one, unless that reset or an earlier one has a wholly empty week or month.
 
 **When a publisher changes an index's base,** an edition that restates every figure needs nothing special. If it restates only some, enter the new base as a replacement index. As an edition, it would be read as a real move in the market.
 
@@ -75,7 +78,8 @@ These are about `reprice(book)`, for every book, whenever it returns a statement
 **Refusals**
 
 - A book is refused just when it has one of the problems in [src/problems.stet](src/problems.stet), lists a contract twice, or has a total that's too large. The refusal names a problem that it really has.
-- In particular, it gets no statement if a week or month that's averaged has no figure that was published by the cutoff. One figure is enough, as [NOTES.md](NOTES.md) explains.
+- In particular, it gets no statement if a week or month that's averaged has no figure that was published by the cutoff.
+- Nor does it get one if an averaging period has more days in a row with no such figure than the `max_gap` of the index in force. A refusal for that names the whole of such a run.
 
 **What changes nothing**
 
@@ -91,8 +95,8 @@ A book that's read from JSON is checked for its numbers' ranges and decimal plac
 ## What's only tested
 
 - That `reprice` doesn't crash.
-- Which problem is reported when a book has several, and that rescaling doesn't change which.
+- Which problem is reported when a book has several, such as the earliest gap, and that rescaling doesn't change which.
 - The order of the notes.
 - Reading JSON, printing the statement and the refusals, and the exit codes.
 
-Random books are compared with a plain model in fractions, for every reset, correction, note and refusal. They have daily, weekly and monthly indexes with gaps and revisions, chains of replacements, cutoffs that fall among the first releases, and some mistakes. They're also tried with late editions, rescaled and restated indexes, and posted adjustments. A script reprices 238,000 deliveries over ten years, which takes a few seconds, and another uses the library from a new project.
+Random books are compared with a plain model in fractions, for every reset, correction, note and refusal. They have daily, weekly and monthly indexes with gaps and revisions, limits on those gaps, chains of replacements, cutoffs that fall among the first releases, and some mistakes. They're also tried with late editions, rescaled and restated indexes, and posted adjustments. A script reprices 238,000 deliveries over ten years, which takes a few seconds, and another uses the library from a new project.

@@ -12,6 +12,10 @@ internal spec fn Contract.max_gap_at(self, link: Int) -> MaxGap? {
   if 1 <= link <= @replacements.size { @replacements[link - 1].max_gap } else { @max_gap }
 }
 
+internal spec fn Contract.limits(self) -> [GapLimit] {
+  range_list(0, @replacements.size + 1).map(link => @gap_limit(link))
+}
+
 pub spec fn Contract.has_indexes(self, indexes: Indexes) -> Bool {
   every link in 0..=@replacements.size { indexes.has(@index_at(link)) }
 }
@@ -45,6 +49,7 @@ internal spec fn Contract.is_path_on(
   @is_basis(editions, fixings, series)
     and (every fixing in fixings { fixing.averaged.last <= @cutoff })
     and @formula.has_figures(series, fixings)
+    and has_no_long_gap(series, fixings, @limits())
     and path.size == fixings.size
     and @formula.is_path(series, fixings, path)
 }
@@ -60,7 +65,7 @@ pub spec fn Contract.is_refused_for(self, indexes: Indexes, problem: Problem) ->
 
 internal spec fn Contract.has_problem(self, editions: [List<Edition>], problem: Problem) -> Bool {
   match problem {
-    :unknown_index(_) | :gap_too_long(_, _, _) => false
+    :unknown_index(_) => false
     :overlaps_out_of_order => not @has_overlaps_in_order()
     :before_year_zero => @formula.schedule.reaches_before_year_zero(@formula.start)
     :repeated_delivery(id) => any at, delivery in @deliveries {
@@ -80,6 +85,12 @@ internal spec fn Contract.has_problem(self, editions: [List<Edition>], problem: 
     :no_figure(_, _) | :price_out_of_range(_) => any fixings: List<Fixing> {
       any series: Series {
         @is_basis(editions, fixings, series) and @formula.is_refused_for(series, fixings, problem)
+      }
+    }
+    :gap_too_long(_, _, _) => any fixings: List<Fixing> {
+      any series: Series {
+        @is_basis(editions, fixings, series)
+          and names_a_long_gap(series, fixings, @limits(), problem)
       }
     }
     :charge_too_large(_) => any path: List<Reset> {

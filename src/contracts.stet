@@ -4,8 +4,8 @@ part contract_specs
 import time { Date }
 import ./deliveries { Correction, Delivery }
 import ./editions { Edition, Indexes, figure, latest_levels, published_by }
-import ./gap_limits { MaxGap }
-import ./prices { Formula, Reset }
+import ./gap_limits { GapLimit, MaxGap }
+import ./prices { Formula, Reset, has_no_long_gap, names_a_long_gap }
 import ./problems { Problem }
 import ./repeats { first_repeat }
 import ./schedule { Fixing }
@@ -95,13 +95,36 @@ fn Contract.reprice_from(self, editions: [List<Edition>]) -> Repriced {
   }
 
   series = @linked_series(editions, fixings[fixings.size - 1].averaged.last)
-  path = @formula.path(series, fixings)
+  path = @formula.path(series, fixings, @gap_limits())
 
   // The path runs to the last delivery, on these fixings and this series.
   prove through == @last_day()
   prove @is_path_on(editions, fixings, series, path)
   corrections = @deliveries.map(delivery => delivery.correction(path))
   Repriced { contract: @id, supplier: @supplier, path, corrections }
+}
+
+fn Contract.gap_limits(self) -> List<GapLimit> {
+  claim result == @limits()
+
+  List.filled_by(@replacements.size + 1, link => @gap_limit(link))
+}
+
+// Link 0 is the index that the contract starts on.
+fn Contract.gap_limit(self, link: Int) -> GapLimit {
+  claim result.index == @index_at(link) and result.max_gap == @max_gap_at(link)
+  claim if 0 <= link <= @replacements.size and @has_overlaps_in_order() {
+    every date: Date {
+      result.is_in_force(time.epoch_day(date)) == (@links_for(date) == link)
+    }
+  }
+
+  through = @replacements.get(link)?.overlap
+  if link > 0 and @replacements.get(link - 1) is some(next) {
+    GapLimit { index: next.index, max_gap: next.max_gap, after: next.overlap, through }
+  } else {
+    GapLimit { index: @index, max_gap: @max_gap, after: none, through }
+  }
 }
 
 fn Contract.linked_series(self, editions: [List<Edition>], through: Date) -> Series {

@@ -119,7 +119,7 @@ test "a month's average is of just the daily figures that were out by the cutoff
   expect cheese("2026-04-03").adjustments(indexes) == [0, 0, 40]
 }
 
-test "a daily index that stops early in a month still prices that month" {
+test "with no max_gap, a daily index that stops early in a month still prices that month" {
   var indexes = Indexes()
   indexes["old"] = [
     edition_of("2026-03-03", [("2026-01-30", 100), ("2026-02-27", 100), ("2026-03-02", 130)]),

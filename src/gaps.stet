@@ -43,6 +43,12 @@ pub spec data Run { n: Int, fixing: Fixing, link: Int, days: Period }
 pub proof fn a_long_gap_gives_no_statement(book: Book, contract: Contract, run: Run) {
   require book.contracts.has(contract), is_long_gap(contract, book.indexes, run)
   claim not (reprice(book) returns _)
+
+  prove every fixings: List<Fixing>, series: Series, path: List<Reset> {
+    not contract.is_path_on(contract.known(book.indexes), fixings, series, path)
+  } by {
+    a_long_gap_has_no_path(contract, book.indexes, run, fixings, series, path)
+  }
 }
 
 spec fn is_long_gap(contract: Contract, indexes: Indexes, run: Run) -> Bool {
@@ -105,6 +111,46 @@ proof fn a_gap_has_no_path(
   }
 
   prove series.count(need.period) == 0
+}
+
+proof fn a_long_gap_has_no_path(
+  contract: Contract,
+  indexes: Indexes,
+  run: Run,
+  fixings: [Fixing],
+  series: Series,
+  path: [Reset],
+) {
+  require is_long_gap(contract, indexes, run)
+
+  spec editions = contract.known(indexes)
+  claim not contract.is_path_on(editions, fixings, series, path)
+
+  if not contract.is_path_on(editions, fixings, series, path) { return }
+  spec formula = contract.formula
+  every_reset_has_a_fixing(
+    formula.schedule,
+    formula.start,
+    contract.last_day(),
+    fixings,
+    run.n,
+    run.fixing.date,
+  )
+  fixings_are_in_order(formula.schedule, formula.start, contract.last_day(), fixings)
+  prove fixings[run.n] == run.fixing
+  prove contract.links_for(run.days.first) == run.link
+  spec links = contract.links_for(last_averaged(fixings))
+  spec limit = contract.limits()[run.link]
+  prove every day in epoch_day(run.days.first)..=epoch_day(run.days.last) {
+    limit.lacks_figure(series, run.fixing.averaged, day)
+  } by {
+    spec date = time.date_of_epoch_day(day)
+    prove run.days.first <= date <= run.days.last
+    no_figure_counts(contract, indexes, date)
+    linking_fills_no_gap(contract, editions, links, date)
+  }
+
+  prove limit.is_breach(series, run.fixing.averaged, run.days)
 }
 
 proof fn no_figure_counts(contract: Contract, indexes: Indexes, date: Date) {

@@ -2,6 +2,7 @@
 import big
 import time { Date }
 import ./amounts { PerUnit, Price }
+import ./gap_limits { GapLimit }
 import ./problems { Problem }
 import ./schedule { Fixing, Period, Schedule }
 import ./series { Average, Series, in_proportion }
@@ -29,14 +30,22 @@ pub data Reset {
 }
 
 // Returns a reset for each fixing. The first is the opening price.
-internal fn Formula.path(self, series: Series, fixings: [Fixing]) -> List<Reset> {
+internal fn Formula.path(
+  self,
+  series: Series,
+  fixings: [Fixing],
+  limits: [GapLimit],
+) -> List<Reset> {
   claim if succeeds {
     result.size == fixings.size and @is_path(series, fixings, result)
   }
 
   claim if succeeds { @keeps_limits(result) }
   claim if succeeds { @has_figures(series, fixings) }
-  claim if fails problem { @is_refused_for(series, fixings, problem) }
+  claim if succeeds { has_no_long_gap(series, fixings, limits) }
+  claim if fails problem {
+    @is_refused_for(series, fixings, problem) or names_a_long_gap(series, fixings, limits, problem)
+  }
 
   var path = List<Reset>(), anchor = 0
   for at, fixing in fixings {
@@ -44,11 +53,18 @@ internal fn Formula.path(self, series: Series, fixings: [Fixing]) -> List<Reset>
     invariant @is_path(series, fixings, path)
     invariant @keeps_limits(path)
     invariant @has_figures(series, fixings[..at])
+    invariant has_no_long_gap(series, fixings[..at], limits)
 
     // Leaving a whole week or month out would pass a guess off as the contract's price.
     periods = @schedule.averaged_periods(fixing.date) else fail Problem.before_year_zero
     if periods.first_where(period => series.average(period) is none) is some(gap) {
       fail Problem.no_figure(reset: fixing.date, period: gap)
+    }
+
+    for limit in limits {
+      if limit.first_breach(series, fixing.averaged) is some(gap) {
+        fail Problem.gap_too_long(index: limit.index, reset: fixing.date, gap)
+      }
     }
 
     reset = if at == 0 {
@@ -156,6 +172,27 @@ internal spec fn Formula.has_figures(self, series: Series, fixings: [Fixing]) ->
   every fixing in fixings {
     every period: Period {
       if @schedule.needs_figure(fixing.date, period) { series.count(period) > 0 }
+    }
+  }
+}
+
+pub spec fn has_no_long_gap(series: Series, fixings: [Fixing], limits: [GapLimit]) -> Bool {
+  every fixing in fixings {
+    every limit in limits {
+      every gap: Period { not limit.is_breach(series, fixing.averaged, gap) }
+    }
+  }
+}
+
+pub spec fn names_a_long_gap(
+  series: Series,
+  fixings: [Fixing],
+  limits: [GapLimit],
+  problem: Problem,
+) -> Bool {
+  problem is :gap_too_long(index, reset, gap) and any fixing in fixings {
+    fixing.date == reset and any limit in limits {
+      limit.index == index and limit.is_whole_breach(series, fixing.averaged, gap)
     }
   }
 }

@@ -12,7 +12,7 @@ fn monthly(steps: StepRules, carry_over: Bool = true) -> Formula {
 }
 
 fn Formula.path_through(self, series: Series, through: Str) -> List<Reset> {
-  @path(series, @schedule.fixings(@start, day(through)) else panic("the dates are ordinary"))
+  @path(series, @schedule.fixings(@start, day(through)) else panic("the dates are ordinary"), [])
 }
 
 // The levels are for January 2026 and the months that follow.

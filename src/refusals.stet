@@ -3,7 +3,8 @@
 import big { is_rounded_quotient }
 import ./contracts { Repriced, last_averaged }
 import ./deliveries { Correction, Delivery }
-import ./prices { Formula, Reset, is_out_of_range }
+import ./gap_limits { GapLimit }
+import ./prices { Formula, Reset, has_no_long_gap, is_out_of_range, names_a_long_gap }
 import ./problems { Problem }
 import ./rebasing { Factor, Rebasing, bases_are_rescaled, by_factor, rebasing_keeps_the_path }
 import ./rescaling { Rescaling, same_prefix, sums_scale }
@@ -76,6 +77,16 @@ proof fn rule_out(
         }
       }
     }
+    :gap_too_long(_, _, _) => {
+      prove every other: List<Fixing>, rebased: Series {
+        if contract.is_basis(change.after, other, rebased) {
+          not names_a_long_gap(rebased, other, contract.limits(), problem)
+        }
+      } by {
+        bases_are_rescaled(change, fixings, series, other, rebased)
+        gaps_stay_short(series, rebased, fixings, contract.limits(), problem)
+      }
+    }
     :charge_too_large(_) => {
       prove every other: List<Reset> {
         if contract.is_path(change.after, other) { other == path }
@@ -122,6 +133,21 @@ proof fn formula_has_no_problem(
       path[at],
     )
   }
+}
+
+proof fn gaps_stay_short(
+  before: Series,
+  after: Series,
+  fixings: [Fixing],
+  limits: [GapLimit],
+  problem: Problem,
+) {
+  require any factor: Factor { by_factor(before, after, factor).holds() }
+  require has_no_long_gap(before, fixings, limits)
+  claim not names_a_long_gap(after, fixings, limits, problem)
+
+  // Rescaling neither adds a figure nor takes one away.
+  prove every day: Int { (after.on_day(day) == 0) == (before.on_day(day) == 0) }
 }
 
 proof fn stays_in_range(

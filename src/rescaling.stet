@@ -1,6 +1,7 @@
 // Proves that merely rescaling an index changes no price. None of this code runs.
 import big { is_rounded_quotient }
 import time { Date }
+import ./gap_limits { GapLimit }
 import ./prices { Formula, Reset }
 import ./schedule { Fixing }
 import ./series { Series, days_of }
@@ -14,15 +15,20 @@ pub spec fn is_rescaled(before: Series, after: Series, times: Int, over: Int) ->
   times > 0 and over > 0 and every date: Date { after.at(date) * over == before.at(date) * times }
 }
 
-pub proof fn rescaling_changes_no_price(scale: Rescaling, formula: Formula, fixings: [Fixing]) {
+pub proof fn rescaling_changes_no_price(
+  scale: Rescaling,
+  formula: Formula,
+  fixings: [Fixing],
+  limits: [GapLimit],
+) {
   require scale.holds()
-  claim if formula.path(scale.before, fixings) returns a
-      and formula.path(scale.after, fixings) returns b {
+  claim if formula.path(scale.before, fixings, limits) returns a
+      and formula.path(scale.after, fixings, limits) returns b {
     a == b
   }
 
-  if formula.path(scale.before, fixings) returns a
-      and formula.path(scale.after, fixings) returns b {
+  if formula.path(scale.before, fixings, limits) returns a
+      and formula.path(scale.after, fixings, limits) returns b {
     same_prefix(scale, formula, fixings, a, b, a.size)
   }
 }

@@ -67,6 +67,8 @@ fn Series.add_scaled(edit self, source: Series, factor: Integer, wants: pure fn(
   }
 }
 
+pub fn Series.has(self, date: Date) -> Bool { @levels.has(date) }
+
 // Returns the mean of the figures that are dated in the period, or none if there are none.
 pub fn Series.average(self, period: Period) -> Average? {
   claim (result is none) == (@count(period) == 0)

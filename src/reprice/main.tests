@@ -95,6 +95,26 @@ test "a book that can't be priced is refused, with the reason" with scenarios {
   })
 }
 
+test "a max_gap is a whole number, 0 or more, and a longer gap is named" with scenarios {
+  with_tool(() => {
+    index = `"index": "cheddar",`
+    expect run_command("", input: example.replace(index, index + `"max_gap": 30,`))
+      == CommandResult { stdout: example_statement }
+    expect_refusal(index, index + `"max_gap": -1,`, `"contracts[0].max_gap": can't be negative`)
+    expect_refusal(
+      index,
+      index + `"max_gap": 4.5,`,
+      `"contracts[0].max_gap": must be a whole number`,
+    )
+    expect_refusal(
+      `"overlap"`,
+      `"max_gap": 29, "overlap"`,
+      "contract oil-2026: the price on 2026-02-01 averages a longer gap in vegetable-oil than its "
+        + "max_gap allows: no figure for 2026-01-02 to 2026-01-31 was published by the cutoff",
+    )
+  })
+}
+
 test "a missing file, and help" with scenarios {
   with_tool(() => {
     expect run_command("x")
