@@ -19,6 +19,7 @@ import ./src/steps
 // The parts of a book.
 pub type Indexes = editions.Indexes
 pub type Edition = editions.Edition
+pub type BaseChange = editions.BaseChange
 pub type Contract = contracts.Contract
 pub type Replacement = contracts.Replacement
 pub type Formula = prices.Formula

@@ -2,8 +2,12 @@
 import time { Date }
 import ./amounts { Level }
 
-// An edition only has to list the figures that it adds or revises.
-pub data Edition { published: Date, levels: Map<Date, Level> }
+// An edition only has to list the figures that it adds or revises. If it's `rebased`, it and the
+// later editions are on a new base.
+pub data Edition { published: Date, levels: Map<Date, Level>, rebased: BaseChange? = none }
+
+// A level of `from` on the old base is one of `to` on the new.
+pub data BaseChange { from: Level, to: Level }
 
 // Every edition of each index, by the index's name. Their order matters only within a day.
 pub type Indexes = Map<Text, List<Edition>>
