@@ -189,6 +189,7 @@ test "adding or removing late editions changes neither a price nor a refusal" (s
     var more = copy book.indexes, fewer = copy book.indexes
     for name in book.indexes.keys() {
       more[name].insert(0, random_revision(edit rng, :daily, late))
+      if rng.below(2) == 0 { more[name][0].rebased = BaseChange { from: 3, to: 1 } }
       fewer[name].retain(edition => edition.published < late)
     }
 
@@ -223,6 +224,43 @@ test "nor does an edition that restates every figure on a new base" (seed: u64, 
 
     expect_alike(contract, book.indexes, indexes)
   }
+}
+
+// Multiplies the levels by `to` from the edition at `first` on, and by `from` before it. That's a
+// move by `to / from`, and a rescaling by `from` that keeps the levels whole.
+fn moved_to_a_new_base(
+  take editions: List<Edition>,
+  first: Int,
+  from: u16,
+  to: u16,
+) -> List<Edition> {
+  start = (editions[first].published, first)
+  for at, edit edition in editions {
+    edition = rescaled(edition, if (edition.published, at) < start { from } else { to })
+  }
+
+  mark = editions[first].rebased else BaseChange { from: 1, to: 1 }
+  editions[first].rebased = BaseChange {
+    from: mark.from * (Int(from) + 1),
+    to: mark.to * (Int(to) + 1),
+  }
+
+  editions
+}
+
+test "nor does a marked move to a new base, from any edition on" (
+  seed: u64,
+  factors: [(u16, u16); 6],
+) {
+  book = random_book(seed)
+  var indexes = Indexes(), rng = random.new(seed)
+  for at, name in book.indexes.keys() {
+    (from, to) = factors[at]
+    editions = book.indexes[name]
+    indexes[name] = moved_to_a_new_base(editions, rng.below(editions.size), from, to)
+  }
+
+  for contract in book.contracts { expect_alike(contract, book.indexes, indexes) }
 }
 
 fn Book.post_adjustments(edit self) {

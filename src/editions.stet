@@ -68,6 +68,10 @@ pub spec fn figure(editions: [Edition], date: Date) -> Int {
 
 internal spec fn Edition.level_on(self, date: Date) -> Int { @levels.get(date)?.units else 0 }
 
+// An edition with no mark counts as rebased from 1 to 1.
+internal spec fn Edition.from(self) -> Int { @rebased?.from.units else 1 }
+internal spec fn Edition.to(self) -> Int { @rebased?.to.units else 1 }
+
 // The position of the latest edition that lists a date, or -1. In a tie, it's the last of them.
 spec fn source(editions: [Edition], date: Date) -> Int {
   claim -1 <= result < editions.size

@@ -35,13 +35,21 @@ fn Fraction.rounded(self) -> Int {
   @top.div_rounded(@bottom, :half_up)?.to_int() else panic("it's small")
 }
 
-fn figure(indexes: Indexes, name: Str, date: Date, cutoff: Date) -> Int? {
-  var found: Int? = none, newest: Date? = none
-  for edition in indexes[name] {
-    level = edition.levels.get(date) else continue
-    if (newest else edition.published) <= edition.published <= cutoff {
-      found = level.units
-      newest = edition.published
+// The figure that counts, on the base that the index had at the cutoff.
+fn figure(indexes: Indexes, name: Str, date: Date, cutoff: Date) -> Fraction? {
+  var newest: (Date, Int)? = none
+  for at, edition in indexes[name] {
+    if edition.levels.has(date) and edition.published <= cutoff {
+      newest = max(newest else (edition.published, at), (edition.published, at))
+    }
+  }
+
+  source = try newest
+  var found = fraction(indexes[name][source.1].levels[date].units)
+  for at, edition in indexes[name] {
+    change = edition.rebased else continue
+    if (edition.published, at) > source and edition.published <= cutoff {
+      found = found.times(fraction(change.to.units, change.from.units))
     }
   }
 
@@ -51,16 +59,14 @@ fn figure(indexes: Indexes, name: Str, date: Date, cutoff: Date) -> Int? {
 // The level on the first index's scale, using the contract's first `links` replacements.
 fn level(contract: Contract, indexes: Indexes, date: Date, links: Int) -> Fraction? {
   if links == 0 {
-    return fraction(try figure(indexes, contract.index, date, contract.cutoff))
+    return figure(indexes, contract.index, date, contract.cutoff)
   }
 
   link = contract.replacements[links - 1]
   if date <= link.overlap { return level(contract, indexes, date, links - 1) }
 
-  growth = fraction(
-    try figure(indexes, link.index, date, contract.cutoff),
-    try figure(indexes, link.index, link.overlap, contract.cutoff),
-  )
+  on_date = try figure(indexes, link.index, date, contract.cutoff)
+  growth = on_date.over(try figure(indexes, link.index, link.overlap, contract.cutoff))
   growth.times(try level(contract, indexes, link.overlap, links - 1))
 }
 

@@ -5,7 +5,7 @@ import time { Date }
 import ./amounts { Level, Money, PerUnit, Points, Units }
 import ./contracts { Contract, Replacement }
 import ./deliveries { Delivery }
-import ./editions { Edition, Indexes }
+import ./editions { BaseChange, Edition, Indexes }
 import ./fixtures { day }
 import ./gap_limits { MaxGap }
 import ./model
@@ -78,6 +78,18 @@ fn random_editions(edit rng: Rng, frequency: Frequency) -> List<Edition> {
   for _ in 0..rng.below(8) {
     published = near(edit rng, editions[rng.below(editions.size)].published)
     editions.push(random_revision(edit rng, frequency, published))
+  }
+
+  // A new base comes with one of those editions, or by itself on about the same day.
+  for _ in 0..rng.below(4) {
+    at = rng.below(editions.size)
+    rebased = BaseChange { from: random_level(edit rng), to: random_level(edit rng) }
+    if rng.below(2) == 0 {
+      editions[at].rebased = rebased
+    } else {
+      published = near(edit rng, editions[at].published)
+      editions.push(Edition { published, levels: Map(), rebased })
+    }
   }
 
   rng.shuffle(edit editions)
