@@ -1,7 +1,6 @@
 # Notes
 
 ## Open questions about the spec
-- **How should a book say that an index has a new base?** An edition that puts only some figures on a new base can't be told from a revision, so it moves prices, against the spirit of rule 2. If a flat index is halved from February on, so is the formula price. Today the buyer has to enter the new base as a replacement, in each contract whose cutoff it's in time for. Instead, an edition could name its base.
 - **Should each week or month weigh the same in an average?** Today each figure does. That matters where a daily index is replaced by a monthly one: over a daily month at 100 and two monthly figures of 100 and 130, the average is about 101, where the three months' mean is 110.
 - **Should a new contract be priced before its opening average is published?** Today it refuses the whole book, though deliveries before the first reset are at the opening price whatever that average is. Instead, those figures could be needed only from the first reset on.
 - **Can one delivery be under two contracts?** Ids are compared only within a contract, since one invoice may cover cheese and oil. So a delivery that's entered by mistake under two of a supplier's contracts is adjusted twice. Instead, ids could be unique for each supplier.
@@ -12,19 +11,20 @@
 - **How are prices rounded?** Every unit price has four places. A supplier that rounds its unit prices to cents will show small adjustments even with no revision.
 
 ## Rules that must always hold
-1. A revision published after a contract's cutoff never reopens its deliveries.
+1. A revision published after a contract's cutoff never reopens its deliveries. Rebased or not, such an edition changes nothing for that contract, not even whether or why it's refused.
 2. Merely rescaling an index changes no price.
 3. Each reset stays within its step limit.
 4. Every delivery's original charge plus its adjustments equals its corrected charge, in cents.
 5. Nobody pays for a correction twice: a supplier's debit or credit is just what's still owed on its own deliveries, each counted once.
 6. No figure is guessed: if a week or month that's averaged has none, the book is refused.
 7. No price rests on an average with a longer gap than its contract allows.
+8. Moving an index to a new base from any edition on, and marking it so, changes no price, adjustment or note.
 
 ## Other rules
 - Of two editions published on one day, the one that's listed later wins.
 - Each week or month of an averaging period needs at least one figure. A day with no figure is taken for a day when the market was closed, unless it's in a run that's longer than `max_gap`.
 - A figure may be dated after the edition that lists it, since some indexes are announced in advance.
-- Levels and quantities are above 0, and a charge isn't negative, so a return can't be entered as a delivery. An edition that breaks this, or has too many decimal places, stops the book from being read, even if it's past every cutoff.
+- Levels and quantities are above 0, and a charge isn't negative, so a return can't be entered as a delivery. An edition that breaks this, has too many decimal places or gives only half of `rebased` stops the book from being read, even if it's past every cutoff.
 - An averaging period has to end on or before the cutoff.
 - A reset on a day that its month lacks falls on that month's last day.
 - A move of exactly the minimum counts, and the minimum is tested before the limits.

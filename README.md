@@ -29,7 +29,7 @@ Read a book with `json.decode_strict`. Plain `json.decode` skips fields that it 
 
 ## The book
 
-`indexes` gives each index's editions by its name. An edition has the date that it was `published`, and the `levels` that it adds or revises, by date. Each of the `contracts` has:
+`indexes` gives each index's editions by its name. An edition has the date that it was `published`, and the `levels` that it adds or revises, by date. It may also be marked `rebased`. Each of the `contracts` has:
 
 | Field | Meaning |
 |-|-|
@@ -50,7 +50,7 @@ Money has 2 decimal places, quantities 3, prices and percentages 4, and levels 6
 
 **Give a `max_gap` to have an index that stops early refused.** Without it, one figure is enough for a week or a month. Each averaging period is judged whole, the opening one too. Only its own days count, and only those on which the index is in force, with the overlap day belonging to the old index. The refusal names the earliest gap of the earliest reset that has one, unless that reset or an earlier one has a wholly empty week or month.
 
-**When a publisher changes an index's base,** an edition that restates every figure needs nothing special. If it restates only some, enter the new base as a replacement index. As an edition, it would be read as a real move in the market.
+**When a publisher changes an index's base,** mark the first edition on the new one, as in `"rebased": {"from": 200, "to": 100}`. Both are levels, and both are required. Every figure from earlier editions, including an overlap figure, then counts as multiplied by `to` over `from`, with no rounding. Within a day, earlier means listed earlier, and several marks compound. A marked edition may also revise figures, on the new base, or have empty `levels`. **An unmarked new base is read as a real move in the market,** unless its edition restates every figure.
 
 ## How a price is set
 
@@ -67,7 +67,7 @@ These are about `reprice(book)`, for every book, whenever it returns a statement
 **Prices**
 
 - Each contract's path has the opening price, and then a reset for each day of its schedule up to its last delivery, with none left out. Each formula price is worked out as above, from the right weeks or months.
-- Each figure comes from the index that's in force on its date, linked at the overlaps, and from the latest edition that lists it and was published by the cutoff.
+- Each figure comes from the index that's in force on its date, linked at the overlaps, and from the latest edition that lists it and was published by the cutoff, converted for each new base that was marked since.
 - Each reset stays within its step limits. A step never moves against the formula price or past it. It's held just when the move is below the minimum, and otherwise goes as far as its limit allows.
 
 **Money**
@@ -83,8 +83,9 @@ These are about `reprice(book)`, for every book, whenever it returns a statement
 
 **What changes nothing**
 
-- Adding, changing or removing editions published after a contract's cutoff changes none of its prices or adjustments, nor whether it's refused, nor why. If they're late for every contract that uses them, the book gets the same statement, or is still refused. The index's name has to stay in the book, even with no editions.
+- Adding, changing or removing editions published after a contract's cutoff, rebased or not, changes none of its prices or adjustments, nor whether it's refused, nor why. If they're late for every contract that uses them, the book gets the same statement, or is still refused. The index's name has to stay in the book, even with no editions.
 - Multiplying all of an index's levels by a positive fraction gives the same statement, or the book is still refused. Each index, and so each replacement in a chain, may have its own fraction. It's enough that the figures which count at each cutoff are in proportion, as they are after an edition that restates them all on a new base.
+- So does multiplying an index's levels only from some edition on, if that edition is marked `rebased` by the same fraction.
 
 The proofs stop at `reprice`. They don't show that it never crashes or runs out of memory, and they take the toolchain's claims about dates and big integers as given. What a path has to be, and what counts as a problem, is written in [src/contract_specs.stet](src/contract_specs.stet) and the spec functions that it calls.
 
@@ -95,8 +96,8 @@ A book that's read from JSON is checked for its numbers' ranges and decimal plac
 ## What's only tested
 
 - That `reprice` doesn't crash.
-- Which problem is reported when a book has several, such as the earliest gap, and that rescaling doesn't change which.
+- Which problem is reported when a book has several, such as the earliest gap, and that rescaling or a marked new base doesn't change which.
 - The order of the notes.
 - Reading JSON, printing the statement and the refusals, and the exit codes.
 
-Random books are compared with a plain model in fractions, for every reset, correction, note and refusal. They have daily, weekly and monthly indexes with gaps and revisions, limits on those gaps, chains of replacements, cutoffs that fall among the first releases, and some mistakes. They're also tried with late editions, rescaled and restated indexes, and posted adjustments. A script reprices 238,000 deliveries over ten years, which takes a few seconds, and another uses the library from a new project.
+Random books are compared with a plain model in fractions, for every reset, correction, note and refusal. They have daily, weekly and monthly indexes with gaps and revisions, limits on those gaps, new bases, chains of replacements, cutoffs that fall among the first releases, and some mistakes. They're also tried with late editions, rescaled, restated and rebased indexes, and posted adjustments. A script reprices 238,000 deliveries over ten years, which takes a few seconds, and another uses the library from a new project.

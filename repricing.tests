@@ -1,4 +1,5 @@
 import random
+import time { Date }
 import ./src/deliveries { Delivery }
 import ./src/editions { Edition, latest_levels, published_by }
 import ./src/fixtures { day, edition_of }
@@ -218,7 +219,11 @@ test "nor does an edition that restates every figure on a new base" (seed: u64, 
   for contract in book.contracts {
     var indexes = copy book.indexes
     for at, name in book.indexes.keys() {
-      levels = latest_levels(published_by(indexes[name], contract.cutoff))
+      var levels = Map<Date, Level>()
+      for date, level in latest_levels(published_by(indexes[name], contract.cutoff)) {
+        levels[date] = Points.units(level.to_int() else panic("it's small"))
+      }
+
       indexes[name].push(rescaled(Edition { published: contract.cutoff, levels }, factors[at]))
     }
 

@@ -60,7 +60,7 @@ test "an edition that restates the index on a new base changes nothing" {
   expect contract.reprice(indexes) == contract.reprice(market())
 }
 
-test "a new base for only some figures is read as a move, unless it's entered as a replacement" {
+test "an unmarked new base is read as a move, unless it's entered as a replacement" {
   // The market is flat, and the publisher halves its figures from February on.
   first = edition_of("2026-03-01", [("2026-01-01", 200), ("2026-02-01", 200)])
   rebased = edition_of("2026-04-01", [("2026-02-01", 100), ("2026-03-01", 100)])

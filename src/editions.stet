@@ -1,4 +1,5 @@
 // The editions of an index, and what they said on a given day.
+import big { Integer }
 import time { Date }
 import ./amounts { Level }
 
@@ -18,52 +19,103 @@ pub fn published_by(editions: [Edition], cutoff: Date) -> List<Edition> {
   editions.filter(edition => edition.published <= cutoff)
 }
 
-// Returns each date's level from the latest edition that lists that date.
-pub fn latest_levels(editions: [Edition]) -> Map<Date, Level> {
+// Returns each date's level from the latest edition that lists that date, all on one scale.
+pub fn latest_levels(editions: [Edition]) -> Map<Date, Integer> {
   claim every edition in editions {
     every date, _ in edition.levels { result.has(date) }
   }
 
-  claim every date, level in result { is_latest(editions, date, level) }
-  claim every date: Date { (result.get(date)?.units else 0) == figure(editions, date) }
+  claim every date, level in result { level.value() == figure(editions, date) > 0 }
 
-  in_order = editions.sorted_by(edition => edition.published)
-  var levels = Map<Date, Level>()
-  for at, edition in in_order {
-    invariant every date: Date {
-      (levels.get(date)?.units else 0) == figure(in_order[..at], date)
-    }
-
-    revise(edit levels, edition)
+  weights = weights_of(editions)
+  var levels = Map<Date, Integer>()
+  for date, at in sources_of(editions) {
+    levels[date] = weights[at].mul_int(editions[at].levels[date].units)
   }
 
   levels
 }
 
-fn revise(edit levels: Map<Date, Level>, edition: Edition) {
-  claim every date: Date {
-    levels.get(date) == (edition.levels.get(date) else (old levels).get(date))
-  }
+// Returns, for each date, the position of the latest edition that lists it.
+fn sources_of(editions: [Edition]) -> Map<Date, Size> {
+  claim every date, at in result { is_latest(editions, date, at) }
+  claim every date: Date { (result.get(date) else -1) == source(editions, date) }
 
-  for date, level in edition.levels { levels[date] = level }
-}
+  var sources = Map<Date, Size>()
+  for at, edition in editions {
+    invariant every date: Date { (sources.get(date) else -1) == source(editions[..at], date) }
 
-// Whether an edition gives this level for this date, and no later one lists the date.
-pub spec fn is_latest(editions: [Edition], date: Date, level: Level) -> Bool {
-  any edition in editions {
-    edition.levels.get(date) == level and every other in editions {
-      if other.levels.has(date) { other.published <= edition.published }
+    for date, _ in edition.levels {
+      invariant every other: Date {
+        (sources.get(other) else -1)
+          == source(editions[..if _rest.has(other) { at } else { at + 1 }], other)
+      }
+
+      edit latest = sources.get_or_insert(date, at)
+      if editions[latest].published <= edition.published { latest = at }
     }
   }
+
+  sources
 }
 
-// The level that counts for a date, in millionths, or 0 if no edition lists that date.
+// Returns what each edition's levels are multiplied by. At each new base, the earlier editions are
+// multiplied by `to` and the rest by `from`, since dividing by `from` would have to round.
+fn weights_of(editions: [Edition]) -> List<Integer> {
+  claim result.size == editions.size
+  claim every at, each in result { each.value() == weight(editions, at, editions.size) }
+
+  var weights = List.filled(editions.size, Integer.from_int(1))
+  for marked, edition in editions {
+    invariant weights.size == editions.size
+    invariant every at, each in weights { each.value() == weight(editions, at, marked) }
+
+    change = edition.rebased else continue
+    for at, other in editions {
+      invariant weights.size == editions.size
+      invariant every n, each in weights {
+        each.value() == weight(editions, n, if n < at { marked + 1 } else { marked })
+      }
+
+      is_earlier = (other.published, at) < (edition.published, marked)
+      weights[at] =
+        weights[at].mul_int(if is_earlier { change.to.units } else { change.from.units })
+    }
+  }
+
+  weights
+}
+
+// Whether the edition at `at` lists this date, and no later one does.
+spec fn is_latest(editions: [Edition], date: Date, at: Int) -> Bool {
+  0 <= at < editions.size and editions[at].levels.has(date) and every other in editions {
+    if other.levels.has(date) { other.published <= editions[at].published }
+  }
+}
+
+// The level that counts for a date, or 0 if no edition lists that date. It's in millionths if no
+// edition is rebased.
 pub spec fn figure(editions: [Edition], date: Date) -> Int {
   claim result >= 0
   claim (result > 0) == any edition in editions { edition.levels.has(date) }
 
   at = source(editions, date)
-  if at < 0 { 0 } else { editions[at].level_on(date) }
+  if at < 0 {
+    0
+  } else {
+    editions[at].level_on(date) * weight(editions, at, editions.size)
+  }
+}
+
+// What the marks on the first `count` editions multiply the levels of the one at `at` by.
+pub spec fn weight(editions: [Edition], at: Int, count: Int) -> Int {
+  claim result > 0
+
+  if not (0 <= at < editions.size and 0 < count <= editions.size) { return 1 }
+  marked = editions[count - 1]
+  is_earlier = editions[at].published < marked.published
+    or editions[at].published == marked.published and at < count - 1
+  weight(editions, at, count - 1) * if is_earlier { marked.to() } else { marked.from() }
 }
 
 internal spec fn Edition.level_on(self, date: Date) -> Int { @levels.get(date)?.units else 0 }
@@ -73,7 +125,7 @@ internal spec fn Edition.from(self) -> Int { @rebased?.from.units else 1 }
 internal spec fn Edition.to(self) -> Int { @rebased?.to.units else 1 }
 
 // The position of the latest edition that lists a date, or -1. In a tie, it's the last of them.
-spec fn source(editions: [Edition], date: Date) -> Int {
+pub spec fn source(editions: [Edition], date: Date) -> Int {
   claim -1 <= result < editions.size
   claim if result >= 0 { editions[result].levels.has(date) }
   claim every at, edition in editions {

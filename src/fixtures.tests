@@ -1,4 +1,5 @@
 // Short ways to write the tests' data.
+import big { Integer }
 import time { Date }
 import ./amounts { Level }
 import ./editions { Edition }
@@ -6,8 +7,12 @@ import ./schedule { Period }
 
 pub fn day(text: Str) -> Date { Date.parse(text) else panic("a test has a bad date") }
 
-pub fn levels_of(figures: [(Str, Level)]) -> Map<Date, Level> {
+fn levels_of(figures: [(Str, Level)]) -> Map<Date, Level> {
   Map.of(figures, ((date, level)) => (day(date), level))
+}
+
+pub fn millionths_of(figures: [(Str, Level)]) -> Map<Date, Integer> {
+  Map.of(figures, ((date, level)) => (day(date), Integer.from_int(level.units)))
 }
 
 pub fn edition_of(published: Str, figures: [(Str, Level)]) -> Edition {

@@ -1,9 +1,11 @@
 // Proves that moving an index to a new base from any edition on, and marking it so, changes no
 // statement. None of this code runs.
 import time { Date }
-import ./editions { Edition }
+import ./contracts { Contract }
+import ./editions { Edition, figure, source, weight }
 import ./rebasing { Factor }
 import ../repricing { Book, reprice }
+import ./statements { change_for, rebasing_changes_no_statement }
 
 // A move to a new base, from the edition that's listed at `at` and was `published` on that day.
 pub spec data Move { published: Date, at: Int, factor: Factor }
@@ -27,7 +29,7 @@ spec fn Move.starts_in(self, editions: [Edition]) -> Bool {
 
 // Whether the levels are multiplied from the move's edition on, and that edition is marked. If it
 // already had a mark, the two are combined.
-spec fn Move.takes(self, before: [Edition], after: [Edition]) -> Bool {
+pub spec fn Move.takes(self, before: [Edition], after: [Edition]) -> Bool {
   @factor.times > 0
     and @factor.over > 0
     and before.size == after.size
@@ -59,4 +61,185 @@ pub proof fn a_marked_new_base_changes_no_statement(before: Book, after: Book) {
   claim if reprice(before) returns a and reprice(after) returns b { a == b }
   claim if reprice(before) returns _ { reprice(after) never fails }
   claim if reprice(after) returns _ { reprice(before) never fails }
+
+  prove every contract in before.contracts { change_for(contract, before, after).holds() } by {
+    new_bases_are_a_rebasing(contract, before, after)
+  }
+
+  rebasing_changes_no_statement(before, after)
+}
+
+proof fn new_bases_are_a_rebasing(contract: Contract, before: Book, after: Book) {
+  require has_new_bases(before, after)
+
+  spec change = change_for(contract, before, after)
+  claim change.holds()
+
+  prove every link in 0..=contract.replacements.size {
+    any factor: Factor { change.scales_figures(link, factor) }
+  } by {
+    spec a = before.indexes.get(contract.index_at(link)) else []
+    spec b = after.indexes.get(contract.index_at(link)) else []
+    prove if identical(a, b) {
+      are_in_proportion(Factor { times: 1, over: 1 }, change.before[link], change.after[link])
+    }
+
+    prove every move: Move {
+      if move.starts_in(a) and move.takes(a, b) {
+        any factor: Factor {
+          are_in_proportion(factor, change.before[link], change.after[link])
+        }
+      }
+    } by {
+      timely_figures_scale(move, a, b, contract.cutoff)
+    }
+
+    prove every factor: Factor {
+      if are_in_proportion(factor, change.before[link], change.after[link]) {
+        change.scales_figures(link, factor)
+      }
+    }
+  }
+}
+
+pub spec fn are_in_proportion(factor: Factor, before: [Edition], after: [Edition]) -> Bool {
+  factor.times > 0
+    and factor.over > 0
+    and every date: Date { factor.takes(figure(before, date), figure(after, date)) }
+}
+
+// A move needs no marked edition if it reaches all of the editions, or changes nothing.
+pub spec fn Move.fits(self, editions: [Edition]) -> Bool {
+  @starts_in(editions)
+    or @at == -1
+      and (@factor.times == @factor.over
+        or every edition in editions { edition.published >= @published })
+}
+
+pub spec fn timely(editions: [Edition], cutoff: Date) -> [Edition] {
+  editions.filter(edition => edition.published <= cutoff)
+}
+
+// At any cutoff, a move only multiplies the figures that count by one factor.
+pub proof fn timely_figures_scale(move: Move, before: [Edition], after: [Edition], cutoff: Date) {
+  require move.fits(before), move.takes(before, after)
+  claim any factor: Factor {
+    are_in_proportion(factor, timely(before, cutoff), timely(after, cutoff))
+  }
+
+  timely_editions_move(move, before, after, cutoff, before.size)
+  figures_scale(move.seen_at(before, cutoff), timely(before, cutoff), timely(after, cutoff))
+}
+
+// The same move, among just the editions that were published by the cutoff.
+spec fn Move.seen_at(self, editions: [Edition], cutoff: Date) -> Move {
+  if @published > cutoff {
+    return Move { ..self, at: -1, factor: Factor { times: 1, over: 1 } }
+  }
+
+  Move { ..self, at: if @starts_in(editions) { timely(editions[..@at], cutoff).size } else { -1 } }
+}
+
+proof fn timely_editions_move(
+  move: Move,
+  before: [Edition],
+  after: [Edition],
+  cutoff: Date,
+  count: Int,
+) {
+  require move.fits(before), move.takes(before, after), 0 <= count <= before.size
+
+  spec seen = move.seen_at(before, cutoff)
+  spec so_far = timely(before[..count], cutoff)
+  claim seen.takes(so_far, timely(after[..count], cutoff))
+  claim if seen.at >= 0 and move.at < count { seen.starts_in(so_far) }
+
+  if count == 0 { return }
+  timely_editions_move(move, before, after, cutoff, count - 1)
+  if seen.at >= 0 and count <= move.at { timely_grows(before, cutoff, count, move.at) }
+}
+
+proof fn timely_grows(editions: [Edition], cutoff: Date, fewer: Int, more: Int) {
+  require 0 <= fewer <= more <= editions.size
+  claim timely(editions[..fewer], cutoff).size <= timely(editions[..more], cutoff).size
+
+  if fewer < more { timely_grows(editions, cutoff, fewer, more - 1) }
+}
+
+// The weight of an edition that's on the newest base, by the first `count` editions' marks.
+spec fn newest_weight(editions: [Edition], count: Int) -> Int {
+  claim result > 0
+
+  if 0 < count <= editions.size {
+    newest_weight(editions, count - 1) * editions[count - 1].from()
+  } else {
+    1
+  }
+}
+
+// Each edition gains the move's factor just once: in its levels if it's reached, or else in its
+// weight.
+proof fn figures_scale(move: Move, before: [Edition], after: [Edition]) {
+  require move.fits(before), move.takes(before, after)
+
+  spec factor = Factor {
+    times: move.factor.times * newest_weight(after, after.size),
+    over: move.factor.over * newest_weight(before, before.size),
+  }
+
+  claim are_in_proportion(factor, before, after)
+
+  prove every date: Date { factor.takes(figure(before, date), figure(after, date)) } by {
+    prove every at, edition in before {
+      edition.levels.has(date) == after[at].levels.has(date)
+    } by {
+      prove move.factor_if(move.reaches(edition, at))
+        .takes(edition.level_on(date), after[at].level_on(date))
+    }
+
+    spec at = source(before, date)
+    prove at == source(after, date)
+    if at >= 0 {
+      weights_scale(move, before, after, at, before.size)
+      spec is_reached = move.reaches(before[at], at)
+      factors_multiply(
+        move.factor_if(is_reached),
+        before[at].level_on(date),
+        after[at].level_on(date),
+        move.factor_if(not is_reached),
+        weight(before, at, before.size) * newest_weight(after, after.size),
+        weight(after, at, after.size) * newest_weight(before, before.size),
+      )
+    }
+  }
+}
+
+proof fn weights_scale(move: Move, before: [Edition], after: [Edition], at: Int, count: Int) {
+  require move.fits(before),
+    move.takes(before, after),
+    0 <= at < before.size,
+    0 <= count <= before.size
+  claim move.factor_if(0 <= move.at < count and not move.reaches(before[at], at)).takes(
+    weight(before, at, count) * newest_weight(after, count),
+    weight(after, at, count) * newest_weight(before, count),
+  )
+
+  if count == 0 { return }
+  last = count - 1
+  weights_scale(move, before, after, at, last)
+  spec is_earlier =
+    not Move { ..move, published: before[last].published, at: last }.reaches(before[at], at)
+  factors_multiply(
+    move.factor_if(0 <= move.at < last and not move.reaches(before[at], at)),
+    weight(before, at, last) * newest_weight(after, last),
+    weight(after, at, last) * newest_weight(before, last),
+    move.factor_if(move.at == last and is_earlier),
+    (if is_earlier { before[last].to() } else { before[last].from() }) * after[last].from(),
+    (if is_earlier { after[last].to() } else { after[last].from() }) * before[last].from(),
+  )
+}
+
+proof fn factors_multiply(first: Factor, a: Int, new_a: Int, next: Factor, b: Int, new_b: Int) {
+  require first.takes(a, new_a), next.takes(b, new_b)
+  claim first.and_then(next).takes(a * b, new_a * new_b)
 }

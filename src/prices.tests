@@ -1,5 +1,5 @@
 import ./amounts { Level }
-import ./fixtures { day, levels_of }
+import ./fixtures { day, millionths_of }
 
 fn monthly(steps: StepRules, carry_over: Bool = true) -> Formula {
   Formula {
@@ -17,8 +17,11 @@ fn Formula.path_through(self, series: Series, through: Str) -> List<Reset> {
 
 // The levels are for January 2026 and the months that follow.
 fn Formula.prices(self, levels: [Level]) -> List<Price> {
-  var published = Map<Date, Level>()
-  for at, level in levels { published[day("2026-{(at + 1).zero_pad(2)}-01")] = level }
+  var published = Map<Date, big.Integer>()
+  for at, level in levels {
+    published[day("2026-{(at + 1).zero_pad(2)}-01")] = big.Integer.from_int(level.units)
+  }
+
   @path_through(Series.of(published), "2026-{(levels.size + 1).zero_pad(2)}-01")
     .map(reset => reset.price)
 }
@@ -51,7 +54,7 @@ test "an average with a month missing is refused" {
     schedule: Schedule { unit: :month, average_over: 3 },
   }
 
-  series = Series.of(levels_of([("2025-11-01", 100), ("2026-01-01", 100)]))
+  series = Series.of(millionths_of([("2025-11-01", 100), ("2026-01-01", 100)]))
   expect formula.path_through(series, "2026-02-01") fails :no_figure(_, Period {
     first: Date { month: 12, .. },
     ..,

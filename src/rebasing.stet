@@ -15,7 +15,7 @@ pub spec fn Factor.takes(self, before: Int, after: Int) -> Bool {
   @times > 0 and @over > 0 and after * @over == before * @times
 }
 
-spec fn Factor.and_then(self, next: Factor) -> Factor {
+pub spec fn Factor.and_then(self, next: Factor) -> Factor {
   Factor { times: @times * next.times, over: @over * next.over }
 }
 

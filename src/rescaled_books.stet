@@ -2,7 +2,8 @@
 // have its own factor. None of this code runs.
 import time { Date }
 import ./contracts { Contract }
-import ./editions { Edition, figure }
+import ./editions { Edition }
+import ./new_bases { Move, are_in_proportion, timely_figures_scale }
 import ./rebasing { Factor }
 import ../repricing { Book, reprice }
 import ./statements { change_for, rebasing_changes_no_statement }
@@ -23,8 +24,10 @@ spec fn scales(factor: Factor, before: [Edition], after: [Edition]) -> Bool {
     and every at, edition in before { scales_edition(factor, edition, after[at]) }
 }
 
+// A mark's two levels may be multiplied too, or left as they are.
 spec fn scales_edition(factor: Factor, before: Edition, after: Edition) -> Bool {
   before.published == after.published
+    and before.to() * after.from() == after.to() * before.from()
     and every date: Date { factor.takes(before.level_on(date), after.level_on(date)) }
 }
 
@@ -53,35 +56,23 @@ proof fn rescaling_is_a_rebasing(contract: Contract, before: Book, after: Book) 
   } by {
     spec a = before.indexes.get(contract.index_at(link)) else []
     spec b = after.indexes.get(contract.index_at(link)) else []
+
+    // It's a move to a new base that starts before every edition, and so marks none.
     prove every factor: Factor {
-      if scales(factor, a, b) { change.scales_figures(link, factor) }
+      if scales(factor, a, b) {
+        any other: Factor {
+          are_in_proportion(other, change.before[link], change.after[link])
+        }
+      }
     } by {
-      timely_editions_scale(factor, a, b, contract.cutoff)
-      figures_scale(factor, change.before[link], change.after[link])
+      spec move = Move { published: Date { year: 0, month: 1, day: 1 }, at: -1, factor }
+      timely_figures_scale(move, a, b, contract.cutoff)
     }
-  }
-}
 
-proof fn timely_editions_scale(factor: Factor, before: [Edition], after: [Edition], cutoff: Date) {
-  require scales(factor, before, after)
-  claim scales(
-    factor,
-    before.filter(edition => edition.published <= cutoff),
-    after.filter(edition => edition.published <= cutoff),
-  )
-
-  if before.is_empty() { return }
-  last = before.size - 1
-  timely_editions_scale(factor, before[..last], after[..last], cutoff)
-}
-
-proof fn figures_scale(factor: Factor, before: [Edition], after: [Edition]) {
-  require scales(factor, before, after)
-  claim every date: Date { factor.takes(figure(before, date), figure(after, date)) } by {
-    prove every at, edition in before {
-      edition.levels.has(date) == after[at].levels.has(date)
-    } by {
-      prove factor.takes(edition.level_on(date), after[at].level_on(date))
+    prove every factor: Factor {
+      if are_in_proportion(factor, change.before[link], change.after[link]) {
+        change.scales_figures(link, factor)
+      }
     }
   }
 }

@@ -2,7 +2,6 @@
 // an average would make prices depend on the scale that the publisher happened to choose.
 import big { Integer }
 import time { Date }
-import ./amounts { Level }
 import ./schedule { Period }
 
 // Only the ratios between levels mean anything.
@@ -12,11 +11,10 @@ pub type Series { levels: Map<Date, Integer> }
 pub type Average { pub readonly total: Integer, pub readonly count: Int }
   claim @total.value() > 0 and @count > 0
 
-pub fn Series.of(published: Map<Date, Level>) -> Series {
-  claim every date: Date { result.at(date) == (published.get(date)?.units else 0) }
+pub fn Series.of(take levels: Map<Date, Integer>) -> Series {
+  proved require every _, level in levels { level.value() > 0 }
+  claim every date: Date { result.at(date) == ((old levels).get(date)?.value() else 0) }
 
-  var levels = Map<Date, Integer>()
-  for date, level in published { levels[date] = Integer.from_int(level.units) }
   Series { levels }
 }
 

@@ -115,6 +115,25 @@ test "a max_gap is a whole number, 0 or more, and a longer gap is named" with sc
   })
 }
 
+test "a mark needs both of its levels" with scenarios {
+  with_tool(() => {
+    levels = `"levels": {"2026-01-01": 245}`
+    halved = `"levels": {"2026-01-01": 122.5}, "rebased": `
+    expect run_command("", input: example.replace(levels, halved + `{"from": 200, "to": 100}`))
+      == CommandResult { stdout: example_statement }
+    expect_refusal(
+      levels,
+      halved + `{"from": 200}`,
+      `"indexes.*[1].rebased.to, line 13": is needed`,
+    )
+    expect_refusal(
+      levels,
+      halved + `{"from": 0, "to": 100}`,
+      `"indexes.*[1].rebased.from, line 13": must be above 0`,
+    )
+  })
+}
+
 test "a missing file, and help" with scenarios {
   with_tool(() => {
     expect run_command("x")
