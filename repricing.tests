@@ -199,6 +199,17 @@ test "adding or removing late editions changes neither a price nor a refusal" (s
   }
 }
 
+test "a contract with no reset yet fares the same with no editions at all" (seed: u64) {
+  book = random_book(seed)
+  var unpublished = Indexes()
+  for name in book.indexes.keys() { unpublished[name] = [] }
+  for contract in book.contracts {
+    first_week =
+      contract.deliveries.filter(each => time.days_between(contract.formula.start, each.date) < 7)
+    expect_alike(Contract { ..contract, deliveries: first_week }, book.indexes, unpublished)
+  }
+}
+
 fn rescaled(take edition: Edition, factor: u32) -> Edition {
   for date in edition.levels.keys() { edition.levels[date] *= Int(factor) + 1 }
   edition

@@ -130,6 +130,15 @@ internal spec fn Contract.are_fixings(self, fixings: [Fixing]) -> Bool {
   @formula.schedule.are_fixings(@formula.start, @last_day(), fixings)
 }
 
+// Whether it has no delivery on or after its first reset.
+internal spec fn Contract.is_new(self) -> Bool {
+  every reset: Date {
+    if @formula.schedule.is_reset_day(@formula.start, 1, reset) {
+      every delivery in @deliveries { delivery.date < reset }
+    }
+  }
+}
+
 internal spec fn Contract.last_day(self) -> Date {
   claim every delivery in @deliveries { delivery.date <= result }
   claim if @deliveries.is_empty() {

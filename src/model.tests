@@ -132,18 +132,27 @@ fn pricing_days(contract: Contract) -> List<Date> {
 
 fn path(contract: Contract, indexes: Indexes) -> List<Reset> {
   formula = contract.formula
-  var resets = List<Reset>(), price: Int = formula.opening_price.units
-  var price_per_point = fraction(0)
-  for date in pricing_days(contract) {
+  opening_days = averaged_days(contract, formula.start).flat_map(group => group)
+  var resets: List<Reset> = [
+    Reset {
+      date: formula.start,
+      averaged: period_of(opening_days),
+      formula_price: formula.opening_price,
+      price: formula.opening_price,
+      outcome: :opening,
+    },
+  ]
+  dates = pricing_days(contract)
+  if dates.size == 1 { return resets }
+
+  var price: Int = formula.opening_price.units
+  var price_per_point = fraction(price).over(average(contract, indexes, opening_days))
+  for date in dates[1..] {
     days = averaged_days(contract, date).flat_map(group => group)
     mean = average(contract, indexes, days)
-    if date == formula.start { price_per_point = fraction(price).over(mean) }
-
     target = price_per_point.times(mean).rounded()
     var change = target - price, outcome = Outcome.followed
-    if date == formula.start {
-      outcome = :opening
-    } else if formula.steps.min_move is some(least) and change.abs() < size_of(least, price, :up) {
+    if formula.steps.min_move is some(least) and change.abs() < size_of(least, price, :up) {
       change = 0
       outcome = :held
     } else if formula.steps.max_rise is some(most) and change > size_of(most, price, :down) {
@@ -202,8 +211,12 @@ pub fn problems(contract: Contract, indexes: Indexes) -> List<Problem> {
     last_averaged = max(last_averaged, period.last)
   }
 
-  // It makes no sense to look for figures along a broken chain.
   broken = chain_problems(contract, indexes, last_averaged)
+  if pricing_days(contract) == [contract.formula.start] {
+    return found + broken.filter(problem => problem is not :no_overlap(_, _, _))
+  }
+
+  // It makes no sense to look for figures along a broken chain.
   found + if broken.is_empty() { missing_figures(contract, indexes) } else { broken }
 }
 
