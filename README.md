@@ -52,6 +52,8 @@ Money has 2 decimal places, quantities 3, prices and percentages 4, and levels 6
 
 **When a publisher changes an index's base,** mark the first edition on the new one, as in `"rebased": {"from": 200, "to": 100}`. Both are levels, and both are required. Every figure from earlier editions, including an overlap figure, then counts as multiplied by `to` over `from`, with no rounding. Within a day, earlier means listed earlier, and several marks compound. A marked edition may also revise figures, on the new base, or have empty `levels`. **An unmarked new base is read as a real move in the market,** unless its edition restates every figure.
 
+**A new contract needs no figures,** not even for an overlap, until it has a delivery on or after its first reset. Nor is its `max_gap` tested. Its path is just the opening line, and its deliveries are corrected at the opening price. It can still be refused for any other reason.
+
 ## How a price is set
 
 At each reset, up to the last delivery:
@@ -78,8 +80,9 @@ These are about `reprice(book)`, for every book, whenever it returns a statement
 **Refusals**
 
 - A book is refused just when it has one of the problems in [src/problems.stet](src/problems.stet), lists a contract twice, or has a total that's too large. The refusal names a problem that it really has.
-- In particular, it gets no statement if a week or month that's averaged has no figure that was published by the cutoff.
-- Nor does it get one if an averaging period has more days in a row with no such figure than the `max_gap` of the index in force. A refusal for that names the whole of such a run.
+- In particular, once a contract has a delivery on or after its first reset, the book gets no statement if a week or month that's averaged has no figure that was published by the cutoff.
+- Nor does it then get one if an averaging period has more days in a row with no such figure than the `max_gap` of the index in force. A refusal for that names the whole of such a run.
+- Until then, the contract is never refused for a missing figure, overlap or gap, and its deliveries are corrected at the opening price.
 
 **What changes nothing**
 

@@ -46,12 +46,16 @@ internal spec fn Contract.is_path_on(
   series: Series,
   path: [Reset],
 ) -> Bool {
-  @is_basis(editions, fixings, series)
+  @are_fixings(fixings)
+    and @has_overlaps_in_order()
     and (every fixing in fixings { fixing.averaged.last <= @cutoff })
-    and @formula.has_figures(series, fixings)
-    and has_no_long_gap(series, fixings, @limits())
     and path.size == fixings.size
     and @formula.is_path(series, fixings, path)
+    and if fixings.size > 1 {
+      @is_basis(editions, fixings, series)
+        and @formula.has_figures(series, fixings)
+        and has_no_long_gap(series, fixings, @limits())
+    }
 }
 
 // Whether `problem` really is something that's wrong with the contract or its indexes.
@@ -80,7 +84,9 @@ internal spec fn Contract.has_problem(self, editions: [List<Edition>], problem: 
         and period.last > @cutoff
     }
     :no_overlap(_, _, _) => any fixings: List<Fixing> {
-      @are_fixings(fixings) and @lacks_overlap(editions, last_averaged(fixings), problem)
+      @are_fixings(fixings)
+        and fixings.size > 1
+        and @lacks_overlap(editions, last_averaged(fixings), problem)
     }
     :no_figure(_, _) | :price_out_of_range(_) => any fixings: List<Fixing> {
       any series: Series {
@@ -115,14 +121,17 @@ internal spec fn Contract.lacks_overlap(
   }
 }
 
-// Whether these are the days and the levels that the formula has to be given.
+// Whether these are the days and the levels that the formula has to be given. It needs no levels
+// before its first reset.
 internal spec fn Contract.is_basis(
   self,
   editions: [List<Edition>],
   fixings: [Fixing],
   series: Series,
 ) -> Bool {
-  @are_fixings(fixings) and @is_linked(editions, @links_for(last_averaged(fixings)), series)
+  @are_fixings(fixings)
+    and fixings.size > 1
+    and @is_linked(editions, @links_for(last_averaged(fixings)), series)
 }
 
 // Whether these are the schedule's fixings, from the start to the last delivery.

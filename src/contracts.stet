@@ -94,14 +94,36 @@ fn Contract.reprice_from(self, editions: [List<Edition>]) -> Repriced {
     fail Problem.open_at_cutoff(reset: fixing.date, period: fixing.averaged)
   }
 
-  series = @linked_series(editions, fixings[fixings.size - 1].averaged.last)
-  path = @formula.path(series, fixings, @gap_limits())
+  if not @replacements.map(each => each.overlap).is_sorted() { fail Problem.overlaps_out_of_order }
 
-  // The path runs to the last delivery, on these fixings and this series.
+  // The fixings run to the last delivery.
   prove through == @last_day()
-  prove @is_path_on(editions, fixings, series, path)
+  path = @path(editions, fixings)
   corrections = @deliveries.map(delivery => delivery.correction(path))
   Repriced { contract: @id, supplier: @supplier, path, corrections }
+}
+
+fn Contract.path(self, editions: [List<Edition>], fixings: [Fixing]) -> List<Reset> {
+  proved require @are_fixings(fixings), @has_overlaps_in_order()
+  proved require every fixing in fixings { fixing.averaged.last <= @cutoff }
+  claim if succeeds { @is_path(editions, result) }
+  claim if succeeds {
+    result.size > 0 and result[0].price == @formula.opening_price and @formula.keeps_limits(result)
+  }
+
+  claim if fails problem { @has_problem(editions, problem) }
+
+  // Until the first reset, no price depends on the index.
+  if fixings.size == 1 {
+    path: List<Reset> = [@formula.opening(fixings[0])]
+    prove @is_path_on(editions, fixings, Series.of(Map()), path)
+    return path
+  }
+
+  series = @linked_series(editions, fixings[fixings.size - 1].averaged.last)
+  path = @formula.path(series, fixings, @gap_limits())
+  prove @is_path_on(editions, fixings, series, path)
+  path
 }
 
 fn Contract.gap_limits(self) -> List<GapLimit> {
@@ -128,16 +150,9 @@ fn Contract.gap_limit(self, link: Int) -> GapLimit {
 }
 
 fn Contract.linked_series(self, editions: [List<Edition>], through: Date) -> Series {
+  proved require @has_overlaps_in_order()
   claim if succeeds { @is_linked(editions, @links_for(through), result) }
-  claim if fails problem {
-    if @has_overlaps_in_order() {
-      @lacks_overlap(editions, through, problem)
-    } else {
-      problem is :overlaps_out_of_order
-    }
-  }
-
-  if not @replacements.map(each => each.overlap).is_sorted() { fail Problem.overlaps_out_of_order }
+  claim if fails problem { @lacks_overlap(editions, through, problem) }
 
   var series = Series.of(latest_levels(editions[0]))
   for at, replacement in @replacements {

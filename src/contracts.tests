@@ -147,10 +147,12 @@ test "a month with more figures weighs more in an average" {
   expect contract.adjustments(indexes) == [0, 20, 80]
 }
 
-test "the opening average needs its figures, even before the first reset" {
+test "the opening average needs its figures, but only from the first reset on" {
   var contract = cheese("2026-03-31")
-  contract.deliveries.truncate(1)
+  contract.deliveries.truncate(2)
   expect contract.adjustments() fails :no_figure(Date { month: 2, .. }, _)
+  contract.deliveries.truncate(1)
+  expect contract.adjustments() == [0]
 }
 
 test "a replacement with no figures yet still has to be listed" {

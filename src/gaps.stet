@@ -12,8 +12,7 @@ import ./series { Series, days_of }
 // One of the weeks or months that the `n`th reset averages. The start counts as reset 0.
 pub spec data Need { n: Int, reset: Date, period: Period }
 
-// A book gets no statement if, at the start or at a reset that any delivery comes on or after, one
-// of the weeks or months that's averaged has no figure.
+// A book gets no statement if an average that it needs has a week or month with no figure.
 pub proof fn a_missing_figure_gives_no_statement(book: Book, contract: Contract, need: Need) {
   require book.contracts.has(contract), has_gap(contract, book.indexes, need)
   claim not (reprice(book) returns _)
@@ -65,9 +64,10 @@ spec fn is_long_gap(contract: Contract, indexes: Indexes, run: Run) -> Bool {
     }
 }
 
-// Whether the average for the `n`th reset is needed.
+// Whether the average for the `n`th reset is needed. The opening one is, once any other is.
 spec fn is_needed(contract: Contract, n: Int, reset: Date) -> Bool {
-  n == 0 or n > 0 and any delivery in contract.deliveries { reset <= delivery.date }
+  n == 0 and not contract.is_new()
+    or n > 0 and any delivery in contract.deliveries { reset <= delivery.date }
 }
 
 // Whether the index that's in force on `date` had a figure for it by the cutoff.

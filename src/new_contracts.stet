@@ -1,6 +1,7 @@
 // Proves that a contract needs no figures before its first reset. None of this code runs.
 import ./contracts { Contract }
 import ./editions { Indexes }
+import ./schedule { Fixing, fixings_are_in_order }
 
 // Whatever has been published, it isn't refused over a figure, and all is at the opening price.
 pub proof fn a_new_contract_needs_no_figures(contract: Contract, indexes: Indexes) {
@@ -15,6 +16,17 @@ pub proof fn a_new_contract_needs_no_figures(contract: Contract, indexes: Indexe
   claim if contract.reprice(indexes) returns repriced {
     repriced.path.size == 1 and every correction in repriced.corrections {
       correction.price == contract.formula.opening_price
+    }
+  }
+
+  // Its only fixing is the opening one.
+  prove every fixings: List<Fixing> {
+    if contract.are_fixings(fixings) { fixings.size == 1 }
+  } by {
+    spec formula = contract.formula
+    fixings_are_in_order(formula.schedule, formula.start, contract.last_day(), fixings)
+    prove if fixings.size > 1 {
+      formula.schedule.is_reset_day(formula.start, 1, fixings[1].date)
     }
   }
 }

@@ -80,7 +80,7 @@ internal fn Formula.path(
   path
 }
 
-fn Formula.opening(self, fixing: Fixing) -> Reset {
+internal fn Formula.opening(self, fixing: Fixing) -> Reset {
   price = @opening_price
   Reset {
     date: fixing.date,

@@ -67,7 +67,17 @@ pub proof fn rebasing_keeps_the_path(change: Rebasing, a: [Reset], b: [Reset]) {
       a == b
     }
   } by {
-    bases_are_rescaled(change, a_fixings, a_series, b_fixings, b_series)
+    fixings_are_unique(
+      contract.formula.schedule,
+      contract.formula.start,
+      contract.last_day(),
+      a_fixings,
+      b_fixings,
+    )
+    if a.size > 1 {
+      bases_are_rescaled(change, a_fixings, a_series, b_fixings, b_series)
+    }
+
     prove every factor: Factor {
       if by_factor(a_series, b_series, factor).holds() { a == b }
     } by {
