@@ -36,7 +36,7 @@ Read a book with `json.decode_strict`. Plain `json.decode` skips fields that it 
 | `id`, `supplier` | Contracts with the same supplier are netted into one note. |
 | `index` | The index that it starts on. |
 | `max_gap` | Optional. The most calendar days in a row for which that index may have no figure: a whole number, 0 or more. |
-| `replacements` | Optional. Each has an `index` that takes over after an `overlap` date, for which both have a figure. It may have its own `max_gap`, and doesn't inherit one. |
+| `replacements` | Optional. Each has an `index` that takes over after an `overlap` date, for which both have a figure. It may have its own `max_gap`, and doesn't inherit one. Even a planned one has to be named in `indexes`, if only with an empty list. |
 | `cutoff` | Editions published after this day are ignored. |
 | `formula.start`, `formula.opening_price` | The first price, which stands for the index's average at the start. |
 | `formula.schedule` | A `unit` of `week` or `month`, and in those units `reset_every` (default 1), `average_over` (1) and `lag` (0). |
@@ -47,6 +47,8 @@ Read a book with `json.decode_strict`. Plain `json.decode` skips fields that it 
 Money has 2 decimal places, quantities 3, prices and percentages 4, and levels 6. More are refused.
 
 **Once a note is issued,** add each delivery's adjustment to its `adjustments`. The next statement then has only what's new.
+
+**Where a monthly index replaces a daily one, the daily months outweigh the rest,** since every figure in an average weighs the same. A daily month at 100 and monthly figures of 100 and 130 average about 101, and not 110. Entering one average for each month, in place of its daily figures, makes the months weigh the same. The overlap then has to be the date of one of those averages.
 
 **Give a `max_gap` to have an index that stops early refused.** Without it, one figure is enough for a week or a month. Each averaging period is judged whole, the opening one too. Only its own days count, and only those on which the index is in force, with the overlap day belonging to the old index. The refusal names the earliest gap of the earliest reset that has one, unless that reset or an earlier one has a wholly empty week or month.
 

@@ -145,6 +145,10 @@ test "a month with more figures weighs more in an average" {
 
   // January and February average 110, and not 120.
   expect contract.adjustments(indexes) == [0, 20, 80]
+
+  // With one average for each month, they weigh the same.
+  indexes["old"] = [edition_of("2026-02-02", [("2025-12-31", 100), ("2026-01-30", 100)])]
+  expect contract.adjustments(indexes) == [0, 40, 80]
 }
 
 test "the opening average needs its figures, but only from the first reset on" {
