@@ -105,4 +105,4 @@ A book that's read from JSON is checked for its numbers' ranges and decimal plac
 - The order of the notes.
 - Reading JSON, printing the statement and the refusals, and the exit codes.
 
-Random books are compared with a plain model in fractions, for every reset, correction, note and refusal. They have daily, weekly and monthly indexes with gaps and revisions, limits on those gaps, new bases, chains of replacements, cutoffs that fall among the first releases, and some mistakes. They're also tried with late editions, rescaled, restated and rebased indexes, and posted adjustments. A script reprices 238,000 deliveries over ten years, which takes a few seconds, and another uses the library from a new project.
+Random books are compared with a plain model in fractions, for every reset, correction, note and refusal. They have daily, weekly and monthly indexes with gaps and revisions, limits on those gaps, new bases, chains of replacements, cutoffs that fall among the first releases, and some mistakes. They're also tried with late editions, rescaled, restated and rebased indexes, and posted adjustments. A script reprices 238,000 deliveries over ten years, with and without `max_gap` and `rebased`, which takes a few seconds, and another uses the library from a new project.

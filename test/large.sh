@@ -34,3 +34,9 @@ BEGIN {
 # Each delivery was charged 20.00 too little.
 "$PROGRAM" book.json > out
 test "$(tail -n 1 out)" = "Dairy     4760000.00  debit: the buyer pays"
+
+# The same again, with every gap measured and every edition marked. The marks change no level.
+sed -e 's/"levels":/"rebased":{"from":987.654321,"to":987.654321},&/' \
+  -e 's/"cutoff":/"max_gap":3,&/' book.json > marked.json
+"$PROGRAM" marked.json > marked
+cmp out marked
