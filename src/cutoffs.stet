@@ -33,6 +33,8 @@ pub proof fn late_editions_reopen_nothing(contract: Contract, before: Indexes, a
   }
 
   if not same_names { return }
+
+  // The contract is repriced from the same editions either way.
   prove identical(contract.known(before), contract.known(after))
 }
 

@@ -67,12 +67,10 @@ fn weights_of(editions: [Edition]) -> List<Integer> {
 
   var weights = List.filled(editions.size, Integer.from_int(1))
   for marked, edition in editions {
-    invariant weights.size == editions.size
     invariant every at, each in weights { each.value() == weight(editions, at, marked) }
 
     change = edition.rebased else continue
     for at, other in editions {
-      invariant weights.size == editions.size
       invariant every n, each in weights {
         each.value() == weight(editions, n, if n < at { marked + 1 } else { marked })
       }

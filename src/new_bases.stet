@@ -93,12 +93,6 @@ proof fn new_bases_are_a_rebasing(contract: Contract, before: Book, after: Book)
     } by {
       timely_figures_scale(move, a, b, contract.cutoff)
     }
-
-    prove every factor: Factor {
-      if are_in_proportion(factor, change.before[link], change.after[link]) {
-        change.scales_figures(link, factor)
-      }
-    }
   }
 }
 
@@ -214,6 +208,7 @@ proof fn figures_scale(move: Move, before: [Edition], after: [Edition]) {
   }
 }
 
+// Relative to the newest base, the move's mark multiplies the weight of each edition before it.
 proof fn weights_scale(move: Move, before: [Edition], after: [Edition], at: Int, count: Int) {
   require move.fits(before),
     move.takes(before, after),

@@ -1,7 +1,7 @@
 // Proves that a contract needs no figures before its first reset. None of this code runs.
 import ./contracts { Contract }
 import ./editions { Indexes }
-import ./schedule { Fixing, fixings_are_in_order }
+import ./schedule { Fixing }
 
 // Whatever has been published, it isn't refused over a figure, and all is at the opening price.
 pub proof fn a_new_contract_needs_no_figures(contract: Contract, indexes: Indexes) {
@@ -24,7 +24,6 @@ pub proof fn a_new_contract_needs_no_figures(contract: Contract, indexes: Indexe
     if contract.are_fixings(fixings) { fixings.size == 1 }
   } by {
     spec formula = contract.formula
-    fixings_are_in_order(formula.schedule, formula.start, contract.last_day(), fixings)
     prove if fixings.size > 1 {
       formula.schedule.is_reset_day(formula.start, 1, fixings[1].date)
     }

@@ -68,11 +68,5 @@ proof fn rescaling_is_a_rebasing(contract: Contract, before: Book, after: Book) 
       spec move = Move { published: Date { year: 0, month: 1, day: 1 }, at: -1, factor }
       timely_figures_scale(move, a, b, contract.cutoff)
     }
-
-    prove every factor: Factor {
-      if are_in_proportion(factor, change.before[link], change.after[link]) {
-        change.scales_figures(link, factor)
-      }
-    }
   }
 }
