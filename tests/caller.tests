@@ -1,9 +1,9 @@
 // These import the library by its name, so they can use only what another project can.
 import time { Date }
 import repricing {
-  Book, Contract, Correction, Delivery, Edition, Formula, Indexes, Level, Money, Movement, Note,
-  Outcome, PerUnit, Percentage, Period, Points, Problem, Refusal, Replacement, Repriced, Reset,
-  Schedule, Statement, StepRules, Unit, Units, reprice,
+  BaseChange, Book, Contract, Correction, Delivery, Edition, Formula, Indexes, Level, MaxGap, Money,
+  Movement, Note, Outcome, PerUnit, Percentage, Period, Points, Problem, Refusal, Replacement,
+  Repriced, Reset, Schedule, Statement, StepRules, Unit, Units, reprice,
 }
 
 fn day(month: Int, day: Int) -> Date { Date.of(2026, month, day) else panic("it's a real date") }
@@ -17,11 +17,13 @@ fn full_book() -> Book {
   var indexes = Indexes()
   indexes["old"] = [edition_of([(day(1, 1), Points.units(100_000_000))])]
   indexes["new"] = [edition_of([(day(1, 1), 4), (day(2, 1), 5)])]
+  indexes["new"][0].rebased = BaseChange { from: 100, to: 4 }
   contract = Contract {
     id: "oil",
     supplier: "Mill",
     index: "old",
-    replacements: [Replacement { index: "new", overlap: day(1, 1) }],
+    max_gap: MaxGap.of(0),
+    replacements: [Replacement { index: "new", overlap: day(1, 1), max_gap: 30 }],
     cutoff: day(6, 30),
     formula: Formula {
       start: day(2, 1),
