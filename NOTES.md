@@ -5,13 +5,15 @@ None.
 
 ## Rules that must always hold
 1. A revision published after a contract's cutoff never reopens its deliveries. Rebased or not, such an edition changes nothing for that contract, not even whether or why it's refused.
-2. Merely rescaling an index changes no price.
-3. Each reset stays within its step limit.
+2. Merely rescaling an index changes no price or closing day.
+3. Each reset stays within its step limit of the price before it, whatever is revised between their closing days.
 4. Every delivery's original charge plus its adjustments equals its corrected charge, in cents.
 5. Nobody pays for a correction twice: a supplier's debit or credit is just what's still owed on its own deliveries, each counted once.
 6. No figure is guessed: once a contract has a delivery on or after its first reset, the book is refused if a week or month that's averaged has none. Until then, the contract needs no figures.
 7. No price rests on an average with a longer gap than its contract allows.
-8. Moving an index to a new base from any edition on, and marking it so, changes no price, adjustment or note.
+8. Moving an index to a new base from any edition on, and marking it so, changes no price, closing day, adjustment or note.
+9. Once a reset has closed, no later edition or delivery changes its price, its closing day or its deliveries' corrected charges.
+10. A reset never closes before an earlier one, or after the cutoff.
 
 ## Other rules
 - Of two editions published on one day, the one that's listed later wins.
@@ -19,6 +21,11 @@ None.
 - A figure may be dated after the edition that lists it, since some indexes are announced in advance.
 - Levels and quantities are above 0, and a charge isn't negative, so a return can't be entered as a delivery. An edition that breaks this, has too many decimal places or gives only half of `rebased` stops the book from being read, even if it's past every cutoff.
 - A cutoff is one date for the whole contract. Even a figure's first release is ignored if it's later, so a reset that needs it is refused.
+- With `close_after`, a reset closes that many days after its date, or on the first day after that by which it has all that the contract would need if this were its last reset. It's priced from the editions published by then, and from the earlier prices as they closed.
+- A reset that's dated after the cutoff closes on the cutoff, and so before its own date.
+- Missing figures, overlaps and gaps are judged at the cutoff, even with `close_after`. So one reset that's still waiting for a figure refuses the book, closed resets and all. A formula price's range is judged on its reset's own editions.
+- A contract with `close_after` has the `Closes` column even before its first reset, when every cell is empty.
+- A `close_after` that doesn't fit in 64 bits stops the book from being read.
 - An averaging period has to end on or before the cutoff, even the opening one of a contract that needs no figures yet.
 - A reset on a day that its month lacks falls on that month's last day.
 - The minimum move is measured on the price, so small moves add up until they count. A move of exactly the minimum counts, and the minimum is tested before the limits.
