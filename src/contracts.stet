@@ -103,6 +103,7 @@ fn Contract.reprice_from(self, editions: [List<Edition>]) -> Repriced {
   Repriced { contract: @id, supplier: @supplier, path, corrections }
 }
 
+// Returns a reset for each fixing. The first is the opening price.
 fn Contract.path(self, editions: [List<Edition>], fixings: [Fixing]) -> List<Reset> {
   proved require @are_fixings(fixings), @has_overlaps_in_order()
   proved require every fixing in fixings { fixing.averaged.last <= @cutoff }
@@ -121,7 +122,26 @@ fn Contract.path(self, editions: [List<Edition>], fixings: [Fixing]) -> List<Res
   }
 
   series = @linked_series(editions, fixings[fixings.size - 1].averaged.last)
-  path = @formula.path(series, fixings, @gap_limits())
+  limits = @gap_limits()
+  var path = List<Reset>(), anchor = 0
+  for at, fixing in fixings {
+    invariant path.size == at and anchor == @formula.anchor(path, at)
+    invariant @formula.is_path(series, fixings, path)
+    invariant @formula.keeps_limits(path)
+    invariant @formula.has_figures(series, fixings[..at])
+    invariant has_no_long_gap(series, fixings[..at], limits)
+
+    if @formula.shortfall(series, fixing, limits) is some(problem) { fail problem }
+    reset = if at == 0 {
+      @formula.opening(fixing)
+    } else {
+      @formula.reset(series, fixing, path[anchor], path[at - 1])
+    }
+
+    if not @formula.carry_over and reset.outcome is not :held { anchor = at }
+    path.push(reset)
+  }
+
   prove @is_path_on(editions, fixings, series, path)
   path
 }

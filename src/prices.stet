@@ -1,4 +1,4 @@
-// A formula's price path, in which each reset depends on the one before it.
+// A formula's resets, each of which depends on the one before it.
 import big
 import time { Date }
 import ./amounts { PerUnit, Price }
@@ -29,55 +29,35 @@ pub data Reset {
   outcome: Outcome,
 }
 
-// Returns a reset for each fixing. The first is the opening price.
-internal fn Formula.path(
+// Returns why the series can't be averaged for this fixing, or none if it can.
+internal fn Formula.shortfall(
   self,
   series: Series,
-  fixings: [Fixing],
+  fixing: Fixing,
   limits: [GapLimit],
-) -> List<Reset> {
-  claim if succeeds {
-    result.size == fixings.size and @is_path(series, fixings, result)
+) -> Problem? {
+  claim if result is none {
+    @has_figures(series, [fixing]) and has_no_long_gap(series, [fixing], limits)
   }
 
-  claim if succeeds { @keeps_limits(result) }
-  claim if succeeds { @has_figures(series, fixings) }
-  claim if succeeds { has_no_long_gap(series, fixings, limits) }
-  claim if fails problem {
-    @is_refused_for(series, fixings, problem) or names_a_long_gap(series, fixings, limits, problem)
+  claim if result is some(problem) {
+    @is_refused_for(series, [fixing], problem)
+      or names_a_long_gap(series, [fixing], limits, problem)
   }
 
-  var path = List<Reset>(), anchor = 0
-  for at, fixing in fixings {
-    invariant path.size == at and anchor == @anchor(path, at)
-    invariant @is_path(series, fixings, path)
-    invariant @keeps_limits(path)
-    invariant @has_figures(series, fixings[..at])
-    invariant has_no_long_gap(series, fixings[..at], limits)
-
-    // Leaving a whole week or month out would pass a guess off as the contract's price.
-    periods = @schedule.averaged_periods(fixing.date) else fail Problem.before_year_zero
-    if periods.first_where(period => series.average(period) is none) is some(gap) {
-      fail Problem.no_figure(reset: fixing.date, period: gap)
-    }
-
-    for limit in limits {
-      if limit.first_breach(series, fixing.averaged) is some(gap) {
-        fail Problem.gap_too_long(index: limit.index, reset: fixing.date, gap)
-      }
-    }
-
-    reset = if at == 0 {
-      @opening(fixing)
-    } else {
-      @reset(series, fixing, path[anchor], path[at - 1])
-    }
-
-    if not @carry_over and reset.outcome is not :held { anchor = at }
-    path.push(reset)
+  // Leaving a whole week or month out would pass a guess off as the contract's price.
+  periods = @schedule.averaged_periods(fixing.date) else return Problem.before_year_zero
+  if periods.first_where(period => series.average(period) is none) is some(gap) {
+    return Problem.no_figure(reset: fixing.date, period: gap)
   }
 
-  path
+  for limit in limits {
+    if limit.first_breach(series, fixing.averaged) is some(gap) {
+      return Problem.gap_too_long(index: limit.index, reset: fixing.date, gap)
+    }
+  }
+
+  none
 }
 
 internal fn Formula.opening(self, fixing: Fixing) -> Reset {
@@ -91,7 +71,13 @@ internal fn Formula.opening(self, fixing: Fixing) -> Reset {
   }
 }
 
-fn Formula.reset(self, series: Series, fixing: Fixing, anchor: Reset, last: Reset) -> Reset {
+internal fn Formula.reset(
+  self,
+  series: Series,
+  fixing: Fixing,
+  anchor: Reset,
+  last: Reset,
+) -> Reset {
   claim if succeeds { @is_reset(series, fixing, anchor, last, result) }
   claim if succeeds { @steps.allows(last.price.units, result.price.units) }
   claim if fails problem {

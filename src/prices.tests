@@ -1,5 +1,8 @@
 import ./amounts { Level }
-import ./fixtures { day, millionths_of }
+import ./contracts { Contract }
+import ./deliveries { Delivery }
+import ./editions { Indexes }
+import ./fixtures { day, edition_of }
 
 fn monthly(steps: StepRules, carry_over: Bool = true) -> Formula {
   Formula {
@@ -11,19 +14,26 @@ fn monthly(steps: StepRules, carry_over: Bool = true) -> Formula {
   }
 }
 
-fn Formula.path_through(self, series: Series, through: Str) -> List<Reset> {
-  @path(series, @schedule.fixings(@start, day(through)) else panic("the dates are ordinary"), [])
+fn Formula.path_through(self, figures: [(Str, Level)], through: Str) -> List<Reset> {
+  contract = Contract {
+    id: "cheese",
+    supplier: "Dairy",
+    index: "cheddar",
+    cutoff: day("2026-12-31"),
+    formula: self,
+    deliveries: [Delivery { id: "A", date: day(through), quantity: 1, charged: 0 }],
+  }
+
+  var indexes = Indexes()
+  indexes["cheddar"] = [edition_of("2026-12-31", figures)]
+  contract.reprice(indexes).path
 }
 
 // The levels are for January 2026 and the months that follow.
 fn Formula.prices(self, levels: [Level]) -> List<Price> {
-  var published = Map<Date, big.Integer>()
-  for at, level in levels {
-    published[day("2026-{(at + 1).zero_pad(2)}-01")] = big.Integer.from_int(level.units)
-  }
-
-  @path_through(Series.of(published), "2026-{(levels.size + 1).zero_pad(2)}-01")
-    .map(reset => reset.price)
+  months = List.filled_by(levels.size + 1, at => "2026-{(at + 1).zero_pad(2)}-01")
+  figures: List<(Str, Level)> = List.filled_by(levels.size, at => (months[at][..], levels[at]))
+  @path_through(figures, months[levels.size]).map(reset => reset.price)
 }
 
 test "a price moves in proportion to its index" {
@@ -54,8 +64,8 @@ test "an average with a month missing is refused" {
     schedule: Schedule { unit: :month, average_over: 3 },
   }
 
-  series = Series.of(millionths_of([("2025-11-01", 100), ("2026-01-01", 100)]))
-  expect formula.path_through(series, "2026-02-01") fails :no_figure(_, Period {
+  figures: List<(Str, Level)> = [("2025-11-01", 100), ("2026-01-01", 100)]
+  expect formula.path_through(figures, "2026-03-01") fails :no_figure(_, Period {
     first: Date { month: 12, .. },
     ..,
   })

@@ -1,7 +1,6 @@
 // Proves that merely rescaling an index changes no price. None of this code runs.
 import big { is_rounded_quotient }
 import time { Date }
-import ./gap_limits { GapLimit }
 import ./prices { Formula, Reset }
 import ./schedule { Fixing }
 import ./series { Series, days_of }
@@ -18,18 +17,19 @@ pub spec fn is_rescaled(before: Series, after: Series, times: Int, over: Int) ->
 pub proof fn rescaling_changes_no_price(
   scale: Rescaling,
   formula: Formula,
-  fixings: [Fixing],
-  limits: [GapLimit],
+  fixing: Fixing,
+  anchor: Reset,
+  last: Reset,
 ) {
   require scale.holds()
-  claim if formula.path(scale.before, fixings, limits) returns a
-      and formula.path(scale.after, fixings, limits) returns b {
+  claim if formula.reset(scale.before, fixing, anchor, last) returns a
+      and formula.reset(scale.after, fixing, anchor, last) returns b {
     a == b
   }
 
-  if formula.path(scale.before, fixings, limits) returns a
-      and formula.path(scale.after, fixings, limits) returns b {
-    same_prefix(scale, formula, fixings, a, b, a.size)
+  if formula.reset(scale.before, fixing, anchor, last) returns a
+      and formula.reset(scale.after, fixing, anchor, last) returns b {
+    same_reset(scale, formula, fixing, anchor, last, a, b)
   }
 }
 
