@@ -61,7 +61,7 @@ fn sources_of(editions: [Edition]) -> Map<Date, Size> {
 
 // Returns what each edition's levels are multiplied by. At each new base, the earlier editions are
 // multiplied by `to` and the rest by `from`, since dividing by `from` would have to round.
-fn weights_of(editions: [Edition]) -> List<Integer> {
+pub fn weights_of(editions: [Edition]) -> List<Integer> {
   claim result.size == editions.size
   claim every at, each in result { each.value() == weight(editions, at, editions.size) }
 
