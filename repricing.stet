@@ -54,6 +54,7 @@ pub type Amount = steps.Amount
 pub type Count = schedule.Count
 pub type Lag = schedule.Lag
 pub type MaxGap = gap_limits.MaxGap
+pub type CloseAfter = contracts.CloseAfter
 
 pub data Book { indexes: Indexes, contracts: List<Contract> }
 pub Book is Json

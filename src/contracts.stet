@@ -1,14 +1,16 @@
 // Reprices one contract, from what had been published by its cutoff.
-part contract_specs
+part closings, contract_specs
 
+import big { Integer }
 import time { Date }
 import ./deliveries { Correction, Delivery }
 import ./editions { Edition, Indexes, figure, latest_levels, published_by }
 import ./gap_limits { GapLimit, MaxGap }
+import ./history { History }
 import ./prices { Formula, Reset, has_no_long_gap, names_a_long_gap }
 import ./problems { Problem }
 import ./repeats { first_repeat }
-import ./schedule { Fixing }
+import ./schedule { Fixing, Period }
 import ./series { Series }
 
 // An index that takes over on the day after `overlap`, a date for which both have a figure.
@@ -23,6 +25,9 @@ pub data Contract {
 
   // The last day on which an edition can be published and still count.
   cutoff: Date,
+
+  // If it's given, each reset counts only the editions up to its own closing day.
+  close_after: CloseAfter? = none,
   formula: Formula,
   deliveries: List<Delivery>,
 }
@@ -123,6 +128,7 @@ fn Contract.path(self, editions: [List<Edition>], fixings: [Fixing]) -> List<Res
 
   series = @linked_series(editions, fixings[fixings.size - 1].averaged.last)
   limits = @gap_limits()
+  histories = if @close_after is none { List<History>() } else { editions.map(History.of) }
   var path = List<Reset>(), anchor = 0
   for at, fixing in fixings {
     invariant path.size == at and anchor == @formula.anchor(path, at)
@@ -131,9 +137,17 @@ fn Contract.path(self, editions: [List<Edition>], fixings: [Fixing]) -> List<Res
     invariant @formula.has_figures(series, fixings[..at])
     invariant has_no_long_gap(series, fixings[..at], limits)
 
+    // This is judged at the cutoff, so a reset that passes has closed by then.
     if @formula.shortfall(series, fixing, limits) is some(problem) { fail problem }
     reset = if at == 0 {
       @formula.opening(fixing)
+    } else if @close_after is some(days) {
+      earliest = @earliest_closing(days, fixing.date, path[at - 1])
+      closing = @close(histories, limits, fixings[anchor], fixing, earliest)
+      Reset {
+        ..@formula.reset(closing.series, fixing, path[anchor], path[at - 1]),
+        closes: closing.day,
+      }
     } else {
       @formula.reset(series, fixing, path[anchor], path[at - 1])
     }

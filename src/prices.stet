@@ -27,6 +27,10 @@ pub data Reset {
   formula_price: Price,
   price: Price,
   outcome: Outcome,
+
+  // The last day on which an edition counts for it, if its contract has a `close_after`. The
+  // opening price has none.
+  closes: Date? = none,
 }
 
 // Returns why the series can't be averaged for this fixing, or none if it can.

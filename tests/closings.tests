@@ -1,0 +1,162 @@
+import repricing {
+  BaseChange, Book, Charge, Delivery, Edition, Period, Price, Replacement, reprice,
+}
+import time { Date }
+import ./books { book_of, day, edition_of, expect_refused }
+
+fn delivery_on(date: Date) -> Delivery {
+  Delivery { id: "{date}", date, quantity: 1000, charged: 2000 }
+}
+
+// Each month's figure comes out on the 10th of the next, and is followed here by the `revisions`.
+// There's a delivery after each of the resets of 1 March and 1 April, which close after 30 days.
+fn running(revisions: [Edition] = []) -> Book {
+  var book = book_of([
+    edition_of(day(2, 10), [(day(1, 31), 100)]),
+    edition_of(day(3, 10), [(day(2, 28), 110)]),
+    edition_of(day(4, 10), [(day(3, 31), 120)]),
+  ])
+  book.indexes["cheddar"].extend(revisions)
+  book.contracts[0].close_after = 30
+  book.contracts[0].deliveries = [delivery_on(day(3, 15)), delivery_on(day(4, 15))]
+  book
+}
+
+fn expect_resets(
+  book: Book,
+  prices: [Price],
+  debit: Charge,
+  closes: [Date?] = [day(3, 31), day(5, 1)],
+) {
+  statement = reprice(book)
+  path = statement.contracts[0].path
+  expect path[0].closes is none
+  expect path[1..].map(reset => reset.price) == prices
+  expect path[1..].map(reset => reset.closes) == closes
+  expect statement.notes[0].kind is :debit and statement.notes[0].amount == debit
+}
+
+test "a revision counts on a reset's closing day, and not the day after" {
+  expect_resets(running([edition_of(day(3, 31), [(day(2, 28), 105)])]), [2.1, 2.4], 500)
+  var late = running([edition_of(day(4, 1), [(day(2, 28), 105)])])
+  expect_resets(late, [2.2, 2.4], 600)
+  late.contracts[0].close_after = none
+  expect_resets(late, [2.1, 2.4], 500, [none, none])
+}
+
+test "a reset waits for its figure, and closes on the day that it comes out" {
+  var book = running([edition_of(day(3, 11), [(day(2, 28), 105)])])
+  book.contracts[0].close_after = 0
+  expect_resets(book, [2.2, 2.4], 600, [day(3, 10), day(4, 10)])
+}
+
+test "a reset waits for an earlier one's figure too, but not past the cutoff" {
+  var book = running([edition_of(day(4, 15), [(day(3, 31), 125)])])
+  book.contracts[0].close_after = 0
+  book.indexes["cheddar"][1].published = day(4, 20)
+  expect_resets(book, [2.2, 2.5], 700, [day(4, 20), day(4, 20)])
+
+  book.contracts[0].cutoff = day(4, 19)
+  expect_refused(book, :no_figure(day(3, 1), Period { first: day(2, 1), last: day(2, 28) }))
+}
+
+test "the first reset waits for the opening average" {
+  var book = running()
+  book.indexes["cheddar"][0].published = day(4, 20)
+  expect_resets(book, [2.2, 2.4], 600, [day(4, 20), day(5, 1)])
+}
+
+test "a limit is measured from the last price as it closed" {
+  var book = running([edition_of(day(4, 1), [(day(2, 28), 100)])])
+  book.contracts[0].formula.steps.max_rise = :percent(5)
+  expect_resets(book, [2.1, 2.205], 305)
+  expect reprice(book).contracts[0].path[1..].all(reset => reset.outcome is :rise_limited)
+  book.contracts[0].close_after = none
+  expect_resets(book, [2, 2.1], 100, [none, none])
+}
+
+test "the average that a reset is measured from comes from that reset's own editions" {
+  expect_resets(running([edition_of(day(4, 1), [(day(1, 31), 96)])]), [2.2, 2.5], 700)
+  var book = running([edition_of(day(4, 1), [(day(2, 28), 100)])])
+  book.contracts[0].formula.carry_over = false
+  expect_resets(book, [2.2, 2.64], 840)
+}
+
+test "a new base between two closing days moves no price, if it's marked or restates all" {
+  var book = running()
+  book.indexes["cheddar"][2] = edition_of(day(4, 10), [(day(3, 31), 60)])
+  book.indexes["cheddar"][2].rebased = BaseChange { from: 100, to: 50 }
+  expect_resets(book, [2.2, 2.4], 600)
+  book.indexes["cheddar"][2] =
+    edition_of(day(4, 10), [(day(1, 31), 50), (day(2, 28), 55), (day(3, 31), 60)])
+  expect_resets(book, [2.2, 2.4], 600)
+}
+
+test "only a reset that reaches past an overlap waits for it, and links by its own editions" {
+  var book = running()
+  _ = book.indexes["cheddar"].pop()
+  book.indexes["blocks"] = [
+    edition_of(day(4, 10), [(day(3, 31), 60)]),
+    edition_of(day(4, 20), [(day(2, 28), 55)]),
+    edition_of(day(4, 25), [(day(2, 28), 50)]),
+  ]
+  book.contracts[0].replacements = [Replacement { index: "blocks", overlap: day(2, 28) }]
+  expect_resets(book, [2.2, 2.64], 840)
+  book.contracts[0].close_after = 0
+  expect_resets(book, [2.2, 2.4], 600, [day(3, 10), day(4, 20)])
+}
+
+fn weekdays_at_100(published: Date, first: Date, last: Date) -> Edition {
+  weekdays = first.through(last).filter(date => date.weekday() <= 5)
+  Edition { published, levels: Map.of(weekdays, date => (date, 100)) }
+}
+
+test "a daily index closes on part of a month, unless it has a max_gap" {
+  var book = book_of([
+    weekdays_at_100(day(2, 3), day(1, 1), day(1, 31)),
+    weekdays_at_100(day(4, 2), day(2, 3), day(2, 28)),
+  ])
+  expect book.indexes["cheddar"][1].levels.size == 19
+  book.indexes["cheddar"][0].levels[day(2, 2)] = 130
+  book.contracts[0].close_after = 0
+  book.contracts[0].deliveries = [delivery_on(day(3, 15))]
+  expect_resets(book, [2.6], 600, [day(3, 1)])
+  book.contracts[0].max_gap = 4
+  expect_resets(book, [2.03], 30, [day(4, 2)])
+}
+
+test "no reset closes after the cutoff, however large close_after is" {
+  var book = running()
+  book.contracts[0].close_after = Int.max_value()
+  expect_resets(book, [2.2, 2.4], 600, [day(12, 31), day(12, 31)])
+
+  book.contracts[0].close_after = 30
+  book.contracts[0].cutoff = day(4, 20)
+  book.contracts[0].deliveries.push(delivery_on(day(2, 15)))
+  expect_resets(book, [2.2, 2.4], 600, [day(3, 31), day(4, 20)])
+}
+
+test "a reset that's dated after the cutoff closes on the cutoff" {
+  var book = running()
+  book.indexes["cheddar"][2].published = day(3, 31)
+  book.contracts[0].cutoff = day(3, 31)
+  book.contracts[0].close_after = 0
+  expect_resets(book, [2.2, 2.4], 600, [day(3, 10), day(3, 31)])
+}
+
+test "a formula price is out of range only on its reset's own editions" {
+  var book = running([edition_of(day(4, 1), [(day(2, 28), 0.000001)])])
+  expect_resets(book, [2.2, 2.4], 600)
+
+  // A correction that comes after the closing day doesn't save it.
+  book.indexes["cheddar"][3].published = day(3, 31)
+  book.indexes["cheddar"].push(edition_of(day(4, 1), [(day(2, 28), 110)]))
+  expect_refused(book, :price_out_of_range(day(3, 1)))
+}
+
+test "before its first reset, a contract still needs no figures" {
+  var book = running()
+  book.indexes["cheddar"].clear()
+  book.contracts[0].deliveries = [delivery_on(day(2, 28))]
+  expect reprice(book).contracts[0].path.map(reset => reset.closes) == [none]
+}
