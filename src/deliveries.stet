@@ -26,6 +26,9 @@ pub data Correction {
   // What the buyer still has to pay, or gets back if it's negative.
   adjustment: Money,
   corrected: Charge,
+
+  // The closing day of the reset that prices it, if that has one.
+  closes: Date? = none,
 }
 
 // A price's last place times a quantity's is this fraction of a cent.
@@ -38,32 +41,33 @@ internal fn Delivery.correction(self, path: [Reset]) -> Correction {
   // Nobody pays for a correction twice.
   claim if succeeds and @paid() == result.corrected.units { result.adjustment == 0 }
 
-  price = price_on(path, @date) else fail Problem.delivered_before_start(@id)
-  @correction_at(price) else fail Problem.charge_too_large(@id)
+  reset = reset_on(path, @date) else fail Problem.delivered_before_start(@id)
+  @correction_at(reset) else fail Problem.charge_too_large(@id)
 }
 
 // Returns none if an amount doesn't fit.
-fn Delivery.correction_at(self, price: Price) -> Correction? {
-  corrected = try price.units.mul_div(@quantity.units, parts_of_a_cent, :half_up)
+fn Delivery.correction_at(self, reset: Reset) -> Correction? {
+  corrected = try reset.price.units.mul_div(@quantity.units, parts_of_a_cent, :half_up)
   before = try Int.of(@adjustments.sum(each => i128(each.units)))
   adjustment = try Int.of(i128(corrected) - @charged.units - before)
   Correction {
     delivery: @id,
     date: @date,
     quantity: @quantity,
-    price,
+    price: reset.price,
     charged: @charged,
     adjusted_before: Money.units(before),
     adjustment: Money.units(adjustment),
     corrected: Money.units(corrected),
+    closes: reset.closes,
   }
 }
 
-fn price_on(path: [Reset], date: Date) -> Price? {
-  claim if result is some(price) { is_in_force(path, date, price) }
+fn reset_on(path: [Reset], date: Date) -> Reset? {
+  claim if result is some(reset) { is_in_force(path, date, reset.price, reset.closes) }
   claim if result is none { path.is_empty() or date < path[0].date }
 
-  path.get(path.partition_point(reset => reset.date <= date) - 1)?.price
+  path.get(path.partition_point(reset => reset.date <= date) - 1)
 }
 
 // The cents that have been charged so far.
@@ -79,7 +83,7 @@ internal spec fn Delivery.is_corrected_by(self, correction: Correction, path: [R
   correction.delivery == @id
     and correction.date == @date
     and correction.quantity == @quantity
-    and is_in_force(path, @date, correction.price)
+    and is_in_force(path, @date, correction.price, correction.closes)
     and big.is_rounded_quotient(
       cents,
       100 * correction.price.units * @quantity.units,
@@ -91,9 +95,10 @@ internal spec fn Delivery.is_corrected_by(self, correction: Correction, path: [R
     and @paid() + correction.adjustment.units == cents
 }
 
-pub spec fn is_in_force(path: [Reset], date: Date, price: Price) -> Bool {
+pub spec fn is_in_force(path: [Reset], date: Date, price: Price, closes: Date?) -> Bool {
   any at in 0..path.size {
     path[at].price == price
+      and path[at].closes == closes
       and path[at].date <= date
       and (at + 1 == path.size or date < path[at + 1].date)
   }
@@ -104,7 +109,7 @@ internal spec fn Delivery.is_refused_for(self, path: [Reset], problem: Problem) 
   match problem {
     :delivered_before_start(id) => id == @id and (path.is_empty() or @date < path[0].date)
     :charge_too_large(id) => id == @id and any reset in path {
-      is_in_force(path, @date, reset.price) and @is_too_large_at(reset.price)
+      is_in_force(path, @date, reset.price, reset.closes) and @is_too_large_at(reset.price)
     }
     else => false
   }

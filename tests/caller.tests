@@ -1,9 +1,9 @@
 // These import the library by its name, so they can use only what another project can.
 import time { Date }
 import repricing {
-  BaseChange, Book, Contract, Correction, Delivery, Edition, Formula, Indexes, Level, MaxGap, Money,
-  Movement, Note, Outcome, PerUnit, Percentage, Period, Points, Problem, Refusal, Replacement,
-  Repriced, Reset, Schedule, Statement, StepRules, Unit, Units, reprice,
+  BaseChange, Book, CloseAfter, Contract, Correction, Delivery, Edition, Formula, Indexes, Level,
+  MaxGap, Money, Movement, Note, Outcome, PerUnit, Percentage, Period, Points, Problem, Refusal,
+  Replacement, Repriced, Reset, Schedule, Statement, StepRules, Unit, Units, reprice,
 }
 
 fn day(month: Int, day: Int) -> Date { Date.of(2026, month, day) else panic("it's a real date") }
@@ -25,6 +25,7 @@ fn full_book() -> Book {
     max_gap: MaxGap.of(0),
     replacements: [Replacement { index: "new", overlap: day(1, 1), max_gap: 30 }],
     cutoff: day(6, 30),
+    close_after: CloseAfter.of(30),
     formula: Formula {
       start: day(2, 1),
       opening_price: PerUnit.units(20_000),
@@ -65,6 +66,7 @@ test "a caller can build every part of a book, and name every part of its statem
     formula_price: 2.5,
     price: 2.2,
     outcome: Outcome.rise_limited,
+    closes: day(3, 31),
   }
 
   correction = Correction {
@@ -76,6 +78,7 @@ test "a caller can build every part of a book, and name every part of its statem
     adjusted_before: 5,
     adjustment: 15,
     corrected: 220,
+    closes: day(3, 31),
   }
 
   expect reprice(full_book()) == Statement {

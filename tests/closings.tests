@@ -125,6 +125,14 @@ test "a daily index closes on part of a month, unless it has a max_gap" {
   expect_resets(book, [2.03], 30, [day(4, 2)])
 }
 
+test "a delivery closes with the reset that prices it, and the opening price's have no day" {
+  var book = running()
+  book.contracts[0].cutoff = day(4, 20)
+  book.contracts[0].deliveries.push(delivery_on(day(2, 15)))
+  expect reprice(book).contracts[0].corrections.map(each => (each.price, each.closes))
+    == [(2.2, day(3, 31)), (2.4, day(4, 20)), (2, none)]
+}
+
 test "no reset closes after the cutoff, however large close_after is" {
   var book = running()
   book.contracts[0].close_after = Int.max_value()

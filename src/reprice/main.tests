@@ -115,6 +115,61 @@ test "a max_gap is a whole number, 0 or more, and a longer gap is named" with sc
   })
 }
 
+// Only the first of the example's two contracts gets it.
+fn with_close_after(days: Str) -> Text {
+  index = `"index": "cheddar",`
+  example.replace(index, index + `"close_after": ` + days + ",")
+}
+
+test "only a contract with close_after gets a last column of closing days" with scenarios {
+  with_tool(() => {
+    lines = run_command("", input: with_close_after("120")).stdout.lines()
+    expect lines[2..13] == [
+      "Reset       Averaged                  Formula   Price  Why                Closes",
+      "2026-01-01  2025-11-01 to 2025-12-31   2.5000  2.5000  opening price",
+      "2026-02-01  2025-12-01 to 2026-01-31   2.5750  2.5750  follows the index  2026-06-01",
+      "2026-03-01  2026-01-01 to 2026-02-28   2.8111  2.6780  rise limited       2026-06-29",
+      "2026-04-01  2026-02-01 to 2026-03-31   2.7500  2.7500  follows the index  2026-06-30",
+      "",
+      "Delivery  Date        Quantity   Price  Charged  Adjusted  Now due  Corrected  Closes",
+      "V-101     2026-01-14      1200  2.5000  3000.00      0.00     0.00    3000.00",
+      "V-102     2026-02-11    1150.5  2.5750  2876.25      0.00    86.29    2962.54  2026-06-01",
+      "V-103     2026-03-11      1300  2.6780  3380.00      0.00   101.40    3481.40  2026-06-29",
+      "V-104     2026-04-15      1250  2.7500  3380.00      0.00    57.50    3437.50  2026-06-30",
+    ]
+    expect lines[13..] == example_statement.lines()[13..]
+  })
+}
+
+test "it has that column even before its first reset" with scenarios {
+  with_tool(() => {
+    input = with_close_after("0").replace(`"average_over": 2`, `"reset_every": 12`)
+    lines = run_command("", input).stdout.lines()
+    expect lines.filter(line => line.ends_with("  Closes")) == [lines[2], lines[5]]
+  })
+}
+
+test "closing days as JSON, with none for the opening price" with scenarios {
+  with_tool(() => {
+    output = run_command("--json", input: with_close_after("120")).stdout
+    expect output.contains(`"price":2.5750,"outcome":"followed","closes":"2026-06-01"}`)
+    expect output.contains(`"corrected":2962.54,"closes":"2026-06-01"}`)
+    expect output.count("closes") == 6
+  })
+}
+
+test "a close_after is a whole number, 0 or more" with scenarios {
+  with_tool(() => {
+    output = run_command("", input: with_close_after("9223372036854775807")).stdout
+    expect output.count("2026-06-30") == 6
+
+    index = `"index": "cheddar",`
+    place = `"contracts[0].close_after"`
+    expect_refusal(index, index + `"close_after": -1,`, "{place}: can't be negative")
+    expect_refusal(index, index + `"close_after": 1.5,`, "{place}: must be a whole number")
+  })
+}
+
 test "a mark needs both of its levels" with scenarios {
   with_tool(() => {
     levels = `"levels": {"2026-01-01": 245}`

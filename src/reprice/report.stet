@@ -1,23 +1,26 @@
 // Lays a statement out for a buyer to read.
 import printf
-import repricing { Note, Outcome, Repriced, Statement }
+import repricing { Book, Note, Outcome, Repriced, Statement }
+import time { Date }
 import unicode { format_table }
 
-pub fn report(statement: Statement) -> Text {
+pub fn report(book: Book, statement: Statement) -> Text {
   var sections = List<Text>()
-  for contract in statement.contracts {
+  for at, contract in statement.contracts {
+    // The statement can't say this of a contract that's before its first reset.
+    has_closings = book.contracts[at].close_after is not none
     sections.push(
       printf.replace_control_chars("{contract.contract} with {contract.supplier}") + "\n"
     )
-    sections.push(path_table(contract))
-    sections.push(deliveries_table(contract))
+    sections.push(path_table(contract, has_closings))
+    sections.push(deliveries_table(contract, has_closings))
   }
 
   sections.push(notes_table(statement.notes))
   sections.join("\n")
 }
 
-fn path_table(contract: Repriced) -> Text {
+fn path_table(contract: Repriced, has_closings: Bool) -> Text {
   var rows: List<List<Text>> = [["Reset", "Averaged", "Formula", "Price", "Why"]]
   for reset in contract.path {
     rows.push([
@@ -29,7 +32,19 @@ fn path_table(contract: Repriced) -> Text {
     ])
   }
 
+  if has_closings {
+    add_closings(edit rows, contract.path.map(reset => reset.closes))
+  }
+
   format_table(rows, [:left, :left, :right, :right])
+}
+
+// Adds a last column. The first of the rows is the heading.
+fn add_closings(edit rows: List<List<Text>>, closings: [Date?]) {
+  rows[0].push("Closes")
+  for at, closes in closings {
+    if closes is some(day) { rows[at + 1].push("{day}") }
+  }
 }
 
 table describe(outcome: Outcome) -> Str {
@@ -40,7 +55,7 @@ table describe(outcome: Outcome) -> Str {
   :fall_limited => "fall limited"
 }
 
-fn deliveries_table(contract: Repriced) -> Text {
+fn deliveries_table(contract: Repriced, has_closings: Bool) -> Text {
   var rows: List<List<Text>> = [
     ["Delivery", "Date", "Quantity", "Price", "Charged", "Adjusted", "Now due", "Corrected"],
   ]
@@ -55,6 +70,10 @@ fn deliveries_table(contract: Repriced) -> Text {
       "{correction.adjustment}",
       "{correction.corrected}",
     ])
+  }
+
+  if has_closings {
+    add_closings(edit rows, contract.corrections.map(each => each.closes))
   }
 
   format_table(rows, [:left, :left, :right, :right, :right, :right, :right, :right])
