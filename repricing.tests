@@ -279,6 +279,85 @@ test "nor does a marked move to a new base, from any edition on" (
   for contract in book.contracts { expect_alike(contract, book.indexes, indexes) }
 }
 
+test "random resets close when they're due, after a wait and on the cutoff" {
+  var seen = Map<Text, Int>()
+  for seed in 0..20 {
+    book = random_book(u64(seed))
+    for contract in book.contracts {
+      repriced = contract.reprice(book.indexes) catch _ { continue }
+      for reset in repriced.path {
+        closes = reset.closes else continue
+        is_due = time.days_between(reset.date, closes) == contract.close_after
+        seen.increment(
+          if is_due { "due" } else if closes < contract.cutoff { "wait" } else { "cutoff" }
+        )
+      }
+    }
+  }
+
+  expect seen.size == 3 and seen.all((_, count) => count >= 20)
+}
+
+// Returns the contract's part of a statement that was drawn up on `today`, or none if it was
+// refused.
+fn repriced_on(today: Date, take contract: Contract, take indexes: Indexes) -> Repriced? {
+  contract.deliveries.retain(delivery => delivery.date <= today)
+  for name in indexes.keys() { indexes[name].retain(edition => edition.published <= today) }
+  contract.reprice(indexes) catch _ { none }
+}
+
+test "what a statement shows as closed is the same in the last statement" (seed: u64) {
+  book = random_book(seed)
+  for contract in book.contracts {
+    if contract.close_after is none { continue }
+
+    last = contract.reprice(book.indexes) catch _ { continue }
+    for today in last.path.filter_map(reset => reset.closes) {
+      earlier = repriced_on(today, contract, book.indexes) else continue
+      for at, reset in earlier.path {
+        if reset.closes is some(closes) and closes <= today { expect last.path[at] == reset }
+      }
+
+      for correction in earlier.corrections {
+        if correction.closes is some(closes) and closes <= today {
+          expect last.corrections.has(correction)
+        }
+      }
+    }
+  }
+}
+
+test "an edition from the day after a reset closed moves only later ones" (seed: u64) {
+  book = random_book(seed)
+  var rng = random.new(seed)
+  for contract in book.contracts {
+    before = contract.reprice(book.indexes) catch _ { continue }
+    at = rng.below(before.path.size)
+    late = before.path[at].closes?.plus_days(1) else continue
+    var indexes = copy book.indexes
+    for name in indexes.keys() {
+      indexes[name].insert(0, random_revision(edit rng, :daily, late))
+      if rng.below(2) == 0 { indexes[name][0].rebased = BaseChange { from: 3, to: 2 } }
+    }
+
+    after = contract.reprice(indexes)
+    expect after.path[..at + 1] == before.path[..at + 1]
+    expect after == model.repriced(contract, indexes)
+  }
+}
+
+test "close_after changes no refusal, and past the cutoff it changes no price" (seed: u64) {
+  book = random_book(seed)
+  for contract in book.contracts {
+    plain = Contract { ..contract, close_after: none }
+    expect problem_of(contract, book.indexes) == problem_of(plain, book.indexes)
+
+    expected = plain.reprice(book.indexes) catch _ { continue }
+    path = Contract { ..contract, close_after: 1000 }.reprice(book.indexes).path
+    expect path.map(reset => Reset { ..reset, closes: none }) == expected.path
+  }
+}
+
 fn Book.post_adjustments(edit self) {
   statement = reprice(self)
   for at, repriced in statement.contracts {

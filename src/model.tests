@@ -130,6 +130,26 @@ fn pricing_days(contract: Contract) -> List<Date> {
   [start] + start.through(last).filter(date => is_reset_day(contract, date))
 }
 
+// Returns the day on which a reset closes: the first, once it's due, on which the contract could be
+// priced if it ended with that reset.
+fn closing_day(contract: Contract, indexes: Indexes, reset: Date) -> Date? {
+  wait = try contract.close_after
+  published = indexes.values().flat_map(editions => editions.map(edition => edition.published))
+  ended = Contract {
+    ..contract,
+    deliveries: [Delivery { id: "last", date: reset, quantity: 1, charged: 0 }],
+  }
+
+  for date in reset.through(contract.cutoff) {
+    days = time.days_between(reset, date)
+    if days == wait or days > wait and published.has(date) {
+      if problems(Contract { ..ended, cutoff: date }, indexes).is_empty() { return date }
+    }
+  }
+
+  contract.cutoff
+}
+
 fn path(contract: Contract, indexes: Indexes) -> List<Reset> {
   formula = contract.formula
   opening_days = averaged_days(contract, formula.start).flat_map(group => group)
@@ -146,11 +166,13 @@ fn path(contract: Contract, indexes: Indexes) -> List<Reset> {
   if dates.size == 1 { return resets }
 
   var price: Int = formula.opening_price.units
-  var price_per_point = fraction(price).over(average(contract, indexes, opening_days))
+  var base_price = price, base_days = opening_days
   for date in dates[1..] {
     days = averaged_days(contract, date).flat_map(group => group)
-    mean = average(contract, indexes, days)
-    target = price_per_point.times(mean).rounded()
+    closes = closing_day(contract, indexes, date)
+    seen = Contract { ..contract, cutoff: closes else contract.cutoff }
+    growth = average(seen, indexes, days).over(average(seen, indexes, base_days))
+    target = fraction(base_price).times(growth).rounded()
     var change = target - price, outcome = Outcome.followed
     if formula.steps.min_move is some(least) and change.abs() < size_of(least, price, :up) {
       change = 0
@@ -164,13 +186,18 @@ fn path(contract: Contract, indexes: Indexes) -> List<Reset> {
     }
 
     price += change
-    if not formula.carry_over and outcome != :held { price_per_point = fraction(price).over(mean) }
+    if not formula.carry_over and outcome != :held {
+      base_price = price
+      base_days = days
+    }
+
     resets.push(Reset {
       date,
       averaged: period_of(days),
       formula_price: PerUnit.units(target),
       price: PerUnit.units(price),
       outcome,
+      closes,
     })
   }
 
@@ -178,8 +205,8 @@ fn path(contract: Contract, indexes: Indexes) -> List<Reset> {
 }
 
 fn correction(delivery: Delivery, resets: [Reset]) -> Correction {
-  price =
-    resets.last_where(reset => reset.date <= delivery.date)?.price else panic("it's too early")
+  reset = resets.last_where(each => each.date <= delivery.date) else panic("it's too early")
+  price = reset.price
   corrected = Money.units((price.units * delivery.quantity.units + 50_000) / 100_000)
   Correction {
     delivery: delivery.id,
@@ -190,6 +217,7 @@ fn correction(delivery: Delivery, resets: [Reset]) -> Correction {
     adjusted_before: delivery.adjustments.sum(),
     adjustment: corrected - delivery.charged - delivery.adjustments.sum(),
     corrected,
+    closes: reset.closes,
   }
 }
 

@@ -3,7 +3,7 @@
 import random { Rng }
 import time { Date }
 import ./amounts { Level, Money, PerUnit, Points, Units }
-import ./contracts { Contract, Replacement }
+import ./contracts { CloseAfter, Contract, Replacement }
 import ./deliveries { Delivery }
 import ./editions { BaseChange, Edition, Indexes }
 import ./fixtures { day }
@@ -126,6 +126,17 @@ fn random_max_gap(edit rng: Rng, frequency: Frequency) -> MaxGap? {
   }
 }
 
+// Half of the contracts have none.
+fn random_close_after(edit rng: Rng) -> CloseAfter? {
+  match rng.below(12) {
+    0 | 1 => 0
+    2 | 3 => rng.below(35)
+    4 => rng.below(200)
+    5 => [120, Int.max_value()][rng.below(2)]
+    else => none
+  }
+}
+
 fn random_contract(edit rng: Rng, id: Str, indexes: Indexes) -> Contract {
   var frequency = Frequency.all[rng.below(3)]
   index = random_index(edit rng, frequency)
@@ -169,6 +180,7 @@ fn random_contract(edit rng: Rng, id: Str, indexes: Indexes) -> Contract {
     max_gap,
     replacements,
     cutoff,
+    close_after: random_close_after(edit rng),
     formula: random_formula(edit rng, nth_day(start), unit),
     deliveries,
   }
