@@ -40,3 +40,8 @@ sed -e 's/"levels":/"rebased":{"from":987.654321,"to":987.654321},&/' \
   -e 's/"cutoff":/"max_gap":3,&/' book.json > marked.json
 "$PROGRAM" marked.json > marked
 cmp out marked
+
+# With 120 days to close, only the last four months' deliveries see the last edition.
+sed 's/"cutoff":/"close_after":120,&/' marked.json > closing.json
+"$PROGRAM" closing.json > closing
+test "$(tail -n 1 closing)" = "Dairy     160000.00  debit: the buyer pays"
