@@ -142,3 +142,14 @@ pub spec fn source(editions: [Edition], date: Date) -> Int {
     before
   }
 }
+
+pub spec fn timely(editions: [Edition], cutoff: Date) -> [Edition] {
+  editions.filter(edition => edition.published <= cutoff)
+}
+
+pub proof fn timely_grows(editions: [Edition], cutoff: Date, fewer: Int, more: Int) {
+  require 0 <= fewer <= more <= editions.size
+  claim timely(editions[..fewer], cutoff).size <= timely(editions[..more], cutoff).size
+
+  if fewer < more { timely_grows(editions, cutoff, fewer, more - 1) }
+}

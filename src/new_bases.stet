@@ -2,7 +2,7 @@
 // statement. None of this code runs.
 import time { Date }
 import ./contracts { Contract }
-import ./editions { Edition, figure, source, weight }
+import ./editions { Edition, figure, source, timely, timely_grows, weight }
 import ./rebasing { Factor }
 import ../repricing { Book, reprice }
 import ./statements { change_for, rebasing_changes_no_statement }
@@ -110,10 +110,6 @@ pub spec fn Move.fits(self, editions: [Edition]) -> Bool {
         or every edition in editions { edition.published >= @published })
 }
 
-pub spec fn timely(editions: [Edition], cutoff: Date) -> [Edition] {
-  editions.filter(edition => edition.published <= cutoff)
-}
-
 // At any cutoff, a move only multiplies the figures that count by one factor.
 pub proof fn timely_figures_scale(move: Move, before: [Edition], after: [Edition], cutoff: Date) {
   require move.fits(before), move.takes(before, after)
@@ -151,13 +147,6 @@ proof fn timely_editions_move(
   if count == 0 { return }
   timely_editions_move(move, before, after, cutoff, count - 1)
   if seen.at >= 0 and count <= move.at { timely_grows(before, cutoff, count, move.at) }
-}
-
-proof fn timely_grows(editions: [Edition], cutoff: Date, fewer: Int, more: Int) {
-  require 0 <= fewer <= more <= editions.size
-  claim timely(editions[..fewer], cutoff).size <= timely(editions[..more], cutoff).size
-
-  if fewer < more { timely_grows(editions, cutoff, fewer, more - 1) }
 }
 
 // The weight of an edition that's on the newest base, by the first `count` editions' marks.
