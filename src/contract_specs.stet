@@ -27,8 +27,12 @@ internal spec fn Contract.finds_same_indexes(self, before: Indexes, after: Index
 
 // The editions that count.
 pub spec fn Contract.known(self, indexes: Indexes) -> [List<Edition>] {
+  @known_by(indexes, @cutoff)
+}
+
+pub spec fn Contract.known_by(self, indexes: Indexes, day: Date) -> [List<Edition>] {
   range_list(0, @replacements.size + 1).map(link => {
-    (indexes.get(@index_at(link)) else []).filter(edition => edition.published <= @cutoff)
+    (indexes.get(@index_at(link)) else []).filter(edition => edition.published <= day)
   })
 }
 
@@ -50,12 +54,93 @@ internal spec fn Contract.is_path_on(
     and @has_overlaps_in_order()
     and (every fixing in fixings { fixing.averaged.last <= @cutoff })
     and path.size == fixings.size
-    and @formula.is_path(series, fixings, path)
+    and @begins_path(editions, fixings, path)
     and if fixings.size > 1 {
       @is_basis(editions, fixings, series)
         and @formula.has_figures(series, fixings)
         and has_no_long_gap(series, fixings, @limits())
     }
+}
+
+// Whether `path` is what the formula gives for the first of these fixings.
+internal spec fn Contract.begins_path(
+  self,
+  editions: [List<Edition>],
+  fixings: [Fixing],
+  path: [Reset],
+) -> Bool {
+  path.size <= fixings.size and every at in 0..path.size {
+    if at == 0 {
+      @formula.is_opening(fixings[0], path[0])
+    } else {
+      @is_reset(editions, fixings, at, path[@formula.anchor(path, at)], path[at - 1], path[at])
+    }
+  }
+}
+
+internal spec fn Contract.is_reset(
+  self,
+  editions: [List<Edition>],
+  fixings: [Fixing],
+  at: Int,
+  anchor: Reset,
+  last: Reset,
+  reset: Reset,
+) -> Bool {
+  opaque
+
+  0 < at < fixings.size and any series: Series {
+    @is_source(editions, fixings, at, anchor.averaged, reset.closes, series)
+      and @formula.is_reset(series, fixings[at], anchor, last, reset)
+  }
+}
+
+// Whether these are the closing day and the levels of the reset at `at`, which measures the index's
+// move since the period `from`. Without `close_after`, every reset has the levels of the cutoff.
+internal spec fn Contract.is_source(
+  self,
+  editions: [List<Edition>],
+  fixings: [Fixing],
+  at: Int,
+  from: Period,
+  closes: Date?,
+  series: Series,
+) -> Bool {
+  match closes {
+    none => @close_after is none and @is_basis(editions, fixings, series)
+    some(day) => @is_closing_day(editions, fixings, at, day)
+      and @compares(as_of(editions, day), from, fixings[at].averaged, series)
+  }
+}
+
+// Whether the path begins with `earlier`, and the next formula price is out of range.
+internal spec fn Contract.leads_out_of_range(
+  self,
+  editions: [List<Edition>],
+  fixings: [Fixing],
+  earlier: [Reset],
+) -> Bool {
+  if not 0 < earlier.size < fixings.size { return false }
+  anchor = earlier[@formula.anchor(earlier, earlier.size)]
+  @begins_path(editions, fixings, earlier)
+    and @is_out_of_range_at(editions, fixings, earlier.size, anchor)
+}
+
+internal spec fn Contract.is_out_of_range_at(
+  self,
+  editions: [List<Edition>],
+  fixings: [Fixing],
+  at: Int,
+  anchor: Reset,
+) -> Bool {
+  opaque
+
+  0 < at < fixings.size and any closes: Date? {
+    any series: Series {
+      @is_source(editions, fixings, at, anchor.averaged, closes, series)
+        and is_out_of_range(series, fixings[at], anchor)
+    }
+  }
 }
 
 // Whether `problem` really is something that's wrong with the contract or its indexes.
@@ -88,7 +173,7 @@ internal spec fn Contract.has_problem(self, editions: [List<Edition>], problem: 
         and fixings.size > 1
         and @lacks_overlap(editions, last_averaged(fixings), problem)
     }
-    :no_figure(_, _) | :price_out_of_range(_) => any fixings: List<Fixing> {
+    :no_figure(_, _) => any fixings: List<Fixing> {
       any series: Series {
         @is_basis(editions, fixings, series) and @formula.is_refused_for(series, fixings, problem)
       }
@@ -97,6 +182,13 @@ internal spec fn Contract.has_problem(self, editions: [List<Edition>], problem: 
       any series: Series {
         @is_basis(editions, fixings, series)
           and names_a_long_gap(series, fixings, @limits(), problem)
+      }
+    }
+    :price_out_of_range(reset) => any fixings: List<Fixing> {
+      any earlier: List<Reset> {
+        @are_fixings(fixings)
+          and @leads_out_of_range(editions, fixings, earlier)
+          and fixings[earlier.size].date == reset
       }
     }
     :charge_too_large(_) => any path: List<Reset> {

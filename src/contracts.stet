@@ -1,17 +1,17 @@
 // Reprices one contract, from what had been published by its cutoff.
-part closings, contract_specs
+part closing_proofs, closing_specs, closings, contract_specs
 
 import big { Integer }
-import time { Date }
+import time { Date, epoch_day }
 import ./deliveries { Correction, Delivery }
-import ./editions { Edition, Indexes, figure, latest_levels, published_by }
-import ./gap_limits { GapLimit, MaxGap }
-import ./history { History }
-import ./prices { Formula, Reset, has_no_long_gap, names_a_long_gap }
+import ./editions { Edition, Indexes, figure, latest_levels, published_by, timely }
+import ./gap_limits { GapLimit, MaxGap, a_breach_is_blank }
+import ./history { History, late_weight }
+import ./prices { Formula, Reset, has_no_long_gap, is_out_of_range, names_a_long_gap }
 import ./problems { Problem }
 import ./repeats { first_repeat }
-import ./schedule { Fixing, Period }
-import ./series { Series }
+import ./schedule { Fixing, Period, fixings_are_in_order }
+import ./series { Series, blank_has_no_count }
 
 // An index that takes over on the day after `overlap`, a date for which both have a figure.
 pub data Replacement { index: Text, overlap: Date, max_gap: MaxGap? = none }
@@ -71,7 +71,7 @@ pub fn Contract.reprice(self, indexes: Indexes) -> Repriced fails Problem {
 }
 
 fn Contract.timely_editions(self, indexes: Indexes) -> List<List<Edition>> {
-  claim identical(result, @known(indexes))
+  claim identical(result, @known(indexes)) and @are_timely(result)
   claim result.size == @index_names().size
   claim every at, name in @index_names() {
     indexes.has(name)
@@ -85,6 +85,7 @@ fn Contract.index_names(self) -> List<Text> { [@index] + @replacements.map(each 
 
 // `editions` has those of the contract's index, and then those of each replacement.
 fn Contract.reprice_from(self, editions: [List<Edition>]) -> Repriced {
+  proved require @are_timely(editions)
   claim if succeeds { @is_repriced_by(result) }
   claim if succeeds { @is_path(editions, result.path) }
   claim if fails problem { @has_problem(editions, problem) }
@@ -110,7 +111,7 @@ fn Contract.reprice_from(self, editions: [List<Edition>]) -> Repriced {
 
 // Returns a reset for each fixing. The first is the opening price.
 fn Contract.path(self, editions: [List<Edition>], fixings: [Fixing]) -> List<Reset> {
-  proved require @are_fixings(fixings), @has_overlaps_in_order()
+  proved require @are_fixings(fixings), @has_overlaps_in_order(), @are_timely(editions)
   proved require every fixing in fixings { fixing.averaged.last <= @cutoff }
   claim if succeeds { @is_path(editions, result) }
   claim if succeeds {
@@ -128,28 +129,38 @@ fn Contract.path(self, editions: [List<Edition>], fixings: [Fixing]) -> List<Res
 
   series = @linked_series(editions, fixings[fixings.size - 1].averaged.last)
   limits = @gap_limits()
-  histories = if @close_after is none { List<History>() } else { editions.map(History.of) }
+  prove @is_basis(editions, fixings, series)
+  histories = if @close_after is none { List<History>() } else { histories_of(editions) }
   var path = List<Reset>(), anchor = 0
   for at, fixing in fixings {
     invariant path.size == at and anchor == @formula.anchor(path, at)
-    invariant @formula.is_path(series, fixings, path)
+    invariant @begins_path(editions, fixings, path)
     invariant @formula.keeps_limits(path)
     invariant @formula.has_figures(series, fixings[..at])
     invariant has_no_long_gap(series, fixings[..at], limits)
 
     // This is judged at the cutoff, so a reset that passes has closed by then.
-    if @formula.shortfall(series, fixing, limits) is some(problem) { fail problem }
+    if @formula.shortfall(series, fixing, limits) is some(problem) {
+      prove @formula.is_refused_for(series, fixings, problem)
+        or names_a_long_gap(series, fixings, limits, problem)
+      fail problem
+    }
+
+    prove if at > 0 and @close_after is none and is_out_of_range(series, fixing, path[anchor]) {
+      @is_source(editions, fixings, at, path[anchor].averaged, none, series)
+        and @leads_out_of_range(editions, fixings, path)
+    }
+
     reset = if at == 0 {
       @formula.opening(fixing)
     } else if @close_after is some(days) {
-      earliest = @earliest_closing(days, fixing.date, path[at - 1])
-      closing = @close(histories, limits, fixings[anchor], fixing, earliest)
-      Reset {
-        ..@formula.reset(closing.series, fixing, path[anchor], path[at - 1]),
-        closes: closing.day,
-      }
+      @closed_reset(days, histories, limits, fixings, path, anchor)
     } else {
       @formula.reset(series, fixing, path[anchor], path[at - 1])
+    }
+
+    prove if at > 0 {
+      @is_reset(editions, fixings, at, path[anchor], path[at - 1], reset)
     }
 
     if not @formula.carry_over and reset.outcome is not :held { anchor = at }

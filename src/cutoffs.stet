@@ -2,7 +2,7 @@
 import time { Date }
 import ./contracts { Contract }
 import ./editions { Indexes }
-import ./rebasing { Factor }
+import ./rebasing { no_change_is_a_rebasing }
 import ../repricing { Book, reprice }
 import ./statements { change_for, rebasing_changes_no_statement }
 
@@ -51,9 +51,7 @@ pub proof fn late_editions_change_no_statement(before: Book, after: Book) {
 
   // To each contract, that's a rescaling by 1.
   prove every contract in before.contracts { change_for(contract, before, after).holds() } by {
-    prove every link: Int {
-      change_for(contract, before, after).scales_figures(link, Factor { times: 1, over: 1 })
-    }
+    no_change_is_a_rebasing(change_for(contract, before, after))
   }
 
   rebasing_changes_no_statement(before, after)

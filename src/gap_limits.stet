@@ -77,3 +77,32 @@ internal spec fn GapLimit.is_in_force(self, day: Int) -> Bool {
   (if @after is some(overlap) { epoch_day(overlap) < day })
     and (if @through is some(overlap) { day <= epoch_day(overlap) })
 }
+
+// Whether `gap` would be a breach if it had no figure.
+internal spec fn GapLimit.forbids(self, averaged: Period, gap: Period) -> Bool {
+  @max_gap is some(most)
+    and epoch_day(gap.last) - epoch_day(gap.first) + 1 > most
+    and averaged.first <= gap.first
+    and gap.last <= averaged.last
+    and @is_in_force(epoch_day(gap.first))
+    and @is_in_force(epoch_day(gap.last))
+}
+
+pub proof fn a_breach_is_blank(limit: GapLimit, series: Series, averaged: Period, gap: Period) {
+  claim limit.is_breach(series, averaged, gap)
+    == (limit.forbids(averaged, gap) and series.is_blank(gap))
+
+  if limit.is_breach(series, averaged, gap) {
+    prove limit.lacks_figure(series, averaged, epoch_day(gap.first))
+    prove limit.lacks_figure(series, averaged, epoch_day(gap.last))
+    prove every date: Date {
+      if gap.first <= date <= gap.last { series.at(date) == 0 }
+    } by {
+      prove limit.lacks_figure(series, averaged, epoch_day(date))
+    }
+  }
+
+  prove every day in epoch_day(gap.first)..=epoch_day(gap.last) {
+    gap.first <= time.date_of_epoch_day(day) <= gap.last
+  }
+}

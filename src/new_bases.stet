@@ -3,9 +3,9 @@
 import time { Date }
 import ./contracts { Contract }
 import ./editions { Edition, figure, source, timely, timely_grows, weight }
-import ./rebasing { Factor }
+import ./rebasing { Factor, factors_multiply }
 import ../repricing { Book, reprice }
-import ./statements { change_for, rebasing_changes_no_statement }
+import ./statements { change_by, change_for, holds_on_each_day, rebasing_changes_no_statement }
 
 // A move to a new base, from the edition that's listed at `at` and was `published` on that day.
 pub spec data Move { published: Date, at: Int, factor: Factor }
@@ -63,17 +63,21 @@ pub proof fn a_marked_new_base_changes_no_statement(before: Book, after: Book) {
   claim if reprice(after) returns _ { reprice(before) never fails }
 
   prove every contract in before.contracts { change_for(contract, before, after).holds() } by {
-    new_bases_are_a_rebasing(contract, before, after)
+    prove every day: Date { change_by(day, contract, before, after).scales_indexes() } by {
+      new_bases_are_a_rebasing(day, contract, before, after)
+    }
+
+    holds_on_each_day(contract, before, after)
   }
 
   rebasing_changes_no_statement(before, after)
 }
 
-proof fn new_bases_are_a_rebasing(contract: Contract, before: Book, after: Book) {
+proof fn new_bases_are_a_rebasing(day: Date, contract: Contract, before: Book, after: Book) {
   require has_new_bases(before, after)
 
-  spec change = change_for(contract, before, after)
-  claim change.holds()
+  spec change = change_by(day, contract, before, after)
+  claim change.scales_indexes()
 
   prove every link in 0..=contract.replacements.size {
     any factor: Factor { change.scales_figures(link, factor) }
@@ -91,7 +95,7 @@ proof fn new_bases_are_a_rebasing(contract: Contract, before: Book, after: Book)
         }
       }
     } by {
-      timely_figures_scale(move, a, b, contract.cutoff)
+      timely_figures_scale(move, a, b, day)
     }
   }
 }
@@ -221,9 +225,4 @@ proof fn weights_scale(move: Move, before: [Edition], after: [Edition], at: Int,
     (if is_earlier { before[last].to() } else { before[last].from() }) * after[last].from(),
     (if is_earlier { after[last].to() } else { after[last].from() }) * before[last].from(),
   )
-}
-
-proof fn factors_multiply(first: Factor, a: Int, new_a: Int, next: Factor, b: Int, new_b: Int) {
-  require first.takes(a, new_a), next.takes(b, new_b)
-  claim first.and_then(next).takes(a * b, new_a * new_b)
 }

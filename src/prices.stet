@@ -82,7 +82,10 @@ internal fn Formula.reset(
   anchor: Reset,
   last: Reset,
 ) -> Reset {
-  claim if succeeds { @is_reset(series, fixing, anchor, last, result) }
+  claim if succeeds {
+    @is_reset(series, fixing, anchor, last, result) and result.closes is none
+  }
+
   claim if succeeds { @steps.allows(last.price.units, result.price.units) }
   claim if fails problem {
     problem == :price_out_of_range(fixing.date) and is_out_of_range(series, fixing, anchor)
@@ -109,23 +112,13 @@ internal spec fn Formula.keeps_limits(self, path: [Reset]) -> Bool {
   }
 }
 
-// Whether `path` is what the formula gives for the first of these fixings.
-internal spec fn Formula.is_path(self, series: Series, fixings: [Fixing], path: [Reset]) -> Bool {
-  path.size <= fixings.size and every at in 0..path.size {
-    if at == 0 {
-      @is_opening(fixings[0], path[0])
-    } else {
-      @is_reset(series, fixings[at], path[@anchor(path, at)], path[at - 1], path[at])
-    }
-  }
-}
-
-spec fn Formula.is_opening(self, fixing: Fixing, reset: Reset) -> Bool {
+internal spec fn Formula.is_opening(self, fixing: Fixing, reset: Reset) -> Bool {
   reset.date == fixing.date
     and reset.averaged == fixing.averaged
     and reset.formula_price == @opening_price
     and reset.price == @opening_price
     and reset.outcome is :opening
+    and reset.closes is none
 }
 
 // The position of the reset from which the one at `at` measures the index's move.
@@ -187,7 +180,7 @@ pub spec fn names_a_long_gap(
   }
 }
 
-// Whether `problem` really does stop the formula from giving a path.
+// Whether `problem` really does stop one of these fixings from being averaged.
 internal spec fn Formula.is_refused_for(
   self,
   series: Series,
@@ -199,23 +192,8 @@ internal spec fn Formula.is_refused_for(
     :no_figure(reset, period) => (any fixing in fixings { fixing.date == reset })
       and @schedule.needs_figure(reset, period)
       and series.count(period) == 0
-    :price_out_of_range(reset) => any earlier: List<Reset> {
-      @leads_out_of_range(series, fixings, earlier) and fixings[earlier.size].date == reset
-    }
     else => false
   }
-}
-
-// Whether the path begins with `earlier`, and the next formula price is out of range.
-internal spec fn Formula.leads_out_of_range(
-  self,
-  series: Series,
-  fixings: [Fixing],
-  earlier: [Reset],
-) -> Bool {
-  0 < earlier.size < fixings.size
-    and @is_path(series, fixings, earlier)
-    and is_out_of_range(series, fixings[earlier.size], earlier[@anchor(earlier, earlier.size)])
 }
 
 // Whether a formula price would round to 0, or to 2^63 or more.

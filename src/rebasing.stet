@@ -1,12 +1,12 @@
 // Proves that rescaling a contract's indexes, each by its own factor, changes none of its prices.
 // None of this code runs.
 import time { Date }
-import ./contracts { Contract, figure_at, last_averaged }
+import ./contracts { Contract, Scale, as_of, figure_at, last_averaged, more_figures_do_no_harm }
 import ./editions { Edition }
 import ./prices { Reset }
-import ./rescaling { Rescaling, same_prefix }
-import ./schedule { Fixing, fixings_are_unique }
-import ./series { Series }
+import ./rescaling { Rescaling, same_reset }
+import ./schedule { Fixing, Period, fixings_are_unique }
+import ./series { Series, days_of }
 
 pub spec data Factor { times: Int, over: Int }
 
@@ -22,8 +22,34 @@ pub spec fn Factor.and_then(self, next: Factor) -> Factor {
 // Two versions of the editions that count for a contract. Each has a list for each link.
 pub spec data Rebasing { contract: Contract, before: [List<Edition>], after: [List<Edition>] }
 
-// Whether all the figures of each index have been multiplied by one factor.
+// Whether the figures are in proportion at the cutoff, and on any day on which a reset may close.
 pub spec fn Rebasing.holds(self) -> Bool {
+  @scales_indexes() and if @contract.close_after is not none { @holds_until(@contract.cutoff) }
+}
+
+pub spec fn Rebasing.holds_until(self, last: Date) -> Bool {
+  every day: Date {
+    if day <= last { @on(day).scales_indexes() }
+  }
+}
+
+// Whether it holds for all that a reset with this closing day depends on.
+pub spec fn Rebasing.holds_for(self, closes: Date?) -> Bool {
+  if closes is some(day) { @holds_until(day) } else { @scales_indexes() }
+}
+
+pub spec fn Rebasing.on(self, day: Date) -> Rebasing {
+  Rebasing { contract: @contract, before: as_of(@before, day), after: as_of(@after, day) }
+}
+
+spec fn Rebasing.undone(self) -> Rebasing {
+  Rebasing { contract: @contract, before: @after, after: @before }
+}
+
+// Whether all the figures of each index have been multiplied by one factor.
+pub spec fn Rebasing.scales_indexes(self) -> Bool {
+  opaque
+
   every link in 0..=@contract.replacements.size {
     any factor: Factor { @scales_figures(link, factor) }
   }
@@ -41,12 +67,41 @@ spec fn Rebasing.scales_levels(self, links: Int, factor: Factor) -> Bool {
   }
 }
 
-// It's undone by the reciprocal of each factor.
+pub proof fn no_change_is_a_rebasing(change: Rebasing) {
+  require identical(change.before, change.after)
+  claim change.holds()
+
+  no_change_is_a_scaling(change)
+  prove every day: Date { change.on(day).scales_indexes() } by {
+    no_change_is_a_scaling(change.on(day))
+  }
+}
+
+pub proof fn no_change_is_a_scaling(change: Rebasing) {
+  require identical(change.before, change.after)
+  claim change.scales_indexes()
+
+  prove every link: Int { change.scales_figures(link, Factor { times: 1, over: 1 }) }
+}
+
 pub proof fn rebasing_can_be_undone(change: Rebasing) {
   require change.holds()
+  claim Rebasing { contract: change.contract, before: change.after, after: change.before }.holds()
 
-  spec back = Rebasing { contract: change.contract, before: change.after, after: change.before }
-  claim back.holds()
+  scaling_can_be_undone(change)
+  prove every day: Date {
+    if change.on(day).scales_indexes() { change.undone().on(day).scales_indexes() }
+  } by {
+    scaling_can_be_undone(change.on(day))
+  }
+}
+
+// It's undone by the reciprocal of each factor.
+proof fn scaling_can_be_undone(change: Rebasing) {
+  require change.scales_indexes()
+
+  spec back = change.undone()
+  claim back.scales_indexes()
 
   prove every link: Int, factor: Factor {
     if change.scales_figures(link, factor) {
@@ -74,16 +129,232 @@ pub proof fn rebasing_keeps_the_path(change: Rebasing, a: [Reset], b: [Reset]) {
       a_fixings,
       b_fixings,
     )
-    if a.size > 1 {
-      bases_are_rescaled(change, a_fixings, a_series, b_fixings, b_series)
-    }
+    rebasing_reaches_every_reset(change, a_fixings, a)
+    same_prefix(change, a_fixings, b_fixings, a, b, a.size)
+  }
+}
 
-    prove every factor: Factor {
-      if by_factor(a_series, b_series, factor).holds() { a == b }
-    } by {
-      same_prefix(by_factor(a_series, b_series, factor), contract.formula, a_fixings, a, b, a.size)
+pub proof fn rebasing_reaches_every_reset(change: Rebasing, fixings: [Fixing], path: [Reset]) {
+  require change.holds(), change.contract.begins_path(change.before, fixings, path)
+  claim every reset in path { change.holds_for(reset.closes) }
+
+  prove every at, reset in path {
+    if reset.closes is some(day) {
+      change.contract.is_closing_day(change.before, fixings, at, day)
     }
   }
+}
+
+// Whether both lists begin with the same `count` fixings.
+pub spec fn begin_alike(a: [Fixing], b: [Fixing], count: Int) -> Bool {
+  count <= min(a.size, b.size) and every at in 0..count { a[at] == b[at] }
+}
+
+pub proof fn same_prefix(
+  change: Rebasing,
+  a_fixings: [Fixing],
+  b_fixings: [Fixing],
+  a: [Reset],
+  b: [Reset],
+  size: Int,
+) {
+  spec contract = change.contract
+  spec formula = contract.formula
+
+  require 0 <= size <= min(a.size, b.size), begin_alike(a_fixings, b_fixings, size)
+  require every at in 1..size { change.holds_for(a[at].closes) }
+  require contract.begins_path(change.before, a_fixings, a)
+  require contract.begins_path(change.after, b_fixings, b)
+
+  claim every at in 0..size { a[at] == b[at] }
+  claim formula.anchor(a, size) == formula.anchor(b, size)
+
+  if size == 0 { return }
+  at = size - 1
+  same_prefix(change, a_fixings, b_fixings, a, b, at)
+  if at > 0 {
+    same_step(change, a_fixings, b_fixings, at, a[formula.anchor(a, at)], a[at - 1], a[at], b[at])
+  }
+}
+
+proof fn same_step(
+  change: Rebasing,
+  a_fixings: [Fixing],
+  b_fixings: [Fixing],
+  at: Int,
+  anchor: Reset,
+  last: Reset,
+  a: Reset,
+  b: Reset,
+) {
+  spec contract = change.contract
+
+  require change.holds_for(a.closes), 0 < at, begin_alike(a_fixings, b_fixings, at + 1)
+  require contract.is_reset(change.before, a_fixings, at, anchor, last, a)
+  require contract.is_reset(change.after, b_fixings, at, anchor, last, b)
+
+  claim a == b
+
+  spec fixing = a_fixings[at]
+  prove every a_series: Series, b_series: Series {
+    if contract.is_source(change.before, a_fixings, at, anchor.averaged, a.closes, a_series)
+        and contract.is_source(change.after, b_fixings, at, anchor.averaged, b.closes, b_series)
+        and contract.formula.is_reset(a_series, fixing, anchor, last, a)
+        and contract.formula.is_reset(b_series, fixing, anchor, last, b) {
+      a == b
+    }
+  } by {
+    sources_are_rescaled(
+      change,
+      at,
+      anchor.averaged,
+      Source { fixings: a_fixings, closes: a.closes, series: a_series },
+      Source { fixings: b_fixings, closes: b.closes, series: b_series },
+    )
+    prove every factor: Factor {
+      if by_factor(a_series, b_series, factor).holds_for(anchor.averaged, fixing.averaged) {
+        a == b
+      }
+    } by {
+      same_reset(
+        by_factor(a_series, b_series, factor),
+        contract.formula,
+        fixing,
+        anchor,
+        last,
+        a,
+        b,
+      )
+    }
+  }
+}
+
+// What one reset is priced from.
+pub spec data Source { fixings: [Fixing], closes: Date?, series: Series }
+
+// A reset closes on the same day, with levels that differ by a single factor.
+pub proof fn sources_are_rescaled(change: Rebasing, at: Int, from: Period, a: Source, b: Source) {
+  spec contract = change.contract
+
+  require change.holds_for(a.closes), 0 < at, begin_alike(a.fixings, b.fixings, at + 1)
+  require contract.is_source(change.before, a.fixings, at, from, a.closes, a.series)
+  require contract.is_source(change.after, b.fixings, at, from, b.closes, b.series)
+
+  spec to = a.fixings[at].averaged
+  claim a.closes == b.closes
+  claim any factor: Factor { by_factor(a.series, b.series, factor).holds_for(from, to) }
+
+  if a.closes is some(day) and b.closes is some(other) {
+    same_closing_day(change, a.fixings, b.fixings, at, day, other)
+    comparisons_are_rescaled(change.on(day), from, to, a.series, b.series)
+  } else {
+    bases_are_rescaled(change, a.fixings, a.series, b.fixings, b.series)
+    prove every factor: Factor {
+      if by_factor(a.series, b.series, factor).holds() {
+        by_factor(a.series, b.series, factor).holds_for(from, to)
+      }
+    }
+  }
+}
+
+proof fn same_closing_day(
+  change: Rebasing,
+  a_fixings: [Fixing],
+  b_fixings: [Fixing],
+  at: Int,
+  a: Date,
+  b: Date,
+) {
+  spec contract = change.contract
+
+  require change.holds_until(a), begin_alike(a_fixings, b_fixings, at + 1)
+  require contract.is_closing_day(change.before, a_fixings, at, a)
+  require contract.is_closing_day(change.after, b_fixings, at, b)
+
+  claim a == b
+
+  // Rescaling neither adds a figure nor takes one away, so both are ready on the earlier day.
+  spec day = min(a, b)
+  spec seen = change.on(day)
+  scaling_keeps_each_figure(seen)
+  more_figures_do_no_harm(contract, seen.before, seen.after)
+  more_figures_do_no_harm(contract, seen.after, seen.before)
+  prove contract.is_ready(change.before, a_fixings, at, day)
+    == contract.is_ready(change.after, b_fixings, at, day)
+}
+
+pub proof fn scaling_keeps_each_figure(change: Rebasing) {
+  require change.scales_indexes()
+  claim change.contract.keeps_figures(change.before, change.after)
+  claim change.contract.keeps_figures(change.after, change.before)
+}
+
+proof fn comparisons_are_rescaled(
+  change: Rebasing,
+  from: Period,
+  to: Period,
+  a: Series,
+  b: Series,
+) {
+  spec contract = change.contract
+
+  require change.scales_indexes()
+  require contract.compares(change.before, from, to, a),
+    contract.compares(change.after, from, to, b)
+
+  claim any factor: Factor { by_factor(a, b, factor).holds_for(from, to) }
+
+  spec links = contract.links_for(to.last)
+  levels_are_rescaled(change, links)
+  prove every factor: Factor, a_scale: Scale, b_scale: Scale {
+    if change.scales_levels(links, factor)
+        and contract.shows(change.before, links, from, a_scale, a)
+        and contract.shows(change.before, links, to, a_scale, a)
+        and contract.shows(change.after, links, from, b_scale, b)
+        and contract.shows(change.after, links, to, b_scale, b) {
+      by_factor(a, b, factor.and_then(Factor { times: b_scale.times, over: a_scale.times }))
+        .holds_for(from, to)
+    }
+  } by {
+    period_is_rescaled(change, links, from, factor, a_scale, a, b_scale, b)
+    period_is_rescaled(change, links, to, factor, a_scale, a, b_scale, b)
+  }
+}
+
+proof fn period_is_rescaled(
+  change: Rebasing,
+  links: Int,
+  period: Period,
+  factor: Factor,
+  a_scale: Scale,
+  a: Series,
+  b_scale: Scale,
+  b: Series,
+) {
+  require change.scales_levels(links, factor)
+  require change.contract.shows(change.before, links, period, a_scale, a)
+  require change.contract.shows(change.after, links, period, b_scale, b)
+
+  spec whole = factor.and_then(Factor { times: b_scale.times, over: a_scale.times })
+  claim by_factor(a, b, whole).holds_on(days_of(period))
+
+  prove every day in days_of(period) { whole.takes(a.on_day(day), b.on_day(day)) } by {
+    spec date = time.date_of_epoch_day(day)
+    prove period.first <= date <= period.last
+    factors_multiply(
+      factor,
+      change.contract.level(change.before, links, date),
+      change.contract.level(change.after, links, date),
+      Factor { times: b_scale.times, over: a_scale.times },
+      a_scale.times,
+      b_scale.times,
+    )
+  }
+}
+
+pub proof fn factors_multiply(first: Factor, a: Int, new_a: Int, next: Factor, b: Int, new_b: Int) {
+  require first.takes(a, new_a), next.takes(b, new_b)
+  claim first.and_then(next).takes(a * b, new_a * new_b)
 }
 
 pub spec fn by_factor(before: Series, after: Series, factor: Factor) -> Rescaling {
@@ -98,7 +369,7 @@ pub proof fn bases_are_rescaled(
   b_fixings: [Fixing],
   b: Series,
 ) {
-  require change.holds()
+  require change.scales_indexes()
   require change.contract.is_basis(change.before, a_fixings, a)
   require change.contract.is_basis(change.after, b_fixings, b)
   claim a_fixings == b_fixings
@@ -118,7 +389,7 @@ pub proof fn bases_are_rescaled(
 
 // The linked levels are multiplied by the product of the factors.
 proof fn levels_are_rescaled(change: Rebasing, links: Int) {
-  require change.holds(), 0 <= links <= change.contract.replacements.size
+  require change.scales_indexes(), 0 <= links <= change.contract.replacements.size
   claim any factor: Factor { change.scales_levels(links, factor) }
 
   if links == 0 {

@@ -1,13 +1,17 @@
 // Proves that a contract that can be priced has no problem, even once its indexes are rescaled. So
 // a contract is refused just when it has one. None of this code runs.
 import big { is_rounded_quotient }
+import time { Date }
 import ./contracts { Repriced, last_averaged }
 import ./deliveries { Correction, Delivery }
 import ./gap_limits { GapLimit }
 import ./prices { Formula, Reset, has_no_long_gap, is_out_of_range, names_a_long_gap }
 import ./problems { Problem }
-import ./rebasing { Factor, Rebasing, bases_are_rescaled, by_factor, rebasing_keeps_the_path }
-import ./rescaling { Rescaling, same_prefix, sums_scale }
+import ./rebasing {
+  Factor, Rebasing, Source, bases_are_rescaled, by_factor, rebasing_keeps_the_path,
+  rebasing_reaches_every_reset, same_prefix, scaling_keeps_each_figure, sources_are_rescaled,
+}
+import ./rescaling { Rescaling, sums_scale }
 import ./schedule { Fixing, fixings_are_in_order, fixings_are_unique }
 import ./series { Series, days_of }
 
@@ -51,11 +55,12 @@ proof fn rule_out(
   prove every at, reset in path { reset.date == fixings[at].date }
   match problem {
     :no_overlap(_, _, _) => {
+      scaling_keeps_each_figure(change)
       prove every link in 1..=contract.replacements.size {
         if contract.has_overlap(change.before, link) { contract.has_overlap(change.after, link) }
       }
     }
-    :no_figure(_, _) | :price_out_of_range(_) => {
+    :no_figure(_, period) => {
       prove every other: List<Fixing>, rebased: Series {
         if contract.is_basis(change.after, other, rebased) {
           not formula.is_refused_for(rebased, other, problem)
@@ -67,13 +72,7 @@ proof fn rule_out(
             not formula.is_refused_for(rebased, fixings, problem)
           }
         } by {
-          formula_has_no_problem(
-            by_factor(series, rebased, factor),
-            formula,
-            fixings,
-            path,
-            problem,
-          )
+          sums_scale(by_factor(series, rebased, factor), days_of(period))
         }
       }
     }
@@ -85,6 +84,13 @@ proof fn rule_out(
       } by {
         bases_are_rescaled(change, fixings, series, other, rebased)
         gaps_stay_short(series, rebased, fixings, contract.limits(), problem)
+      }
+    }
+    :price_out_of_range(_) => {
+      prove every earlier: List<Reset> {
+        not contract.leads_out_of_range(change.after, fixings, earlier)
+      } by {
+        prices_stay_in_range(change, fixings, path, earlier)
       }
     }
     :charge_too_large(_) => {
@@ -104,34 +110,78 @@ proof fn rule_out(
   }
 }
 
-proof fn formula_has_no_problem(
-  scale: Rescaling,
-  formula: Formula,
+proof fn prices_stay_in_range(
+  change: Rebasing,
   fixings: [Fixing],
   path: [Reset],
-  problem: Problem,
+  earlier: [Reset],
 ) {
-  require scale.holds(), problem is not :before_year_zero
-  require path.size == fixings.size, formula.is_path(scale.before, fixings, path)
-  require formula.has_figures(scale.before, fixings)
-  claim not formula.is_refused_for(scale.after, fixings, problem)
+  spec contract = change.contract
 
-  if problem is :no_figure(_, period) { sums_scale(scale, days_of(period)) }
-  prove every earlier: List<Reset> {
-    if formula.is_path(scale.after, fixings, earlier) and 0 < earlier.size < fixings.size {
-      not formula.leads_out_of_range(scale.after, fixings, earlier)
+  require change.holds(),
+    path.size == fixings.size,
+    contract.begins_path(change.before, fixings, path)
+
+  claim not contract.leads_out_of_range(change.after, fixings, earlier)
+
+  if not contract.leads_out_of_range(change.after, fixings, earlier) { return }
+  spec at = earlier.size
+  rebasing_reaches_every_reset(change, fixings, path)
+  same_prefix(change, fixings, fixings, path, earlier, at)
+  reset_stays_in_range(
+    change,
+    fixings,
+    at,
+    path[contract.formula.anchor(path, at)],
+    path[at - 1],
+    path[at],
+  )
+}
+
+proof fn reset_stays_in_range(
+  change: Rebasing,
+  fixings: [Fixing],
+  at: Int,
+  anchor: Reset,
+  last: Reset,
+  reset: Reset,
+) {
+  spec contract = change.contract
+
+  require change.holds_for(reset.closes), 0 < at < fixings.size
+  require contract.is_reset(change.before, fixings, at, anchor, last, reset)
+
+  claim not contract.is_out_of_range_at(change.after, fixings, at, anchor)
+
+  spec fixing = fixings[at]
+  prove every series: Series, closes: Date?, rebased: Series {
+    if contract.is_source(change.before, fixings, at, anchor.averaged, reset.closes, series)
+        and contract.is_source(change.after, fixings, at, anchor.averaged, closes, rebased)
+        and contract.formula.is_reset(series, fixing, anchor, last, reset) {
+      not is_out_of_range(rebased, fixing, anchor)
     }
   } by {
-    spec at = earlier.size
-    same_prefix(scale, formula, fixings, path, earlier, at)
-    stays_in_range(
-      scale,
-      formula,
-      fixings[at],
-      path[formula.anchor(path, at)],
-      path[at - 1],
-      path[at],
+    sources_are_rescaled(
+      change,
+      at,
+      anchor.averaged,
+      Source { fixings, closes: reset.closes, series },
+      Source { fixings, closes, series: rebased },
     )
+    prove every factor: Factor {
+      if by_factor(series, rebased, factor).holds_for(anchor.averaged, fixing.averaged) {
+        not is_out_of_range(rebased, fixing, anchor)
+      }
+    } by {
+      stays_in_range(
+        by_factor(series, rebased, factor),
+        contract.formula,
+        fixing,
+        anchor,
+        last,
+        reset,
+      )
+    }
   }
 }
 
@@ -158,7 +208,8 @@ proof fn stays_in_range(
   last: Reset,
   reset: Reset,
 ) {
-  require scale.holds(), formula.is_reset(scale.before, fixing, anchor, last, reset)
+  require scale.holds_for(anchor.averaged, fixing.averaged)
+  require formula.is_reset(scale.before, fixing, anchor, last, reset)
   claim not is_out_of_range(scale.after, fixing, anchor)
 
   sums_scale(scale, days_of(anchor.averaged))

@@ -6,7 +6,7 @@ import ./editions { Edition }
 import ./new_bases { Move, are_in_proportion, timely_figures_scale }
 import ./rebasing { Factor }
 import ../repricing { Book, reprice }
-import ./statements { change_for, rebasing_changes_no_statement }
+import ./statements { change_by, change_for, holds_on_each_day, rebasing_changes_no_statement }
 
 // Whether the books differ only in that each index's levels have been multiplied by some factor.
 pub spec fn is_rescaled(before: Book, after: Book) -> Bool {
@@ -39,17 +39,21 @@ pub proof fn rescaling_changes_no_statement(before: Book, after: Book) {
   claim if reprice(after) returns _ { reprice(before) never fails }
 
   prove every contract in before.contracts { change_for(contract, before, after).holds() } by {
-    rescaling_is_a_rebasing(contract, before, after)
+    prove every day: Date { change_by(day, contract, before, after).scales_indexes() } by {
+      rescaling_is_a_rebasing(day, contract, before, after)
+    }
+
+    holds_on_each_day(contract, before, after)
   }
 
   rebasing_changes_no_statement(before, after)
 }
 
-proof fn rescaling_is_a_rebasing(contract: Contract, before: Book, after: Book) {
+proof fn rescaling_is_a_rebasing(day: Date, contract: Contract, before: Book, after: Book) {
   require is_rescaled(before, after)
 
-  spec change = change_for(contract, before, after)
-  claim change.holds()
+  spec change = change_by(day, contract, before, after)
+  claim change.scales_indexes()
 
   prove every link in 0..=contract.replacements.size {
     any factor: Factor { change.scales_figures(link, factor) }
@@ -66,7 +70,7 @@ proof fn rescaling_is_a_rebasing(contract: Contract, before: Book, after: Book) 
       }
     } by {
       spec move = Move { published: Date { year: 0, month: 1, day: 1 }, at: -1, factor }
-      timely_figures_scale(move, a, b, contract.cutoff)
+      timely_figures_scale(move, a, b, day)
     }
   }
 }

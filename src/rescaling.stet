@@ -2,13 +2,24 @@
 import big { is_rounded_quotient }
 import time { Date }
 import ./prices { Formula, Reset }
-import ./schedule { Fixing }
+import ./schedule { Fixing, Period }
 import ./series { Series, days_of }
 
 pub spec data Rescaling { before: Series, after: Series, times: Int, over: Int }
 
 // Whether every level has been multiplied by `times / over`.
 pub spec fn Rescaling.holds(self) -> Bool { is_rescaled(@before, @after, @times, @over) }
+
+// The same, of just the levels that a reset compares.
+pub spec fn Rescaling.holds_for(self, from: Period, to: Period) -> Bool {
+  @holds_on(days_of(from)) and @holds_on(days_of(to))
+}
+
+pub spec fn Rescaling.holds_on(self, days: [Int]) -> Bool {
+  @times > 0
+    and @over > 0
+    and every day in days { @after.on_day(day) * @over == @before.on_day(day) * @times }
+}
 
 pub spec fn is_rescaled(before: Series, after: Series, times: Int, over: Int) -> Bool {
   times > 0 and over > 0 and every date: Date { after.at(date) * over == before.at(date) * times }
@@ -72,28 +83,7 @@ proof fn products_scale(a: Rescaling, a_date: Date, b: Rescaling, b_date: Date) 
   claim is_product_rescaled(a, a_date, b, b_date)
 }
 
-pub proof fn same_prefix(
-  scale: Rescaling,
-  formula: Formula,
-  fixings: [Fixing],
-  a: [Reset],
-  b: [Reset],
-  size: Int,
-) {
-  require scale.holds(), 0 <= size <= min(a.size, b.size)
-  require formula.is_path(scale.before, fixings, a), formula.is_path(scale.after, fixings, b)
-  claim every at in 0..size { a[at] == b[at] }
-  claim formula.anchor(a, size) == formula.anchor(b, size)
-
-  if size == 0 { return }
-  at = size - 1
-  same_prefix(scale, formula, fixings, a, b, at)
-  if at > 0 {
-    same_reset(scale, formula, fixings[at], a[formula.anchor(a, at)], a[at - 1], a[at], b[at])
-  }
-}
-
-proof fn same_reset(
+pub proof fn same_reset(
   scale: Rescaling,
   formula: Formula,
   fixing: Fixing,
@@ -102,7 +92,7 @@ proof fn same_reset(
   a: Reset,
   b: Reset,
 ) {
-  require scale.holds()
+  require scale.holds_for(anchor.averaged, fixing.averaged), a.closes == b.closes
   require formula.is_reset(scale.before, fixing, anchor, last, a)
   require formula.is_reset(scale.after, fixing, anchor, last, b)
   claim a == b
@@ -121,7 +111,7 @@ proof fn same_reset(
 }
 
 pub proof fn sums_scale(scale: Rescaling, days: [Int]) {
-  require scale.holds()
+  require scale.holds_on(days)
   claim days.sum(day => scale.after.on_day(day)) * scale.over
     == days.sum(day => scale.before.on_day(day)) * scale.times
   claim days.count(day => scale.after.on_day(day) > 0)

@@ -1,9 +1,12 @@
 // Proves that a book's statement, or its refusal, doesn't depend on the scale of its indexes. None
 // of this code runs.
-import ./contracts { Contract, Repriced }
+import time { Date }
+import ./contracts { Contract, Repriced, the_earlier_day_decides }
 import ./deliveries { Correction, Delivery }
 import ./prices { Reset }
-import ./rebasing { Factor, Rebasing, rebasing_can_be_undone, rebasing_keeps_the_path }
+import ./rebasing {
+  Rebasing, no_change_is_a_rebasing, rebasing_can_be_undone, rebasing_keeps_the_path,
+}
 import ./refusals { rebasing_brings_no_problem }
 import ../repricing { Book, Refusal, Statement, owed_to, reprice, settles }
 import ./schedule { Fixing, fixings_are_in_order }
@@ -23,6 +26,28 @@ pub spec fn change_for(contract: Contract, before: Book, after: Book) -> Rebasin
     contract,
     before: contract.known(before.indexes),
     after: contract.known(after.indexes),
+  }
+}
+
+pub spec fn change_by(day: Date, contract: Contract, before: Book, after: Book) -> Rebasing {
+  Rebasing {
+    contract,
+    before: contract.known_by(before.indexes, day),
+    after: contract.known_by(after.indexes, day),
+  }
+}
+
+pub proof fn holds_on_each_day(contract: Contract, before: Book, after: Book) {
+  require every day: Date { change_by(day, contract, before, after).scales_indexes() }
+  claim change_for(contract, before, after).holds()
+
+  prove change_by(contract.cutoff, contract, before, after).scales_indexes()
+  prove every day: Date {
+    if day <= contract.cutoff { change_for(contract, before, after).on(day).scales_indexes() }
+  } by {
+    prove change_by(day, contract, before, after).scales_indexes()
+    the_earlier_day_decides(contract, before.indexes, day)
+    the_earlier_day_decides(contract, after.indexes, day)
   }
 }
 
@@ -57,9 +82,7 @@ pub proof fn a_problem_gives_no_statement(book: Book, refusal: Refusal) {
 
   // A book is a rescaling of itself, by 1.
   prove every contract in book.contracts { change_for(contract, book, book).holds() } by {
-    prove every link: Int {
-      change_for(contract, book, book).scales_figures(link, Factor { times: 1, over: 1 })
-    }
+    no_change_is_a_rebasing(change_for(contract, book, book))
   }
 
   if reprice(book) returns statement { no_refusal(book, book, statement, refusal) }

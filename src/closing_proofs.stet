@@ -1,0 +1,240 @@
+// The lemmas that show that closings.stet meets closing_specs.stet. None of this code runs.
+part of contracts
+
+spec fn editions_in(histories: [History]) -> [List<Edition>] {
+  histories.map(history => history.editions)
+}
+
+spec fn Contract.can_compare(self, seen: [List<Edition>], anchor: Fixing, fixing: Fixing) -> Bool {
+  @can_average(seen, anchor) and @can_average(seen, fixing)
+}
+
+spec fn Contract.are_timely(self, editions: [List<Edition>]) -> Bool {
+  editions.size == @replacements.size + 1 and every each in editions {
+    every edition in each { edition.published <= @cutoff }
+  }
+}
+
+// What the marks that came after `day` multiply that day's linked levels by.
+spec fn late_scale(editions: [List<Edition>], day: Date, links: Int) -> Int {
+  claim result > 0
+
+  if not 0 <= links < editions.size { return 1 }
+  late_scale(editions, day, links - 1) * late_weight(editions[links], day, editions[links].size)
+}
+
+proof fn one_more_link(
+  contract: Contract,
+  editions: [List<Edition>],
+  day: Date,
+  at: Int,
+  date: Date,
+) {
+  require 0 <= at < contract.replacements.size < editions.size
+
+  spec seen = as_of(editions, day)
+  spec overlap = contract.replacements[at].overlap
+  spec next = editions[at + 1]
+  claim contract.level(seen, at + 1, date) * late_scale(editions, day, at + 1)
+    == (figure_at(seen, at + 1, max(date, overlap)) * late_weight(next, day, next.size))
+      * (contract.level(seen, at, min(date, overlap)) * late_scale(editions, day, at))
+}
+
+// Whether `more` has a figure wherever `fewer` has one.
+internal spec fn Contract.keeps_figures(
+  self,
+  fewer: [List<Edition>],
+  more: [List<Edition>],
+) -> Bool {
+  every link in 0..=@replacements.size {
+    every date: Date {
+      if figure_at(fewer, link, date) > 0 { figure_at(more, link, date) > 0 }
+    }
+  }
+}
+
+pub proof fn more_figures_do_no_harm(
+  contract: Contract,
+  fewer: [List<Edition>],
+  more: [List<Edition>],
+) {
+  require contract.keeps_figures(fewer, more)
+  claim every fixing: Fixing {
+    if contract.can_average(fewer, fixing) { contract.can_average(more, fixing) }
+  }
+
+  prove every period: Period {
+    if contract.is_blank(more, period) { contract.is_blank(fewer, period) }
+  }
+}
+
+// What can be averaged on `day` can be on `other`, if that's later or nothing came out in between.
+pub proof fn figures_stay(contract: Contract, editions: [List<Edition>], day: Date, other: Date) {
+  require every each in editions {
+    every edition in each {
+      if edition.published <= day { edition.published <= other }
+    }
+  }
+
+  claim every fixing: Fixing {
+    if contract.can_average(as_of(editions, day), fixing) {
+      contract.can_average(as_of(editions, other), fixing)
+    }
+  }
+
+  more_figures_do_no_harm(contract, as_of(editions, day), as_of(editions, other))
+}
+
+// The next reset only has to wait for the last one, and for its own two averages.
+proof fn it_closes_then(
+  contract: Contract,
+  editions: [List<Edition>],
+  fixings: [Fixing],
+  path: [Reset],
+  earliest: Date,
+  day: Date,
+) {
+  require 0 < path.size < fixings.size, contract.begins_path(editions, fixings, path)
+
+  spec at = path.size
+  spec anchor = fixings[contract.formula.anchor(path, at)]
+  spec last = path[at - 1]
+
+  require contract.close_after is not none, fixings[at - 1].date < fixings[at].date
+  require every other: Date {
+    (other >= earliest)
+      == (contract.is_due(fixings[at].date, other) and other >= (last.closes else other))
+  }
+
+  require earliest <= day <= max(earliest, contract.cutoff)
+  require contract.can_compare(as_of(editions, day), anchor, fixings[at])
+  require every other: Date {
+    if earliest <= other < day {
+      not contract.can_compare(as_of(editions, other), anchor, fixings[at])
+    }
+  }
+
+  claim contract.is_closing_day(editions, fixings, at, day)
+
+  if at > 1 {
+    prove contract.is_reset(
+      editions,
+      fixings,
+      at - 1,
+      path[contract.formula.anchor(path, at - 1)],
+      path[at - 2],
+      last,
+    )
+    prove last.closes is some(closed) and contract.is_closing_day(editions, fixings, at - 1, closed)
+    if last.closes is some(closed) { figures_stay(contract, editions, closed, day) }
+  }
+
+  prove contract.cutoff >= earliest
+  prove contract.is_ready(editions, fixings, at, day)
+  prove every other: Date {
+    if other < day and contract.is_due(fixings[at].date, other) {
+      not contract.is_ready(editions, fixings, at, other)
+    }
+  } by {
+    if other < earliest {
+      prove contract.is_due(fixings[at - 1].date, other)
+      prove not contract.is_ready(editions, fixings, at - 1, other)
+    }
+  }
+}
+
+// Once its overlaps have their figures, a date has a level just when its own index has a figure.
+proof fn linking_keeps_each_figure(
+  contract: Contract,
+  seen: [List<Edition>],
+  links: Int,
+  date: Date,
+) {
+  require contract.has_overlaps_in_order(), 0 <= links <= contract.replacements.size
+  require contract.has_overlaps(seen, links)
+  claim (contract.level(seen, links, date) > 0)
+    == (figure_at(seen, min(links, contract.links_for(date)), date) > 0)
+  claim if links == 0 or date >= contract.replacements[links - 1].overlap {
+    (contract.level(seen, links, date) > 0) == (figure_at(seen, links, date) > 0)
+  }
+
+  if links == 0 { return }
+  spec overlap = contract.replacements[links - 1].overlap
+  linking_keeps_each_figure(contract, seen, links - 1, date)
+  linking_keeps_each_figure(contract, seen, links - 1, overlap)
+  prove contract.has_overlap(seen, links)
+  prove every earlier in 0..links { contract.replacements[earlier].overlap <= overlap }
+  prove contract.level(seen, links - 1, overlap) > 0
+  prove (date <= overlap) == (contract.links_for(date) < links)
+}
+
+// Testing the linked levels for missing figures is as good as testing the editions.
+proof fn levels_show_the_shortfall(
+  contract: Contract,
+  seen: [List<Edition>],
+  through: Date,
+  fixing: Fixing,
+  scale: Scale,
+  series: Series,
+) {
+  spec links = contract.links_for(through)
+
+  require contract.has_overlaps_in_order(), contract.has_overlaps(seen, links)
+  require contract.formula.schedule.fits(fixing), fixing.averaged.last <= through
+  require contract.shows(seen, links, fixing.averaged, scale, series)
+
+  claim contract.can_average(seen, fixing)
+    == (contract.formula.has_figures(series, [fixing])
+      and has_no_long_gap(series, [fixing], contract.limits()))
+
+  spec averaged = fixing.averaged
+  prove contract.links_for(averaged.last) <= links
+  prove every date: Date {
+    if averaged.first <= date <= averaged.last {
+      (series.at(date) == 0) == (figure_at(seen, contract.links_for(date), date) == 0)
+    }
+  } by {
+    prove contract.links_for(date) <= links
+    linking_keeps_each_figure(contract, seen, links, date)
+  }
+
+  prove every period: Period {
+    if averaged.first <= period.first and period.last <= averaged.last {
+      contract.is_blank(seen, period) == series.is_blank(period)
+    }
+  }
+
+  prove every period: Period {
+    if contract.formula.schedule.needs_figure(fixing.date, period) {
+      contract.is_blank(seen, period) == (series.count(period) == 0)
+    }
+  } by {
+    blank_has_no_count(series, period)
+  }
+
+  prove every limit in contract.limits() {
+    every gap: Period {
+      limit.is_breach(series, averaged, gap)
+        == (limit.forbids(averaged, gap) and contract.is_blank(seen, gap))
+    }
+  } by {
+    a_breach_is_blank(limit, series, averaged, gap)
+  }
+}
+
+// Up to the cutoff, leaving out the editions that are past it makes no difference.
+pub proof fn the_earlier_day_decides(contract: Contract, indexes: Indexes, day: Date) {
+  require day <= contract.cutoff
+  claim identical(as_of(contract.known(indexes), day), contract.known_by(indexes, day))
+
+  prove every link in 0..=contract.replacements.size {
+    identical(as_of(contract.known(indexes), day)[link], contract.known_by(indexes, day)[link])
+  } by {
+    timely_twice(indexes.get(contract.index_at(link)) else [], contract.cutoff, day)
+  }
+}
+
+proof fn timely_twice(editions: [Edition], cutoff: Date, day: Date) {
+  require day <= cutoff
+  claim identical(timely(timely(editions, cutoff), day), timely(editions, day))
+}
