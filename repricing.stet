@@ -7,6 +7,7 @@ import ./src/contracts
 import ./src/cutoffs  // This has only proofs.
 import ./src/deliveries
 import ./src/editions
+import ./src/finality  // This has only proofs.
 import ./src/gap_limits
 import ./src/gaps           // This has only proofs.
 import ./src/new_bases      // This has only proofs.

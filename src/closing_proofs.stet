@@ -233,8 +233,3 @@ pub proof fn the_earlier_day_decides(contract: Contract, indexes: Indexes, day: 
     timely_twice(indexes.get(contract.index_at(link)) else [], contract.cutoff, day)
   }
 }
-
-proof fn timely_twice(editions: [Edition], cutoff: Date, day: Date) {
-  require day <= cutoff
-  claim identical(timely(timely(editions, cutoff), day), timely(editions, day))
-}

@@ -4,7 +4,7 @@ part closing_proofs, closing_specs, closings, contract_specs
 import big { Integer }
 import time { Date, epoch_day }
 import ./deliveries { Correction, Delivery }
-import ./editions { Edition, Indexes, figure, latest_levels, published_by, timely }
+import ./editions { Edition, Indexes, figure, latest_levels, published_by, timely_twice }
 import ./gap_limits { GapLimit, MaxGap, a_breach_is_blank }
 import ./history { History, late_weight }
 import ./prices { Formula, Reset, has_no_long_gap, is_out_of_range, names_a_long_gap }

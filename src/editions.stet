@@ -153,3 +153,8 @@ pub proof fn timely_grows(editions: [Edition], cutoff: Date, fewer: Int, more: I
 
   if fewer < more { timely_grows(editions, cutoff, fewer, more - 1) }
 }
+
+pub proof fn timely_twice(editions: [Edition], cutoff: Date, day: Date) {
+  require day <= cutoff
+  claim identical(timely(timely(editions, cutoff), day), timely(editions, day))
+}
