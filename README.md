@@ -38,6 +38,7 @@ Read a book with `json.decode_strict`. Plain `json.decode` skips fields that it 
 | `max_gap` | Optional. The most calendar days in a row for which that index may have no figure: a whole number, 0 or more. |
 | `replacements` | Optional. Each has an `index` that takes over after an `overlap` date, for which both have a figure. It may have its own `max_gap`, and doesn't inherit one. Even a planned one has to be named in `indexes`, if only with an empty list. |
 | `cutoff` | Editions published after this day are ignored. |
+| `close_after` | Optional. How many calendar days after its date each reset [closes](#closing-each-reset): a whole number, 0 or more. |
 | `formula.start`, `formula.opening_price` | The first price, which stands for the index's average at the start. |
 | `formula.schedule` | A `unit` of `week` or `month`, and in those units `reset_every` (default 1), `average_over` (1) and `lag` (0). |
 | `formula.steps` | Optional `min_move`, `max_rise` and `max_fall`. Each is a `percent` of the last price, or an `amount` for each unit. |
@@ -64,6 +65,28 @@ At each reset, up to the last delivery:
 2. The *formula price* is the opening price, times this average over the opening average. With `carry_over` off, it's measured from the last reset that wasn't held instead.
 3. If that's less than `min_move` from the last price, the price is held. Otherwise it moves toward the formula price as far as its limit allows.
 
+## Closing each reset
+
+With just a cutoff, no price is final while its contract runs. Give the contract a `close_after`, and each reset after the opening gets its own closing day:
+
+| The contract says | Enter |
+|-|-|
+| "First-published figures count" | `"cutoff": "2029-12-31", "close_after": 0` |
+| "Revisions count for 120 days" | `"cutoff": "2029-12-31", "close_after": 120` |
+
+The days are counted from the reset's date. The cutoff is still the last word, so put it late enough for the last reset to close.
+
+- **A reset closes `close_after` days after its date,** or else on the first day after that by which it has all that the contract would need if this were its last reset. That's a figure in each week or month that it, the earlier resets and the opening average use, no gap in those beyond `max_gap`, and both figures of each overlap that its period reaches past. One that would close after the cutoff closes on the cutoff.
+- **It's priced from the editions published by that day.** Both of its averages come from those, and so do the links between indexes. So even with 0, a revision counts if it's out by the closing day, and one that's too late for a reset may still move a later one.
+- **Earlier prices stand as they closed.** The minimum move and the limits are measured from the last of them. With `carry_over` off, the formula price starts from a closed price too.
+- **A missing figure, overlap or gap refuses the book as it does without `close_after`,** judged at the cutoff. A formula price is out of range only if it is so on its reset's own editions.
+
+The statement gives each such reset's closing day, and each delivery's, which is that of the reset that prices it. It's `closes` in the library and in JSON, and a last column, `Closes`, in text. The opening line and its deliveries have none. An amount is final once that day is over and every edition up to it has been entered.
+
+**Back-dating an edition, or changing a contract's terms, can still alter a closed price,** since each statement is worked out afresh from the book. The cutoff is one of those terms.
+
+**Without `max_gap`, a daily index can close on part of a month,** since one figure is then enough for it. With `max_gap`, the reset waits until no gap is longer than that.
+
 ## What's proved
 
 These are about `reprice(book)`, for every book, whenever it returns a statement or a refusal.
@@ -71,8 +94,13 @@ These are about `reprice(book)`, for every book, whenever it returns a statement
 **Prices**
 
 - Each contract's path has the opening price, and then a reset for each day of its schedule up to its last delivery, with none left out. Each formula price is worked out as above, from the right weeks or months.
-- Each figure comes from the index that's in force on its date, linked at the overlaps, and from the latest edition that lists it and was published by the cutoff, converted for each new base that was marked since.
-- Each reset stays within its step limits. A step never moves against the formula price or past it. It's held just when the move is below the minimum, and otherwise goes as far as its limit allows.
+- Each figure comes from the index that's in force on its date, linked at the overlaps, and from the latest edition that lists it and was published by the cutoff, or by the reset's closing day if it has one, converted for each new base that was marked since.
+- Each reset stays within its step limits of the price before it, whatever is revised between their closing days. A step never moves against the formula price or past it. It's held just when the move is below the minimum, and otherwise goes as far as its limit allows.
+
+**Closing**
+
+- With `close_after`, each reset after the opening closes on the first day on which it's due and has all of its figures, as above. That's never after the cutoff, or before an earlier reset closes. No other reset has a closing day, and a delivery's is that of the reset that prices it.
+- Once a reset has closed, adding, changing or removing later editions or any deliveries changes neither its price, its closing day nor its deliveries' corrected charges, in any statement that has them. The book may still be refused, as it is if a new delivery's reset lacks a figure.
 
 **Money**
 
@@ -89,10 +117,10 @@ These are about `reprice(book)`, for every book, whenever it returns a statement
 **What changes nothing**
 
 - Adding, changing or removing editions published after a contract's cutoff, rebased or not, changes none of its prices or adjustments, nor whether it's refused, nor why. If they're late for every contract that uses them, the book gets the same statement, or is still refused. The index's name has to stay in the book, even with no editions.
-- Multiplying all of an index's levels by a positive fraction gives the same statement, or the book is still refused. Each index, and so each replacement in a chain, may have its own fraction. It's enough that the figures which count at each cutoff are in proportion, as they are after an edition that restates them all on a new base.
+- Multiplying all of an index's levels by a positive fraction gives the same statement, or the book is still refused. Each index, and so each replacement in a chain, may have its own fraction. The same statement has the same closing days. It's enough that the figures which count at each cutoff are in proportion, as they are after an edition that restates them all on a new base. With `close_after`, they have to be so on each day up to the cutoff.
 - So does multiplying an index's levels only from some edition on, if that edition is marked `rebased` by the same fraction.
 
-The proofs stop at `reprice`. They don't show that it never crashes or runs out of memory, and they take the toolchain's claims about dates and big integers as given. What a path has to be, and what counts as a problem, is written in [src/contract_specs.stet](src/contract_specs.stet) and the spec functions that it calls.
+The proofs stop at `reprice`. They don't show that it always finishes, or that it never crashes or runs out of memory, and they take the toolchain's claims about dates and big integers as given. What a path has to be, and what counts as a problem, is written in [src/contract_specs.stet](src/contract_specs.stet), [src/closing_specs.stet](src/closing_specs.stet) and the spec functions that they call.
 
 ## What's checked at run time
 
@@ -100,9 +128,9 @@ A book that's read from JSON is checked for its numbers' ranges and decimal plac
 
 ## What's only tested
 
-- That `reprice` doesn't crash.
-- Which problem is reported when a book has several, such as the earliest gap, and that rescaling or a marked new base doesn't change which.
+- That `reprice` finishes, and doesn't crash.
+- Which problem is reported when a book has several, such as the earliest gap, and that rescaling or a marked new base doesn't change which. Nor does `close_after`, unless it decides whether an amount is out of range.
 - The order of the notes.
 - Reading JSON, printing the statement and the refusals, and the exit codes.
 
-Random books are compared with a plain model in fractions, for every reset, correction, note and refusal. They have daily, weekly and monthly indexes with gaps and revisions, limits on those gaps, new bases, chains of replacements, cutoffs that fall among the first releases, and some mistakes. They're also tried with late editions, rescaled, restated and rebased indexes, and posted adjustments. A script reprices 238,000 deliveries over ten years, with and without `max_gap` and `rebased`, which takes a few seconds, and another uses the library from a new project.
+Random books are compared with a plain model in fractions, for every reset, correction, note and refusal. They have daily, weekly and monthly indexes with gaps and revisions, limits on those gaps, new bases, chains of replacements, cutoffs that fall among the first releases, resets that close or wait, and some mistakes. They're also tried with late editions, rescaled, restated and rebased indexes, posted adjustments, and statements drawn up on each closing day. A script reprices 238,000 deliveries over ten years, with and without `max_gap`, `rebased` and `close_after`, which takes up to about ten seconds, and another uses the library from a new project.

@@ -1,4 +1,4 @@
-// Reprices one contract, from what had been published by its cutoff.
+// Reprices one contract, from what had been published by its cutoff or by each reset's closing day.
 part closing_proofs, closing_specs, closings, contract_specs
 
 import big { Integer }
