@@ -117,19 +117,10 @@ proof fn it_closes_then(
   claim contract.is_closing_day(editions, fixings, at, day)
 
   if at > 1 {
-    prove contract.is_reset(
-      editions,
-      fixings,
-      at - 1,
-      path[contract.formula.anchor(path, at - 1)],
-      path[at - 2],
-      last,
-    )
     prove last.closes is some(closed) and contract.is_closing_day(editions, fixings, at - 1, closed)
     if last.closes is some(closed) { figures_stay(contract, editions, closed, day) }
   }
 
-  prove contract.cutoff >= earliest
   prove contract.is_ready(editions, fixings, at, day)
   prove every other: Date {
     if other < day and contract.is_due(fixings[at].date, other) {
@@ -137,7 +128,6 @@ proof fn it_closes_then(
     }
   } by {
     if other < earliest {
-      prove contract.is_due(fixings[at - 1].date, other)
       prove not contract.is_ready(editions, fixings, at - 1, other)
     }
   }
@@ -194,7 +184,6 @@ proof fn levels_show_the_shortfall(
       (series.at(date) == 0) == (figure_at(seen, contract.links_for(date), date) == 0)
     }
   } by {
-    prove contract.links_for(date) <= links
     linking_keeps_each_figure(contract, seen, links, date)
   }
 

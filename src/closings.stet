@@ -13,7 +13,6 @@ fn histories_of(editions: [List<Edition>]) -> List<History> {
   var histories = List<History>()
   for at, each in editions {
     invariant histories.size == at
-    invariant every n, history in histories { identical(history.editions, editions[n]) }
 
     histories.push(History.of(each))
   }
@@ -47,7 +46,6 @@ fn Contract.closed_reset(
   }
 
   proof fixings_are_in_order(@formula.schedule, @formula.start, @last_day(), fixings)
-  prove path[anchor].averaged == fixings[anchor].averaged
   fixing = fixings[path.size]
   last = path[path.size - 1]
   earliest = @earliest_closing(close_after, fixing.date, last)
@@ -92,7 +90,6 @@ fn Contract.close(
 
   var day = earliest
   loop {
-    invariant earliest <= day <= max(earliest, @cutoff)
     invariant every other: Date {
       if earliest <= other < day { not @can_compare(as_of(editions, other), anchor, fixing) }
     }

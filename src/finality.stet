@@ -149,6 +149,7 @@ proof fn same_editions(today: Date, first: Entry, next: Entry, day: Date) {
     as_of(next.contract.known(next.indexes), day),
   )
 
+  // Each side has just the editions up to `day`, and those are among the ones up to `today`.
   the_earlier_day_decides(contract, first.indexes, day)
   the_earlier_day_decides(next.contract, next.indexes, day)
   prove every link in 0..=contract.replacements.size {
@@ -157,7 +158,6 @@ proof fn same_editions(today: Date, first: Entry, next: Entry, day: Date) {
       next.contract.known_by(next.indexes, day)[link],
     )
   } by {
-    prove next.contract.index_at(link) == contract.index_at(link)
     timely_twice(first.indexes.get(contract.index_at(link)) else [], today, day)
     timely_twice(next.indexes.get(contract.index_at(link)) else [], today, day)
   }
@@ -253,8 +253,6 @@ proof fn same_needs(first: Contract, next: Contract, seen: [List<Edition>], fixi
   require has_same_terms(first, next)
   claim first.can_average(seen, fixing) == next.can_average(seen, fixing)
 
-  prove first.limits() == next.limits()
-  prove every date: Date { first.links_for(date) == next.links_for(date) }
   prove every period: Period { first.is_blank(seen, period) == next.is_blank(seen, period) }
 }
 

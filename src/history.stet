@@ -152,9 +152,6 @@ proof fn keeps_its_place(editions: [Edition], day: Date, at: Int) {
   claim place(editions, day, at + 1) == place(editions, day, at) + 1
   claim 0 <= place(editions, day, at) < timely(editions, day).size
   claim identical(timely(editions, day)[place(editions, day, at)], editions[at])
-
-  filter_join(editions[..at + 1], editions[at + 1..], edition => edition.published <= day)
-  prove identical(editions[..at + 1] + editions[at + 1..], editions)
 }
 
 proof fn same_source(editions: [Edition], date: Date, day: Date) {
@@ -194,9 +191,5 @@ proof fn same_weight(editions: [Edition], day: Date, at: Int, count: Int) {
     } else {
       timely_grows(editions, day, last, at)
     }
-
-    prove (at < last) == (place(editions, day, at) < place(editions, day, last))
-  } else {
-    prove place(editions, day, count) == place(editions, day, last)
   }
 }

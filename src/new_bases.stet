@@ -3,7 +3,7 @@
 import time { Date }
 import ./contracts { Contract }
 import ./editions { Edition, figure, source, timely, timely_grows, weight }
-import ./rebasing { Factor, factors_multiply }
+import ./rebasing { Factor }
 import ../repricing { Book, reprice }
 import ./statements { change_by, change_for, holds_on_each_day, rebasing_changes_no_statement }
 
@@ -225,4 +225,9 @@ proof fn weights_scale(move: Move, before: [Edition], after: [Edition], at: Int,
     (if is_earlier { before[last].to() } else { before[last].from() }) * after[last].from(),
     (if is_earlier { after[last].to() } else { after[last].from() }) * before[last].from(),
   )
+}
+
+proof fn factors_multiply(first: Factor, a: Int, new_a: Int, next: Factor, b: Int, new_b: Int) {
+  require first.takes(a, new_a), next.takes(b, new_b)
+  claim first.and_then(next).takes(a * b, new_a * new_b)
 }

@@ -72,9 +72,6 @@ pub proof fn no_change_is_a_rebasing(change: Rebasing) {
   claim change.holds()
 
   no_change_is_a_scaling(change)
-  prove every day: Date { change.on(day).scales_indexes() } by {
-    no_change_is_a_scaling(change.on(day))
-  }
 }
 
 pub proof fn no_change_is_a_scaling(change: Rebasing) {
@@ -91,8 +88,6 @@ pub proof fn rebasing_can_be_undone(change: Rebasing) {
   scaling_can_be_undone(change)
   prove every day: Date {
     if change.on(day).scales_indexes() { change.undone().on(day).scales_indexes() }
-  } by {
-    scaling_can_be_undone(change.on(day))
   }
 }
 
@@ -137,12 +132,6 @@ pub proof fn rebasing_keeps_the_path(change: Rebasing, a: [Reset], b: [Reset]) {
 pub proof fn rebasing_reaches_every_reset(change: Rebasing, fixings: [Fixing], path: [Reset]) {
   require change.holds(), change.contract.begins_path(change.before, fixings, path)
   claim every reset in path { change.holds_for(reset.closes) }
-
-  prove every at, reset in path {
-    if reset.closes is some(day) {
-      change.contract.is_closing_day(change.before, fixings, at, day)
-    }
-  }
 }
 
 // Whether both lists begin with the same `count` fixings.
@@ -249,11 +238,6 @@ pub proof fn sources_are_rescaled(change: Rebasing, at: Int, from: Period, a: So
     comparisons_are_rescaled(change.on(day), from, to, a.series, b.series)
   } else {
     bases_are_rescaled(change, a.fixings, a.series, b.fixings, b.series)
-    prove every factor: Factor {
-      if by_factor(a.series, b.series, factor).holds() {
-        by_factor(a.series, b.series, factor).holds_for(from, to)
-      }
-    }
   }
 }
 
@@ -279,8 +263,6 @@ proof fn same_closing_day(
   scaling_keeps_each_figure(seen)
   more_figures_do_no_harm(contract, seen.before, seen.after)
   more_figures_do_no_harm(contract, seen.after, seen.before)
-  prove contract.is_ready(change.before, a_fixings, at, day)
-    == contract.is_ready(change.after, b_fixings, at, day)
 }
 
 pub proof fn scaling_keeps_each_figure(change: Rebasing) {
@@ -338,23 +320,7 @@ proof fn period_is_rescaled(
   spec whole = factor.and_then(Factor { times: b_scale.times, over: a_scale.times })
   claim by_factor(a, b, whole).holds_on(days_of(period))
 
-  prove every day in days_of(period) { whole.takes(a.on_day(day), b.on_day(day)) } by {
-    spec date = time.date_of_epoch_day(day)
-    prove period.first <= date <= period.last
-    factors_multiply(
-      factor,
-      change.contract.level(change.before, links, date),
-      change.contract.level(change.after, links, date),
-      Factor { times: b_scale.times, over: a_scale.times },
-      a_scale.times,
-      b_scale.times,
-    )
-  }
-}
-
-pub proof fn factors_multiply(first: Factor, a: Int, new_a: Int, next: Factor, b: Int, new_b: Int) {
-  require first.takes(a, new_a), next.takes(b, new_b)
-  claim first.and_then(next).takes(a * b, new_a * new_b)
+  prove every day in days_of(period) { whole.takes(a.on_day(day), b.on_day(day)) }
 }
 
 pub spec fn by_factor(before: Series, after: Series, factor: Factor) -> Rescaling {

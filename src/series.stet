@@ -145,6 +145,4 @@ pub proof fn blank_has_no_count(series: Series, period: Period) {
     spec day = time.epoch_day(date)
     prove series.on_day(days_of(period)[day - time.epoch_day(period.first)]) > 0
   }
-
-  prove every day in days_of(period) { period.first <= time.date_of_epoch_day(day) <= period.last }
 }

@@ -41,11 +41,9 @@ pub proof fn holds_on_each_day(contract: Contract, before: Book, after: Book) {
   require every day: Date { change_by(day, contract, before, after).scales_indexes() }
   claim change_for(contract, before, after).holds()
 
-  prove change_by(contract.cutoff, contract, before, after).scales_indexes()
   prove every day: Date {
     if day <= contract.cutoff { change_for(contract, before, after).on(day).scales_indexes() }
   } by {
-    prove change_by(day, contract, before, after).scales_indexes()
     the_earlier_day_decides(contract, before.indexes, day)
     the_earlier_day_decides(contract, after.indexes, day)
   }
