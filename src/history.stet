@@ -9,7 +9,9 @@ pub type History {
   pub readonly editions: [Edition],
   weights: List<Integer>,
   listings: Map<Date, List<Size>>,
+  publication_days: List<Date>,
 }
+  claim @publication_days == @editions.map(edition => edition.published).sorted()
   claim @weights.size == @editions.size
   claim every at, each in @weights { each.value() == weight(@editions, at, @editions.size) }
   claim every date: Date, at: Size {
@@ -36,7 +38,8 @@ pub fn History.of(editions: [Edition]) -> History {
     }
   }
 
-  History { editions, weights: weights_of(editions), listings }
+  publication_days = editions.map(edition => edition.published).sorted()
+  History { editions, weights: weights_of(editions), listings, publication_days }
 }
 
 // Returns a date's level from the latest edition that lists it and was published by `day`. The
@@ -88,7 +91,7 @@ pub fn History.next_edition(self, day: Date) -> Date? {
     if edition.published > day { result is some(next) and next <= edition.published }
   }
 
-  @editions.map(edition => edition.published).filter(published => published > day).min()
+  @publication_days.get(@publication_days.partition_point(published => published <= day))
 }
 
 // What the marks that came after `day`, among the first `count` editions, multiply its levels by.
