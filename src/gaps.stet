@@ -140,17 +140,34 @@ proof fn a_long_gap_has_no_path(
   prove fixings[run.n] == run.fixing
   prove contract.links_for(run.days.first) == run.link
   spec links = contract.links_for(last_averaged(fixings))
+  prove run.link <= links
   spec limit = contract.limits()[run.link]
   prove every day in epoch_day(run.days.first)..=epoch_day(run.days.last) {
     limit.lacks_figure(series, run.fixing.averaged, day)
   } by {
-    spec date = time.date_of_epoch_day(day)
-    prove run.days.first <= date <= run.days.last
-    no_figure_counts(contract, indexes, date)
-    linking_fills_no_gap(contract, editions, links, date)
+    a_day_lacks_its_figure(contract, indexes, run, links, series, day)
   }
 
   prove limit.is_breach(series, run.fixing.averaged, run.days)
+}
+
+proof fn a_day_lacks_its_figure(
+  contract: Contract,
+  indexes: Indexes,
+  run: Run,
+  links: Int,
+  series: Series,
+  day: Int,
+) {
+  require is_long_gap(contract, indexes, run), 0 <= run.link <= links <= contract.replacements.size
+  require contract.is_linked(contract.known(indexes), links, series)
+  require epoch_day(run.days.first) <= day <= epoch_day(run.days.last)
+  claim contract.limits()[run.link].lacks_figure(series, run.fixing.averaged, day)
+
+  spec date = time.date_of_epoch_day(day)
+  prove run.days.first <= date <= run.days.last
+  no_figure_counts(contract, indexes, date)
+  linking_fills_no_gap(contract, contract.known(indexes), links, date)
 }
 
 proof fn no_figure_counts(contract: Contract, indexes: Indexes, date: Date) {
