@@ -28,8 +28,10 @@ pub fn latest_levels(editions: [Edition]) -> Map<Date, Integer> {
   claim every date, level in result { level.value() == figure(editions, date) > 0 }
 
   weights = weights_of(editions)
+  sources = sources_of(editions)
   var levels = Map<Date, Integer>()
-  for date, at in sources_of(editions) {
+  levels.reserve(sources.size)
+  for date, at in sources {
     levels[date] = weights[at].mul_int(editions[at].levels[date].units)
   }
 

@@ -34,8 +34,14 @@ fn main() -> u8 {
 
   // It's read strictly, so that a misspelled limit isn't taken for no limit.
   book = json.decode_strict<Book>(input) catch e { return Failure.refused.report("{e}") }
+  has_closings = book.contracts.map(contract => contract.close_after is not none)
   statement = reprice(book) catch e { return Failure.refused.report("{e}") }
-  output = if options.json { json.encode(statement) + "\n" } else { report(book, statement) }
+  output = if options.json {
+    json.encode(statement) + "\n"
+  } else {
+    report(statement, has_closings)
+  }
+
   io.with_stdout(print => print(output)) catch e {
     return Failure.output_lost.report("the output is incomplete: {e}")
   }

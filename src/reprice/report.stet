@@ -1,19 +1,19 @@
 // Lays a statement out for a buyer to read.
 import printf
-import repricing { Book, Note, Outcome, Repriced, Statement }
+import repricing { Note, Outcome, Repriced, Statement }
 import time { Date }
 import unicode { format_table }
 
-pub fn report(book: Book, statement: Statement) -> Text {
+// `has_closings` says which of the contracts have a `close_after`. The statement doesn't show that
+// of one that's before its first reset.
+pub fn report(statement: Statement, has_closings: [Bool]) -> Text {
   var sections = List<Text>()
   for at, contract in statement.contracts {
-    // The statement can't say this of a contract that's before its first reset.
-    has_closings = book.contracts[at].close_after is not none
     sections.push(
       printf.replace_control_chars("{contract.contract} with {contract.supplier}") + "\n"
     )
-    sections.push(path_table(contract, has_closings))
-    sections.push(deliveries_table(contract, has_closings))
+    sections.push(path_table(contract, has_closings[at]))
+    sections.push(deliveries_table(contract, has_closings[at]))
   }
 
   sections.push(notes_table(statement.notes))
