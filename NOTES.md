@@ -1,12 +1,12 @@
 # Notes
 
 ## Open questions about the spec
-None.
+- What does a supplier charge when the nearest multiple of `round_to` is past a step limit? The ticket says to round to the nearest, but rule 3 outranks it, so the price stops at the last multiple within the limit. From 2.00, in whole cents, a rise that's limited to 3.3% gives 2.06 and not 2.07. A supplier that charges 2.07 gets a note.
 
 ## Rules that must always hold
 1. A revision published after a contract's cutoff never reopens its deliveries. Rebased or not, such an edition changes nothing for that contract, not even whether or why it's refused.
 2. Merely rescaling an index changes no price or closing day.
-3. Each reset stays within its step limit of the price before it, whatever is revised between their closing days.
+3. Each reset stays within its step limit of the price before it, rounded or not, whatever is revised between their closing days.
 4. Every delivery's original charge plus its adjustments equals its corrected charge, in cents.
 5. Nobody pays for a correction twice: a supplier's debit or credit is just what's still owed on its own deliveries, each counted once.
 6. No figure is guessed: once a contract has a delivery on or after its first reset, the book is refused if a week or month that's averaged has none. Until then, the contract needs no figures.
@@ -14,6 +14,7 @@ None.
 8. Moving an index to a new base from any edition on, and marking it so, changes no price, closing day, adjustment or note.
 9. Once a reset has closed, no later edition or delivery changes its price, its closing day or its deliveries' corrected charges.
 10. A reset never closes before an earlier one, or after the cutoff.
+11. With `round_to`, every reset's price, and so every delivery's, is a multiple of it.
 
 ## Other rules
 - Of two editions published on one day, the one that's listed later wins.
@@ -29,7 +30,10 @@ None.
 - An averaging period has to end on or before the cutoff, even the opening one of a contract that needs no figures yet.
 - A reset on a day that its month lacks falls on that month's last day.
 - The minimum move is measured on the price, so small moves add up until they count. A move of exactly the minimum counts, and the minimum is tested before the limits.
-- Every unit price has four places, so a supplier that rounds its unit prices to cents shows small adjustments even with no revision.
+- Without `round_to`, a unit price uses all four places, so a supplier that rounds to cents shows small adjustments even with no revision.
+- With `round_to`, a price is rounded after the minimum move and the limits. If a limit keeps it from the nearest multiple, it's shown as limited, even if its formula price is within that limit. One that was limited before rounding is still shown as limited.
+- A price whose nearest multiple is 0, or doesn't fit in 64 bits, refuses the book even if that multiple is past a limit. The message is the one for a formula price that's out of range.
+- An opening price that isn't a multiple of `round_to` refuses the book, even before the first reset.
 - A formula price and a charge round halves up. A limit in percent rounds toward the last price.
 - The old index's figures after an overlap are ignored, and so are the new one's before it.
 - A replacement that no averaging period reaches past needs no figures yet.
