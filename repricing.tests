@@ -87,6 +87,7 @@ fn kind_of(problem: Problem) -> Text {
     :gap_too_long(_, _, _) => "gap_too_long"
     :repeated_delivery(_) => "repeated_delivery"
     :delivered_before_start(_) => "delivered_before_start"
+    :opening_price_not_rounded => "opening_price_not_rounded"
     :before_year_zero | :price_out_of_range(_) | :charge_too_large(_) => "out_of_range"
   }
 }

@@ -157,6 +157,7 @@ internal spec fn Contract.has_problem(self, editions: [List<Edition>], problem: 
     :unknown_index(_) => false
     :overlaps_out_of_order => not @has_overlaps_in_order()
     :before_year_zero => @formula.schedule.reaches_before_year_zero(@formula.start)
+    :opening_price_not_rounded => not @formula.is_rounded(@formula.opening_price)
     :repeated_delivery(id) => any at, delivery in @deliveries {
       delivery.id == id and any earlier in 0..at { @deliveries[earlier].id == id }
     }

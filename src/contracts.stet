@@ -94,6 +94,8 @@ fn Contract.reprice_from(self, editions: [List<Edition>]) -> Repriced {
     fail Problem.repeated_delivery(id)
   }
 
+  if not @formula.is_rounded(@formula.opening_price) { fail Problem.opening_price_not_rounded }
+
   through = @deliveries.max_by(delivery => delivery.date)?.date else @formula.start
   fixings = @formula.schedule.fixings(@formula.start, through) else fail Problem.before_year_zero
   if fixings.first_where(fixing => fixing.averaged.last > @cutoff) is some(fixing) {

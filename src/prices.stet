@@ -6,7 +6,7 @@ import ./gap_limits { GapLimit }
 import ./problems { Problem }
 import ./schedule { Fixing, Period, Schedule }
 import ./series { Average, Series, in_proportion }
-import ./steps { Outcome, StepRules }
+import ./steps { Outcome, Step, StepRules }
 
 pub data Formula {
   start: Date,
@@ -18,6 +18,9 @@ pub data Formula {
   // held back comes through later. If false, it's worked out from the last reset that wasn't held,
   // so that move is forfeited.
   carry_over: Bool = true,
+
+  // If it's given, every price is a multiple of it, such as 0.01 for whole cents.
+  round_to: Price? = none,
 }
 
 // `price` applies from `date` until the next reset. `formula_price` is what the index alone gives.
@@ -98,8 +101,18 @@ internal fn Formula.reset(
     average(series, averaged),
   ) else fail Problem.price_out_of_range(fixing.date)
   formula_price = Price.of(PerUnit.units(moved)) else fail Problem.price_out_of_range(fixing.date)
-  step = @steps.step(last.price, formula_price)
+  step = @step(last.price, formula_price) else fail Problem.price_out_of_range(fixing.date)
   Reset { date: fixing.date, averaged, formula_price, price: step.price, outcome: step.outcome }
+}
+
+// Returns none if rounding takes the price out of range.
+internal fn Formula.step(self, last: Price, formula_price: Price) -> Step? {
+  step = @steps.step(last, formula_price)
+  if @round_to is some(round_to) { @steps.round(last, step, round_to) } else { step }
+}
+
+internal fn Formula.is_rounded(self, price: Price) -> Bool {
+  if @round_to is some(round_to) { price.units % round_to.units == 0 } else { true }
 }
 
 fn average(series: Series, period: Period) -> Average {

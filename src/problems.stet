@@ -14,6 +14,7 @@ pub type Problem =
   | repeated_delivery(delivery: Text)
   | delivered_before_start(delivery: Text)
   | charge_too_large(delivery: Text)
+  | opening_price_not_rounded
 
 pub Problem is Shown {
   fn text(self) -> Text {
@@ -35,6 +36,7 @@ pub Problem is Shown {
       :repeated_delivery(id) => "delivery {id} is listed twice"
       :delivered_before_start(id) => "delivery {id} is dated before the formula's start"
       :charge_too_large(id) => "the amounts of delivery {id} are too large"
+      :opening_price_not_rounded => "the opening price isn't a multiple of round_to"
     }
   }
 }

@@ -1,4 +1,4 @@
-// How far one reset may move a price: the minimum movement and the step limits.
+// How far one reset may move a price: the minimum movement, the step limits and rounding.
 import ./amounts { PerUnit, Price }
 
 pub type Percentage = Decimal(4)
@@ -62,6 +62,29 @@ internal fn StepRules.step(self, last: Price, target: Price) -> Step {
   }
 
   Step { price: target, outcome: :followed }
+}
+
+// Rounds a step from `last`, which is a multiple of `round_to` already. Returns none if the nearest
+// multiple is 0 or too large.
+internal fn StepRules.round(self, last: Price, step: Step, round_to: Price) -> Step? {
+  nearest = try nearest_multiple(step.price, round_to)
+
+  // A limit outranks rounding, so the price stops a multiple short of passing one.
+  rise = i128(nearest.units - last.units) * fine
+  if @max_rise is some(limit) and rise > limit.fine_size(last) {
+    return Step { price: nearest - round_to, outcome: :rise_limited }
+  }
+
+  if @max_fall is some(limit) and -rise > limit.fine_size(last) {
+    return Step { price: nearest + round_to, outcome: :fall_limited }
+  }
+
+  Step { ..step, price: nearest }
+}
+
+fn nearest_multiple(price: Price, round_to: Price) -> Price? {
+  count = try price.units.mul_div(1, round_to.units, :half_up)
+  Price.of(PerUnit.units(try count.checked_mul(round_to.units)))
 }
 
 // Whether a step is within the limits. Prices here count ten-thousandths.

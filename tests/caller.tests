@@ -36,6 +36,7 @@ fn full_book() -> Book {
         max_fall: none,
       },
       carry_over: true,
+      round_to: PerUnit.units(100),
     },
     deliveries: [
       Delivery {
