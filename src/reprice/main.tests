@@ -170,6 +170,52 @@ test "a close_after is a whole number, 0 or more" with scenarios {
   })
 }
 
+// This is in only the first of the example's two contracts.
+const opening = `"opening_price": 2.50,`
+
+test "round_to adds no column or field, and leaves other contracts alone" with scenarios {
+  with_tool(() => {
+    input = example.replace(opening, opening + `"round_to": 0.01,`)
+    lines = run_command("", input).stdout.lines()
+    expect lines[2..13] == [
+      "Reset       Averaged                  Formula   Price  Why",
+      "2026-01-01  2025-11-01 to 2025-12-31   2.5000  2.5000  opening price",
+      "2026-02-01  2025-12-01 to 2026-01-31   2.5750  2.5800  follows the index",
+      "2026-03-01  2026-01-01 to 2026-02-28   2.8111  2.6800  rise limited",
+      "2026-04-01  2026-02-01 to 2026-03-31   2.7500  2.7500  follows the index",
+      "",
+      "Delivery  Date        Quantity   Price  Charged  Adjusted  Now due  Corrected",
+      "V-101     2026-01-14      1200  2.5000  3000.00      0.00     0.00    3000.00",
+      "V-102     2026-02-11    1150.5  2.5800  2876.25      0.00    92.04    2968.29",
+      "V-103     2026-03-11      1300  2.6800  3380.00      0.00   104.00    3484.00",
+      "V-104     2026-04-15      1250  2.7500  3380.00      0.00    57.50    3437.50",
+    ]
+    expect lines[13..lines.size - 2] == example_statement.lines()[13..lines.size - 2]
+    output = run_command("--json", input).stdout
+    expect output.contains(`"formula_price":2.5750,"price":2.5800,"outcome":"followed"}`)
+    expect run_command("--json", input: example.replace(opening, opening + `"round_to": 0.0001,`))
+      == run_command("--json book.json")
+  })
+}
+
+test "a round_to is above 0, has at most four places and divides the opening price" with scenarios {
+  with_tool(() => {
+    place = `"contracts[0].formula.round_to"`
+    expect_refusal(opening, opening + `"round_to": 0,`, "{place}: must be above 0")
+    expect_refusal(opening, opening + `"round_to": -0.01,`, "{place}: must be above 0")
+    expect_refusal(
+      opening,
+      opening + `"round_to": 0.00001,`,
+      "{place}: must have at most 4 digits after the point",
+    )
+    expect_refusal(
+      opening,
+      `"opening_price": 2.005, "round_to": 0.01,`,
+      "contract cheese-2026: the opening price isn't a multiple of round_to",
+    )
+  })
+}
+
 test "a mark needs both of its levels" with scenarios {
   with_tool(() => {
     levels = `"levels": {"2026-01-01": 245}`
