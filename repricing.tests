@@ -145,7 +145,8 @@ test "random books have every ordinary refusal, and price every frequency of ind
 
   expect seen.keys().sorted() == [
     "daily", "delivered_before_start", "gap_too_long", "monthly", "no_figure", "no_overlap",
-    "open_at_cutoff", "overlaps_out_of_order", "repeated_delivery", "unknown_index", "weekly",
+    "open_at_cutoff", "opening_price_not_rounded", "overlaps_out_of_order", "repeated_delivery",
+    "unknown_index", "weekly",
   ]
   expect seen["daily"] + seen["weekly"] + seen["monthly"] >= 150
 }
@@ -356,6 +357,18 @@ test "close_after changes no refusal, and past the cutoff it changes no price" (
     expected = plain.reprice(book.indexes) catch _ { continue }
     path = Contract { ..contract, close_after: 1000 }.reprice(book.indexes).path
     expect path.map(reset => Reset { ..reset, closes: none }) == expected.path
+  }
+}
+
+test "a round_to of 0.0001 changes neither a price nor a refusal" (seed: u64) {
+  book = random_book(seed)
+  for contract in book.contracts {
+    plain = Contract { ..contract, formula: Formula { ..contract.formula, round_to: none } }
+    finest = Contract { ..contract, formula: Formula { ..contract.formula, round_to: 0.0001 } }
+    expect problem_of(finest, book.indexes) == problem_of(plain, book.indexes)
+
+    expected = plain.reprice(book.indexes) catch _ { continue }
+    expect finest.reprice(book.indexes) == expected
   }
 }
 

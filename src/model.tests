@@ -185,6 +185,19 @@ fn path(contract: Contract, indexes: Indexes) -> List<Reset> {
       outcome = :fall_limited
     }
 
+    if formula.round_to is some(round_to) {
+      change = fraction(price + change, round_to.units).rounded() * round_to.units - price
+      while formula.steps.max_rise is some(most) and change > size_of(most, price, :down) {
+        change -= round_to.units
+        outcome = :rise_limited
+      }
+
+      while formula.steps.max_fall is some(most) and change < -size_of(most, price, :down) {
+        change += round_to.units
+        outcome = :fall_limited
+      }
+    }
+
     price += change
     if not formula.carry_over and outcome != :held {
       base_price = price
@@ -224,6 +237,11 @@ fn correction(delivery: Delivery, resets: [Reset]) -> Correction {
 // Returns every reason to refuse a contract whose dates and amounts are of an ordinary size.
 pub fn problems(contract: Contract, indexes: Indexes) -> List<Problem> {
   var found = List<Problem>()
+  if contract.formula.round_to is some(round_to)
+      and contract.formula.opening_price.units % round_to.units != 0 {
+    found.push(:opening_price_not_rounded)
+  }
+
   for delivery in contract.deliveries {
     if contract.deliveries.count(other => other.id == delivery.id) > 1 {
       found.push(:repeated_delivery(delivery.id))

@@ -2,7 +2,7 @@
 // Some contracts lack a figure or have a mistake.
 import random { Rng }
 import time { Date }
-import ./amounts { Level, Money, PerUnit, Points, Units }
+import ./amounts { Level, Money, PerUnit, Points, Price, Units }
 import ./contracts { CloseAfter, Contract, Replacement }
 import ./deliveries { Delivery }
 import ./editions { BaseChange, Edition, Indexes }
@@ -199,7 +199,7 @@ fn random_delivery(edit rng: Rng, id: Str, start: Int) -> Delivery {
 // Some of these turn out to be harmless.
 fn make_a_mistake(edit rng: Rng, edit contract: Contract) {
   extra = random_delivery(edit rng, "D{rng.below(9)}", 200)
-  match rng.below(5) {
+  match rng.below(6) {
     0 => contract.deliveries.push(extra)
     1 => contract.deliveries.push(Delivery {
       ..extra,
@@ -207,14 +207,17 @@ fn make_a_mistake(edit rng: Rng, edit contract: Contract) {
     })
     2 => contract.replacements.push(Replacement { index: "misspelled", overlap: nth_day(history) })
     3 => contract.replacements.reverse()
+    4 => contract.formula.round_to = 0.0002
     else => for edit link in contract.replacements { link.overlap = near(edit rng, link.overlap) }
   }
 }
 
 fn random_formula(edit rng: Rng, start: Date, unit: Unit) -> Formula {
+  round_to = random_round_to(edit rng)
+  multiple = round_to?.units else 1
   Formula {
     start,
-    opening_price: PerUnit.units(100 + rng.below(40_000)),
+    opening_price: PerUnit.units((100 + rng.below(40_000) / multiple) * multiple),
     schedule: Schedule {
       unit,
       reset_every: 1 + rng.below(3),
@@ -227,6 +230,17 @@ fn random_formula(edit rng: Rng, start: Date, unit: Unit) -> Formula {
       max_fall: random_movement(edit rng),
     },
     carry_over: rng.below(2) == 0,
+    round_to,
+  }
+}
+
+// Half of the formulas have none.
+fn random_round_to(edit rng: Rng) -> Price? {
+  match rng.below(6) {
+    0 => PerUnit.units([25, 100][rng.below(2)])
+    1 => PerUnit.units(rng.between(1, 4))
+    2 => PerUnit.units(rng.between(1, 1000))
+    else => none
   }
 }
 
