@@ -45,3 +45,8 @@ cmp out marked
 sed 's/"cutoff":/"close_after":120,&/' marked.json > closing.json
 "$PROGRAM" closing.json > closing
 test "$(tail -n 1 closing)" = "Dairy     160000.00  debit: the buyer pays"
+
+# Rounded to quarters, the price of 2.20 becomes 2.25.
+sed 's/"opening_price":/"round_to":0.25,&/' book.json > rounded.json
+"$PROGRAM" rounded.json > rounded
+test "$(tail -n 1 rounded)" = "Dairy     5950000.00  debit: the buyer pays"
