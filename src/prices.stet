@@ -6,7 +6,7 @@ import ./gap_limits { GapLimit }
 import ./problems { Problem }
 import ./schedule { Fixing, Period, Schedule }
 import ./series { Average, Series, in_proportion }
-import ./steps { Outcome, Step, StepRules }
+import ./steps { Outcome, Step, StepRules, half_up, is_multiple }
 
 pub data Formula {
   start: Date,
@@ -107,11 +107,31 @@ internal fn Formula.reset(
 
 // Returns none if rounding takes the price out of range.
 internal fn Formula.step(self, last: Price, formula_price: Price) -> Step? {
+  spec unrounded = @steps.step(last, formula_price)
+  claim (result is none)
+    == (@round_to is some(round_to) and not 0 < half_up(unrounded.price, round_to) < 1 << 63)
+  claim if @round_to is none { result == unrounded }
+  claim if result is some(next) and @round_to is some(round_to) and is_multiple(last, round_to) {
+    @steps.is_rounding(last, unrounded, round_to, next)
+  }
+
+  // Rounding never breaks a limit, moves a held price, or moves a price against the formula.
+  claim if result is some(next) and is_multiple(last, @round_to) {
+    is_multiple(next.price, @round_to)
+      and @steps.allows(last.units, next.price.units)
+      and (next.outcome is :held) == @steps.is_too_small(last.units, formula_price.units)
+      and (if next.outcome is :held { next.price == last })
+      and (if formula_price >= last { next.price >= last })
+      and (if formula_price <= last { next.price <= last })
+  }
+
   step = @steps.step(last, formula_price)
   if @round_to is some(round_to) { @steps.round(last, step, round_to) } else { step }
 }
 
 internal fn Formula.is_rounded(self, price: Price) -> Bool {
+  claim result == is_multiple(price, @round_to)
+
   if @round_to is some(round_to) { price.units % round_to.units == 0 } else { true }
 }
 

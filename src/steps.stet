@@ -67,6 +67,15 @@ internal fn StepRules.step(self, last: Price, target: Price) -> Step {
 // Rounds a step from `last`, which is a multiple of `round_to` already. Returns none if the nearest
 // multiple is 0 or too large.
 internal fn StepRules.round(self, last: Price, step: Step, round_to: Price) -> Step? {
+  spec rounded = half_up(step.price, round_to)
+  claim (result is none) == not (0 < rounded < 1 << 63)
+  claim if result is some(next) { is_multiple(next.price, round_to) }
+  claim if result is some(next)
+      and is_multiple(last, round_to)
+      and @allows(last.units, step.price.units) {
+    @allows(last.units, next.price.units) and @is_rounding(last, step, round_to, next)
+  }
+
   nearest = try nearest_multiple(step.price, round_to)
 
   // A limit outranks rounding, so the price stops a multiple short of passing one.
@@ -83,8 +92,42 @@ internal fn StepRules.round(self, last: Price, step: Step, round_to: Price) -> S
 }
 
 fn nearest_multiple(price: Price, round_to: Price) -> Price? {
+  spec rounded = half_up(price, round_to)
+  claim if result is some(nearest) { nearest.units == rounded } else { not 0 < rounded < 1 << 63 }
+
   count = try price.units.mul_div(1, round_to.units, :half_up)
   Price.of(PerUnit.units(try count.checked_mul(round_to.units)))
+}
+
+pub spec fn is_multiple(price: Price, round_to: Price?) -> Bool {
+  if round_to is some(amount) { price.units % amount.units == 0 }
+}
+
+// The multiple of `round_to` that's nearest to `price`, or the higher of two that are as near.
+pub spec fn half_up(price: Price, round_to: Price) -> Int {
+  claim result % round_to.units == 0
+  claim -round_to.units < 2 * (result - price.units) <= round_to.units
+
+  (2 * price.units + round_to.units) / (2 * round_to.units) * round_to.units
+}
+
+// Whether `rounded` is `step` at the nearest multiple. If a limit forbids that, it has to be at the
+// multiple on the other side of `step`, and name the limit.
+internal spec fn StepRules.is_rounding(
+  self,
+  last: Price,
+  step: Step,
+  round_to: Price,
+  rounded: Step,
+) -> Bool {
+  nearest = half_up(step.price, round_to)
+  if @allows(last.units, nearest) {
+    rounded.price.units == nearest and rounded.outcome == step.outcome
+  } else if nearest > step.price.units {
+    rounded.price.units == nearest - round_to.units and rounded.outcome is :rise_limited
+  } else {
+    rounded.price.units == nearest + round_to.units and rounded.outcome is :fall_limited
+  }
 }
 
 // Whether a step is within the limits. Prices here count ten-thousandths.
