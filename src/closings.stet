@@ -37,7 +37,10 @@ fn Contract.closed_reset(
   proved require @begins_path(editions, fixings, path)
   claim if succeeds {
     @is_reset(editions, fixings, path.size, path[anchor], path[path.size - 1], result)
-      and @formula.steps.allows(path[path.size - 1].price.units, result.price.units)
+  }
+
+  claim if succeeds and @formula.has_rounded_prices(path) {
+    @formula.may_follow(path[path.size - 1], result)
   }
 
   claim if fails problem {

@@ -113,7 +113,7 @@ internal spec fn Contract.is_source(
   }
 }
 
-// Whether the path begins with `earlier`, and the next formula price is out of range.
+// Whether the path begins with `earlier`, and the next formula price or price is out of range.
 internal spec fn Contract.leads_out_of_range(
   self,
   editions: [List<Edition>],
@@ -123,7 +123,7 @@ internal spec fn Contract.leads_out_of_range(
   if not 0 < earlier.size < fixings.size { return false }
   anchor = earlier[@formula.anchor(earlier, earlier.size)]
   @begins_path(editions, fixings, earlier)
-    and @is_out_of_range_at(editions, fixings, earlier.size, anchor)
+    and @is_out_of_range_at(editions, fixings, earlier.size, anchor, earlier[earlier.size - 1])
 }
 
 internal spec fn Contract.is_out_of_range_at(
@@ -132,13 +132,14 @@ internal spec fn Contract.is_out_of_range_at(
   fixings: [Fixing],
   at: Int,
   anchor: Reset,
+  last: Reset,
 ) -> Bool {
   opaque
 
   0 < at < fixings.size and any closes: Date? {
     any series: Series {
       @is_source(editions, fixings, at, anchor.averaged, closes, series)
-        and is_out_of_range(series, fixings[at], anchor)
+        and @formula.cannot_price(series, fixings[at], anchor, last)
     }
   }
 }
@@ -157,7 +158,7 @@ internal spec fn Contract.has_problem(self, editions: [List<Edition>], problem: 
     :unknown_index(_) => false
     :overlaps_out_of_order => not @has_overlaps_in_order()
     :before_year_zero => @formula.schedule.reaches_before_year_zero(@formula.start)
-    :opening_price_not_rounded => not @formula.is_rounded(@formula.opening_price)
+    :opening_price_not_rounded => not is_multiple(@formula.opening_price, @formula.round_to)
     :repeated_delivery(id) => any at, delivery in @deliveries {
       delivery.id == id and any earlier in 0..at { @deliveries[earlier].id == id }
     }

@@ -7,11 +7,12 @@ import ./deliveries { Correction, Delivery }
 import ./editions { Edition, Indexes, figure, latest_levels, published_by, timely_twice }
 import ./gap_limits { GapLimit, MaxGap, a_breach_is_blank }
 import ./history { History, late_weight }
-import ./prices { Formula, Reset, has_no_long_gap, is_out_of_range, names_a_long_gap }
+import ./prices { Formula, Reset, has_no_long_gap, names_a_long_gap }
 import ./problems { Problem }
 import ./repeats { first_repeat }
 import ./schedule { Fixing, Period, fixings_are_in_order }
 import ./series { Series, blank_has_no_count }
+import ./steps { is_multiple }
 
 // An index that takes over on the day after `overlap`, a date for which both have a figure.
 pub data Replacement { index: Text, overlap: Date, max_gap: MaxGap? = none }
@@ -115,7 +116,11 @@ fn Contract.reprice_from(self, editions: [List<Edition>]) -> Repriced {
 fn Contract.path(self, editions: [List<Edition>], fixings: [Fixing]) -> List<Reset> {
   proved require @are_fixings(fixings), @has_overlaps_in_order(), @are_timely(editions)
   proved require every fixing in fixings { fixing.averaged.last <= @cutoff }
-  claim if succeeds { @is_path(editions, result) }
+  proved require is_multiple(@formula.opening_price, @formula.round_to)
+  claim if succeeds {
+    @is_path(editions, result) and @formula.has_rounded_prices(result)
+  }
+
   claim if succeeds {
     result.size > 0 and result[0].price == @formula.opening_price and @formula.keeps_limits(result)
   }
@@ -137,7 +142,7 @@ fn Contract.path(self, editions: [List<Edition>], fixings: [Fixing]) -> List<Res
   for at, fixing in fixings {
     invariant path.size == at and anchor == @formula.anchor(path, at)
     invariant @begins_path(editions, fixings, path)
-    invariant @formula.keeps_limits(path)
+    invariant @formula.keeps_limits(path) and @formula.has_rounded_prices(path)
     invariant @formula.has_figures(series, fixings[..at])
     invariant has_no_long_gap(series, fixings[..at], limits)
 
@@ -148,7 +153,9 @@ fn Contract.path(self, editions: [List<Edition>], fixings: [Fixing]) -> List<Res
       fail problem
     }
 
-    prove if at > 0 and @close_after is none and is_out_of_range(series, fixing, path[anchor]) {
+    prove if at > 0
+        and @close_after is none
+        and @formula.cannot_price(series, fixing, path[anchor], path[at - 1]) {
       @is_source(editions, fixings, at, path[anchor].averaged, none, series)
         and @leads_out_of_range(editions, fixings, path)
     }
@@ -225,17 +232,19 @@ fn Contract.linked_series(self, editions: [List<Edition>], through: Date) -> Ser
   series
 }
 
-// Whether the path begins at the opening price and keeps to the step limits, and each delivery is
-// corrected just once, at that path's price.
+// Whether the path begins at the opening price and keeps to the step limits and to `round_to`, and
+// each delivery is corrected just once, at that path's price.
 pub spec fn Contract.is_repriced_by(self, repriced: Repriced) -> Bool {
   repriced.contract == @id
     and repriced.supplier == @supplier
     and repriced.path.size > 0
     and repriced.path[0].price == @formula.opening_price
     and @formula.keeps_limits(repriced.path)
+    and @formula.has_rounded_prices(repriced.path)
     and repriced.corrections.size == @deliveries.size
     and every at, delivery in @deliveries {
       delivery.is_corrected_by(repriced.corrections[at], repriced.path)
+        and is_multiple(repriced.corrections[at].price, @formula.round_to)
         and every earlier in 0..at { @deliveries[earlier].id != delivery.id }
     }
 }

@@ -89,9 +89,9 @@ internal fn Formula.reset(
     @is_reset(series, fixing, anchor, last, result) and result.closes is none
   }
 
-  claim if succeeds { @steps.allows(last.price.units, result.price.units) }
+  claim if succeeds and is_multiple(last.price, @round_to) { @may_follow(last, result) }
   claim if fails problem {
-    problem == :price_out_of_range(fixing.date) and is_out_of_range(series, fixing, anchor)
+    problem == :price_out_of_range(fixing.date) and @cannot_price(series, fixing, anchor, last)
   }
 
   averaged = fixing.averaged
@@ -107,13 +107,8 @@ internal fn Formula.reset(
 
 // Returns none if rounding takes the price out of range.
 internal fn Formula.step(self, last: Price, formula_price: Price) -> Step? {
-  spec unrounded = @steps.step(last, formula_price)
-  claim (result is none)
-    == (@round_to is some(round_to) and not 0 < half_up(unrounded.price, round_to) < 1 << 63)
-  claim if @round_to is none { result == unrounded }
-  claim if result is some(next) and @round_to is some(round_to) and is_multiple(last, round_to) {
-    @steps.is_rounding(last, unrounded, round_to, next)
-  }
+  claim (result is none) == @rounds_out_of_range(last, formula_price)
+  claim if result is some(next) { @is_step(last, formula_price, next) }
 
   // Rounding never breaks a limit, moves a held price, or moves a price against the formula.
   claim if result is some(next) and is_multiple(last, @round_to) {
@@ -137,6 +132,14 @@ internal fn Formula.is_rounded(self, price: Price) -> Bool {
 
 fn average(series: Series, period: Period) -> Average {
   series.average(period) else panic("each part of the period was seen to have a figure")
+}
+
+internal spec fn Formula.may_follow(self, last: Reset, next: Reset) -> Bool {
+  @steps.allows(last.price.units, next.price.units) and is_multiple(next.price, @round_to)
+}
+
+internal spec fn Formula.has_rounded_prices(self, path: [Reset]) -> Bool {
+  every reset in path { is_multiple(reset.price, @round_to) }
 }
 
 internal spec fn Formula.keeps_limits(self, path: [Reset]) -> Bool {
@@ -170,17 +173,27 @@ internal spec fn Formula.is_reset(
   last: Reset,
   reset: Reset,
 ) -> Bool {
-  step = @steps.step(last.price, reset.formula_price)
+  step = Step { price: reset.price, outcome: reset.outcome }
   reset.date == fixing.date
     and reset.averaged == fixing.averaged
-    and big.is_rounded_quotient(
-      reset.formula_price.units,
-      anchor.price.units * series.total(reset.averaged) * series.count(anchor.averaged),
-      series.total(anchor.averaged) * series.count(reset.averaged),
-      :half_up,
-    )
-    and reset.price == step.price
-    and reset.outcome == step.outcome
+    and is_formula_price(series, fixing, anchor, reset.formula_price)
+    and @is_step(last.price, reset.formula_price, step)
+}
+
+internal spec fn Formula.is_step(self, last: Price, formula_price: Price, step: Step) -> Bool {
+  unrounded = @steps.step(last, formula_price)
+  round_to = @round_to else return step == unrounded
+  @steps.is_rounding(last, unrounded, round_to, step)
+    and not @rounds_out_of_range(last, formula_price)
+}
+
+pub spec fn is_formula_price(series: Series, fixing: Fixing, anchor: Reset, price: Price) -> Bool {
+  big.is_rounded_quotient(
+    price.units,
+    anchor.price.units * series.total(fixing.averaged) * series.count(anchor.averaged),
+    series.total(anchor.averaged) * series.count(fixing.averaged),
+    :half_up,
+  )
 }
 
 // Whether there's a figure for each week or month that these fixings average.
@@ -227,6 +240,25 @@ internal spec fn Formula.is_refused_for(
       and series.count(period) == 0
     else => false
   }
+}
+
+// Whether the formula price is out of range, or the price that it leads to is once it's rounded.
+internal spec fn Formula.cannot_price(
+  self,
+  series: Series,
+  fixing: Fixing,
+  anchor: Reset,
+  last: Reset,
+) -> Bool {
+  is_out_of_range(series, fixing, anchor) or any formula_price: Price {
+    is_formula_price(series, fixing, anchor, formula_price)
+      and @rounds_out_of_range(last.price, formula_price)
+  }
+}
+
+internal spec fn Formula.rounds_out_of_range(self, last: Price, formula_price: Price) -> Bool {
+  @round_to is some(round_to)
+    and not (0 < half_up(@steps.step(last, formula_price).price, round_to) < 1 << 63)
 }
 
 // Whether a formula price would round to 0, or to 2^63 or more.

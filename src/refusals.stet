@@ -2,16 +2,17 @@
 // a contract is refused just when it has one. None of this code runs.
 import big { is_rounded_quotient }
 import time { Date }
+import ./amounts { Price }
 import ./contracts { Repriced, last_averaged }
 import ./deliveries { Correction, Delivery }
 import ./gap_limits { GapLimit }
-import ./prices { Formula, Reset, has_no_long_gap, is_out_of_range, names_a_long_gap }
+import ./prices { Formula, Reset, has_no_long_gap, is_formula_price, names_a_long_gap }
 import ./problems { Problem }
 import ./rebasing {
   Factor, Rebasing, Source, bases_are_rescaled, by_factor, rebasing_keeps_the_path,
   rebasing_reaches_every_reset, same_prefix, scaling_keeps_each_figure, sources_are_rescaled,
 }
-import ./rescaling { Rescaling, sums_scale }
+import ./rescaling { Rescaling, same_formula_price, sums_scale }
 import ./schedule { Fixing, fixings_are_in_order, fixings_are_unique }
 import ./series { Series, days_of }
 
@@ -151,14 +152,14 @@ proof fn reset_stays_in_range(
   require change.holds_for(reset.closes), 0 < at < fixings.size
   require contract.is_reset(change.before, fixings, at, anchor, last, reset)
 
-  claim not contract.is_out_of_range_at(change.after, fixings, at, anchor)
+  claim not contract.is_out_of_range_at(change.after, fixings, at, anchor, last)
 
   spec fixing = fixings[at]
   prove every series: Series, closes: Date?, rebased: Series {
     if contract.is_source(change.before, fixings, at, anchor.averaged, reset.closes, series)
         and contract.is_source(change.after, fixings, at, anchor.averaged, closes, rebased)
         and contract.formula.is_reset(series, fixing, anchor, last, reset) {
-      not is_out_of_range(rebased, fixing, anchor)
+      not contract.formula.cannot_price(rebased, fixing, anchor, last)
     }
   } by {
     sources_are_rescaled(
@@ -170,7 +171,7 @@ proof fn reset_stays_in_range(
     )
     prove every factor: Factor {
       if by_factor(series, rebased, factor).holds_for(anchor.averaged, fixing.averaged) {
-        not is_out_of_range(rebased, fixing, anchor)
+        not contract.formula.cannot_price(rebased, fixing, anchor, last)
       }
     } by {
       stays_in_range(
@@ -210,7 +211,14 @@ proof fn stays_in_range(
 ) {
   require scale.holds_for(anchor.averaged, fixing.averaged)
   require formula.is_reset(scale.before, fixing, anchor, last, reset)
-  claim not is_out_of_range(scale.after, fixing, anchor)
+  claim not formula.cannot_price(scale.after, fixing, anchor, last)
+
+  // The formula price is the same, so it leads to the same rounded price.
+  prove every price: Price {
+    if is_formula_price(scale.after, fixing, anchor, price) { price == reset.formula_price }
+  } by {
+    same_formula_price(scale, fixing, anchor, reset.formula_price, price)
+  }
 
   sums_scale(scale, days_of(anchor.averaged))
   sums_scale(scale, days_of(fixing.averaged))

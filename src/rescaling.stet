@@ -1,7 +1,8 @@
 // Proves that merely rescaling an index changes no price. None of this code runs.
 import big { is_rounded_quotient }
 import time { Date }
-import ./prices { Formula, Reset }
+import ./amounts { Price }
+import ./prices { Formula, Reset, is_formula_price }
 import ./schedule { Fixing, Period }
 import ./series { Series, days_of }
 
@@ -97,16 +98,31 @@ pub proof fn same_reset(
   require formula.is_reset(scale.after, fixing, anchor, last, b)
   claim a == b
 
+  same_formula_price(scale, fixing, anchor, a.formula_price, b.formula_price)
+}
+
+pub proof fn same_formula_price(
+  scale: Rescaling,
+  fixing: Fixing,
+  anchor: Reset,
+  a: Price,
+  b: Price,
+) {
+  require scale.holds_for(anchor.averaged, fixing.averaged)
+  require is_formula_price(scale.before, fixing, anchor, a)
+  require is_formula_price(scale.after, fixing, anchor, b)
+  claim a == b
+
   sums_scale(scale, days_of(anchor.averaged))
-  sums_scale(scale, days_of(a.averaged))
+  sums_scale(scale, days_of(fixing.averaged))
   same_quotient(
     scale,
-    a.formula_price.units,
-    anchor.price.units * scale.before.total(a.averaged) * scale.before.count(anchor.averaged),
-    scale.before.total(anchor.averaged) * scale.before.count(a.averaged),
-    b.formula_price.units,
-    anchor.price.units * scale.after.total(a.averaged) * scale.after.count(anchor.averaged),
-    scale.after.total(anchor.averaged) * scale.after.count(a.averaged),
+    a.units,
+    anchor.price.units * scale.before.total(fixing.averaged) * scale.before.count(anchor.averaged),
+    scale.before.total(anchor.averaged) * scale.before.count(fixing.averaged),
+    b.units,
+    anchor.price.units * scale.after.total(fixing.averaged) * scale.after.count(anchor.averaged),
+    scale.after.total(anchor.averaged) * scale.after.count(fixing.averaged),
   )
 }
 

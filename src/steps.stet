@@ -70,10 +70,9 @@ internal fn StepRules.round(self, last: Price, step: Step, round_to: Price) -> S
   spec rounded = half_up(step.price, round_to)
   claim (result is none) == not (0 < rounded < 1 << 63)
   claim if result is some(next) { is_multiple(next.price, round_to) }
-  claim if result is some(next)
-      and is_multiple(last, round_to)
-      and @allows(last.units, step.price.units) {
-    @allows(last.units, next.price.units) and @is_rounding(last, step, round_to, next)
+  claim if result is some(next) and @allows(last.units, step.price.units) {
+    @is_rounding(last, step, round_to, next)
+      and if is_multiple(last, round_to) { @allows(last.units, next.price.units) }
   }
 
   nearest = try nearest_multiple(step.price, round_to)
