@@ -33,7 +33,6 @@
 - Without `round_to`, a unit price uses all four places, so a supplier that rounds to cents shows small adjustments even with no revision.
 - With `round_to`, a price is rounded after the minimum move and the limits. If a limit keeps it from the nearest multiple, it's shown as limited, even if its formula price is within that limit. One that was limited before rounding is still shown as limited.
 - A price whose nearest multiple is 0, or doesn't fit in 64 bits, refuses the book even if that multiple is past a limit. The message is the one for a formula price that's out of range.
-- An opening price that isn't a multiple of `round_to` refuses the book, even before the first reset.
 - A formula price and a charge round halves up. A limit in percent rounds toward the last price.
 - The old index's figures after an overlap are ignored, and so are the new one's before it.
 - A replacement that no averaging period reaches past needs no figures yet.

@@ -43,6 +43,7 @@ Read a book with `json.decode_strict`. Plain `json.decode` skips fields that it 
 | `formula.schedule` | A `unit` of `week` or `month`, and in those units `reset_every` (default 1), `average_over` (1) and `lag` (0). |
 | `formula.steps` | Optional `min_move`, `max_rise` and `max_fall`. Each is a `percent` of the last price, or an `amount` for each unit. |
 | `formula.carry_over` | Whether a move that a limit held back comes through later (default `true`). |
+| `formula.round_to` | Optional. An amount for each unit, above 0. Each price is [rounded](#rounding-prices) to a multiple of it. |
 | `deliveries` | Each has an `id`, a `date`, a `quantity`, what was `charged`, and any `adjustments` that were made before. |
 
 Money has 2 decimal places, quantities 3, prices and percentages 4, and levels 6. More are refused.
@@ -64,6 +65,19 @@ At each reset, up to the last delivery:
 1. The index is averaged over the `average_over` weeks or calendar months that end `lag` of them before the reset. Every figure weighs the same, and nothing is rounded.
 2. The *formula price* is the opening price, times this average over the opening average. With `carry_over` off, it's measured from the last reset that wasn't held instead.
 3. If that's less than `min_move` from the last price, the price is held. Otherwise it moves toward the formula price as far as its limit allows.
+4. With `round_to`, that price is then rounded.
+
+## Rounding prices
+
+Prices have four places. If a supplier quotes in whole cents, give its formula a `round_to` of 0.01, or for quarter cents 0.0025:
+
+    "formula": {"start": "2026-02-01", "opening_price": 2.00, "schedule": {"unit": "month"}, "round_to": 0.01}
+
+Each reset's price is then rounded from four places to the nearest multiple, and a half rounds up. Its deliveries are corrected at that price, and later resets start from it. The formula price keeps its four places, and is still what `min_move` is tested on. A price that's merely rounded still "follows the index". The book is refused if the opening price isn't a multiple, or if a price rounds to 0.
+
+**With `carry_over` off, what's rounded away never comes through later.** At 2.00 in whole cents, an index that rises 0.2% at every reset never moves the price, unless a `min_move` holds those resets until the rises add up.
+
+**Rounding never takes a price past a step limit.** If the nearest multiple would, the price stops at the last one within the limit, and is shown as limited. From 2.00 in whole cents, a rise that's limited to 3.3% gives 2.06, and not 2.07. So a limit that's smaller than `round_to` allows no move in its direction.
 
 ## Closing each reset
 
@@ -95,7 +109,8 @@ These are about `reprice(book)`, for every book, whenever it returns a statement
 
 - Each contract's path has the opening price, and then a reset for each day of its schedule up to its last delivery, with none left out. Each formula price is worked out as above, from the right weeks or months.
 - Each figure comes from the index that's in force on its date, linked at the overlaps, and from the latest edition that lists it and was published by the cutoff, or by the reset's closing day if it has one, converted for each new base that was marked since.
-- Each reset stays within its step limits of the price before it, whatever is revised between their closing days. A step never moves against the formula price or past it. It's held just when the move is below the minimum, and otherwise goes as far as its limit allows.
+- Each reset stays within its step limits of the price before it, rounded or not, whatever is revised between their closing days. A step never moves against the formula price, and it's held just when the move is below the minimum. Otherwise, before any rounding, it goes as far toward the formula price as its limit allows, and never past it.
+- With `round_to`, every reset's price and every delivery's is a multiple of it. After the opening, that's the multiple nearest to the unrounded price, with a half rounded up, or the next one back if the nearest is past a limit.
 
 **Closing**
 
@@ -133,4 +148,4 @@ A book that's read from JSON is checked for its numbers' ranges and decimal plac
 - The order of the notes.
 - Reading JSON, printing the statement and the refusals, and the exit codes.
 
-Random books are compared with a plain model in fractions, for every reset, correction, note and refusal. They have daily, weekly and monthly indexes with gaps and revisions, limits on those gaps, new bases, chains of replacements, cutoffs that fall among the first releases, resets that close or wait, and some mistakes. They're also tried with late editions, rescaled, restated and rebased indexes, posted adjustments, and statements drawn up on each closing day. A script reprices 238,000 deliveries over ten years, with and without `max_gap`, `rebased` and `close_after`, which takes up to about ten seconds, and another uses the library from a new project.
+Random books are compared with a plain model in fractions, for every reset, correction, note and refusal. They have daily, weekly and monthly indexes with gaps and revisions, limits on those gaps, new bases, chains of replacements, cutoffs that fall among the first releases, resets that close or wait, rounded prices, and some mistakes. They're also tried with late editions, rescaled, restated and rebased indexes, posted adjustments, and statements drawn up on each closing day. A script reprices 238,000 deliveries over ten years, with and without `max_gap`, `rebased`, `close_after` and `round_to`, which takes up to about ten seconds, and another uses the library from a new project.
