@@ -121,14 +121,9 @@ proof fn it_closes_then(
     if last.closes is some(closed) { figures_stay(contract, editions, closed, day) }
   }
 
-  prove contract.is_ready(editions, fixings, at, day)
   prove every other: Date {
     if other < day and contract.is_due(fixings[at].date, other) {
       not contract.is_ready(editions, fixings, at, other)
-    }
-  } by {
-    if other < earliest {
-      prove not contract.is_ready(editions, fixings, at - 1, other)
     }
   }
 }

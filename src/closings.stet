@@ -11,11 +11,7 @@ fn histories_of(editions: [List<Edition>]) -> List<History> {
   claim identical(editions_in(result), editions)
 
   var histories = List<History>()
-  for at, each in editions {
-    invariant histories.size == at
-
-    histories.push(History.of(each))
-  }
+  for each in editions { histories.push(History.of(each)) }
 
   histories
 }

@@ -22,10 +22,5 @@ pub proof fn a_new_contract_needs_no_figures(contract: Contract, indexes: Indexe
   // Its only fixing is the opening one.
   prove every fixings: List<Fixing> {
     if contract.are_fixings(fixings) { fixings.size == 1 }
-  } by {
-    spec formula = contract.formula
-    prove if fixings.size > 1 {
-      formula.schedule.is_reset_day(formula.start, 1, fixings[1].date)
-    }
   }
 }
