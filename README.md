@@ -108,38 +108,46 @@ These are about `reprice(book)`, for every book, whenever it returns a statement
 **Prices**
 
 - Each contract's path has the opening price, and then a reset for each day of its schedule up to its last delivery, with none left out. Each formula price is worked out as above, from the right weeks or months.
-- Each figure comes from the index that's in force on its date, linked at the overlaps, and from the latest edition that lists it and was published by the cutoff, or by the reset's closing day if it has one, converted for each new base that was marked since.
+- Each figure comes from the index that's in force on its date, linked at the overlaps. It's taken from the latest edition that lists it, and converted for each new base that was marked since. Only editions published by the cutoff count, or by the reset's closing day if it has one.
 - Each reset stays within its step limits of the price before it, rounded or not, whatever is revised between their closing days. A step never moves against the formula price, and it's held just when the move is below the minimum. Otherwise, before any rounding, it goes as far toward the formula price as its limit allows, and never past it.
 - With `round_to`, every reset's price and every delivery's is a multiple of it. After the opening, that's the multiple nearest to the unrounded price, with a half rounded up, or the next one back if the nearest is past a limit.
 
 **Closing**
 
 - With `close_after`, each reset after the opening closes on the first day on which it's due and has all of its figures, as above. That's never after the cutoff, or before an earlier reset closes. No other reset has a closing day, and a delivery's is that of the reset that prices it.
-- Once a reset has closed, adding, changing or removing later editions or any deliveries changes neither its price, its closing day nor its deliveries' corrected charges, in any statement that has them. The book may still be refused, as it is if a new delivery's reset lacks a figure.
+- Once a reset has closed, its price and closing day are the same in any statement that has it, whatever happens to later editions or to the deliveries. So is the corrected charge of each of its deliveries that keeps its date and quantity.
+- That holds only while the contract's terms, including its replacements, and the editions up to the closing day stay as they were. The book may still be refused, as it is if a new delivery's reset lacks a figure.
 
 **Money**
 
 - Every delivery has one correction, with its own id, date, quantity and original charge. That charge plus its adjustments equals its corrected charge, which is its quantity at the path's price for that day, to the nearest cent.
-- Each supplier has one note, for exactly what's still owed on its own deliveries, and nobody else has any. No delivery's id is counted twice in a contract, and no contract's in a book.
+- Each supplier has one note, for exactly what's still owed on its own deliveries, and nobody else has any. No delivery's id is counted twice in a contract, and no contract's in a book. A delivery that's entered under two contracts counts under both.
 
 **Refusals**
 
 - A book is refused just when it has one of the problems in [src/problems.stet](src/problems.stet), lists a contract twice, or has a total that's too large. The refusal names a problem that it really has.
 - In particular, once a contract has a delivery on or after its first reset, the book gets no statement if a week or month that's averaged has no figure that was published by the cutoff.
-- Nor does it then get one if an averaging period has more days in a row with no such figure than the `max_gap` of the index in force. A refusal for that names the whole of such a run.
-- Until then, the contract is never refused for a missing figure, overlap or gap, and its deliveries are corrected at the opening price.
+- Nor does it then get one if an averaging period has a longer gap than the `max_gap` of the index in force. Only the gap's days within that period count, and a refusal for it names them all.
+- Until a contract has such a delivery, it's never refused for a missing figure, overlap or gap, and its deliveries are corrected at the opening price.
 
 **What changes nothing**
 
-- Adding, changing or removing editions published after a contract's cutoff, rebased or not, changes none of its prices or adjustments, nor whether it's refused, nor why. If they're late for every contract that uses them, the book gets the same statement, or is still refused. The index's name has to stay in the book, even with no editions.
-- Multiplying all of an index's levels by a positive fraction gives the same statement, or the book is still refused. Each index, and so each replacement in a chain, may have its own fraction. The same statement has the same closing days. It's enough that the figures which count at each cutoff are in proportion, as they are after an edition that restates them all on a new base. With `close_after`, they have to be so on each day up to the cutoff.
-- So does multiplying an index's levels only from some edition on, if that edition is marked `rebased` by the same fraction.
+Adding, changing or removing editions published after a contract's cutoff, rebased or not, changes none of its prices or adjustments, nor whether it's refused, nor why. The index's name has to stay in the book, even with no editions.
+
+After any of these changes, a book that had a statement has the same one, closing days and all, and a book that was refused is still refused:
+
+- Adding, changing or removing editions that are late for every contract that uses them.
+- Multiplying all of an index's levels by a positive fraction. Each index may have its own.
+- Multiplying its levels only from some edition on, if that edition is marked `rebased` by the same fraction.
+- Any other change to the editions that leaves each index's figures in proportion to what they were, such as restating them all on a new base. They have to be so at each cutoff, and with `close_after` on every day up to it.
+
+The proportion has to be exact. **If a publisher rounds the figures that it restates, that's a revision, and it can move a price,** even if the edition is marked `rebased`.
 
 The proofs stop at `reprice`. They don't show that it always finishes, or that it never crashes or runs out of memory, and they take the toolchain's claims about dates and big integers as given. What a path has to be, and what counts as a problem, is written in [src/contract_specs.stet](src/contract_specs.stet), [src/closing_specs.stet](src/closing_specs.stet) and the spec functions that they call.
 
 ## What's checked at run time
 
-A book that's read from JSON is checked for its numbers' ranges and decimal places, and for real dates.
+A book that's read from JSON is checked for its numbers' ranges and decimal places, and for real dates. That includes editions published after every cutoff, so a level of 0 in one of those still stops the book from being read.
 
 ## What's only tested
 
