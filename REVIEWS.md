@@ -53,3 +53,58 @@ README.md or NOTES.md allows each of these, but each could hurt a buyer. The fir
 
 10. **Should one contract's missing figure refuse the whole book?** A delivery on 2 May does so until April's figure is out, closed resets and all. With a cutoff of 5 April, March's figure is too late for good.
 11. **Should a bad level in a late edition stop the book from being read?** A level of 0 does, even if it's published after every cutoff. So does a return that's entered as a negative quantity.
+
+## 2027-01-08, a second review, of commit 8078aab
+
+One more bug, which is also about speed. I found no wrong price or amount, and no crash. The code hasn't changed since the review above, so its bug and its questions still stand.
+
+### What I tried
+
+- About 90 books as a spreadsheet or another program might write them: nulls, numbers in quotes, thousands separators, other date formats, two kinds of limit in one, keys repeated through escapes, a byte-order mark and other encodings. Each was read rightly or refused.
+- Names with wide characters, emoji, line breaks and direction marks. Odd arguments, closed, slow and non-blocking pipes, and a limit on the output's size.
+- A caller that saves a book and a statement as JSON, reads them back and posts the adjustments. Nothing was lost, and the command gave the same statement.
+- About 40 books with slips in entering them, or with indexes that come back to where they began.
+- The same large book with whole editions and with only their new figures, and with yearly new bases and four replacements.
+
+### Bug: a large book takes minutes when each daily edition lists the whole series
+
+**Input.** A buyer saves the publisher's whole series each weekday for ten years, and enters each copy as an edition. SPEC.md asks for "every edition of each index", and README.md suggests no trimming. There are 500 contracts, as in test/large.sh, with README.md's `close_after` of 120, and no reset waits for a figure. Given `whole`, this prints the book, which is 83 MB. Given `new`, each edition lists only its own day.
+
+```python
+import json, sys
+from datetime import date, timedelta
+days = [str(d) for d in (date(2016, 1, 1) + timedelta(n) for n in range(3653)) if d.weekday() < 5]
+listed = lambda n: days[:n + 1] if sys.argv[1] == "whole" else [days[n]]
+editions = [{"published": d, "levels": dict.fromkeys(listed(n), 100)} for n, d in enumerate(days)]
+terms = {
+  "supplier": "S", "index": "i", "cutoff": "2026-06-30", "close_after": 120,
+  "formula": {"start": "2017-01-01", "opening_price": 2, "schedule": {"unit": "month", "average_over": 12}},
+  "deliveries": [{"id": d, "date": d, "quantity": 100, "charged": 200} for d in days[261::5]],
+}
+print(json.dumps({"indexes": {"i": editions}, "contracts": [{"id": str(c), **terms} for c in range(500)]}))
+```
+
+**The right answer** is the statement in seconds. With `new`, the command prints the same bytes in 6 s, and whole editions with just one contract take 1 s.
+
+**What it did.** With `whole`, it took 190 s.
+
+It doesn't need `close_after`, a long average or long contracts. On the same editions, 2,000 contracts that run only through 2025, each with 12 deliveries, monthly resets on the month before and no `close_after`, took 186 s. With `new`, the same statement took 0.5 s. It does need many contracts: 20 ten-year ones on one-month averages took under 4 s.
+
+### For the owner to decide
+
+The documents allow each of these too. The contract and its deliveries are those of the list above, whose numbers continue here.
+
+**A doubtful amount, with no warning**
+
+12. **Should a month's revision count if it's dated on another day of that month?** It's taken for a second figure. On a flat index of 100, February is published as 130 under 28 February, and corrected to 100 under 1 February. The two are averaged, so March is 2.30 and the debit is 300.00, where the book should be settled.
+13. **Should one day link a daily index to a monthly one?** A daily index is 100, but for 128 on 28 February, which is the overlap. Its replacement is the same market's monthly average, with 101 for February and 100 for March. April's price is 2.53 and not 2.00, and later prices keep that link. README.md warns of the months' weights here, but not of this.
+14. **Should a fall that a limit held back leave the price above the market?** With `carry_over` off and both limits at 5%, the index goes from 100 to 85, and climbs back to 100 in steps of 3. The price ends at 2.25, from 2.00.
+15. **Should rounding be able to push a price up for good?** With `carry_over` off, an index that repeats 100.3, 100.2, 100.1 and 100 adds a cent each time round, and gives 2.03 after a year. README.md warns only that what's rounded away never comes through.
+16. **Should a new base be marked on a notice that comes before it?** An index is 200, 200 and then 100 on its new base. An empty marked edition of 1 March, ahead of February's figure on the old base, makes March 4.00 and the debit 2,000.00. Or February is the first figure on the new base, and the empty marked edition is listed just after it on the same day, for a credit of 1,000.00.
+17. **Should a forecast close a reset?** On a flat index of 100, an edition of 20 March gives 130 for 31 March. With a `close_after` of 0, April closes at 2.60 on 1 April, nine days before the real figure.
+18. **Should two replacements with the same overlap be refused?** The one that's listed first is never in force. With both at 50 on 28 February, and at 50 and 60 in March, the debit is 550.00 or 140.00 by their order.
+19. Smaller ones: an adjustment that's posted twice comes back as a new note, since adjustments have no ids. Free goods that are entered with a charge of 0 are debited at the full price. A level of 1033 for 103.3 gives a debit of 18,780.00.
+
+**A refusal that's hard to act on**
+
+20. **Should a bad level's message name its index and its date?** A level of 103.29999999999998, as a spreadsheet may write it, gives `"indexes.*[1].levels.*": must have at most 6 digits after the point`. The stars are printed as they are here, so the buyer has to search the second edition of every index.
