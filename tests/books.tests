@@ -30,6 +30,22 @@ pub fn book_of(take editions: List<Edition>) -> Book {
   Book { indexes, contracts: [contract] }
 }
 
+pub fn delivery_on(date: Date) -> Delivery {
+  Delivery { id: "{date}", date, quantity: 1000, charged: 2000 }
+}
+
+// The same book in whole cents, with deliveries on 15 March and 15 April. The levels are for the
+// last days of January and the months that follow, each published on the 10th of the next.
+pub fn monthly_book(levels: [Level]) -> Book {
+  var book = book_of(List.filled_by(levels.size, at => {
+    edition_of(day(at + 2, 10), [(day(at + 1, 1).year_month().last_day(), levels[at])])
+  }))
+
+  book.contracts[0].formula.round_to = 0.01
+  book.contracts[0].deliveries = [delivery_on(day(3, 15)), delivery_on(day(4, 15))]
+  book
+}
+
 pub fn expect_priced(book: Book, price: Price, kind: NoteKind, amount: Charge) {
   statement = reprice(book)
   expect statement.contracts[0].corrections[0].price == price

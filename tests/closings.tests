@@ -2,11 +2,7 @@ import repricing {
   BaseChange, Book, Charge, Delivery, Edition, Period, Price, Replacement, reprice,
 }
 import time { Date }
-import ./books { book_of, day, edition_of, expect_refused }
-
-fn delivery_on(date: Date) -> Delivery {
-  Delivery { id: "{date}", date, quantity: 1000, charged: 2000 }
-}
+import ./books { book_of, day, delivery_on, edition_of, expect_refused }
 
 // Each month's figure comes out on the 10th of the next, and is followed here by the `revisions`.
 // There's a delivery after each of the resets of 1 March and 1 April, which close after 30 days.
@@ -75,11 +71,11 @@ test "a limit is measured from the last price as it closed" {
   expect_resets(book, [2, 2.1], 100, [none, none])
 }
 
-test "the average that a reset is measured from comes from that reset's own editions" {
+test "the opening average comes from each reset's own editions, and no other is taken again" {
   expect_resets(running([edition_of(day(4, 1), [(day(1, 31), 96)])]), [2.2, 2.5], 700)
   var book = running([edition_of(day(4, 1), [(day(2, 28), 100)])])
   book.contracts[0].formula.carry_over = false
-  expect_resets(book, [2.2, 2.64], 840)
+  expect_resets(book, [2.2, 2.4], 600)
 }
 
 test "a new base between two closing days moves no price, if it's marked or restates all" {
