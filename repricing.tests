@@ -348,6 +348,29 @@ test "an edition from the day after a reset closed moves only later ones" (seed:
   }
 }
 
+// Whether a revision of this date's figure, published on `today`, may still move a price.
+fn is_open(date: Date, today: Date, contract: Contract, path: [Reset]) -> Bool {
+  contract.replacements.any(link => link.overlap == date) or path.any(reset => {
+    reset.averaged.first <= date <= reset.averaged.last and (reset.closes else today) >= today
+  })
+}
+
+test "revising figures that only closed resets average changes no price" (seed: u64) {
+  book = random_book(seed)
+  var rng = random.new(seed)
+  for contract in book.contracts {
+    before = contract.reprice(book.indexes) catch _ { continue }
+    var indexes = copy book.indexes
+    for today in before.path.filter_map(reset => reset.closes?.plus_days(1)) {
+      var revision = random_revision(edit rng, :daily, today)
+      revision.levels.retain((date, _) => not is_open(date, today, contract, before.path))
+      for name in indexes.keys() { indexes[name].push(revision) }
+    }
+
+    expect contract.reprice(indexes) == before
+  }
+}
+
 test "close_after changes no refusal, and past the cutoff it changes no price" (seed: u64) {
   book = random_book(seed)
   for contract in book.contracts {

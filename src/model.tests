@@ -166,13 +166,13 @@ fn path(contract: Contract, indexes: Indexes) -> List<Reset> {
   if dates.size == 1 { return resets }
 
   var price: Int = formula.opening_price.units
-  var base_price = price, base_days = opening_days
+  var base_price = price, base_ratio = fraction(1)
   for date in dates[1..] {
     days = averaged_days(contract, date).flat_map(group => group)
     closes = closing_day(contract, indexes, date)
     seen = Contract { ..contract, cutoff: closes else contract.cutoff }
-    growth = average(seen, indexes, days).over(average(seen, indexes, base_days))
-    target = fraction(base_price).times(growth).rounded()
+    ratio = average(seen, indexes, days).over(average(seen, indexes, opening_days))
+    target = fraction(base_price).times(ratio).over(base_ratio).rounded()
     var change = target - price, outcome = Outcome.followed
     if formula.steps.min_move is some(least) and change.abs() < size_of(least, price, :up) {
       change = 0
@@ -201,7 +201,7 @@ fn path(contract: Contract, indexes: Indexes) -> List<Reset> {
     price += change
     if not formula.carry_over and outcome != :held {
       base_price = price
-      base_days = days
+      base_ratio = ratio
     }
 
     resets.push(Reset {
