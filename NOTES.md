@@ -1,7 +1,7 @@
 # Notes
 
 ## Open questions about the spec
-- What does a supplier charge when the nearest multiple of `round_to` is past a step limit? The ticket says to round to the nearest, but rule 3 outranks it, so the price stops at the last multiple within the limit. From 2.00, in whole cents, a rise that's limited to 3.3% gives 2.06 and not 2.07. A supplier that charges 2.07 gets a note.
+None.
 
 ## Rules that must always hold
 1. A revision published after a contract's cutoff never reopens its deliveries. Rebased or not, such an edition changes nothing for that contract, not even whether or why it's refused.
@@ -15,6 +15,7 @@
 9. Once a reset has closed, no later edition or delivery changes its price, its closing day or its deliveries' corrected charges.
 10. A reset never closes before an earlier one, or after the cutoff.
 11. With `round_to`, every reset's price, and so every delivery's, is a multiple of it.
+12. Revising a figure after every reset that averages it has closed changes no price, unless it's in the opening average or is an overlap's figure.
 
 ## Other rules
 - Of two editions published on one day, the one that's listed later wins.

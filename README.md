@@ -63,7 +63,7 @@ Money has 2 decimal places, quantities 3, prices and percentages 4, and levels 6
 At each reset, up to the last delivery:
 
 1. The index is averaged over the `average_over` weeks or calendar months that end `lag` of them before the reset. Every figure weighs the same, and nothing is rounded.
-2. The *formula price* is the opening price, times this average over the opening average. With `carry_over` off, it's measured from the last reset that wasn't held instead.
+2. This average over the opening average is the reset's *ratio*, which isn't rounded either. The *formula price* is the opening price times that ratio. With `carry_over` off, it's the price of the last reset that wasn't held, times this reset's ratio, over that one's. The opening's ratio is 1.
 3. If that's less than `min_move` from the last price, the price is held. Otherwise it moves toward the formula price as far as its limit allows.
 4. With `round_to`, that price is then rounded.
 
@@ -91,8 +91,9 @@ With just a cutoff, no price is final while its contract runs. Give the contract
 The days are counted from the reset's date. The cutoff is still the last word, so put it late enough for the last reset to close.
 
 - **A reset closes `close_after` days after its date,** or else on the first day after that by which it has all that the contract would need if this were its last reset. That's a figure in each week or month that it, the earlier resets and the opening average use, no gap in those beyond `max_gap`, and both figures of each overlap that its period reaches past. One that would close after the cutoff closes on the cutoff.
-- **It's priced from the editions published by that day.** Both of its averages come from those, and so do the links between indexes. So even with 0, a revision counts if it's out by the closing day, and one that's too late for a reset may still move a later one.
-- **Earlier prices stand as they closed.** The minimum move and the limits are measured from the last of them. With `carry_over` off, the formula price starts from a closed price too.
+- **It's priced from the editions published by that day.** Both averages of its ratio come from those, and so do the links between indexes. So even with 0, a revision counts if it's out by the closing day.
+- **A revision that comes after every reset that averages its figure has closed moves no price,** unless that figure is in the opening average or is an overlap's. Those are read again for each reset.
+- **Earlier prices stand as they closed.** The minimum move and the limits are measured from the last of them. With `carry_over` off, the formula price starts from a closed price, and from the ratio that it closed on.
 - **A missing figure, overlap or gap refuses the book as it does without `close_after`,** judged at the cutoff. A formula price is out of range only if it is so on its reset's own editions.
 
 The statement gives each such reset's closing day, and each delivery's, which is that of the reset that prices it. It's `closes` in the library and in JSON, and a last column, `Closes`, in text. The opening line and its deliveries have none. An amount is final once that day is over and every edition up to it has been entered.

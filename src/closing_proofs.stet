@@ -5,8 +5,8 @@ spec fn editions_in(histories: [History]) -> [List<Edition>] {
   histories.map(history => history.editions)
 }
 
-spec fn Contract.can_compare(self, seen: [List<Edition>], anchor: Fixing, fixing: Fixing) -> Bool {
-  @can_average(seen, anchor) and @can_average(seen, fixing)
+spec fn Contract.can_compare(self, seen: [List<Edition>], opening: Fixing, fixing: Fixing) -> Bool {
+  @can_average(seen, opening) and @can_average(seen, fixing)
 }
 
 spec fn Contract.are_timely(self, editions: [List<Edition>]) -> Bool {
@@ -97,7 +97,7 @@ proof fn it_closes_then(
   require 0 < path.size < fixings.size, contract.begins_path(editions, fixings, path)
 
   spec at = path.size
-  spec anchor = fixings[contract.formula.anchor(path, at)]
+  spec opening = fixings[0]
   spec last = path[at - 1]
 
   require contract.close_after is not none, fixings[at - 1].date < fixings[at].date
@@ -107,10 +107,10 @@ proof fn it_closes_then(
   }
 
   require earliest <= day <= max(earliest, contract.cutoff)
-  require contract.can_compare(as_of(editions, day), anchor, fixings[at])
+  require contract.can_compare(as_of(editions, day), opening, fixings[at])
   require every other: Date {
     if earliest <= other < day {
-      not contract.can_compare(as_of(editions, other), anchor, fixings[at])
+      not contract.can_compare(as_of(editions, other), opening, fixings[at])
     }
   }
 

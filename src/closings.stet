@@ -16,42 +16,29 @@ fn histories_of(editions: [List<Edition>]) -> List<History> {
   histories
 }
 
-// Returns the reset that follows `path`. Its figures must all be there by the cutoff.
-fn Contract.closed_reset(
+// Reads the index for the reset that follows `path`. Its figures must all be there by the cutoff.
+fn Contract.closed_reading(
   self,
   close_after: CloseAfter,
   histories: [History],
   limits: [GapLimit],
   fixings: [Fixing],
   path: [Reset],
-  anchor: Int,
-) -> Reset {
+) -> Reading {
   spec editions = editions_in(histories)
   proved require @close_after == close_after, limits == @limits()
   proved require @are_fixings(fixings), @has_overlaps_in_order(), @are_timely(editions)
-  proved require 0 < path.size < fixings.size, anchor == @formula.anchor(path, path.size)
+  proved require 0 < path.size < fixings.size
   proved require @begins_path(editions, fixings, path)
-  claim if succeeds {
-    @is_reset(editions, fixings, path.size, path[anchor], path[path.size - 1], result)
-  }
-
-  claim if succeeds and @formula.has_rounded_prices(path) {
-    @formula.may_follow(path[path.size - 1], result)
-  }
-
-  claim if fails problem {
-    problem == :price_out_of_range(fixings[path.size].date)
-      and @leads_out_of_range(editions, fixings, path)
-  }
+  claim @is_ratio(editions, fixings, path.size, result.closes, result.ratio)
 
   proof fixings_are_in_order(@formula.schedule, @formula.start, @last_day(), fixings)
   fixing = fixings[path.size]
-  last = path[path.size - 1]
-  earliest = @earliest_closing(close_after, fixing.date, last)
-  closing = @close(histories, limits, fixings[anchor], fixing, earliest)
+  earliest = @earliest_closing(close_after, fixing.date, path[path.size - 1])
+  closing = @close(histories, limits, fixings[0], fixing, earliest)
   proof it_closes_then(self, editions, fixings, path, earliest, closing.day)
-  prove @is_source(editions, fixings, path.size, path[anchor].averaged, closing.day, closing.series)
-  Reset { ..@formula.reset(closing.series, fixing, path[anchor], last), closes: closing.day }
+  prove @is_source(editions, fixings, path.size, closing.day, closing.series)
+  Reading { ratio: closing.series.ratio(fixings[0].averaged, fixing.averaged), closes: closing.day }
 }
 
 // Returns the first day on which a reset can close. It can't close before the last one did, since
@@ -72,35 +59,35 @@ fn Contract.close(
   self,
   histories: [History],
   limits: [GapLimit],
-  anchor: Fixing,
+  opening: Fixing,
   fixing: Fixing,
   earliest: Date,
 ) -> Closing {
   spec editions = editions_in(histories)
   proved require @are_timely(editions), @has_overlaps_in_order(), limits == @limits()
-  proved require @formula.schedule.fits(anchor), @formula.schedule.fits(fixing)
-  proved require anchor.averaged.last <= fixing.averaged.last
+  proved require @formula.schedule.fits(opening), @formula.schedule.fits(fixing)
+  proved require opening.averaged.last <= fixing.averaged.last
   claim earliest <= result.day <= max(earliest, @cutoff)
-  claim @can_compare(as_of(editions, result.day), anchor, fixing)
-  claim @compares(as_of(editions, result.day), anchor.averaged, fixing.averaged, result.series)
+  claim @can_compare(as_of(editions, result.day), opening, fixing)
+  claim @compares(as_of(editions, result.day), opening.averaged, fixing.averaged, result.series)
   claim every day: Date {
-    if earliest <= day < result.day { not @can_compare(as_of(editions, day), anchor, fixing) }
+    if earliest <= day < result.day { not @can_compare(as_of(editions, day), opening, fixing) }
   }
 
   var day = earliest
   loop {
     invariant every other: Date {
-      if earliest <= other < day { not @can_compare(as_of(editions, other), anchor, fixing) }
+      if earliest <= other < day { not @can_compare(as_of(editions, other), opening, fixing) }
     }
 
-    if @series_for(histories, limits, anchor, fixing, day) is some(series) {
+    if @series_for(histories, limits, opening, fixing, day) is some(series) {
       return Closing { day, series }
     }
 
     next = histories.filter_map(history => history.next_edition(day)).min()
       else panic("the figures were seen to be there by the cutoff")
     prove every other: Date {
-      if day <= other < next { not @can_compare(as_of(editions, other), anchor, fixing) }
+      if day <= other < next { not @can_compare(as_of(editions, other), opening, fixing) }
     } by {
       figures_stay(self, editions, other, day)
     }
@@ -115,29 +102,30 @@ fn Contract.series_for(
   self,
   histories: [History],
   limits: [GapLimit],
-  anchor: Fixing,
+  opening: Fixing,
   fixing: Fixing,
   day: Date,
 ) -> Series? {
   spec editions = editions_in(histories)
   spec seen = as_of(editions, day)
   proved require @are_timely(editions), @has_overlaps_in_order(), limits == @limits()
-  proved require @formula.schedule.fits(anchor), @formula.schedule.fits(fixing)
-  proved require anchor.averaged.last <= fixing.averaged.last
-  claim (result is not none) == @can_compare(seen, anchor, fixing)
-  claim if result is some(series) { @compares(seen, anchor.averaged, fixing.averaged, series) }
+  proved require @formula.schedule.fits(opening), @formula.schedule.fits(fixing)
+  proved require opening.averaged.last <= fixing.averaged.last
+  claim (result is not none) == @can_compare(seen, opening, fixing)
+  claim if result is some(series) { @compares(seen, opening.averaged, fixing.averaged, series) }
 
   last = fixing.averaged.last
   links =
     @replacements.find_where(replacement => replacement.overlap >= last) else @replacements.size
   if not @can_link(histories, day, links) { return none }
 
-  dates = anchor.averaged.first.through(anchor.averaged.last) + fixing.averaged.first.through(last)
+  dates =
+    opening.averaged.first.through(opening.averaged.last) + fixing.averaged.first.through(last)
   series = @series_on(histories, day, links, dates)
   spec scale = Scale { times: late_scale(editions, day, links) }
-  proof levels_show_the_shortfall(self, seen, last, anchor, scale, series)
+  proof levels_show_the_shortfall(self, seen, last, opening, scale, series)
   proof levels_show_the_shortfall(self, seen, last, fixing, scale, series)
-  if @formula.shortfall(series, anchor, limits) is not none { return none }
+  if @formula.shortfall(series, opening, limits) is not none { return none }
   if @formula.shortfall(series, fixing, limits) is not none { return none }
   series
 }

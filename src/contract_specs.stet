@@ -73,9 +73,19 @@ internal spec fn Contract.begins_path(
     if at == 0 {
       @formula.is_opening(fixings[0], path[0])
     } else {
-      @is_reset(editions, fixings, at, path[@formula.anchor(path, at)], path[at - 1], path[at])
+      anchor = anchor_at(path, @formula.anchor(path, at))
+      @is_reset(editions, fixings, at, anchor, path[at - 1], path[at])
     }
   }
+}
+
+// The reset from which a later one measures the index's move.
+pub spec data Anchor { at: Int, price: Price, closes: Date? }
+
+pub spec fn anchor_at(path: [Reset], at: Int) -> Anchor {
+  require 0 <= at < path.size
+
+  Anchor { at, price: path[at].price, closes: path[at].closes }
 }
 
 internal spec fn Contract.is_reset(
@@ -83,33 +93,70 @@ internal spec fn Contract.is_reset(
   editions: [List<Edition>],
   fixings: [Fixing],
   at: Int,
-  anchor: Reset,
+  anchor: Anchor,
   last: Reset,
   reset: Reset,
 ) -> Bool {
   opaque
 
-  0 < at < fixings.size and any series: Series {
-    @is_source(editions, fixings, at, anchor.averaged, reset.closes, series)
-      and @formula.is_reset(series, fixings[at], anchor, last, reset)
+  0 < at < fixings.size and any growth: Fraction {
+    @is_growth(editions, fixings, at, anchor, reset.closes, growth)
+      and @formula.is_reset(fixings[at], anchor.price, growth, last, reset)
   }
 }
 
-// Whether these are the closing day and the levels of the reset at `at`, which measures the index's
-// move since the period `from`. Without `close_after`, every reset has the levels of the cutoff.
+// Whether `growth` is the ratio of the reset at `at` over its anchor's.
+internal spec fn Contract.is_growth(
+  self,
+  editions: [List<Edition>],
+  fixings: [Fixing],
+  at: Int,
+  anchor: Anchor,
+  closes: Date?,
+  growth: Fraction,
+) -> Bool {
+  opaque
+
+  any from: Fraction, to: Fraction {
+    @is_ratio(editions, fixings, anchor.at, anchor.closes, from)
+      and @is_ratio(editions, fixings, at, closes, to)
+      and growth.is_quotient(to, from)
+  }
+}
+
+// Whether `ratio` is the average of the reset at `at` over the opening average, both from that
+// reset's own levels.
+internal spec fn Contract.is_ratio(
+  self,
+  editions: [List<Edition>],
+  fixings: [Fixing],
+  at: Int,
+  closes: Date?,
+  ratio: Fraction,
+) -> Bool {
+  opaque
+
+  if at == 0 { return closes is none and ratio.is_one() }
+  0 < at < fixings.size and any series: Series {
+    @is_source(editions, fixings, at, closes, series)
+      and series.has_ratio(fixings[0].averaged, fixings[at].averaged, ratio)
+  }
+}
+
+// Whether these are the closing day and the levels of the reset at `at`. Without `close_after`,
+// every reset has the levels of the cutoff.
 internal spec fn Contract.is_source(
   self,
   editions: [List<Edition>],
   fixings: [Fixing],
   at: Int,
-  from: Period,
   closes: Date?,
   series: Series,
 ) -> Bool {
   match closes {
     none => @close_after is none and @is_basis(editions, fixings, series)
     some(day) => @is_closing_day(editions, fixings, at, day)
-      and @compares(as_of(editions, day), from, fixings[at].averaged, series)
+      and @compares(as_of(editions, day), fixings[0].averaged, fixings[at].averaged, series)
   }
 }
 
@@ -121,7 +168,7 @@ internal spec fn Contract.leads_out_of_range(
   earlier: [Reset],
 ) -> Bool {
   if not 0 < earlier.size < fixings.size { return false }
-  anchor = earlier[@formula.anchor(earlier, earlier.size)]
+  anchor = anchor_at(earlier, @formula.anchor(earlier, earlier.size))
   @begins_path(editions, fixings, earlier)
     and @is_out_of_range_at(editions, fixings, earlier.size, anchor, earlier[earlier.size - 1])
 }
@@ -131,15 +178,15 @@ internal spec fn Contract.is_out_of_range_at(
   editions: [List<Edition>],
   fixings: [Fixing],
   at: Int,
-  anchor: Reset,
+  anchor: Anchor,
   last: Reset,
 ) -> Bool {
   opaque
 
   0 < at < fixings.size and any closes: Date? {
-    any series: Series {
-      @is_source(editions, fixings, at, anchor.averaged, closes, series)
-        and @formula.cannot_price(series, fixings[at], anchor, last)
+    any growth: Fraction {
+      @is_growth(editions, fixings, at, anchor, closes, growth)
+        and @formula.cannot_price(anchor.price, growth, last)
     }
   }
 }

@@ -3,6 +3,7 @@ part closing_proofs, closing_specs, closings, contract_specs
 
 import big { Integer }
 import time { Date, epoch_day }
+import ./amounts { Price }
 import ./deliveries { Correction, Delivery }
 import ./editions { Edition, Indexes, figure, latest_levels, published_by, timely_twice }
 import ./gap_limits { GapLimit, MaxGap, a_breach_is_blank }
@@ -11,7 +12,7 @@ import ./prices { Formula, Reset, has_no_long_gap, names_a_long_gap }
 import ./problems { Problem }
 import ./repeats { first_repeat }
 import ./schedule { Fixing, Period, fixings_are_in_order }
-import ./series { Series, blank_has_no_count }
+import ./series { Fraction, Series, blank_has_no_count }
 import ./steps { is_multiple }
 
 // An index that takes over on the day after `overlap`, a date for which both have a figure.
@@ -40,6 +41,10 @@ pub data Repriced {
   path: List<Reset>,
   corrections: List<Correction>,
 }
+
+// A reset's ratio is its average over the opening average. If it has a closing day, both are as
+// they stood on that day, so a later revision can't change what the next reset is measured from.
+type Reading { ratio: Fraction, closes: Date? = none }
 
 pub fn Contract.reprice(self, indexes: Indexes) -> Repriced fails Problem {
   claim if succeeds { @is_repriced_by(result) }
@@ -138,9 +143,10 @@ fn Contract.path(self, editions: [List<Edition>], fixings: [Fixing]) -> List<Res
   limits = @gap_limits()
   prove @is_basis(editions, fixings, series)
   histories = if @close_after is none { List<History>() } else { histories_of(editions) }
-  var path = List<Reset>(), anchor = 0
+  var path = List<Reset>(), anchor = 0, anchor_ratio = Fraction.one()
   for at, fixing in fixings {
     invariant path.size == at and anchor == @formula.anchor(path, at)
+    invariant @is_ratio(editions, fixings, anchor, path.get(anchor)?.closes, anchor_ratio)
     invariant @begins_path(editions, fixings, path)
     invariant @formula.keeps_limits(path) and @formula.has_rounded_prices(path)
     invariant @formula.has_figures(series, fixings[..at])
@@ -153,26 +159,32 @@ fn Contract.path(self, editions: [List<Edition>], fixings: [Fixing]) -> List<Res
       fail problem
     }
 
-    prove if at > 0
-        and @close_after is none
-        and @formula.cannot_price(series, fixing, path[anchor], path[at - 1]) {
-      @is_source(editions, fixings, at, path[anchor].averaged, none, series)
-        and @leads_out_of_range(editions, fixings, path)
+    if at == 0 {
+      path.push(@formula.opening(fixing))
+      continue
     }
 
-    reset = if at == 0 {
-      @formula.opening(fixing)
-    } else if @close_after is some(days) {
-      @closed_reset(days, histories, limits, fixings, path, anchor)
+    Reading { ratio, closes } = if @close_after is some(days) {
+      @closed_reading(days, histories, limits, fixings, path)
     } else {
-      @formula.reset(series, fixing, path[anchor], path[at - 1])
+      Reading { ratio: series.ratio(fixings[0].averaged, fixing.averaged) }
     }
 
-    prove if at > 0 {
-      @is_reset(editions, fixings, at, path[anchor], path[at - 1], reset)
+    growth = ratio.over(anchor_ratio)
+    spec since = anchor_at(path, anchor)
+    prove @is_ratio(editions, fixings, at, closes, ratio)
+    prove @is_growth(editions, fixings, at, since, closes, growth)
+    prove if @formula.cannot_price(since.price, growth, path[at - 1]) {
+      @leads_out_of_range(editions, fixings, path)
     }
 
-    if not @formula.carry_over and reset.outcome is not :held { anchor = at }
+    reset = Reset { ..@formula.reset(fixing, path[anchor].price, growth, path[at - 1]), closes }
+    prove @is_reset(editions, fixings, at, since, path[at - 1], reset)
+    if not @formula.carry_over and reset.outcome is not :held {
+      anchor = at
+      anchor_ratio = ratio
+    }
+
     path.push(reset)
   }
 

@@ -1,7 +1,7 @@
 // Proves that what has closed stays as it was, and that resets close in order. None of this code
 // runs.
 import time { Date }
-import ./contracts { Contract, Repriced, as_of, the_earlier_day_decides }
+import ./contracts { Anchor, Contract, Repriced, as_of, the_earlier_day_decides }
 import ./cutoffs { agree_up_to }
 import ./deliveries { Correction, Delivery }
 import ./editions { Edition, Indexes, timely, timely_twice }
@@ -203,7 +203,7 @@ proof fn deliveries_move_no_reset(
   fixings: [Fixing],
 ) {
   require has_same_terms(first, next), first.close_after is not none
-  claim every at: Int, anchor: Reset, last: Reset, reset: Reset {
+  claim every at: Int, anchor: Anchor, last: Reset, reset: Reset {
     if next.is_reset(editions, fixings, at, anchor, last, reset) {
       first.is_reset(editions, fixings, at, anchor, last, reset)
     }
@@ -227,9 +227,9 @@ proof fn deliveries_move_no_reset(
       == next.is_closing_day(editions, fixings, at, day)
   }
 
-  prove every at: Int, from: Period, closes: Date?, series: Series {
-    if next.is_source(editions, fixings, at, from, closes, series) {
-      first.is_source(editions, fixings, at, from, closes, series)
+  prove every at: Int, closes: Date?, series: Series {
+    if next.is_source(editions, fixings, at, closes, series) {
+      first.is_source(editions, fixings, at, closes, series)
     }
   }
 }

@@ -5,7 +5,7 @@ import ./amounts { PerUnit, Price }
 import ./gap_limits { GapLimit }
 import ./problems { Problem }
 import ./schedule { Fixing, Period, Schedule }
-import ./series { Average, Series, in_proportion }
+import ./series { Fraction, Series }
 import ./steps { Outcome, Step, StepRules, half_up, is_multiple }
 
 pub data Formula {
@@ -78,28 +78,25 @@ internal fn Formula.opening(self, fixing: Fixing) -> Reset {
   }
 }
 
+// `growth` is this reset's ratio over its anchor's.
 internal fn Formula.reset(
   self,
-  series: Series,
   fixing: Fixing,
-  anchor: Reset,
+  anchor: Price,
+  growth: Fraction,
   last: Reset,
 ) -> Reset {
   claim if succeeds {
-    @is_reset(series, fixing, anchor, last, result) and result.closes is none
+    @is_reset(fixing, anchor, growth, last, result) and result.closes is none
   }
 
   claim if succeeds and is_multiple(last.price, @round_to) { @may_follow(last, result) }
   claim if fails problem {
-    problem == :price_out_of_range(fixing.date) and @cannot_price(series, fixing, anchor, last)
+    problem == :price_out_of_range(fixing.date) and @cannot_price(anchor, growth, last)
   }
 
   averaged = fixing.averaged
-  moved = in_proportion(
-    anchor.price.units,
-    average(series, anchor.averaged),
-    average(series, averaged),
-  ) else fail Problem.price_out_of_range(fixing.date)
+  moved = growth.times(anchor.units) else fail Problem.price_out_of_range(fixing.date)
   formula_price = Price.of(PerUnit.units(moved)) else fail Problem.price_out_of_range(fixing.date)
   step = @step(last.price, formula_price) else fail Problem.price_out_of_range(fixing.date)
   Reset { date: fixing.date, averaged, formula_price, price: step.price, outcome: step.outcome }
@@ -128,10 +125,6 @@ internal fn Formula.is_rounded(self, price: Price) -> Bool {
   claim result == is_multiple(price, @round_to)
 
   if @round_to is some(round_to) { price.units % round_to.units == 0 } else { true }
-}
-
-fn average(series: Series, period: Period) -> Average {
-  series.average(period) else panic("each part of the period was seen to have a figure")
 }
 
 internal spec fn Formula.may_follow(self, last: Reset, next: Reset) -> Bool {
@@ -167,16 +160,16 @@ internal spec fn Formula.anchor(self, path: [Reset], at: Int) -> Int {
 
 internal spec fn Formula.is_reset(
   self,
-  series: Series,
   fixing: Fixing,
-  anchor: Reset,
+  anchor: Price,
+  growth: Fraction,
   last: Reset,
   reset: Reset,
 ) -> Bool {
   step = Step { price: reset.price, outcome: reset.outcome }
   reset.date == fixing.date
     and reset.averaged == fixing.averaged
-    and is_formula_price(series, fixing, anchor, reset.formula_price)
+    and is_formula_price(anchor, growth, reset.formula_price)
     and @is_step(last.price, reset.formula_price, step)
 }
 
@@ -187,11 +180,11 @@ internal spec fn Formula.is_step(self, last: Price, formula_price: Price, step: 
     and not @rounds_out_of_range(last, formula_price)
 }
 
-pub spec fn is_formula_price(series: Series, fixing: Fixing, anchor: Reset, price: Price) -> Bool {
+pub spec fn is_formula_price(anchor: Price, growth: Fraction, price: Price) -> Bool {
   big.is_rounded_quotient(
     price.units,
-    anchor.price.units * series.total(fixing.averaged) * series.count(anchor.averaged),
-    series.total(anchor.averaged) * series.count(fixing.averaged),
+    anchor.units * growth.top.value(),
+    growth.bottom.value(),
     :half_up,
   )
 }
@@ -243,15 +236,9 @@ internal spec fn Formula.is_refused_for(
 }
 
 // Whether the formula price is out of range, or the price that it leads to is once it's rounded.
-internal spec fn Formula.cannot_price(
-  self,
-  series: Series,
-  fixing: Fixing,
-  anchor: Reset,
-  last: Reset,
-) -> Bool {
-  is_out_of_range(series, fixing, anchor) or any formula_price: Price {
-    is_formula_price(series, fixing, anchor, formula_price)
+internal spec fn Formula.cannot_price(self, anchor: Price, growth: Fraction, last: Reset) -> Bool {
+  is_out_of_range(anchor, growth) or any formula_price: Price {
+    is_formula_price(anchor, growth, formula_price)
       and @rounds_out_of_range(last.price, formula_price)
   }
 }
@@ -262,8 +249,8 @@ internal spec fn Formula.rounds_out_of_range(self, last: Price, formula_price: P
 }
 
 // Whether a formula price would round to 0, or to 2^63 or more.
-pub spec fn is_out_of_range(series: Series, fixing: Fixing, anchor: Reset) -> Bool {
-  dividend = anchor.price.units * series.total(fixing.averaged) * series.count(anchor.averaged)
-  divisor = series.total(anchor.averaged) * series.count(fixing.averaged)
+pub spec fn is_out_of_range(anchor: Price, growth: Fraction) -> Bool {
+  dividend = anchor.units * growth.top.value()
+  divisor = growth.bottom.value()
   not divisor <= 2 * dividend < ((1 << 64) - 1) * divisor
 }

@@ -1,12 +1,14 @@
 // Proves that rescaling a contract's indexes, each by its own factor, changes none of its prices.
 // None of this code runs.
 import time { Date }
-import ./contracts { Contract, Scale, as_of, figure_at, last_averaged, more_figures_do_no_harm }
+import ./contracts {
+  Anchor, Contract, Scale, anchor_at, as_of, figure_at, last_averaged, more_figures_do_no_harm,
+}
 import ./editions { Edition }
 import ./prices { Reset }
-import ./rescaling { Rescaling, same_reset }
+import ./rescaling { Rescaling, rescaling_changes_no_ratio, same_formula_price, same_growth }
 import ./schedule { Fixing, Period, fixings_are_unique }
-import ./series { Series, days_of }
+import ./series { Fraction, Series, days_of }
 
 pub spec data Factor { times: Int, over: Int }
 
@@ -162,7 +164,8 @@ pub proof fn same_prefix(
   at = size - 1
   same_prefix(change, a_fixings, b_fixings, a, b, at)
   if at > 0 {
-    same_step(change, a_fixings, b_fixings, at, a[formula.anchor(a, at)], a[at - 1], a[at], b[at])
+    spec anchor = anchor_at(a, formula.anchor(a, at))
+    same_step(change, a_fixings, b_fixings, at, anchor, a[at - 1], a[at], b[at])
   }
 }
 
@@ -171,7 +174,7 @@ proof fn same_step(
   a_fixings: [Fixing],
   b_fixings: [Fixing],
   at: Int,
-  anchor: Reset,
+  anchor: Anchor,
   last: Reset,
   a: Reset,
   b: Reset,
@@ -179,41 +182,98 @@ proof fn same_step(
   spec contract = change.contract
 
   require change.holds_for(a.closes), 0 < at, begin_alike(a_fixings, b_fixings, at + 1)
+  require anchor.at == 0 or 0 < anchor.at < at and change.holds_for(anchor.closes)
   require contract.is_reset(change.before, a_fixings, at, anchor, last, a)
   require contract.is_reset(change.after, b_fixings, at, anchor, last, b)
 
   claim a == b
 
-  spec fixing = a_fixings[at]
-  prove every a_series: Series, b_series: Series {
-    if contract.is_source(change.before, a_fixings, at, anchor.averaged, a.closes, a_series)
-        and contract.is_source(change.after, b_fixings, at, anchor.averaged, b.closes, b_series)
-        and contract.formula.is_reset(a_series, fixing, anchor, last, a)
-        and contract.formula.is_reset(b_series, fixing, anchor, last, b) {
+  growth_is_kept(change, a_fixings, b_fixings, at, anchor, a.closes)
+  prove every a_growth: Fraction, b_growth: Fraction {
+    if contract.is_growth(change.before, a_fixings, at, anchor, a.closes, a_growth)
+        and contract.is_growth(change.after, b_fixings, at, anchor, b.closes, b_growth)
+        and contract.formula.is_reset(a_fixings[at], anchor.price, a_growth, last, a)
+        and contract.formula.is_reset(a_fixings[at], anchor.price, b_growth, last, b) {
       a == b
+    }
+  } by {
+    same_formula_price(anchor.price, a_growth, b_growth, a.formula_price, b.formula_price)
+  }
+}
+
+pub proof fn growth_is_kept(
+  change: Rebasing,
+  a_fixings: [Fixing],
+  b_fixings: [Fixing],
+  at: Int,
+  anchor: Anchor,
+  closes: Date?,
+) {
+  spec contract = change.contract
+
+  require change.holds_for(closes), 0 < at, begin_alike(a_fixings, b_fixings, at + 1)
+  require anchor.at == 0 or 0 < anchor.at < at and change.holds_for(anchor.closes)
+
+  claim every a: Fraction, other: Date?, b: Fraction {
+    if contract.is_growth(change.before, a_fixings, at, anchor, closes, a)
+        and contract.is_growth(change.after, b_fixings, at, anchor, other, b) {
+      other == closes and a.equals(b)
+    }
+  } by {
+    ratio_is_kept(change, a_fixings, b_fixings, anchor.at, anchor.closes)
+    ratio_is_kept(change, a_fixings, b_fixings, at, closes)
+    prove every a_from: Fraction, a_to: Fraction, b_from: Fraction, b_to: Fraction {
+      if a.is_quotient(a_to, a_from)
+          and b.is_quotient(b_to, b_from)
+          and a_from.equals(b_from)
+          and a_to.equals(b_to) {
+        a.equals(b)
+      }
+    } by {
+      same_growth(a, a_from, a_to, b, b_from, b_to)
+    }
+  }
+}
+
+proof fn ratio_is_kept(
+  change: Rebasing,
+  a_fixings: [Fixing],
+  b_fixings: [Fixing],
+  at: Int,
+  closes: Date?,
+) {
+  spec contract = change.contract
+
+  require at == 0 or at > 0 and change.holds_for(closes), begin_alike(a_fixings, b_fixings, at + 1)
+
+  claim every a: Fraction, other: Date?, b: Fraction {
+    if contract.is_ratio(change.before, a_fixings, at, closes, a)
+        and contract.is_ratio(change.after, b_fixings, at, other, b) {
+      other == closes and a.equals(b)
+    }
+  }
+
+  if at == 0 { return }
+  spec from = a_fixings[0].averaged
+  spec to = a_fixings[at].averaged
+  prove every a_series: Series, a: Fraction, other: Date?, b_series: Series, b: Fraction {
+    if contract.is_source(change.before, a_fixings, at, closes, a_series)
+        and contract.is_source(change.after, b_fixings, at, other, b_series)
+        and a_series.has_ratio(from, to, a)
+        and b_series.has_ratio(from, to, b) {
+      other == closes and a.equals(b)
     }
   } by {
     sources_are_rescaled(
       change,
       at,
-      anchor.averaged,
-      Source { fixings: a_fixings, closes: a.closes, series: a_series },
-      Source { fixings: b_fixings, closes: b.closes, series: b_series },
+      Source { fixings: a_fixings, closes, series: a_series },
+      Source { fixings: b_fixings, closes: other, series: b_series },
     )
     prove every factor: Factor {
-      if by_factor(a_series, b_series, factor).holds_for(anchor.averaged, fixing.averaged) {
-        a == b
-      }
+      if by_factor(a_series, b_series, factor).holds_for(from, to) { a.equals(b) }
     } by {
-      same_reset(
-        by_factor(a_series, b_series, factor),
-        contract.formula,
-        fixing,
-        anchor,
-        last,
-        a,
-        b,
-      )
+      rescaling_changes_no_ratio(by_factor(a_series, b_series, factor), from, to, a, b)
     }
   }
 }
@@ -222,13 +282,14 @@ proof fn same_step(
 pub spec data Source { fixings: [Fixing], closes: Date?, series: Series }
 
 // A reset closes on the same day, with levels that differ by a single factor.
-pub proof fn sources_are_rescaled(change: Rebasing, at: Int, from: Period, a: Source, b: Source) {
+proof fn sources_are_rescaled(change: Rebasing, at: Int, a: Source, b: Source) {
   spec contract = change.contract
 
   require change.holds_for(a.closes), 0 < at, begin_alike(a.fixings, b.fixings, at + 1)
-  require contract.is_source(change.before, a.fixings, at, from, a.closes, a.series)
-  require contract.is_source(change.after, b.fixings, at, from, b.closes, b.series)
+  require contract.is_source(change.before, a.fixings, at, a.closes, a.series)
+  require contract.is_source(change.after, b.fixings, at, b.closes, b.series)
 
+  spec from = a.fixings[0].averaged
   spec to = a.fixings[at].averaged
   claim a.closes == b.closes
   claim any factor: Factor { by_factor(a.series, b.series, factor).holds_for(from, to) }

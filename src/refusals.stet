@@ -1,20 +1,19 @@
 // Proves that a contract that can be priced has no problem, even once its indexes are rescaled. So
 // a contract is refused just when it has one. None of this code runs.
 import big { is_rounded_quotient }
-import time { Date }
 import ./amounts { Price }
-import ./contracts { Repriced, last_averaged }
+import ./contracts { Anchor, Repriced, anchor_at, last_averaged }
 import ./deliveries { Correction, Delivery }
 import ./gap_limits { GapLimit }
 import ./prices { Formula, Reset, has_no_long_gap, is_formula_price, names_a_long_gap }
 import ./problems { Problem }
 import ./rebasing {
   Factor, Rebasing, Source, bases_are_rescaled, by_factor, rebasing_keeps_the_path,
-  rebasing_reaches_every_reset, same_prefix, scaling_keeps_each_figure, sources_are_rescaled,
+  rebasing_reaches_every_reset, same_prefix, scaling_keeps_each_figure, growth_is_kept,
 }
 import ./rescaling { Rescaling, same_formula_price, sums_scale }
 import ./schedule { Fixing, fixings_are_in_order, fixings_are_unique }
-import ./series { Series, days_of }
+import ./series { Fraction, Series, days_of }
 
 pub proof fn rebasing_brings_no_problem(change: Rebasing, repriced: Repriced, problem: Problem) {
   require change.holds()
@@ -133,7 +132,7 @@ proof fn prices_stay_in_range(
     change,
     fixings,
     at,
-    path[contract.formula.anchor(path, at)],
+    anchor_at(path, contract.formula.anchor(path, at)),
     path[at - 1],
     path[at],
   )
@@ -143,46 +142,26 @@ proof fn reset_stays_in_range(
   change: Rebasing,
   fixings: [Fixing],
   at: Int,
-  anchor: Reset,
+  anchor: Anchor,
   last: Reset,
   reset: Reset,
 ) {
   spec contract = change.contract
 
   require change.holds_for(reset.closes), 0 < at < fixings.size
+  require 0 <= anchor.at < at, change.holds_for(anchor.closes)
   require contract.is_reset(change.before, fixings, at, anchor, last, reset)
 
   claim not contract.is_out_of_range_at(change.after, fixings, at, anchor, last)
 
-  spec fixing = fixings[at]
-  prove every series: Series, closes: Date?, rebased: Series {
-    if contract.is_source(change.before, fixings, at, anchor.averaged, reset.closes, series)
-        and contract.is_source(change.after, fixings, at, anchor.averaged, closes, rebased)
-        and contract.formula.is_reset(series, fixing, anchor, last, reset) {
-      not contract.formula.cannot_price(rebased, fixing, anchor, last)
+  growth_is_kept(change, fixings, fixings, at, anchor, reset.closes)
+  prove every growth: Fraction, rebased: Fraction {
+    if growth.equals(rebased)
+        and contract.formula.is_reset(fixings[at], anchor.price, growth, last, reset) {
+      not contract.formula.cannot_price(anchor.price, rebased, last)
     }
   } by {
-    sources_are_rescaled(
-      change,
-      at,
-      anchor.averaged,
-      Source { fixings, closes: reset.closes, series },
-      Source { fixings, closes, series: rebased },
-    )
-    prove every factor: Factor {
-      if by_factor(series, rebased, factor).holds_for(anchor.averaged, fixing.averaged) {
-        not contract.formula.cannot_price(rebased, fixing, anchor, last)
-      }
-    } by {
-      stays_in_range(
-        by_factor(series, rebased, factor),
-        contract.formula,
-        fixing,
-        anchor,
-        last,
-        reset,
-      )
-    }
+    stays_in_range(contract.formula, anchor.price, growth, rebased, last, reset.formula_price)
   }
 }
 
@@ -202,45 +181,41 @@ proof fn gaps_stay_short(
 }
 
 proof fn stays_in_range(
-  scale: Rescaling,
   formula: Formula,
-  fixing: Fixing,
-  anchor: Reset,
+  anchor: Price,
+  before: Fraction,
+  after: Fraction,
   last: Reset,
-  reset: Reset,
+  formula_price: Price,
 ) {
-  require scale.holds_for(anchor.averaged, fixing.averaged)
-  require formula.is_reset(scale.before, fixing, anchor, last, reset)
-  claim not formula.cannot_price(scale.after, fixing, anchor, last)
+  require before.equals(after), is_formula_price(anchor, before, formula_price)
+  require not formula.rounds_out_of_range(last.price, formula_price)
+  claim not formula.cannot_price(anchor, after, last)
 
   // The formula price is the same, so it leads to the same rounded price.
   prove every price: Price {
-    if is_formula_price(scale.after, fixing, anchor, price) { price == reset.formula_price }
+    if is_formula_price(anchor, after, price) { price == formula_price }
   } by {
-    same_formula_price(scale, fixing, anchor, reset.formula_price, price)
+    same_formula_price(anchor, before, after, formula_price, price)
   }
 
-  sums_scale(scale, days_of(anchor.averaged))
-  sums_scale(scale, days_of(fixing.averaged))
   quotient_stays_in_range(
-    Factor { times: scale.times, over: scale.over },
-    reset.formula_price.units,
-    anchor.price.units * scale.before.total(fixing.averaged) * scale.before.count(anchor.averaged),
-    scale.before.total(anchor.averaged) * scale.before.count(fixing.averaged),
-    anchor.price.units * scale.after.total(fixing.averaged) * scale.after.count(anchor.averaged),
-    scale.after.total(anchor.averaged) * scale.after.count(fixing.averaged),
+    formula_price.units,
+    anchor.units * before.top.value(),
+    before.bottom.value(),
+    anchor.units * after.top.value(),
+    after.bottom.value(),
   )
 }
 
 proof fn quotient_stays_in_range(
-  factor: Factor,
   price: Int,
   dividend: Int,
   divisor: Int,
   new_dividend: Int,
   new_divisor: Int,
 ) {
-  require factor.takes(dividend, new_dividend), factor.takes(divisor, new_divisor)
+  require divisor > 0, new_divisor > 0, dividend * new_divisor == new_dividend * divisor
   require 0 < price < 1 << 63, is_rounded_quotient(price, dividend, divisor, :half_up)
   claim new_divisor <= 2 * new_dividend < ((1 << 64) - 1) * new_divisor
 

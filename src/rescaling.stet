@@ -4,7 +4,7 @@ import time { Date }
 import ./amounts { Price }
 import ./prices { Formula, Reset, is_formula_price }
 import ./schedule { Fixing, Period }
-import ./series { Series, days_of }
+import ./series { Fraction, Series, days_of }
 
 pub spec data Rescaling { before: Series, after: Series, times: Int, over: Int }
 
@@ -26,23 +26,39 @@ pub spec fn is_rescaled(before: Series, after: Series, times: Int, over: Int) ->
   times > 0 and over > 0 and every date: Date { after.at(date) * over == before.at(date) * times }
 }
 
-pub proof fn rescaling_changes_no_price(
+pub proof fn rescaling_changes_no_ratio(
   scale: Rescaling,
-  formula: Formula,
-  fixing: Fixing,
-  anchor: Reset,
-  last: Reset,
+  from: Period,
+  to: Period,
+  a: Fraction,
+  b: Fraction,
 ) {
-  require scale.holds()
-  claim if formula.reset(scale.before, fixing, anchor, last) returns a
-      and formula.reset(scale.after, fixing, anchor, last) returns b {
-    a == b
-  }
+  require scale.holds_for(from, to)
+  require scale.before.has_ratio(from, to, a), scale.after.has_ratio(from, to, b)
+  claim a.equals(b)
 
-  if formula.reset(scale.before, fixing, anchor, last) returns a
-      and formula.reset(scale.after, fixing, anchor, last) returns b {
-    same_reset(scale, formula, fixing, anchor, last, a, b)
-  }
+  sums_scale(scale, days_of(from))
+  sums_scale(scale, days_of(to))
+  same_fraction(
+    scale.times,
+    scale.over,
+    a.top.value(),
+    a.bottom.value(),
+    b.top.value(),
+    b.bottom.value(),
+  )
+}
+
+proof fn same_fraction(
+  times: Int,
+  over: Int,
+  top: Int,
+  bottom: Int,
+  new_top: Int,
+  new_bottom: Int,
+) {
+  require over > 0, new_top * over == top * times, new_bottom * over == bottom * times
+  claim top * new_bottom == new_top * bottom
 }
 
 // Rescaling an index and its replacement, each by its own factor, only rescales the linked series.
@@ -84,45 +100,37 @@ proof fn products_scale(a: Rescaling, a_date: Date, b: Rescaling, b_date: Date) 
   claim is_product_rescaled(a, a_date, b, b_date)
 }
 
-pub proof fn same_reset(
-  scale: Rescaling,
-  formula: Formula,
-  fixing: Fixing,
-  anchor: Reset,
-  last: Reset,
-  a: Reset,
-  b: Reset,
+pub proof fn same_growth(
+  a: Fraction,
+  a_from: Fraction,
+  a_to: Fraction,
+  b: Fraction,
+  b_from: Fraction,
+  b_to: Fraction,
 ) {
-  require scale.holds_for(anchor.averaged, fixing.averaged), a.closes == b.closes
-  require formula.is_reset(scale.before, fixing, anchor, last, a)
-  require formula.is_reset(scale.after, fixing, anchor, last, b)
-  claim a == b
-
-  same_formula_price(scale, fixing, anchor, a.formula_price, b.formula_price)
+  require a.is_quotient(a_to, a_from), b.is_quotient(b_to, b_from)
+  require a_from.equals(b_from), a_to.equals(b_to)
+  claim a.equals(b)
 }
 
 pub proof fn same_formula_price(
-  scale: Rescaling,
-  fixing: Fixing,
-  anchor: Reset,
+  anchor: Price,
+  a_growth: Fraction,
+  b_growth: Fraction,
   a: Price,
   b: Price,
 ) {
-  require scale.holds_for(anchor.averaged, fixing.averaged)
-  require is_formula_price(scale.before, fixing, anchor, a)
-  require is_formula_price(scale.after, fixing, anchor, b)
+  require a_growth.equals(b_growth)
+  require is_formula_price(anchor, a_growth, a), is_formula_price(anchor, b_growth, b)
   claim a == b
 
-  sums_scale(scale, days_of(anchor.averaged))
-  sums_scale(scale, days_of(fixing.averaged))
   same_quotient(
-    scale,
     a.units,
-    anchor.price.units * scale.before.total(fixing.averaged) * scale.before.count(anchor.averaged),
-    scale.before.total(anchor.averaged) * scale.before.count(fixing.averaged),
+    anchor.units * a_growth.top.value(),
+    a_growth.bottom.value(),
     b.units,
-    anchor.price.units * scale.after.total(fixing.averaged) * scale.after.count(anchor.averaged),
-    scale.after.total(anchor.averaged) * scale.after.count(fixing.averaged),
+    anchor.units * b_growth.top.value(),
+    b_growth.bottom.value(),
   )
 }
 
@@ -135,7 +143,6 @@ pub proof fn sums_scale(scale: Rescaling, days: [Int]) {
 }
 
 proof fn same_quotient(
-  scale: Rescaling,
   a: Int,
   a_dividend: Int,
   a_divisor: Int,
@@ -143,16 +150,14 @@ proof fn same_quotient(
   b_dividend: Int,
   b_divisor: Int,
 ) {
-  require scale.times > 0, scale.over > 0
-  require b_dividend * scale.over == a_dividend * scale.times
-  require b_divisor * scale.over == a_divisor * scale.times
+  require a_divisor > 0, b_divisor > 0, a_dividend * b_divisor == b_dividend * a_divisor
   require is_rounded_quotient(a, a_dividend, a_divisor, :half_up)
   require is_rounded_quotient(b, b_dividend, b_divisor, :half_up)
   claim a == b
 
   // Multiplying both parts of a fraction doesn't change how it rounds.
-  prove is_rounded_quotient(a, a_dividend * scale.times, a_divisor * scale.times, :half_up)
+  prove is_rounded_quotient(a, a_dividend * b_divisor, a_divisor * b_divisor, :half_up)
 
   // This is now the same fraction as the one above.
-  prove is_rounded_quotient(b, b_dividend * scale.over, b_divisor * scale.over, :half_up)
+  prove is_rounded_quotient(b, b_dividend * a_divisor, b_divisor * a_divisor, :half_up)
 }

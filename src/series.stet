@@ -8,8 +8,9 @@ import ./schedule { Period }
 pub type Series { levels: Map<Date, Integer> }
   claim every _, level in @levels { level.value() > 0 }
 
-pub type Average { pub readonly total: Integer, pub readonly count: Int }
-  claim @total.value() > 0 and @count > 0
+// An average, or one average over another.
+pub type Fraction { pub readonly top: Integer, pub readonly bottom: Integer }
+  claim @top.value() > 0 and @bottom.value() > 0
 
 pub fn Series.of(take levels: Map<Date, Integer>) -> Series {
   proved require every _, level in levels { level.value() > 0 }
@@ -68,10 +69,10 @@ fn Series.add_scaled(edit self, source: Series, factor: Integer, wants: pure fn(
 pub fn Series.has(self, date: Date) -> Bool { @levels.has(date) }
 
 // Returns the mean of the figures that are dated in the period, or none if there are none.
-pub fn Series.average(self, period: Period) -> Average? {
+pub fn Series.average(self, period: Period) -> Fraction? {
   claim (result is none) == (@count(period) == 0)
   claim if result is some(average) {
-    average.total.value() == @total(period) and average.count == @count(period)
+    average.top.value() == @total(period) and average.bottom.value() == @count(period)
   }
 
   var total = Integer.from_int(0), count = 0
@@ -87,28 +88,58 @@ pub fn Series.average(self, period: Period) -> Average? {
     }
   }
 
-  if count == 0 { none } else { Average { total, count } }
+  if count == 0 { none } else { Fraction { top: total, bottom: Integer.from_int(count) } }
 }
 
-// Returns `amount * to / from`, with halves rounded up, or none if that doesn't fit in an Int.
-pub fn in_proportion(amount: Int, from: Average, to: Average) -> Int? {
+// Returns the average of `period` over that of `opening`. Both must have a figure.
+pub fn Series.ratio(self, opening: Period, period: Period) -> Fraction {
+  claim @has_ratio(opening, period, result)
+
+  from = @average(opening) else panic("the opening period was seen to have a figure")
+  to = @average(period) else panic("the period was seen to have a figure")
+  to.over(from)
+}
+
+pub fn Fraction.one() -> Fraction {
+  claim result.is_one()
+
+  Fraction { top: Integer.from_int(1), bottom: Integer.from_int(1) }
+}
+
+pub fn Fraction.over(self, divisor: Fraction) -> Fraction {
+  claim result.is_quotient(self, divisor)
+
+  Fraction { top: @top.mul(divisor.bottom), bottom: @bottom.mul(divisor.top) }
+}
+
+// Returns this fraction of `amount`, with halves rounded up, or none if that doesn't fit in an Int.
+pub fn Fraction.times(self, amount: Int) -> Int? {
   claim if result is some(moved) {
-    big.is_rounded_quotient(
-      moved,
-      amount * to.total.value() * from.count,
-      from.total.value() * to.count,
-      :half_up,
-    )
+    big.is_rounded_quotient(moved, amount * @top.value(), @bottom.value(), :half_up)
   }
 
   claim if result is none and amount > 0 {
-    2 * amount * to.total.value() * from.count >= ((1 << 64) - 1) * from.total.value() * to.count
+    2 * amount * @top.value() >= ((1 << 64) - 1) * @bottom.value()
   }
 
-  dividend = to.total.mul_int(amount).mul_int(from.count)
-  divisor = from.total.mul_int(to.count)
-  quotient = dividend.div_rounded(divisor, :half_up) else panic("an average is above 0")
+  quotient = @top.mul_int(amount).div_rounded(@bottom, :half_up) else panic("the bottom is above 0")
   quotient.to_int()
+}
+
+pub spec fn Fraction.is_one(self) -> Bool { @top.value() == @bottom.value() }
+
+pub spec fn Fraction.is_quotient(self, dividend: Fraction, divisor: Fraction) -> Bool {
+  @top.value() == dividend.top.value() * divisor.bottom.value()
+    and @bottom.value() == dividend.bottom.value() * divisor.top.value()
+}
+
+pub spec fn Fraction.equals(self, other: Fraction) -> Bool {
+  @top.value() * other.bottom.value() == other.top.value() * @bottom.value()
+}
+
+pub spec fn Series.has_ratio(self, opening: Period, period: Period, ratio: Fraction) -> Bool {
+  ratio.top.value() == @total(period) * @count(opening)
+    and ratio.bottom.value() == @count(period) * @total(opening)
 }
 
 // The level on a date, or 0 if there's none.

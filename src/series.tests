@@ -4,7 +4,7 @@ fn month(name: Str) -> Period { period_of("{name}-01", "{name}-28") }
 
 // Moves an amount by the change in the series between two months.
 fn Series.move(self, amount: Int, from: Str, to: Str) -> Int? {
-  in_proportion(amount, try @average(month(from)), try @average(month(to)))
+  @ratio(month(from), month(to)).times(amount)
 }
 
 test "an average takes in a period's first and last days, and no others" {
