@@ -3,7 +3,7 @@ pub module
 
 import json { Json }
 import ./src/amounts
-import ./src/contracts
+import ./src/contracts { has_single_marks }
 import ./src/cutoffs  // This has only proofs.
 import ./src/deliveries
 import ./src/editions
@@ -175,6 +175,7 @@ pub spec fn Book.is_repriced_by(self, contracts: [Repriced]) -> Bool {
   contracts.size == @contracts.size and every at, contract in @contracts {
     contract.is_repriced_by(contracts[at])
       and contract.has_indexes(@indexes)
+      and has_single_marks(contract.known(@indexes))
       and contract.is_path(contract.known(@indexes), contracts[at].path)
       and every earlier in 0..at { @contracts[earlier].id != contract.id }
   }

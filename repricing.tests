@@ -85,6 +85,7 @@ fn kind_of(problem: Problem) -> Text {
     :open_at_cutoff(_, _) => "open_at_cutoff"
     :no_figure(_, _) => "no_figure"
     :gap_too_long(_, _, _) => "gap_too_long"
+    :repeated_mark(_, _) => "repeated_mark"
     :repeated_delivery(_) => "repeated_delivery"
     :delivered_before_start(_) => "delivered_before_start"
     :opening_price_not_rounded => "opening_price_not_rounded"
@@ -146,7 +147,7 @@ test "random books have every ordinary refusal, and price every frequency of ind
   expect seen.keys().sorted() == [
     "daily", "delivered_before_start", "gap_too_long", "monthly", "no_figure", "no_overlap",
     "open_at_cutoff", "opening_price_not_rounded", "overlaps_out_of_order", "repeated_delivery",
-    "unknown_index", "weekly",
+    "repeated_mark", "unknown_index", "weekly",
   ]
   expect seen["daily"] + seen["weekly"] + seen["monthly"] >= 150
 }

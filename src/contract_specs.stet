@@ -36,6 +36,13 @@ pub spec fn Contract.known_by(self, indexes: Indexes, day: Date) -> [List<Editio
   })
 }
 
+// Whether no index has two new bases marked on one day.
+pub spec fn has_single_marks(editions: [List<Edition>]) -> Bool {
+  every each in editions {
+    every day: Date { marks_on(each, day) <= 1 }
+  }
+}
+
 // Whether `path` is the formula's whole path, on the figures in `editions`.
 pub spec fn Contract.is_path(self, editions: [List<Edition>], path: [Reset]) -> Bool {
   any fixings: List<Fixing> {
@@ -206,6 +213,9 @@ internal spec fn Contract.has_problem(self, editions: [List<Edition>], problem: 
     :overlaps_out_of_order => not @has_overlaps_in_order()
     :before_year_zero => @formula.schedule.reaches_before_year_zero(@formula.start)
     :opening_price_not_rounded => not is_multiple(@formula.opening_price, @formula.round_to)
+    :repeated_mark(index, published) => any link, each in editions {
+      @index_at(link) == index and marks_on(each, published) > 1
+    }
     :repeated_delivery(id) => any at, delivery in @deliveries {
       delivery.id == id and any earlier in 0..at { @deliveries[earlier].id == id }
     }

@@ -5,7 +5,7 @@ import big { Integer }
 import time { Date, epoch_day }
 import ./amounts { Price }
 import ./deliveries { Correction, Delivery }
-import ./editions { Edition, Indexes, figure, latest_levels, published_by, timely_twice }
+import ./editions { Edition, Indexes, figure, latest_levels, marks_on, published_by, timely_twice }
 import ./gap_limits { GapLimit, MaxGap, a_breach_is_blank }
 import ./history { History, late_weight }
 import ./prices { Formula, Reset, has_no_long_gap, names_a_long_gap }
@@ -52,6 +52,7 @@ pub fn Contract.reprice(self, indexes: Indexes) -> Repriced fails Problem {
     @has_indexes(indexes) and @is_path(@known(indexes), result.path)
   }
 
+  claim if succeeds { has_single_marks(@known(indexes)) }
   claim if fails problem { @is_refused_for(indexes, problem) }
   claim if succeeds {
     @timely_editions(indexes) returns _ and result == @reprice_from(@timely_editions(indexes))
@@ -93,7 +94,7 @@ fn Contract.index_names(self) -> List<Text> { [@index] + @replacements.map(each 
 fn Contract.reprice_from(self, editions: [List<Edition>]) -> Repriced {
   proved require @are_timely(editions)
   claim if succeeds { @is_repriced_by(result) }
-  claim if succeeds { @is_path(editions, result.path) }
+  claim if succeeds { @is_path(editions, result.path) and has_single_marks(editions) }
   claim if fails problem { @has_problem(editions, problem) }
 
   if first_repeat(@deliveries, delivery => delivery.id) is some(id) {

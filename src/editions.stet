@@ -124,6 +124,10 @@ internal spec fn Edition.level_on(self, date: Date) -> Int { @levels.get(date)?.
 internal spec fn Edition.from(self) -> Int { @rebased?.from.units else 1 }
 internal spec fn Edition.to(self) -> Int { @rebased?.to.units else 1 }
 
+pub spec fn marks_on(editions: [Edition], day: Date) -> Int {
+  editions.count(edition => edition.rebased is not none and edition.published == day)
+}
+
 // The position of the latest edition that lists a date, or -1. In a tie, it's the last of them.
 pub spec fn source(editions: [Edition], date: Date) -> Int {
   claim -1 <= result < editions.size

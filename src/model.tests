@@ -271,6 +271,15 @@ fn chain_problems(contract: Contract, indexes: Indexes, last_averaged: Date) -> 
   var found = names.filter(name => not indexes.has(name)).map(name => Problem.unknown_index(name))
   if not found.is_empty() { return found }
 
+  for name in names {
+    marked = indexes[name].filter(each => each.rebased is not none).map(each => each.published)
+    for date in marked {
+      if date <= contract.cutoff and marked.count(other => other == date) > 1 {
+        found.push(:repeated_mark(name, date))
+      }
+    }
+  }
+
   for at, link in contract.replacements {
     if contract.replacements[..at].any(earlier => earlier.overlap > link.overlap) {
       found.push(:overlaps_out_of_order)

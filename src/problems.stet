@@ -15,6 +15,7 @@ pub type Problem =
   | delivered_before_start(delivery: Text)
   | charge_too_large(delivery: Text)
   | opening_price_not_rounded
+  | repeated_mark(index: Text, published: Date)
 
 pub Problem is Shown {
   fn text(self) -> Text {
@@ -37,6 +38,8 @@ pub Problem is Shown {
       :delivered_before_start(id) => "delivery {id} is dated before the formula's start"
       :charge_too_large(id) => "the amounts of delivery {id} are too large"
       :opening_price_not_rounded => "the opening price isn't a multiple of round_to"
+      :repeated_mark(index, published) =>
+        "{index} has two editions marked rebased that were published on {published}"
     }
   }
 }
