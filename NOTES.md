@@ -11,11 +11,12 @@ None.
 5. Nobody pays for a correction twice: a supplier's debit or credit is just what's still owed on its own deliveries, each counted once.
 6. No figure is guessed: once a contract has a delivery on or after its first reset, the book is refused if a week or month that's averaged has none. Until then, the contract needs no figures.
 7. No price rests on an average with a longer gap than its contract allows.
-8. Moving an index to a new base from any edition on, and marking it so, changes no price, closing day, adjustment or note.
+8. Moving an index to a new base from any edition on, and marking it so, changes no price, closing day, adjustment or note, unless that makes or removes a pair of marks on one day.
 9. Once a reset has closed, no later edition or delivery changes its price, its closing day or its deliveries' corrected charges.
 10. A reset never closes before an earlier one, or after the cutoff.
 11. With `round_to`, every reset's price, and so every delivery's, is a multiple of it.
 12. Revising a figure after every reset that averages it has closed changes no price, unless it's in the opening average or is an overlap's figure.
+13. No price rests on an index that has two new bases marked on one day by the cutoff.
 
 ## Other rules
 - Of two editions published on one day, the one that's listed later wins.
@@ -44,3 +45,4 @@ None.
 - Names of suppliers and indexes are compared exactly as they're spelled.
 - One contract that can't be priced refuses the whole book. So does a formula price that rounds to 0, or an amount that doesn't fit in 64 bits.
 - A formula price that's out of range is reported ahead of a gap at a later reset, and a missing overlap figure ahead of any gap.
+- Of several pairs of marks, the refusal names the earliest in the first of the contract's indexes that has one. It's reported ahead of a missing figure, a gap or a price that's out of range.

@@ -54,7 +54,9 @@ Money has 2 decimal places, quantities 3, prices and percentages 4, and levels 6
 
 **Give a `max_gap` to have an index that stops early refused.** Without it, one figure is enough for a week or a month. Each averaging period is judged whole, the opening one too. Only its own days count, and only those on which the index is in force, with the overlap day belonging to the old index. The refusal names the earliest gap of the earliest reset that has one, unless that reset or an earlier one has a wholly empty week or month.
 
-**When a publisher changes an index's base,** mark the first edition on the new one, as in `"rebased": {"from": 200, "to": 100}`. Both are levels, and both are required. Every figure from earlier editions, including an overlap figure, then counts as multiplied by `to` over `from`, with no rounding. Within a day, earlier means listed earlier, and several marks compound. A marked edition may also revise figures, on the new base, or have empty `levels`. **An unmarked new base is read as a real move in the market,** unless its edition restates every figure.
+**When a publisher changes an index's base,** mark the first edition on the new one, as in `"rebased": {"from": 200, "to": 100}`. Both are levels, and both are required. Every figure from earlier editions, including an overlap figure, then counts as multiplied by `to` over `from`, with no rounding. Within a day, earlier means listed earlier, and marks on different days compound. A marked edition may also revise figures, on the new base, or have empty `levels`. **An unmarked new base is read as a real move in the market,** unless its edition restates every figure.
+
+**An index can have only one mark a day,** since an edition that was pasted twice would change its base twice. The book is refused if a contract's index, or any of its replacements, has two marked editions that were published on the same day, on or before its cutoff. That's so whether or not they're alike, and even if no figures are needed yet. The refusal names the contract, the index and the day.
 
 **A new contract needs no figures,** not even for an overlap, until it has a delivery on or after its first reset. Nor is its `max_gap` tested. Its path is just the opening line, and its deliveries are corrected at the opening price. It can still be refused for any other reason.
 
@@ -130,6 +132,7 @@ These are about `reprice(book)`, for every book, whenever it returns a statement
 - In particular, once a contract has a delivery on or after its first reset, the book gets no statement if a week or month that's averaged has no figure that was published by the cutoff.
 - Nor does it then get one if an averaging period has a longer gap than the `max_gap` of the index in force. Only the gap's days within that period count, and a refusal for it names them all.
 - Until a contract has such a delivery, it's never refused for a missing figure, overlap or gap, and its deliveries are corrected at the opening price.
+- A book gets no statement if one of a contract's indexes has two new bases marked on one day, by that contract's cutoff.
 
 **What changes nothing**
 
@@ -141,6 +144,8 @@ After any of these changes, a book that had a statement has the same one, closin
 - Multiplying all of an index's levels by a positive fraction. Each index may have its own.
 - Multiplying its levels only from some edition on, if that edition is marked `rebased` by the same fraction.
 - Any other change to the editions that leaves each index's figures in proportion to what they were, such as restating them all on a new base. They have to be so at each cutoff, and with `close_after` on every day up to it.
+
+The last two leave out a change that makes or removes a pair of marks on one day, since the book with the pair is refused.
 
 The proportion has to be exact. **If a publisher rounds the figures that it restates, that's a revision, and it can move a price,** even if the edition is marked `rebased`.
 

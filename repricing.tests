@@ -185,6 +185,10 @@ fn expect_alike(contract: Contract, before: Indexes, after: Indexes) {
   }
 }
 
+fn expect_refused(contract: Contract, indexes: Indexes) {
+  expect contract.reprice(indexes) fails problem and model.problems(contract, indexes).has(problem)
+}
+
 test "adding or removing late editions changes neither a price nor a refusal" (seed: u64) {
   book = random_book(seed)
   var rng = random.new(seed)
@@ -202,14 +206,21 @@ test "adding or removing late editions changes neither a price nor a refusal" (s
   }
 }
 
-test "a contract with no reset yet fares the same with no editions at all" (seed: u64) {
+test "a contract with no reset yet fares the same with no editions, but for a pair of marks" (
+  seed: u64,
+) {
   book = random_book(seed)
   var unpublished = Indexes()
   for name in book.indexes.keys() { unpublished[name] = [] }
   for contract in book.contracts {
     first_week =
       contract.deliveries.filter(each => time.days_between(contract.formula.start, each.date) < 7)
-    expect_alike(Contract { ..contract, deliveries: first_week }, book.indexes, unpublished)
+    new_contract = Contract { ..contract, deliveries: first_week }
+    if model.repeated_marks(contract, book.indexes).is_empty() {
+      expect_alike(new_contract, book.indexes, unpublished)
+    } else {
+      expect_refused(new_contract, book.indexes)
+    }
   }
 }
 
@@ -267,7 +278,7 @@ fn moved_to_a_new_base(
   editions
 }
 
-test "nor does a marked move to a new base, from any edition on" (
+test "nor does a marked move to a new base, from any edition on, unless it makes a pair" (
   seed: u64,
   factors: [(u16, u16); 6],
 ) {
@@ -279,7 +290,13 @@ test "nor does a marked move to a new base, from any edition on" (
     indexes[name] = moved_to_a_new_base(editions, rng.below(editions.size), from, to)
   }
 
-  for contract in book.contracts { expect_alike(contract, book.indexes, indexes) }
+  for contract in book.contracts {
+    if model.repeated_marks(contract, indexes) == model.repeated_marks(contract, book.indexes) {
+      expect_alike(contract, book.indexes, indexes)
+    } else {
+      expect_refused(contract, indexes)
+    }
+  }
 }
 
 test "random resets close when they're due, after a wait and on the cutoff" {
@@ -341,6 +358,11 @@ test "an edition from the day after a reset closed moves only later ones" (seed:
     for name in indexes.keys() {
       indexes[name].insert(0, random_revision(edit rng, :daily, late))
       if rng.below(2) == 0 { indexes[name][0].rebased = BaseChange { from: 3, to: 2 } }
+    }
+
+    if model.repeated_marks(contract, indexes).first() is some(pair) {
+      expect problem_of(contract, indexes) == pair
+      continue
     }
 
     after = contract.reprice(indexes)
@@ -410,7 +432,15 @@ test "after each round of revisions is posted, nothing more is owed" (seed: u64)
   book.post_adjustments()
   expect reprice(book).notes.all(note => note.kind is :settled)
 
-  for edit contract in book.contracts { contract.cutoff = day("9999-12-31") }
+  for edit contract in book.contracts {
+    extended = Contract { ..contract, cutoff: day("9999-12-31") }
+    if model.repeated_marks(extended, book.indexes).is_empty() {
+      contract = extended
+    } else {
+      expect_refused(extended, book.indexes)
+    }
+  }
+
   book.post_adjustments()
   expect reprice(book).notes.all(note => note.kind is :settled)
 }

@@ -5,7 +5,9 @@ import big { Integer }
 import time { Date, epoch_day }
 import ./amounts { Price }
 import ./deliveries { Correction, Delivery }
-import ./editions { Edition, Indexes, figure, latest_levels, marks_on, published_by, timely_twice }
+import ./editions {
+  Edition, Indexes, day_marked_twice, figure, latest_levels, marks_on, published_by, timely_twice,
+}
 import ./gap_limits { GapLimit, MaxGap, a_breach_is_blank }
 import ./history { History, late_weight }
 import ./prices { Formula, Reset, has_no_long_gap, names_a_long_gap }
@@ -94,7 +96,10 @@ fn Contract.index_names(self) -> List<Text> { [@index] + @replacements.map(each 
 fn Contract.reprice_from(self, editions: [List<Edition>]) -> Repriced {
   proved require @are_timely(editions)
   claim if succeeds { @is_repriced_by(result) }
-  claim if succeeds { @is_path(editions, result.path) and has_single_marks(editions) }
+  claim if succeeds {
+    @is_path(editions, result.path) and has_single_marks(editions)
+  }
+
   claim if fails problem { @has_problem(editions, problem) }
 
   if first_repeat(@deliveries, delivery => delivery.id) is some(id) {
@@ -110,6 +115,13 @@ fn Contract.reprice_from(self, editions: [List<Edition>]) -> Repriced {
   }
 
   if not @replacements.map(each => each.overlap).is_sorted() { fail Problem.overlaps_out_of_order }
+
+  // A marked edition that was entered twice would change the base twice.
+  for at, name in @index_names() {
+    invariant has_single_marks(editions[..at])
+
+    if day_marked_twice(editions[at]) is some(day) { fail Problem.repeated_mark(name, day) }
+  }
 
   // The fixings run to the last delivery.
   prove through == @last_day()

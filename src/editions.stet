@@ -2,6 +2,7 @@
 import big { Integer }
 import time { Date }
 import ./amounts { Level }
+import ./repeats { first_repeat }
 
 // An edition only has to list the figures that it adds or revises. If it's `rebased`, it and the
 // later editions are on a new base.
@@ -17,6 +18,17 @@ pub fn published_by(editions: [Edition], cutoff: Date) -> List<Edition> {
   claim identical(result, editions.filter(edition => edition.published <= cutoff))
 
   editions.filter(edition => edition.published <= cutoff)
+}
+
+// Returns the earliest day on which two editions were marked `rebased`.
+pub fn day_marked_twice(editions: [Edition]) -> Date? {
+  claim match result {
+    some(day) => marks_on(editions, day) > 1
+    none => every day: Date { marks_on(editions, day) <= 1 }
+  }
+
+  days = editions.filter_map(edition => edition.rebased.map(_ => edition.published)).sorted()
+  first_repeat(days, day => day)
 }
 
 // Returns each date's level from the latest edition that lists that date, all on one scale.

@@ -271,15 +271,7 @@ fn chain_problems(contract: Contract, indexes: Indexes, last_averaged: Date) -> 
   var found = names.filter(name => not indexes.has(name)).map(name => Problem.unknown_index(name))
   if not found.is_empty() { return found }
 
-  for name in names {
-    marked = indexes[name].filter(each => each.rebased is not none).map(each => each.published)
-    for date in marked {
-      if date <= contract.cutoff and marked.count(other => other == date) > 1 {
-        found.push(:repeated_mark(name, date))
-      }
-    }
-  }
-
+  found += repeated_marks(contract, indexes)
   for at, link in contract.replacements {
     if contract.replacements[..at].any(earlier => earlier.overlap > link.overlap) {
       found.push(:overlaps_out_of_order)
@@ -290,6 +282,21 @@ fn chain_problems(contract: Contract, indexes: Indexes, last_averaged: Date) -> 
           name => figure(indexes, name, link.overlap, contract.cutoff) is none
         ) {
       found.push(:no_overlap(names[at], link.index, link.overlap))
+    }
+  }
+
+  found
+}
+
+pub fn repeated_marks(contract: Contract, indexes: Indexes) -> List<Problem> {
+  var found = List<Problem>()
+  for name in [contract.index] + contract.replacements.map(link => link.index) {
+    editions = indexes.get(name) else continue
+    marked = editions.filter(each => each.rebased is not none).map(each => each.published)
+    for date in marked {
+      if date <= contract.cutoff and marked.count(other => other == date) > 1 {
+        found.push_unique(:repeated_mark(name, date))
+      }
     }
   }
 

@@ -5,7 +5,9 @@ import ./contracts { Contract }
 import ./editions { Edition, figure, source, timely, timely_grows, weight }
 import ./rebasing { Factor }
 import ../repricing { Book, reprice }
-import ./statements { change_by, change_for, holds_on_each_day, rebasing_changes_no_statement }
+import ./statements {
+  change_by, change_for, has_no_pair, holds_on_each_day, rebasing_changes_no_statement,
+}
 
 // A move to a new base, from the edition that's listed at `at` and was `published` on that day.
 pub spec data Move { published: Date, at: Int, factor: Factor }
@@ -55,12 +57,12 @@ spec fn scales_mark(factor: Factor, before: Edition, after: Edition) -> Bool {
   factor.takes(before.to() * after.from(), after.to() * before.from())
 }
 
-// Both books get the same statement, or both are refused.
+// Both books get the same statement, or both are refused, unless just one has a pair of marks.
 pub proof fn a_marked_new_base_changes_no_statement(before: Book, after: Book) {
   require has_new_bases(before, after)
   claim if reprice(before) returns a and reprice(after) returns b { a == b }
-  claim if reprice(before) returns _ { reprice(after) never fails }
-  claim if reprice(after) returns _ { reprice(before) never fails }
+  claim if reprice(before) returns _ and has_no_pair(after) { reprice(after) never fails }
+  claim if reprice(after) returns _ and has_no_pair(before) { reprice(before) never fails }
 
   prove every contract in before.contracts { change_for(contract, before, after).holds() } by {
     prove every day: Date { change_by(day, contract, before, after).scales_indexes() } by {

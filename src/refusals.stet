@@ -2,7 +2,7 @@
 // a contract is refused just when it has one. None of this code runs.
 import big { is_rounded_quotient }
 import ./amounts { Price }
-import ./contracts { Anchor, Repriced, anchor_at, last_averaged }
+import ./contracts { Anchor, Repriced, anchor_at, has_single_marks, last_averaged }
 import ./deliveries { Correction, Delivery }
 import ./gap_limits { GapLimit }
 import ./prices { Formula, Reset, has_no_long_gap, is_formula_price, names_a_long_gap }
@@ -16,7 +16,7 @@ import ./schedule { Fixing, fixings_are_in_order, fixings_are_unique }
 import ./series { Fraction, Series, days_of }
 
 pub proof fn rebasing_brings_no_problem(change: Rebasing, repriced: Repriced, problem: Problem) {
-  require change.holds()
+  require change.holds(), has_single_marks(change.after)
   require change.contract.is_repriced_by(repriced),
     change.contract.is_path(change.before, repriced.path)
   claim not change.contract.has_problem(change.after, problem)
@@ -38,7 +38,7 @@ proof fn rule_out(
   repriced: Repriced,
   problem: Problem,
 ) {
-  require change.holds(), change.contract.is_repriced_by(repriced)
+  require change.holds(), has_single_marks(change.after), change.contract.is_repriced_by(repriced)
   require change.contract.is_path_on(change.before, fixings, series, repriced.path)
   claim not change.contract.has_problem(change.after, problem)
 

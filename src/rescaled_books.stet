@@ -27,6 +27,7 @@ spec fn scales(factor: Factor, before: [Edition], after: [Edition]) -> Bool {
 // A mark's two levels may be multiplied too, or left as they are.
 spec fn scales_edition(factor: Factor, before: Edition, after: Edition) -> Bool {
   before.published == after.published
+    and (before.rebased is none) == (after.rebased is none)
     and before.to() * after.from() == after.to() * before.from()
     and every date: Date { factor.takes(before.level_on(date), after.level_on(date)) }
 }

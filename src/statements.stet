@@ -1,7 +1,7 @@
 // Proves that a book's statement, or its refusal, doesn't depend on the scale of its indexes. None
 // of this code runs.
 import time { Date }
-import ./contracts { Contract, Repriced, the_earlier_day_decides }
+import ./contracts { Contract, Repriced, has_single_marks, the_earlier_day_decides }
 import ./deliveries { Correction, Delivery }
 import ./prices { Reset }
 import ./rebasing {
@@ -19,6 +19,11 @@ pub spec fn is_rebased(before: Book, after: Book) -> Bool {
     contract.finds_same_indexes(before.indexes, after.indexes)
       and change_for(contract, before, after).holds()
   }
+}
+
+// Whether none of the contracts has an index with two marks from one day, up to its cutoff.
+pub spec fn has_no_pair(book: Book) -> Bool {
+  every contract in book.contracts { has_single_marks(contract.known(book.indexes)) }
 }
 
 pub spec fn change_for(contract: Contract, before: Book, after: Book) -> Rebasing {
@@ -49,12 +54,12 @@ pub proof fn holds_on_each_day(contract: Contract, before: Book, after: Book) {
   }
 }
 
-// Both books get the same statement, or both are refused.
+// Both books get the same statement, or both are refused, unless just one has a pair of marks.
 pub proof fn rebasing_changes_no_statement(before: Book, after: Book) {
   require is_rebased(before, after)
   claim if reprice(before) returns a and reprice(after) returns b { a == b }
-  claim if reprice(before) returns _ { reprice(after) never fails }
-  claim if reprice(after) returns _ { reprice(before) never fails }
+  claim if reprice(before) returns _ and has_no_pair(after) { reprice(after) never fails }
+  claim if reprice(after) returns _ and has_no_pair(before) { reprice(before) never fails }
 
   prove every contract in after.contracts { change_for(contract, after, before).holds() } by {
     rebasing_can_be_undone(change_for(contract, before, after))
@@ -64,11 +69,11 @@ pub proof fn rebasing_changes_no_statement(before: Book, after: Book) {
     same_contracts(before, after, a.contracts, b.contracts)
   }
 
-  if reprice(before) returns a and reprice(after) fails refusal {
+  if reprice(before) returns a and has_no_pair(after) and reprice(after) fails refusal {
     no_refusal(before, after, a, refusal)
   }
 
-  if reprice(after) returns b and reprice(before) fails refusal {
+  if reprice(after) returns b and has_no_pair(before) and reprice(before) fails refusal {
     no_refusal(after, before, b, refusal)
   }
 }
@@ -87,7 +92,7 @@ pub proof fn a_problem_gives_no_statement(book: Book, refusal: Refusal) {
 }
 
 proof fn no_refusal(before: Book, after: Book, statement: Statement, refusal: Refusal) {
-  require is_rebased(before, after)
+  require is_rebased(before, after), has_no_pair(after)
   require before.is_repriced_by(statement.contracts), settles(statement.notes, statement.contracts)
   claim not after.is_refused_for(refusal)
 

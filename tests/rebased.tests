@@ -66,9 +66,10 @@ test "an overlap figure is put on the new base too" {
 
 test "the most extreme changes of base cancel out exactly" {
   var book = halved_from_february()
-  for _ in 0..20 {
-    book.indexes["cheddar"].push(rebased(day(2, 10), 9_000_000_000_000, 0.000001))
-    book.indexes["cheddar"].push(rebased(day(2, 20), 0.000001, 9_000_000_000_000))
+  book.indexes["cheddar"][0].published = day(1, 1)
+  for n in 1..=20 {
+    book.indexes["cheddar"].push(rebased(day(1, n), 9_000_000_000_000, 0.000001))
+    book.indexes["cheddar"].push(rebased(day(2, n), 0.000001, 9_000_000_000_000))
   }
 
   expect_priced(book, 2, :settled, 0)
