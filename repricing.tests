@@ -299,6 +299,51 @@ test "nor does a marked move to a new base, from any edition on, unless it makes
   }
 }
 
+// Has each edition also list every earlier figure. At a new base, those are converted or left as
+// they were written. The levels are first rescaled, so that converting them is exact.
+fn listed_whole(take editions: List<Edition>, converts: Bool) -> List<Edition> {
+  for mark in editions.filter_map(edition => edition.rebased) {
+    for edit edition in editions { edition = rescaled(edition, u32(mark.from.units - 1)) }
+  }
+
+  var standing = Map<Date, Level>()
+  for at in List.filled_by(editions.size, at => at).sorted_by(at => editions[at].published) {
+    if converts and editions[at].rebased is some(mark) {
+      for date in standing.keys() {
+        standing[date] = Points.units(standing[date].units / mark.from.units * mark.to.units)
+      }
+    }
+
+    for date, level in editions[at].levels { standing[date] = level }
+    editions[at].levels = standing
+  }
+
+  editions
+}
+
+test "listing unchanged figures again in later editions changes no statement" (seed: u64) {
+  var book = good_book(seed), rng = random.new(seed)
+  before = reprice(book)
+  for name in book.indexes.keys() {
+    edit editions = book.indexes[name]
+
+    // This one has nothing new.
+    published = editions[0].published.plus_days(rng.below(9)) else panic("the date is ordinary")
+    editions = listed_whole(editions + [Edition { published, levels: Map() }], converts: true)
+  }
+
+  expect reprice(book) == before
+}
+
+test "the same number on a new base is a revision, as the model has it" (seed: u64) {
+  var book = good_book(seed)
+  for name in book.indexes.keys() {
+    book.indexes[name] = listed_whole(book.indexes[name], converts: false)
+  }
+
+  expect reprice(book).contracts == book.contracts.map(each => model.repriced(each, book.indexes))
+}
+
 test "random resets close when they're due, after a wait and on the cutoff" {
   var seen = Map<Text, Int>()
   for seed in 0..20 {

@@ -11,6 +11,8 @@ cd "$work"
 #   from, week     the index's first day, and how many days of each week have a figure
 #   delay          how many days later each figure is published, in an edition of its own
 #   whole          1 if each edition also lists every earlier figure
+#   marks          how many editions there are for each one that's marked, from 100 to 100
+#   shuffled       1 if the editions are listed out of order
 #   count, start   how many contracts there are, and when they start
 #   months, terms  how many months they average, and any other fields that they have
 #   spread         1 if their cutoffs are spread over the year from 1 December 2025
@@ -20,7 +22,9 @@ book() {
   function comma(is_needed) { return is_needed ? "," : "" }
   function weekday_of(n) { return (n + 3) % 7 + 1 }
   function edition(at,    first, n) {
-    printf "{\"published\":\"%s\",\"levels\":{", date[figure[at] + delay]
+    printf "{\"published\":\"%s\",", date[figure[at] + delay]
+    if (marks && at % marks == 0) printf "\"rebased\":{\"from\":100,\"to\":100},"
+    printf "\"levels\":{"
     first = whole ? 0 : at
     for (n = first; n <= at; n++) printf "%s\"%s\":100", comma(n > first), date[figure[n]]
     print "}}"
@@ -46,7 +50,7 @@ book() {
     for (n = number[from]; n <= last; n++) if (weekday_of(n) <= week) figure[figures++] = n
 
     printf "{\"indexes\":{\"cheddar\":["
-    for (n = 0; n < figures; n++) { printf "%s", comma(n); edition(n) }
+    for (n = 0; n < figures; n++) { printf "%s", comma(n); edition(shuffled ? n * 1009 % figures : n) }
     printf "]},\"contracts\":["
     for (n = 0; n < count; n++) { printf "%s", comma(n); contract(n) }
     print "]}"
@@ -75,6 +79,10 @@ twin $one_year
 expect_as_quick $one_year whole=1
 twin $one_year spread=1
 expect_as_quick $one_year spread=1 whole=1
+
+# Nor may it matter how the editions are listed, or whether they're marked or close a reset.
+twin $one_year spread=1 shuffled=1 marks=1000 terms='"close_after":0,' count=500
+expect_as_quick $one_year spread=1 shuffled=1 marks=1000 terms='"close_after":0,' count=500 whole=1
 
 nine_years="$weekdays count=500 start=2017-01-01 months=12 weekday=1"
 twin $nine_years terms='"close_after":120,'
