@@ -17,6 +17,7 @@ None.
 11. With `round_to`, every reset's price, and so every delivery's, is a multiple of it.
 12. Revising a figure after every reset that averages it has closed changes no price, unless it's in the opening average or is an overlap's figure.
 13. No price rests on an index that has two new bases marked on one day by the cutoff.
+14. Listing an unchanged figure again in a later edition changes no statement.
 
 ## Other rules
 - Of two editions published on one day, the one that's listed later wins.

@@ -29,7 +29,7 @@ Read a book with `json.decode_strict`. Plain `json.decode` skips fields that it 
 
 ## The book
 
-`indexes` gives each index's editions by its name. An edition has the date that it was `published`, and the `levels` that it adds or revises, by date. It may also be marked `rebased`. Each of the `contracts` has:
+`indexes` gives each index's editions by its name. An edition has the date that it was `published`, and the `levels` that it adds or revises, by date. It may list unchanged figures too, or the whole series, which costs little more than reading them. It may also be marked `rebased`. Each of the `contracts` has:
 
 | Field | Meaning |
 |-|-|

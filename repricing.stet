@@ -18,6 +18,7 @@ import ./src/repeats { first_repeat }
 import ./src/rescaled_books  // This has only proofs.
 import ./src/schedule
 import ./src/steps
+import ./src/trimming { trim }
 
 // The parts of a book.
 pub type Indexes = editions.Indexes
@@ -108,11 +109,10 @@ pub fn reprice(book: Book) -> Statement fails Refusal {
     fail :repeated_contract(id)
   }
 
+  indexes = trim(book.indexes)
   var contracts = List<Repriced>()
   for contract in book.contracts {
-    repriced = contract.reprice(book.indexes) catch problem {
-      fail :in_contract(contract.id, problem)
-    }
+    repriced = contract.reprice(indexes) catch problem { fail :in_contract(contract.id, problem) }
 
     contracts.push(repriced)
   }
