@@ -1,6 +1,5 @@
-#!/bin/sh
-# Times large books against twins that say the same thing another way. Each has to get its twin's
-# statement, in at most three times as long, plus five seconds.
+# For scripts that time large books against twins that say the same thing another way. Each has to
+# get its twin's statement, in at most three times as long, plus five seconds.
 set -eu
 
 work=$(mktemp -d)
@@ -71,19 +70,3 @@ expect_as_quick() {
   timeout "$limit" "$PROGRAM" book.json > out || { echo "no statement in $limit s: $*"; exit 1; }
   cmp expected out
 }
-
-weekdays='from=2016-01-01 week=5'
-
-one_year="$weekdays count=2000 start=2025-01-01 months=1"
-twin $one_year
-expect_as_quick $one_year whole=1
-twin $one_year spread=1
-expect_as_quick $one_year spread=1 whole=1
-
-# Nor may it matter how the editions are listed, or whether they're marked or close a reset.
-twin $one_year spread=1 shuffled=1 marks=1000 terms='"close_after":0,' count=500
-expect_as_quick $one_year spread=1 shuffled=1 marks=1000 terms='"close_after":0,' count=500 whole=1
-
-nine_years="$weekdays count=500 start=2017-01-01 months=12 weekday=1"
-twin $nine_years terms='"close_after":120,'
-expect_as_quick $nine_years terms='"close_after":120,' whole=1
