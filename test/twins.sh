@@ -14,6 +14,7 @@ cd "$work"
 #   shuffled       1 if the editions are listed out of order
 #   count, start   how many contracts there are, and when they start
 #   months, terms  how many months they average, and any other fields that they have
+#   cutoff         their cutoff, if it isn't 30 June 2026
 #   spread         1 if their cutoffs are spread over the year from 1 December 2025
 #   weekday        the day of each week that has a delivery, or else it's the 15th of each month
 book() {
@@ -30,7 +31,7 @@ book() {
   }
   function contract(id,    listed, n) {
     printf "{\"id\":\"C%d\",\"supplier\":\"Dairy\",\"index\":\"cheddar\",%s", id, terms
-    printf "\"cutoff\":\"%s\",", spread ? date[number["2025-12-01"] + id % 365] : "2026-06-30"
+    printf "\"cutoff\":\"%s\",", spread ? date[number["2025-12-01"] + id % 365] : cutoff
     printf "\"formula\":{\"start\":\"%s\",\"opening_price\":2,", start
     printf "\"schedule\":{\"unit\":\"month\",\"average_over\":%d}},\"deliveries\":[", months
     for (n = number[start]; n <= last; n++)
@@ -53,7 +54,7 @@ book() {
     printf "]},\"contracts\":["
     for (n = 0; n < count; n++) { printf "%s", comma(n); contract(n) }
     print "]}"
-  }' "$@" /dev/null
+  }' cutoff=2026-06-30 "$@" /dev/null
 }
 
 # Reprices the twin that the next books are compared with.
