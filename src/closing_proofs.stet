@@ -128,84 +128,6 @@ proof fn it_closes_then(
   }
 }
 
-// Once its overlaps have their figures, a date has a level just when its own index has a figure.
-proof fn linking_keeps_each_figure(
-  contract: Contract,
-  seen: [List<Edition>],
-  links: Int,
-  date: Date,
-) {
-  require contract.has_overlaps_in_order(), 0 <= links <= contract.replacements.size
-  require contract.has_overlaps(seen, links)
-  claim (contract.level(seen, links, date) > 0)
-    == (figure_at(seen, min(links, contract.links_for(date)), date) > 0)
-  claim if links == 0 or date >= contract.replacements[links - 1].overlap {
-    (contract.level(seen, links, date) > 0) == (figure_at(seen, links, date) > 0)
-  }
-
-  if links == 0 { return }
-  spec overlap = contract.replacements[links - 1].overlap
-  linking_keeps_each_figure(contract, seen, links - 1, date)
-  linking_keeps_each_figure(contract, seen, links - 1, overlap)
-  prove contract.has_overlap(seen, links)
-  prove every earlier in 0..links { contract.replacements[earlier].overlap <= overlap }
-  prove contract.level(seen, links - 1, overlap) > 0
-  prove (date <= overlap) == (contract.links_for(date) < links)
-}
-
-// Testing the linked levels for missing figures is as good as testing the editions.
-proof fn levels_show_the_shortfall(
-  contract: Contract,
-  seen: [List<Edition>],
-  through: Date,
-  fixing: Fixing,
-  scale: Scale,
-  series: Series,
-) {
-  spec links = contract.links_for(through)
-
-  require contract.has_overlaps_in_order(), contract.has_overlaps(seen, links)
-  require contract.formula.schedule.fits(fixing), fixing.averaged.last <= through
-  require contract.shows(seen, links, fixing.averaged, scale, series)
-
-  claim contract.can_average(seen, fixing)
-    == (contract.formula.has_figures(series, [fixing])
-      and has_no_long_gap(series, [fixing], contract.limits()))
-
-  spec averaged = fixing.averaged
-  prove contract.links_for(averaged.last) <= links
-  prove every date: Date {
-    if averaged.first <= date <= averaged.last {
-      (series.at(date) == 0) == (figure_at(seen, contract.links_for(date), date) == 0)
-    }
-  } by {
-    linking_keeps_each_figure(contract, seen, links, date)
-  }
-
-  prove every period: Period {
-    if averaged.first <= period.first and period.last <= averaged.last {
-      contract.is_blank(seen, period) == series.is_blank(period)
-    }
-  }
-
-  prove every period: Period {
-    if contract.formula.schedule.needs_figure(fixing.date, period) {
-      contract.is_blank(seen, period) == (series.count(period) == 0)
-    }
-  } by {
-    blank_has_no_count(series, period)
-  }
-
-  prove every limit in contract.limits() {
-    every gap: Period {
-      limit.is_breach(series, averaged, gap)
-        == (limit.forbids(averaged, gap) and contract.is_blank(seen, gap))
-    }
-  } by {
-    a_breach_is_blank(limit, series, averaged, gap)
-  }
-}
-
 // Up to the cutoff, leaving out the editions that are past it makes no difference.
 pub proof fn the_earlier_day_decides(contract: Contract, indexes: Indexes, day: Date) {
   require day <= contract.cutoff

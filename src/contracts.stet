@@ -1,5 +1,5 @@
 // Reprices one contract, from what had been published by its cutoff or by each reset's closing day.
-part closing_proofs, closing_specs, closings, contract_specs
+part closing_proofs, closing_specs, closings, contract_specs, waiting
 
 import big { Integer }
 import time { Date, epoch_day }
@@ -8,13 +8,13 @@ import ./deliveries { Correction, Delivery }
 import ./editions {
   Edition, Indexes, day_marked_twice, figure, latest_levels, marks_on, published_by, timely_twice,
 }
-import ./gap_limits { GapLimit, MaxGap, a_breach_is_blank }
+import ./gap_limits { GapLimit, MaxGap }
 import ./history { History, late_weight }
 import ./prices { Formula, Reset, has_no_long_gap, names_a_long_gap }
 import ./problems { Problem }
 import ./repeats { first_repeat }
 import ./schedule { Fixing, Period, fixings_are_in_order }
-import ./series { Fraction, Series, blank_has_no_count }
+import ./series { Fraction, Series }
 import ./steps { is_multiple }
 
 // An index that takes over on the day after `overlap`, a date for which both have a figure.

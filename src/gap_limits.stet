@@ -10,6 +10,15 @@ pub type MaxGap = Int where it >= 0, "can't be negative"
 // next. The first index has no `after`, and the last has no `through`.
 pub data GapLimit { index: Text, max_gap: MaxGap?, after: Date?, through: Date? }
 
+// Returns the numbers of the first and last averaged days on which this index is in force. If there
+// are none, the first is after the last.
+internal fn GapLimit.days_in_force(self, averaged: Period) -> (Int, Int) {
+  var first: Int = averaged.first.day_number(), last: Int = averaged.last.day_number()
+  if @after is some(overlap) { first = max(first, overlap.day_number() + 1) }
+  if @through is some(overlap) { last = min(last, overlap.day_number()) }
+  (first, last)
+}
+
 // Returns the whole of the earliest gap that's too long.
 internal fn GapLimit.first_breach(self, series: Series, averaged: Period) -> Period? {
   claim if result is some(gap) { @is_whole_breach(series, averaged, gap) }
@@ -20,12 +29,10 @@ internal fn GapLimit.first_breach(self, series: Series, averaged: Period) -> Per
   }
 
   most = try @max_gap
-  var first: Int = averaged.first.day_number(), last: Int = averaged.last.day_number()
-  if @after is some(overlap) { first = max(first, overlap.day_number() + 1) }
-  if @through is some(overlap) { last = min(last, overlap.day_number()) }
+  (start, last) = @days_in_force(averaged)
 
   // The gap so far runs from `first` to the day before `day`.
-  var day = first
+  var first = start, day = start
   while day <= last {
     invariant every each in first..day { @lacks_figure(series, averaged, each) }
     invariant not @lacks_figure(series, averaged, first - 1)
@@ -86,23 +93,4 @@ internal spec fn GapLimit.forbids(self, averaged: Period, gap: Period) -> Bool {
     and gap.last <= averaged.last
     and @is_in_force(epoch_day(gap.first))
     and @is_in_force(epoch_day(gap.last))
-}
-
-pub proof fn a_breach_is_blank(limit: GapLimit, series: Series, averaged: Period, gap: Period) {
-  claim limit.is_breach(series, averaged, gap)
-    == (limit.forbids(averaged, gap) and series.is_blank(gap))
-
-  if limit.is_breach(series, averaged, gap) {
-    prove limit.lacks_figure(series, averaged, epoch_day(gap.first))
-    prove limit.lacks_figure(series, averaged, epoch_day(gap.last))
-    prove every date: Date {
-      if gap.first <= date <= gap.last { series.at(date) == 0 }
-    } by {
-      prove limit.lacks_figure(series, averaged, epoch_day(date))
-    }
-  }
-
-  prove every day in epoch_day(gap.first)..=epoch_day(gap.last) {
-    gap.first <= time.date_of_epoch_day(day) <= gap.last
-  }
 }

@@ -9,9 +9,7 @@ pub type History {
   pub readonly editions: [Edition],
   weights: List<Integer>,
   listings: Map<Date, List<Size>>,
-  publication_days: List<Date>,
 }
-  claim @publication_days == @editions.map(edition => edition.published).sorted()
   claim @weights.size == @editions.size
   claim every at, each in @weights { each.value() == weight(@editions, at, @editions.size) }
   claim every date: Date, at: Size {
@@ -38,8 +36,7 @@ pub fn History.of(editions: [Edition]) -> History {
     }
   }
 
-  publication_days = editions.map(edition => edition.published).sorted()
-  History { editions, weights: weights_of(editions), listings, publication_days }
+  History { editions, weights: weights_of(editions), listings }
 }
 
 // Returns a date's level from the latest edition that lists it and was published by `day`. The
@@ -81,17 +78,14 @@ fn History.source(self, date: Date, day: Date) -> Size? {
   latest
 }
 
-// Returns the first day after `day` on which an edition was published.
-pub fn History.next_edition(self, day: Date) -> Date? {
-  claim if result is some(next) {
-    next > day and any edition in @editions { edition.published == next }
+// Returns the day on which a date's figure first came out.
+pub fn History.first_release(self, date: Date) -> Date? {
+  claim every day: Date {
+    (result is some(first) and first <= day) == (figure(timely(@editions, day), date) > 0)
   }
 
-  claim every edition in @editions {
-    if edition.published > day { result is some(next) and next <= edition.published }
-  }
-
-  @publication_days.get(@publication_days.partition_point(published => published <= day))
+  positions = try @listings.get(date)
+  @editions[try positions.min_by(at => @editions[at].published)].published
 }
 
 // What the marks that came after `day`, among the first `count` editions, multiply its levels by.

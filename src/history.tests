@@ -33,10 +33,10 @@ test "a day's levels are on one scale, whether a new base came before it or afte
   expect millionths(editions, "2026-02-01", as_of) == january * 110 / 101
 }
 
-test "the next edition is the earliest that's still to come" {
+test "a figure's first release is the earliest edition that lists it" {
   editions = revised()
   history = History.of(editions)
-  expect history.next_edition(day("2026-02-09")) == day("2026-02-10")
-  expect history.next_edition(day("2026-02-10")) == day("2026-03-10")
-  expect history.next_edition(day("2026-04-10")) is none
+  expect history.first_release(day("2026-01-01")) == day("2026-02-10")
+  expect history.first_release(day("2026-02-01")) == day("2026-03-10")
+  expect history.first_release(day("2026-03-01")) is none
 }

@@ -136,15 +136,6 @@ internal spec fn Schedule.needs_figure(self, reset: Date, period: Period) -> Boo
   @lag < back <= @lag + @average_over and @unit.spans(period, reset, back, back)
 }
 
-// Whether the fixing's period covers all of the weeks or months that it needs.
-internal spec fn Schedule.fits(self, fixing: Fixing) -> Bool {
-  not @reaches_before_year_zero(fixing.date) and every period: Period {
-    if @needs_figure(fixing.date, period) {
-      fixing.averaged.first <= period.first and period.last <= fixing.averaged.last
-    }
-  }
-}
-
 internal spec fn Schedule.reaches_before_year_zero(self, reset: Date) -> Bool {
   @unit.since_year_zero(reset) < @lag + @average_over
 }
@@ -193,7 +184,6 @@ pub proof fn fixings_are_in_order(
 ) {
   require schedule.are_fixings(start, through, fixings)
   claim fixings[0].date == start
-  claim every fixing in fixings { schedule.fits(fixing) }
   claim every fixing in fixings { fixing.averaged.first <= fixing.averaged.last < fixing.date }
   claim every at, later in fixings {
     every earlier in 0..at {

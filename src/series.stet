@@ -160,20 +160,3 @@ pub spec fn Series.total(self, period: Period) -> Int { days_of(period).sum(day 
 pub spec fn Series.count(self, period: Period) -> Int {
   days_of(period).count(day => @on_day(day) > 0)
 }
-
-pub spec fn Series.is_blank(self, period: Period) -> Bool {
-  every date: Date {
-    if period.first <= date <= period.last { @at(date) == 0 }
-  }
-}
-
-pub proof fn blank_has_no_count(series: Series, period: Period) {
-  claim series.is_blank(period) == (series.count(period) == 0)
-
-  prove every date: Date {
-    if period.first <= date <= period.last and series.at(date) > 0 { series.count(period) > 0 }
-  } by {
-    spec day = time.epoch_day(date)
-    prove series.on_day(days_of(period)[day - time.epoch_day(period.first)]) > 0
-  }
-}
