@@ -66,8 +66,12 @@ test "a malformed book is refused, with the place of its mistake" with scenarios
       "max_raise",
       `"contracts[0].formula.steps": line 29: max_raise isn't allowed here. Did you mean max_rise?`,
     )
-    expect_refusal("1.78", "0", `"indexes.*[0].levels.*, line 4": must be above 0`)
-    expect_refusal("2025-11-01", "2025-12-01", `"indexes.*[0].levels.*, line 4": appears twice`)
+    expect_refusal("1.78", "0", `"indexes.cheddar[0].levels.2025-11-01, line 4": must be above 0`)
+    expect_refusal(
+      "2025-11-01",
+      "2025-12-01",
+      `"indexes.cheddar[0].levels.2025-12-01, line 4": appears twice`,
+    )
     expect_refusal(
       "2876.25",
       "2876.255",
@@ -225,12 +229,62 @@ test "a mark needs both of its levels" with scenarios {
     expect_refusal(
       levels,
       halved + `{"from": 200}`,
-      `"indexes.*[1].rebased.to, line 13": is needed`,
+      `"indexes.soy-oil[1].rebased.to, line 13": is needed`,
     )
     expect_refusal(
       levels,
       halved + `{"from": 0, "to": 100}`,
-      `"indexes.*[1].rebased.from, line 13": must be above 0`,
+      `"indexes.soy-oil[1].rebased.from, line 13": must be above 0`,
+    )
+  })
+}
+
+// Runs a book whose second index has `edition` as its second. That and `index` are JSON.
+fn expect_bad_edition(edition: Str, message: Str, index: Str = `"soy oil"`) {
+  good = `{"published": "2026-02-10", "levels": {"2026-01-31": 100}}`
+  indexes = "\"cheddar\": [{good}, {good}], {index}: [{good}, {edition}, {good}]"
+  expect run_command("", input: `{"indexes": {` + indexes + `}, "contracts": []}`)
+    == CommandResult { exit_code: 1, stderr: "reprice: {message}\n" }
+}
+
+fn edition_with(date: Str, level: Str) -> Text {
+  `{"published": "2026-03-10", "levels": {"2026-01-31": 1, "` + date + `": ` + level + "}}"
+}
+
+test "a bad level's message names its index and its date" with scenarios {
+  with_tool(() => {
+    for (level, reason) in [
+      ("103.29999999999998", "must have at most 6 digits after the point"),
+      ("0", "must be above 0"),
+      ("null", "is null"),
+      (`"n/a"`, "must be a number"),
+    ] {
+      expect_bad_edition(
+        edition_with("2026-02-28", level),
+        `"indexes.soy oil[1].levels.2026-02-28": ` + reason,
+      )
+    }
+  })
+}
+
+test "any other bad value in an edition names its index, and a level's date as it's written"
+    with scenarios {
+  with_tool(() => {
+    a_date = "must be a date, such as 2026-01-02"
+    for date in ["2026-02-30", "28/02/2026"] {
+      expect_bad_edition(
+        edition_with(date, "100"),
+        "\"indexes.soy oil[1].levels.{date}\": its name {a_date}",
+      )
+    }
+
+    expect_bad_edition(
+      `{"published": "2026-02-30", "levels": {}}`,
+      `"indexes.soy oil[1].published": ` + a_date,
+    )
+    expect_bad_edition(
+      `{"published": "2026-03-10", "levels": {}, "rebased": {"from": 100, "to": 0}}`,
+      `"indexes.soy oil[1].rebased.to": must be above 0`,
     )
   })
 }
