@@ -289,6 +289,64 @@ test "any other bad value in an edition names its index, and a level's date as i
   })
 }
 
+// Parts of an index's name, as JSON may spell them and as a message has to show them.
+table NamePart | spelled: Str                             | shown: Str {
+  words        | "Producer Price Index: Natural Cheese, " | "Producer Price Index: Natural Cheese, "
+  path         | "*[0].levels.*"                          | "*[0].levels.*"
+  braces       | `{,}`                                    | `{,}`
+  quote        | `\"`                                     | `"`
+  backslash    | `\\`                                     | `\`
+  slash        | `\/`                                     | "/"
+  accent       | "è"                                      | "è"
+  escape       | `\u00e8`                                 | "è"
+  line_break   | `\n`                                     | `\x0a`
+}
+
+test "an index is named in full and on one line, however it's spelled" (parts: List<NamePart>)
+    with scenarios {
+  with_tool(() => {
+    name = parts.map(each => each.shown).join("")
+    expect_bad_edition(
+      edition_with("2026-02-28", "0"),
+      "\"indexes.{name}[1].levels.2026-02-28\": must be above 0",
+      index: `"` + parts.map(each => each.spelled).join("") + `"`,
+    )
+  })
+}
+
+test "a wrong value for any field names an index just if it's in one, even if it isn't JSON"
+    with scenarios {
+  with_tool(() => {
+    start = each("", "\u{feff}")
+    wrong = each("[true]", "NaN", "#N/A")
+    names = ["cheddar", "soy-oil", "vegetable-oil"]
+    for at in 0..example.size {
+      // Every field that holds a number or a text is tried.
+      if example[at] != ':' or example[at + 2] is '{' | '[' { continue }
+      (before, rest) = (example[..at + 1], example[at + 1..])
+      end = rest.find_in(ascii_set(",}\n")) else panic("the example is whole")
+      outcome = run_command("", input: "{start}{before}{wrong}{rest[end..]}")
+      expect outcome.exit_code == 1 and outcome.stderr.lines().size == 1
+
+      passed = if before.contains("contracts") {
+        0
+      } else {
+        names.count(name => before.contains(name))
+      }
+
+      expect names.filter(name => outcome.stderr.contains(name)) == names[..passed].last_items(1)
+    }
+  })
+}
+
+test "a book that's cut short, or has a stray comma, blames no edition" with scenarios {
+  with_tool(() => {
+    expect run_command("", input: example.cut_text("1.78").0).stderr
+      == "reprice: must be JSON, but ends too soon\n"
+    expect_refusal("245}}", "245}},", "must be JSON, but has a syntax error at line 14, column 5")
+  })
+}
+
 test "a missing file, and help" with scenarios {
   with_tool(() => {
     expect run_command("x")
