@@ -47,3 +47,4 @@ None.
 - One contract that can't be priced refuses the whole book. So does a formula price that rounds to 0, or an amount that doesn't fit in 64 bits.
 - A formula price that's out of range is reported ahead of a gap at a later reset, and a missing overlap figure ahead of any gap.
 - Of several pairs of marks, the refusal names the earliest in the first of the contract's indexes that has one. It's reported ahead of a missing figure, a gap or a price that's out of range.
+- A value in an edition that isn't JSON, such as NaN or #N/A, is named by its index too. Any other syntax error, such as a stray comma, has just its line and column.

@@ -16,6 +16,10 @@ For [that book](examples/book.json) it prints [this statement](examples/statemen
 
 It exits with 1 if the book is refused, 2 for a wrong option or an unreadable file, and 3 if the statement couldn't be written. A closed pipe ends it with 141.
 
+The message for a bad value in an edition names the index and the edition's position, counted from 0. For a level, it also gives the date:
+
+    reprice: "indexes.soy oil[1].levels.2026-02-28": must have at most 6 digits after the point
+
 ## The library
 
 Add it to your own project with `stet add FOLDER buyer/repricing`, in a scope of your choice, and write `import buyer/repricing { Book, reprice }`. [repricing.stet](repricing.stet) has all that you can use.

@@ -6,6 +6,7 @@ import io
 import json
 import repricing { Book, reprice }
 import system
+import ./misreading { explain }
 import ./report { report }
 
 // Reprices a book's deliveries, and prints each price path and each supplier's debit or credit.
@@ -33,7 +34,10 @@ fn main() -> u8 {
   }
 
   // It's read strictly, so that a misspelled limit isn't taken for no limit.
-  book = json.decode_strict<Book>(input) catch e { return Failure.refused.report("{e}") }
+  book = json.decode_strict<Book>(input) catch e {
+    return Failure.refused.report(explain(e, input))
+  }
+
   has_closings = book.contracts.map(contract => contract.close_after is not none)
   statement = reprice(book) catch e { return Failure.refused.report("{e}") }
   output = if options.json {

@@ -339,11 +339,16 @@ test "a wrong value for any field names an index just if it's in one, even if it
   })
 }
 
-test "a book that's cut short, or has a stray comma, blames no edition" with scenarios {
+test "a book that's cut short, or has a stray comma or backslash, blames no value" with scenarios {
   with_tool(() => {
     expect run_command("", input: example.cut_text("1.78").0).stderr
       == "reprice: must be JSON, but ends too soon\n"
     expect_refusal("245}}", "245}},", "must be JSON, but has a syntax error at line 14, column 5")
+    expect_refusal(
+      "2025-12-01",
+      `2025\12`,
+      "must be JSON, but has a syntax error at line 4, column 72",
+    )
   })
 }
 
