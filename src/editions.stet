@@ -28,6 +28,14 @@ pub fn day_marked_twice(editions: [Edition]) -> Date? {
   }
 
   days = editions.filter_map(edition => edition.rebased.map(_ => edition.published)).sorted()
+  prove every day: Date { days.count_of(day) == marks_on(editions, day) } by {
+    marks_are_listed(editions, day)
+  }
+
+  prove every day: Date { (days.count_of(day) > 1) == is_repeated(days, day) } by {
+    repeats_are_counted(days, day)
+  }
+
   first_repeat(days, day => day)
 }
 
@@ -175,4 +183,33 @@ pub proof fn timely_grows(editions: [Edition], cutoff: Date, fewer: Int, more: I
 pub proof fn timely_twice(editions: [Edition], cutoff: Date, day: Date) {
   require day <= cutoff
   claim identical(timely(timely(editions, cutoff), day), timely(editions, day))
+}
+
+proof fn marks_are_listed(editions: [Edition], day: Date) {
+  claim editions.filter_map(edition => edition.rebased.map(_ => edition.published)).count_of(day)
+    == marks_on(editions, day)
+}
+
+spec fn is_repeated(days: [Date], day: Date) -> Bool {
+  any at, each in days {
+    each == day and any earlier in 0..at { days[earlier] == day }
+  }
+}
+
+proof fn repeats_are_counted(days: [Date], day: Date) {
+  claim (days.count_of(day) > 1) == is_repeated(days, day)
+}
+
+// Whether the editions were published on the same days, and the same ones are marked.
+pub spec fn are_marked_alike(a: [Edition], b: [Edition]) -> Bool {
+  a.size == b.size and every at, edition in a {
+    edition.published == b[at].published and (edition.rebased is none) == (b[at].rebased is none)
+  }
+}
+
+pub proof fn same_marks(a: [Edition], b: [Edition], cutoff: Date, day: Date) {
+  require are_marked_alike(a, b)
+  claim marks_on(timely(a, cutoff), day) == marks_on(timely(b, cutoff), day)
+
+  if a.size > 0 { same_marks(a[..a.size - 1], b[..b.size - 1], cutoff, day) }
 }

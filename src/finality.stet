@@ -8,7 +8,7 @@ import ./editions { Edition, Indexes, timely, timely_twice }
 import ./prices { Reset }
 import ./rebasing { Rebasing, begin_alike, no_change_is_a_scaling, same_prefix }
 import ./schedule { Fixing, Period, every_reset_has_a_fixing, fixings_are_in_order }
-import ./series { Series }
+import ./series { Fraction, Series }
 
 // A contract and its indexes, as they're entered for one statement.
 pub spec data Entry { contract: Contract, indexes: Indexes }
@@ -230,6 +230,18 @@ proof fn deliveries_move_no_reset(
   prove every at: Int, closes: Date?, series: Series {
     if next.is_source(editions, fixings, at, closes, series) {
       first.is_source(editions, fixings, at, closes, series)
+    }
+  }
+
+  prove every at: Int, closes: Date?, ratio: Fraction {
+    if next.is_ratio(editions, fixings, at, closes, ratio) {
+      first.is_ratio(editions, fixings, at, closes, ratio)
+    }
+  }
+
+  prove every at: Int, anchor: Anchor, closes: Date?, growth: Fraction {
+    if next.is_growth(editions, fixings, at, anchor, closes, growth) {
+      first.is_growth(editions, fixings, at, anchor, closes, growth)
     }
   }
 }

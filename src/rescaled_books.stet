@@ -1,8 +1,8 @@
 // Proves that multiplying every level in an index's editions changes no statement. Each index may
 // have its own factor. None of this code runs.
 import time { Date }
-import ./contracts { Contract }
-import ./editions { Edition }
+import ./contracts { Contract, has_single_marks }
+import ./editions { Edition, marks_on, same_marks }
 import ./new_bases { Move, are_in_proportion, timely_figures_scale }
 import ./rebasing { Factor }
 import ../repricing { Book, reprice }
@@ -47,7 +47,35 @@ pub proof fn rescaling_changes_no_statement(before: Book, after: Book) {
     holds_on_each_day(contract, before, after)
   }
 
+  prove every contract in before.contracts {
+    has_single_marks(contract.known(before.indexes))
+      == has_single_marks(contract.known(after.indexes))
+  } by {
+    rescaling_makes_no_pair(contract, before, after)
+  }
+
   rebasing_changes_no_statement(before, after)
+}
+
+proof fn rescaling_makes_no_pair(contract: Contract, before: Book, after: Book) {
+  require is_rescaled(before, after)
+
+  spec change = change_for(contract, before, after)
+  claim has_single_marks(change.before) == has_single_marks(change.after)
+
+  prove every link in 0..=contract.replacements.size {
+    every day: Date {
+      marks_on(change.before[link], day) == marks_on(change.after[link], day)
+    }
+  } by {
+    spec name = contract.index_at(link)
+    same_marks(
+      before.indexes.get(name) else [],
+      after.indexes.get(name) else [],
+      contract.cutoff,
+      day,
+    )
+  }
 }
 
 proof fn rescaling_is_a_rebasing(day: Date, contract: Contract, before: Book, after: Book) {
