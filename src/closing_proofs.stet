@@ -9,6 +9,15 @@ spec fn Contract.can_compare(self, seen: [List<Edition>], opening: Fixing, fixin
   @can_average(seen, opening) and @can_average(seen, fixing)
 }
 
+spec fn Contract.has_figure(self, seen: [List<Edition>], date: Date) -> Bool {
+  figure_at(seen, @links_for(date), date) > 0
+}
+
+// Whether the averaged days have no longer gap than the limit allows.
+spec fn Contract.keeps_to(self, limit: GapLimit, seen: [List<Edition>], averaged: Period) -> Bool {
+  every gap: Period { not (limit.forbids(averaged, gap) and @is_blank(seen, gap)) }
+}
+
 spec fn Contract.are_timely(self, editions: [List<Edition>]) -> Bool {
   editions.size == @replacements.size + 1 and every each in editions {
     every edition in each { edition.published <= @cutoff }

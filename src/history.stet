@@ -80,6 +80,10 @@ fn History.source(self, date: Date, day: Date) -> Size? {
 
 // Returns the day on which a date's figure first came out.
 pub fn History.first_release(self, date: Date) -> Date? {
+  claim if result is some(first) {
+    any edition in @editions { edition.published == first }
+  }
+
   claim every day: Date {
     (result is some(first) and first <= day) == (figure(timely(@editions, day), date) > 0)
   }

@@ -20,23 +20,63 @@ fn Contract.wait_for(
   }
 
   var day = @wait_for_overlaps(histories, @link_on(fixing.averaged.last), earliest)
+  spec linked = day
   periods = @formula.schedule.averaged_periods(fixing.date) else panic("the fixing has its periods")
-  for period in periods { day = @wait_for_figure(histories, period, day).ends }
+  for at, period in periods {
+    invariant linked <= day <= max(earliest, @cutoff)
+    invariant every other: Date {
+      if other >= linked {
+        (other >= day)
+          == every each in periods[..at] { not @is_blank(as_of(editions, other), each) }
+      }
+    }
 
-  for limit in limits { day = @wait_for_gaps(histories, limit, fixing.averaged, day) }
+    day = @wait_for_figure(histories, period, day).ends
+  }
+
+  spec filled = day
+  for at, limit in limits {
+    invariant filled <= day <= max(earliest, @cutoff)
+    invariant every other: Date {
+      if other >= filled {
+        (other >= day)
+          == every each in limits[..at] { @keeps_to(each, as_of(editions, other), fixing.averaged) }
+      }
+    }
+
+    day = @wait_for_gaps(histories, limit, fixing.averaged, day)
+  }
 
   day
 }
 
 // Waits for both figures of each of the first `links` overlaps.
 fn Contract.wait_for_overlaps(self, histories: [History], links: Int, earliest: Date) -> Date {
+  spec editions = editions_in(histories)
+  proved require @are_timely(editions), 0 <= links <= @replacements.size
+  claim earliest <= result <= max(earliest, @cutoff)
+  claim every other: Date {
+    if other >= earliest {
+      (other >= result) == @has_overlaps(as_of(editions, other), links)
+    }
+  }
+
   var day = earliest
   for at, replacement in @replacements[..links] {
-    (some(old_figure), some(new_figure)) = (
+    invariant earliest <= day <= max(earliest, @cutoff)
+    invariant every other: Date {
+      if other >= earliest { (other >= day) == @has_overlaps(as_of(editions, other), at) }
+    }
+
+    (some(old_release), some(new_release)) = (
       histories[at].first_release(replacement.overlap),
       histories[at + 1].first_release(replacement.overlap),
     ) else panic("the overlap was seen to have its figures by the cutoff")
-    day = max(day, max(old_figure, new_figure))
+    prove every other: Date {
+      (other >= max(old_release, new_release)) == @has_overlap(as_of(editions, other), at + 1)
+    }
+
+    day = max(day, max(old_release, new_release))
   }
 
   day
@@ -50,12 +90,39 @@ fn Contract.wait_for_gaps(
   averaged: Period,
   earliest: Date,
 ) -> Date {
+  spec editions = editions_in(histories)
+  proved require @are_timely(editions)
+  claim earliest <= result <= max(earliest, @cutoff)
+  claim every other: Date {
+    if other >= earliest {
+      (other >= result) == @keeps_to(limit, as_of(editions, other), averaged)
+    }
+  }
+
   most = limit.max_gap else return earliest
   (start, last) = limit.days_in_force(averaged)
   var first = start, day = earliest
   while last - first >= most {
+    invariant start <= first and earliest <= day <= max(earliest, @cutoff)
+    invariant every other: Date {
+      if earliest <= other < day { not @keeps_to(limit, as_of(editions, other), averaged) }
+    }
+
+    invariant every other: Date, gap: Period {
+      if other >= day and limit.forbids(averaged, gap) and epoch_day(gap.first) < first {
+        not @is_blank(as_of(editions, other), gap)
+      }
+    }
+
     run = Period { first: Date.from_day_number(first), last: Date.from_day_number(first + most) }
+    prove limit.forbids(averaged, run)
     wait = @wait_for_figure(histories, run, day)
+    prove every gap: Period {
+      if limit.forbids(averaged, gap) and first <= epoch_day(gap.first) <= epoch_day(wait.date) {
+        gap.first <= wait.date <= gap.last
+      }
+    }
+
     day = wait.ends
 
     // That figure also serves each run that starts by its date.
@@ -70,14 +137,60 @@ type Wait { ends: Date, date: Date }
 
 // Waits for any one figure in the period.
 fn Contract.wait_for_figure(self, histories: [History], period: Period, earliest: Date) -> Wait {
+  spec editions = editions_in(histories)
+  proved require @are_timely(editions)
+  claim earliest <= result.ends <= max(earliest, @cutoff)
+  claim period.first <= result.date <= period.last
+  claim every other: Date {
+    if other >= result.ends { @has_figure(as_of(editions, other), result.date) }
+  }
+
+  claim every other: Date {
+    if other >= earliest {
+      (other < result.ends) == @is_blank(as_of(editions, other), period)
+    }
+  }
+
   var shortest: Wait? = none
   for number in period.first.day_number()..period.last.day_number() + 1 {
+    invariant if shortest is some(wait) {
+      earliest < wait.ends <= @cutoff
+        and period.first <= wait.date <= period.last
+        and every other: Date {
+          if other >= wait.ends { @has_figure(as_of(editions, other), wait.date) }
+        }
+    }
+
+    invariant every other: Date, passed: Date {
+      if period.first <= passed
+          and epoch_day(passed) < number
+          and @has_figure(as_of(editions, other), passed) {
+        shortest is some(wait) and wait.ends <= other
+      }
+    }
+
     date = Date.from_day_number(number)
-    released = histories[@link_on(date)].first_release(date) else continue
+    released = @first_release(histories, date) else continue
     if released <= earliest { return Wait { ends: earliest, date } }
     if shortest is some(wait) and wait.ends <= released { continue }
     shortest = Wait { ends: released, date }
   }
 
+  prove every date: Date {
+    if date <= period.last { epoch_day(date) <= epoch_day(period.last) }
+  }
+
   shortest else panic("the period was seen to have a figure by the cutoff")
+}
+
+// Returns the day on which the index that's in force on a date first gave a figure for it.
+fn Contract.first_release(self, histories: [History], date: Date) -> Date? {
+  spec editions = editions_in(histories)
+  proved require @are_timely(editions)
+  claim if result is some(first) { first <= @cutoff }
+  claim every day: Date {
+    (result is some(first) and first <= day) == @has_figure(as_of(editions, day), date)
+  }
+
+  histories[@link_on(date)].first_release(date)
 }
