@@ -18,6 +18,7 @@ import ./src/repeats { first_repeat }
 import ./src/rescaled_books  // This has only proofs.
 import ./src/schedule
 import ./src/steps
+import ./src/trimmed_books { trimming_changes_no_answer }
 import ./src/trimming { trim }
 
 // The parts of a book.
@@ -88,7 +89,9 @@ pub Refusal is Shown {
 pub fn reprice(book: Book) -> Statement fails Refusal {
   claim if succeeds { book.is_repriced_by(result.contracts) }
   claim if succeeds {
-    every at, contract in book.contracts { result.contracts[at] == contract.reprice(book.indexes) }
+    every at, contract in book.contracts {
+      result.contracts[at] == contract.reprice(trim(book.indexes))
+    }
   }
 
   claim if succeeds { settles(result.notes, result.contracts) }
@@ -101,7 +104,7 @@ pub fn reprice(book: Book) -> Statement fails Refusal {
   // The reason is the contract's own, which no late edition can change.
   claim if fails :in_contract(id, problem) {
     any contract in book.contracts {
-      contract.id == id and contract.reprice(book.indexes) fails own and own == problem
+      contract.id == id and contract.reprice(trim(book.indexes)) fails own and own == problem
     }
   }
 
@@ -112,6 +115,7 @@ pub fn reprice(book: Book) -> Statement fails Refusal {
   indexes = trim(book.indexes)
   var contracts = List<Repriced>()
   for contract in book.contracts {
+    proof trimming_changes_no_answer(contract, book.indexes, indexes)
     repriced = contract.reprice(indexes) catch problem { fail :in_contract(contract.id, problem) }
 
     contracts.push(repriced)

@@ -137,6 +137,27 @@ proof fn it_closes_then(
   }
 }
 
+// A date's level depends only on the figures for that date and for the overlaps.
+pub proof fn figures_decide_the_level(
+  contract: Contract,
+  a: [List<Edition>],
+  b: [List<Edition>],
+  links: Int,
+  date: Date,
+) {
+  require every link in 0..=contract.replacements.size {
+    figure_at(a, link, date) == figure_at(b, link, date) and every each in contract.replacements {
+      figure_at(a, link, each.overlap) == figure_at(b, link, each.overlap)
+    }
+  }
+
+  claim contract.level(a, links, date) == contract.level(b, links, date)
+
+  if not 1 <= links <= contract.replacements.size { return }
+  figures_decide_the_level(contract, a, b, links - 1, date)
+  figures_decide_the_level(contract, a, b, links - 1, contract.replacements[links - 1].overlap)
+}
+
 // Up to the cutoff, leaving out the editions that are past it makes no difference.
 pub proof fn the_earlier_day_decides(contract: Contract, indexes: Indexes, day: Date) {
   require day <= contract.cutoff

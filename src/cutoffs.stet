@@ -1,10 +1,11 @@
 // Proves that an edition published after a cutoff reopens nothing. None of this code runs.
 import time { Date }
 import ./contracts { Contract }
-import ./editions { Indexes }
+import ./editions { Indexes, timely }
 import ./rebasing { no_change_is_a_rebasing }
 import ../repricing { Book, reprice }
 import ./statements { change_for, rebasing_changes_no_statement }
+import ./trimming { trim, trimming_is_timely, trimming_is_unique }
 
 // Whether the indexes that are in both differ only in editions published after `cutoff`.
 pub spec fn agree_up_to(cutoff: Date, before: Indexes, after: Indexes) -> Bool {
@@ -14,6 +15,23 @@ pub spec fn agree_up_to(cutoff: Date, before: Indexes, after: Indexes) -> Bool {
         before[name].filter(edition => edition.published <= cutoff),
         after[name].filter(edition => edition.published <= cutoff),
       )
+    }
+  }
+}
+
+// `reprice` trims the editions before a contract sees them. Indexes that agreed up to a day still
+// do, so what's proved of a contract's late editions and closed resets holds within a book too.
+pub proof fn trimming_keeps_agreement(day: Date, before: Indexes, after: Indexes) {
+  require agree_up_to(day, before, after)
+  claim if trim(before) returns a and trim(after) returns b { agree_up_to(day, a, b) }
+
+  if trim(before) returns a and trim(after) returns b {
+    prove every name: Text {
+      if a.has(name) and b.has(name) { identical(timely(a[name], day), timely(b[name], day)) }
+    } by {
+      trimming_is_timely(before[name], a[name], day)
+      trimming_is_timely(after[name], b[name], day)
+      trimming_is_unique(timely(before[name], day), timely(a[name], day), timely(b[name], day))
     }
   }
 }

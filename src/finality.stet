@@ -1,7 +1,7 @@
 // Proves that what has closed stays as it was, and that resets close in order. None of this code
 // runs.
 import time { Date }
-import ./contracts { Anchor, Contract, Repriced, as_of, the_earlier_day_decides }
+import ./contracts { Anchor, Contract, Repriced, anchor_at, as_of, the_earlier_day_decides }
 import ./cutoffs { agree_up_to }
 import ./deliveries { Correction, Delivery }
 import ./editions { Edition, Indexes, timely, timely_twice }
@@ -182,10 +182,27 @@ proof fn same_closed_resets(
 
   path_closes_in_order(contract, change.before, a_fixings, a)
   if contract.close_after is none { return }
-  prove contract.begins_path(change.after, b_fixings, b) by {
-    deliveries_move_no_reset(contract, next, change.after, b_fixings)
+  prove every at in 1..b.size {
+    contract.is_reset(
+      change.after,
+      b_fixings,
+      at,
+      anchor_at(b, next.formula.anchor(b, at)),
+      b[at - 1],
+      b[at],
+    )
+  } by {
+    deliveries_move_no_reset(
+      contract,
+      next,
+      change.after,
+      b_fixings,
+      at,
+      anchor_at(b, next.formula.anchor(b, at)),
+    )
   }
 
+  prove contract.begins_path(change.after, b_fixings, b)
   prove every at, reset in a {
     if has_closed(reset.closes, today) and at < b.size { b[at] == reset }
   } by {
@@ -201,11 +218,36 @@ proof fn deliveries_move_no_reset(
   next: Contract,
   editions: [List<Edition>],
   fixings: [Fixing],
+  at: Int,
+  anchor: Anchor,
 ) {
   require has_same_terms(first, next), first.close_after is not none
-  claim every at: Int, anchor: Anchor, last: Reset, reset: Reset {
+  claim every last: Reset, reset: Reset {
     if next.is_reset(editions, fixings, at, anchor, last, reset) {
       first.is_reset(editions, fixings, at, anchor, last, reset)
+    }
+  }
+
+  deliveries_move_no_ratio(first, next, editions, fixings, at)
+  deliveries_move_no_ratio(first, next, editions, fixings, anchor.at)
+  prove every closes: Date?, growth: Fraction {
+    if next.is_growth(editions, fixings, at, anchor, closes, growth) {
+      first.is_growth(editions, fixings, at, anchor, closes, growth)
+    }
+  }
+}
+
+proof fn deliveries_move_no_ratio(
+  first: Contract,
+  next: Contract,
+  editions: [List<Edition>],
+  fixings: [Fixing],
+  at: Int,
+) {
+  require has_same_terms(first, next), first.close_after is not none
+  claim every closes: Date?, ratio: Fraction {
+    if next.is_ratio(editions, fixings, at, closes, ratio) {
+      first.is_ratio(editions, fixings, at, closes, ratio)
     }
   }
 
@@ -222,26 +264,14 @@ proof fn deliveries_move_no_reset(
     same_needs(first, next, as_of(editions, day), fixing)
   }
 
-  prove every at: Int, day: Date {
+  prove every day: Date {
     first.is_closing_day(editions, fixings, at, day)
       == next.is_closing_day(editions, fixings, at, day)
   }
 
-  prove every at: Int, closes: Date?, series: Series {
+  prove every closes: Date?, series: Series {
     if next.is_source(editions, fixings, at, closes, series) {
       first.is_source(editions, fixings, at, closes, series)
-    }
-  }
-
-  prove every at: Int, closes: Date?, ratio: Fraction {
-    if next.is_ratio(editions, fixings, at, closes, ratio) {
-      first.is_ratio(editions, fixings, at, closes, ratio)
-    }
-  }
-
-  prove every at: Int, anchor: Anchor, closes: Date?, growth: Fraction {
-    if next.is_growth(editions, fixings, at, anchor, closes, growth) {
-      first.is_growth(editions, fixings, at, anchor, closes, growth)
     }
   }
 }
