@@ -9,9 +9,10 @@ import ./src/deliveries
 import ./src/editions
 import ./src/finality  // This has only proofs.
 import ./src/gap_limits
-import ./src/gaps           // This has only proofs.
-import ./src/new_bases      // This has only proofs.
-import ./src/new_contracts  // This has only proofs.
+import ./src/gaps            // This has only proofs.
+import ./src/late_revisions  // This has only proofs.
+import ./src/new_bases       // This has only proofs.
+import ./src/new_contracts   // This has only proofs.
 import ./src/prices
 import ./src/problems
 import ./src/repeats { first_repeat }

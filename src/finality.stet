@@ -6,7 +6,7 @@ import ./cutoffs { agree_up_to }
 import ./deliveries { Correction, Delivery }
 import ./editions { Edition, Indexes, timely, timely_twice }
 import ./prices { Reset }
-import ./rebasing { Rebasing, begin_alike, no_change_is_a_scaling, same_prefix }
+import ./rebasing { Rebasing, begin_alike, no_change_is_a_scaling, ratio_is_kept, same_prefix }
 import ./schedule { Fixing, Period, every_reset_has_a_fixing, fixings_are_in_order }
 import ./series { Fraction, Series }
 
@@ -207,7 +207,12 @@ proof fn same_closed_resets(
     if has_closed(reset.closes, today) and at < b.size { b[at] == reset }
   } by {
     prove begin_alike(a_fixings, b_fixings, at + 1)
-    prove every earlier in 1..at + 1 { change.holds_for(a[earlier].closes) }
+    prove every earlier in 0..at + 1 {
+      change.keeps_ratio(a_fixings, b_fixings, earlier, a[earlier].closes)
+    } by {
+      ratio_is_kept(change, a_fixings, b_fixings, earlier, a[earlier].closes)
+    }
+
     same_prefix(change, a_fixings, b_fixings, a, b, at + 1)
   }
 }

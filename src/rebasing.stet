@@ -133,12 +133,32 @@ pub proof fn rebasing_keeps_the_path(change: Rebasing, a: [Reset], b: [Reset]) {
 
 pub proof fn rebasing_reaches_every_reset(change: Rebasing, fixings: [Fixing], path: [Reset]) {
   require change.holds(), change.contract.begins_path(change.before, fixings, path)
-  claim every reset in path { change.holds_for(reset.closes) }
+  claim every at, reset in path { change.keeps_ratio(fixings, fixings, at, reset.closes) } by {
+    ratio_is_kept(change, fixings, fixings, at, reset.closes)
+  }
 }
 
 // Whether both lists begin with the same `count` fixings.
 pub spec fn begin_alike(a: [Fixing], b: [Fixing], count: Int) -> Bool {
   count <= min(a.size, b.size) and every at in 0..count { a[at] == b[at] }
+}
+
+// Whether the reset at `at` has the same closing day and the same ratio after the change.
+pub spec fn Rebasing.keeps_ratio(
+  self,
+  a_fixings: [Fixing],
+  b_fixings: [Fixing],
+  at: Int,
+  closes: Date?,
+) -> Bool {
+  opaque
+
+  every a: Fraction, other: Date?, b: Fraction {
+    if @contract.is_ratio(@before, a_fixings, at, closes, a)
+        and @contract.is_ratio(@after, b_fixings, at, other, b) {
+      other == closes and a.equals(b)
+    }
+  }
 }
 
 pub proof fn same_prefix(
@@ -153,7 +173,7 @@ pub proof fn same_prefix(
   spec formula = contract.formula
 
   require 0 <= size <= min(a.size, b.size), begin_alike(a_fixings, b_fixings, size)
-  require every at in 1..size { change.holds_for(a[at].closes) }
+  require every at in 0..size { change.keeps_ratio(a_fixings, b_fixings, at, a[at].closes) }
   require contract.begins_path(change.before, a_fixings, a)
   require contract.begins_path(change.after, b_fixings, b)
 
@@ -181,8 +201,9 @@ proof fn same_step(
 ) {
   spec contract = change.contract
 
-  require change.holds_for(a.closes), 0 < at, begin_alike(a_fixings, b_fixings, at + 1)
-  require anchor.at == 0 or 0 < anchor.at < at and change.holds_for(anchor.closes)
+  require 0 < at, begin_alike(a_fixings, b_fixings, at + 1)
+  require change.keeps_ratio(a_fixings, b_fixings, at, a.closes)
+  require change.keeps_ratio(a_fixings, b_fixings, anchor.at, anchor.closes)
   require contract.is_reset(change.before, a_fixings, at, anchor, last, a)
   require contract.is_reset(change.after, b_fixings, at, anchor, last, b)
 
@@ -211,8 +232,8 @@ pub proof fn growth_is_kept(
 ) {
   spec contract = change.contract
 
-  require change.holds_for(closes), 0 < at, begin_alike(a_fixings, b_fixings, at + 1)
-  require anchor.at == 0 or 0 < anchor.at < at and change.holds_for(anchor.closes)
+  require change.keeps_ratio(a_fixings, b_fixings, at, closes)
+  require change.keeps_ratio(a_fixings, b_fixings, anchor.at, anchor.closes)
 
   claim every a: Fraction, other: Date?, b: Fraction {
     if contract.is_growth(change.before, a_fixings, at, anchor, closes, a)
@@ -220,8 +241,6 @@ pub proof fn growth_is_kept(
       other == closes and a.equals(b)
     }
   } by {
-    ratio_is_kept(change, a_fixings, b_fixings, anchor.at, anchor.closes)
-    ratio_is_kept(change, a_fixings, b_fixings, at, closes)
     prove every a_from: Fraction, a_to: Fraction, b_from: Fraction, b_to: Fraction {
       if a.is_quotient(a_to, a_from)
           and b.is_quotient(b_to, b_from)
@@ -235,7 +254,7 @@ pub proof fn growth_is_kept(
   }
 }
 
-proof fn ratio_is_kept(
+pub proof fn ratio_is_kept(
   change: Rebasing,
   a_fixings: [Fixing],
   b_fixings: [Fixing],
@@ -246,12 +265,7 @@ proof fn ratio_is_kept(
 
   require at == 0 or at > 0 and change.holds_for(closes), begin_alike(a_fixings, b_fixings, at + 1)
 
-  claim every a: Fraction, other: Date?, b: Fraction {
-    if contract.is_ratio(change.before, a_fixings, at, closes, a)
-        and contract.is_ratio(change.after, b_fixings, at, other, b) {
-      other == closes and a.equals(b)
-    }
-  }
+  claim change.keeps_ratio(a_fixings, b_fixings, at, closes)
 
   if at == 0 { return }
   spec from = a_fixings[0].averaged

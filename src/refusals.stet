@@ -148,8 +148,8 @@ proof fn reset_stays_in_range(
 ) {
   spec contract = change.contract
 
-  require change.holds_for(reset.closes), 0 < at < fixings.size
-  require 0 <= anchor.at < at, change.holds_for(anchor.closes)
+  require change.keeps_ratio(fixings, fixings, at, reset.closes), 0 < at < fixings.size
+  require change.keeps_ratio(fixings, fixings, anchor.at, anchor.closes)
   require contract.is_reset(change.before, fixings, at, anchor, last, reset)
 
   claim not contract.is_out_of_range_at(change.after, fixings, at, anchor, last)
