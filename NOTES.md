@@ -25,7 +25,7 @@ None.
 - A figure may be dated after the edition that lists it, since some indexes are announced in advance.
 - Levels and quantities are above 0, and a charge isn't negative, so a return can't be entered as a delivery. An edition that breaks this, has too many decimal places or gives only half of `rebased` stops the book from being read, even if it's past every cutoff.
 - A cutoff is one date for the whole contract. Even a figure's first release is ignored if it's later, so a reset that needs it is refused.
-- With `close_after`, a reset closes that many days after its date, or on the first day after that by which it has all that the contract would need if this were its last reset. It's priced from the editions published by then, and from the earlier prices as they closed.
+- With `close_after`, a reset closes that many days after its date, or on the first day after that by which it has all that the contract would need if this were its last reset. It's priced from the editions published by then, and from the earlier prices and ratios as they closed.
 - A reset that's dated after the cutoff closes on the cutoff, and so before its own date.
 - Missing figures, overlaps and gaps are judged at the cutoff, even with `close_after`. So one reset that's still waiting for a figure refuses the book, closed resets and all. A formula price's range is judged on its reset's own editions.
 - A contract with `close_after` has the `Closes` column even before its first reset, when every cell is empty.

@@ -123,7 +123,8 @@ These are about `reprice(book)`, for every book, whenever it returns a statement
 
 - With `close_after`, each reset after the opening closes on the first day on which it's due and has all of its figures, as above. That's never after the cutoff, or before an earlier reset closes. No other reset has a closing day, and a delivery's is that of the reset that prices it.
 - Once a reset has closed, its price and closing day are the same in any statement that has it, whatever happens to later editions or to the deliveries. So is the corrected charge of each of its deliveries that keeps its date and quantity.
-- That holds only while the contract's terms, including its replacements, and the editions up to the closing day stay as they were. The book may still be refused, as it is if a new delivery's reset lacks a figure.
+- That holds only while the contract's terms, including its replacements, and the editions up to the closing day stay as they were. The book may still be refused, as it is if a new delivery's reset lacks a figure, or a later day has two marks.
+- Revising figures after every reset that averages them has closed leaves a contract's whole path as it was, in any statement that the book then gets. That leaves out the figures of the opening average and of the overlap dates.
 
 **Money**
 
@@ -147,13 +148,13 @@ After any of these changes, a book that had a statement has the same one, closin
 - Adding, changing or removing editions that are late for every contract that uses them.
 - Multiplying all of an index's levels by a positive fraction. Each index may have its own.
 - Multiplying its levels only from some edition on, if that edition is marked `rebased` by the same fraction.
-- Any other change to the editions that leaves each index's figures in proportion to what they were, such as restating them all on a new base. They have to be so at each cutoff, and with `close_after` on every day up to it.
+- Any other change to the editions that leaves each index's figures in proportion to what they were, such as restating them all on a new base, or listing an unchanged one again in a later edition. They have to be so at each cutoff, and with `close_after` on every day up to it.
 
 The last two leave out a change that makes or removes a pair of marks on one day, since the book with the pair is refused.
 
 The proportion has to be exact. **If a publisher rounds the figures that it restates, that's a revision, and it can move a price,** even if the edition is marked `rebased`.
 
-The proofs stop at `reprice`. They don't show that it always finishes, or that it never crashes or runs out of memory, and they take the toolchain's claims about dates and big integers as given. What a path has to be, and what counts as a problem, is written in [src/contract_specs.stet](src/contract_specs.stet), [src/closing_specs.stet](src/closing_specs.stet) and the spec functions that they call.
+The proofs stop at `reprice`. They don't show that it always finishes, or that it never crashes or runs out of memory, and they take the toolchain's claims about dates and big integers, and its model of Maps, as given. What a path has to be, and what counts as a problem, is written in [src/contract_specs.stet](src/contract_specs.stet), [src/closing_specs.stet](src/closing_specs.stet) and the spec functions that they call.
 
 ## What's checked at run time
 
@@ -162,8 +163,9 @@ A book that's read from JSON is checked for its numbers' ranges and decimal plac
 ## What's only tested
 
 - That `reprice` finishes, and doesn't crash.
-- Which problem is reported when a book has several, such as the earliest gap, and that rescaling or a marked new base doesn't change which. Nor does `close_after`, unless it decides whether an amount is out of range.
+- Which problem is reported when a book has several, such as the earliest gap, and that rescaling, or a marked new base that makes no pair, doesn't change which. Nor does `close_after`, unless it decides whether an amount is out of range.
 - The order of the notes.
+- How long it takes.
 - Reading JSON, printing the statement and the refusals, and the exit codes.
 
-Random books are compared with a plain model in fractions, for every reset, correction, note and refusal. They have daily, weekly and monthly indexes with gaps and revisions, limits on those gaps, new bases, chains of replacements, cutoffs that fall among the first releases, resets that close or wait, rounded prices, and some mistakes. They're also tried with late editions, rescaled, restated and rebased indexes, posted adjustments, and statements drawn up on each closing day. A script reprices 238,000 deliveries over ten years, with and without `max_gap`, `rebased`, `close_after` and `round_to`, which takes up to about ten seconds, and another uses the library from a new project.
+Random books are compared with a plain model in fractions, for every reset, correction, note and refusal. They have daily, weekly and monthly indexes with gaps and revisions, limits on those gaps, new bases, chains of replacements, cutoffs that fall among the first releases, resets that close or wait, rounded prices, and some mistakes. They're also tried with late editions and revisions, editions that list the whole series, rescaled, restated and rebased indexes, posted adjustments, and statements drawn up on each closing day. A script reprices 238,000 deliveries over ten years, with and without `max_gap`, `rebased`, `close_after` and `round_to`, which takes up to about ten seconds, and another uses the library from a new project. Two more time ten years of daily editions that each list the whole series, and resets that wait for daily figures. Each such book may take at most three times as long as one that gets the same statement without that, plus five seconds.
