@@ -29,7 +29,6 @@ fn Contract.closed_reading(
   proved require @begins_path(editions, fixings, path)
   claim @is_ratio(editions, fixings, path.size, result.closes, result.ratio)
 
-  proof fixings_are_in_order(@formula.schedule, @formula.start, @last_day(), fixings)
   opening = fixings[0]
   fixing = fixings[path.size]
   earliest = @earliest_closing(close_after, fixing.date, path[path.size - 1])
@@ -43,7 +42,6 @@ fn Contract.closed_reading(
   spec scale = Scale { times: late_scale(editions, day, links) }
   prove @shows(as_of(editions, day), links, from, scale, series)
   prove @shows(as_of(editions, day), links, to, scale, series)
-  prove @is_source(editions, fixings, path.size, day, series)
   Reading { ratio: series.ratio(from, to), closes: day }
 }
 

@@ -29,6 +29,7 @@ pub proof fn trimming_keeps_agreement(day: Date, before: Indexes, after: Indexes
     prove every name: Text {
       if a.has(name) and b.has(name) { identical(timely(a[name], day), timely(b[name], day)) }
     } by {
+      // Up to that day, both are trimmings of the same editions.
       trimming_is_timely(before[name], a[name], day)
       trimming_is_timely(after[name], b[name], day)
       trimming_is_unique(timely(before[name], day), timely(a[name], day), timely(b[name], day))

@@ -235,11 +235,6 @@ proof fn deliveries_move_no_reset(
 
   deliveries_move_no_ratio(first, next, editions, fixings, at)
   deliveries_move_no_ratio(first, next, editions, fixings, anchor.at)
-  prove every closes: Date?, growth: Fraction {
-    if next.is_growth(editions, fixings, at, anchor, closes, growth) {
-      first.is_growth(editions, fixings, at, anchor, closes, growth)
-    }
-  }
 }
 
 proof fn deliveries_move_no_ratio(

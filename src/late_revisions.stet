@@ -91,10 +91,7 @@ proof fn same_ratio(change: Rebasing, fixings: [Fixing], path: [Reset], at: Int)
 
   claim change.keeps_ratio(fixings, fixings, at, path[at].closes)
 
-  if at == 0 {
-    ratio_is_kept(change, fixings, fixings, 0, none)
-    return
-  }
+  if at == 0 { return }
 
   prove every a_series: Series, a: Fraction, closes: Date?, b_series: Series, b: Fraction {
     if contract.is_source(change.before, fixings, at, path[at].closes, a_series)

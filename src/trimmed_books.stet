@@ -34,9 +34,6 @@ pub proof fn trimming_changes_no_answer(contract: Contract, indexes: Indexes, tr
     spec a = indexes.get(contract.index_at(link)) else []
     spec b = trimmed.get(contract.index_at(link)) else []
     trimming_is_timely(a, b, contract.cutoff)
-    prove every day: Date { marks_on(whole[link], day) == marks_on(short[link], day) } by {
-      same_marks(a, b, contract.cutoff, day)
-    }
   }
 
   same_levels(contract, whole, short)
@@ -87,14 +84,6 @@ proof fn same_levels(contract: Contract, whole: [List<Edition>], short: [List<Ed
   } by {
     if link < whole.size { trimming_keeps_each_figure(whole[link], short[link], date) }
   }
-
-  prove every links in 0..=contract.replacements.size {
-    every date: Date {
-      contract.level(short, links, date) == contract.level(whole, links, date)
-    }
-  } by {
-    figures_decide_the_level(contract, short, whole, links, date)
-  }
 }
 
 proof fn same_sources(
@@ -120,8 +109,6 @@ proof fn same_sources(
     } by {
       trimming_is_timely(each, short[link], day)
     }
-
-    same_levels(contract, as_of(whole, day), as_of(short, day))
   }
 
   prove every day: Date, fixing: Fixing {
@@ -171,14 +158,6 @@ proof fn same_resets(
       }
     }
   }
-
-  prove every at in 0..fixings.size {
-    every anchor: Anchor, last: Reset {
-      if contract.is_out_of_range_at(short, fixings, at, anchor, last) {
-        contract.is_out_of_range_at(whole, fixings, at, anchor, last)
-      }
-    }
-  }
 }
 
 proof fn same_ratios(
@@ -213,9 +192,5 @@ proof fn same_answers(contract: Contract, whole: [List<Edition>], short: [List<E
 
   prove every fixings: List<Fixing>, series: Series {
     if contract.is_basis(short, fixings, series) { contract.is_basis(whole, fixings, series) }
-  }
-
-  prove every path: List<Reset> {
-    if contract.is_path(short, path) { contract.is_path(whole, path) }
   }
 }

@@ -30,7 +30,6 @@ fn trim_editions(editions: [Edition]) -> List<Edition> {
   var trimmed = editions.map(edition => Edition { ..edition, levels: Map() })
   var standing = Map<Date, Level>()
   for n, at in order {
-    invariant has_same_marks(editions, trimmed)
     invariant every done in 0..n {
       has_just_changes(editions, order[done], trimmed[order[done]].levels)
     }
@@ -48,7 +47,6 @@ fn trim_editions(editions: [Edition]) -> List<Edition> {
     }
 
     trimmed[at].levels = revise(edit standing, editions[at].levels)
-    prove has_just_changes(editions, at, trimmed[at].levels)
   }
 
   trimmed

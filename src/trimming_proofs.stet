@@ -100,14 +100,6 @@ proof fn what_stands_was_listed(
 
   if count == 0 { return }
   what_stands_was_listed(editions, order, count - 1, date, level)
-  spec last = editions[order[count - 1]]
-  prove stands_since(editions, order, count - 1, count, date, level)
-    == (last.levels.get(date) == level)
-  prove every first in 0..count - 1 {
-    stands_since(editions, order, first, count, date, level)
-      == (stands_since(editions, order, first, count - 1, date, level)
-        and leaves_alone(last, date, level))
-  }
 }
 
 proof fn what_stands_is_a_repeat(
@@ -124,12 +116,6 @@ proof fn what_stands_is_a_repeat(
     == (editions[order[n]].rebased is none and standing_level(editions, order, n, date) == level)
 
   what_stands_was_listed(editions, order, n, date, level)
-  prove every first in 0..order.size {
-    repeats(editions, date, order[first], order[n])
-      == (first < n
-        and editions[order[n]].rebased is none
-        and stands_since(editions, order, first, n, date, level))
-  }
 }
 
 // The positions of the editions that were published by `day`.
@@ -167,12 +153,8 @@ pub proof fn trimming_is_timely(editions: [Edition], trimmed: [Edition], day: Da
   same_positions(editions, trimmed, day)
   spec seen = timely(editions, day)
   spec positions = timely_positions(editions, day)
-  prove every n, at in positions {
-    identical(seen[n], editions[at]) and identical(timely(trimmed, day)[n], trimmed[at])
-  }
 
   prove every n, edition in timely(trimmed, day) { has_just_changes(seen, n, edition.levels) } by {
-    prove has_just_changes(editions, positions[n], edition.levels)
     prove every date: Date {
       is_repeat(seen, date, n) == is_repeat(editions, date, positions[n])
     } by {
@@ -226,8 +208,6 @@ pub proof fn trimming_keeps_each_figure(editions: [Edition], trimmed: [Edition],
   prove every at, edition in editions {
     trimmed[at].levels.get(date)
       == if is_repeat(editions, date, at) { none } else { edition.levels.get(date) }
-  } by {
-    a_change_is_kept(editions, at, trimmed[at].levels, date)
   }
 
   spec latest = source(editions, date)
@@ -236,12 +216,6 @@ pub proof fn trimming_keeps_each_figure(editions: [Edition], trimmed: [Edition],
   prove kept < 0 or not comes_before(editions, latest, kept)
   repeats_lead_back(editions, date, kept, latest)
   same_weight(editions, trimmed, kept, latest, editions.size)
-}
-
-proof fn a_change_is_kept(editions: [Edition], at: Int, levels: Map<Date, Level>, date: Date) {
-  require has_just_changes(editions, at, levels)
-  claim levels.get(date)
-    == if is_repeat(editions, date, at) { none } else { editions[at].levels.get(date) }
 }
 
 // If every listing after the one at `kept` is a repeat, each of them repeats that one.
@@ -260,7 +234,6 @@ proof fn repeats_lead_back(editions: [Edition], date: Date, kept: Int, at: Int) 
   decreases (epoch_day(editions[at].published) - epoch_day(Date { year: 0, month: 1, day: 1 }), at)
 
   if at == kept { return }
-  prove is_repeat(editions, date, at)
   prove every earlier in 0..editions.size {
     if repeats(editions, date, earlier, at) { repeats(editions, date, kept, at) }
   } by {

@@ -64,9 +64,6 @@ fn Contract.wait_for_overlaps(self, histories: [History], links: Int, earliest: 
   var day = earliest
   for at, replacement in @replacements[..links] {
     invariant earliest <= day <= max(earliest, @cutoff)
-    invariant every other: Date {
-      if other >= earliest { (other >= day) == @has_overlaps(as_of(editions, other), at) }
-    }
 
     (some(old_release), some(new_release)) = (
       histories[at].first_release(replacement.overlap),
@@ -115,14 +112,7 @@ fn Contract.wait_for_gaps(
     }
 
     run = Period { first: Date.from_day_number(first), last: Date.from_day_number(first + most) }
-    prove limit.forbids(averaged, run)
     wait = @wait_for_figure(histories, run, day)
-    prove every gap: Period {
-      if limit.forbids(averaged, gap) and first <= epoch_day(gap.first) <= epoch_day(wait.date) {
-        gap.first <= wait.date <= gap.last
-      }
-    }
-
     day = wait.ends
 
     // That figure also serves each run that starts by its date.
