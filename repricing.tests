@@ -2,7 +2,7 @@ import random
 import time { Date }
 import ./src/deliveries { Delivery }
 import ./src/editions { Edition, latest_levels, published_by }
-import ./src/fixtures { day, edition_of }
+import ./tests/fixtures { day, edition_of }
 import ./src/model
 import ./src/prices { Formula }
 import ./src/random_books { good_book, random_book, random_revision }
@@ -11,19 +11,15 @@ import ./src/schedule { Schedule }
 // Each contract has one delivery, which should have cost 200.
 fn book_of(invoices: [(Str, Charge)]) -> Book {
   var book = Book { indexes: Indexes(), contracts: [] }
-  book.indexes["oil"] = [edition_of("2026-02-01", [("2026-01-01", 100)])]
+  book.indexes["oil"] = [edition_of(day(2, 1), [(day(1, 1), 100)])]
   for at, (supplier, charged) in invoices {
     book.contracts.push(Contract {
       id: "C{at}",
       supplier,
       index: "oil",
-      cutoff: day("2026-12-31"),
-      formula: Formula {
-        start: day("2026-02-01"),
-        opening_price: 2,
-        schedule: Schedule { unit: :month },
-      },
-      deliveries: [Delivery { id: "A", date: day("2026-02-01"), quantity: 100, charged }],
+      cutoff: day(12, 31),
+      formula: Formula { start: day(2, 1), opening_price: 2, schedule: Schedule { unit: :month } },
+      deliveries: [Delivery { id: "A", date: day(2, 1), quantity: 100, charged }],
     })
   }
 
@@ -478,7 +474,7 @@ test "after each round of revisions is posted, nothing more is owed" (seed: u64)
   expect reprice(book).notes.all(note => note.kind is :settled)
 
   for edit contract in book.contracts {
-    extended = Contract { ..contract, cutoff: day("9999-12-31") }
+    extended = Contract { ..contract, cutoff: day(12, 31, 9999) }
     if model.repeated_marks(extended, book.indexes).is_empty() {
       contract = extended
     } else {

@@ -1,32 +1,30 @@
-import ./fixtures { day, edition_of, millionths_of }
+import ../tests/fixtures { day, edition_of, millionths_of }
 
 // These are out of order on purpose.
 fn history() -> List<Edition> {
   [
-    edition_of("2026-04-10", [("2026-01-01", 103)]),
-    edition_of("2026-02-10", [("2026-01-01", 100)]),
-    edition_of("2026-03-10", [("2026-01-01", 101), ("2026-02-01", 110)]),
+    edition_of(day(4, 10), [(day(1, 1), 103)]),
+    edition_of(day(2, 10), [(day(1, 1), 100)]),
+    edition_of(day(3, 10), [(day(1, 1), 101), (day(2, 1), 110)]),
   ]
 }
 
-fn levels_on(cutoff: Str) -> Map<Date, Integer> {
-  latest_levels(published_by(history(), day(cutoff)))
-}
+fn levels_on(cutoff: Date) -> Map<Date, Integer> { latest_levels(published_by(history(), cutoff)) }
 
 test "a revision replaces the figures that it lists, and keeps the rest" {
-  expect levels_on("9999-12-31") == millionths_of([("2026-01-01", 103), ("2026-02-01", 110)])
+  expect levels_on(day(12, 31, 9999)) == millionths_of([(day(1, 1), 103), (day(2, 1), 110)])
 }
 
 test "an edition counts from the day that it's published" {
-  expect levels_on("2026-02-09").is_empty()
-  expect levels_on("2026-03-09") == millionths_of([("2026-01-01", 100)])
-  expect levels_on("2026-03-10") == millionths_of([("2026-01-01", 101), ("2026-02-01", 110)])
+  expect levels_on(day(2, 9)).is_empty()
+  expect levels_on(day(3, 9)) == millionths_of([(day(1, 1), 100)])
+  expect levels_on(day(3, 10)) == millionths_of([(day(1, 1), 101), (day(2, 1), 110)])
 }
 
 test "of two editions from one day, the one that's listed later wins" {
   editions = [
-    edition_of("2026-02-10", [("2026-01-01", 101)]),
-    edition_of("2026-02-10", [("2026-01-01", 100)]),
+    edition_of(day(2, 10), [(day(1, 1), 101)]),
+    edition_of(day(2, 10), [(day(1, 1), 100)]),
   ]
-  expect latest_levels(editions) == millionths_of([("2026-01-01", 100)])
+  expect latest_levels(editions) == millionths_of([(day(1, 1), 100)])
 }

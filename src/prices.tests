@@ -2,11 +2,11 @@ import ./amounts { Level }
 import ./contracts { Contract }
 import ./deliveries { Delivery }
 import ./editions { Indexes }
-import ./fixtures { day, edition_of }
+import ../tests/fixtures { day, edition_of }
 
 fn monthly(steps: StepRules, carry_over: Bool = true) -> Formula {
   Formula {
-    start: day("2026-02-01"),
+    start: day(2, 1),
     opening_price: 2,
     schedule: Schedule { unit: :month },
     steps,
@@ -14,25 +14,25 @@ fn monthly(steps: StepRules, carry_over: Bool = true) -> Formula {
   }
 }
 
-fn Formula.path_through(self, figures: [(Str, Level)], through: Str) -> List<Reset> {
+fn Formula.path_through(self, figures: [(Date, Level)], through: Date) -> List<Reset> {
   contract = Contract {
     id: "cheese",
     supplier: "Dairy",
     index: "cheddar",
-    cutoff: day("2026-12-31"),
+    cutoff: day(12, 31),
     formula: self,
-    deliveries: [Delivery { id: "A", date: day(through), quantity: 1, charged: 0 }],
+    deliveries: [Delivery { id: "A", date: through, quantity: 1, charged: 0 }],
   }
 
   var indexes = Indexes()
-  indexes["cheddar"] = [edition_of("2026-12-31", figures)]
+  indexes["cheddar"] = [edition_of(day(12, 31), figures)]
   contract.reprice(indexes).path
 }
 
 // The levels are for January 2026 and the months that follow.
 fn Formula.prices(self, levels: [Level]) -> List<Price> {
-  months = List.filled_by(levels.size + 1, at => "2026-{(at + 1).zero_pad(2)}-01")
-  figures: List<(Str, Level)> = List.filled_by(levels.size, at => (months[at][..], levels[at]))
+  months = List.filled_by(levels.size + 1, at => day(at + 1, 1))
+  figures: List<(Date, Level)> = List.filled_by(levels.size, at => (months[at], levels[at]))
   @path_through(figures, months[levels.size]).map(reset => reset.price)
 }
 
@@ -64,8 +64,8 @@ test "an average with a month missing is refused" {
     schedule: Schedule { unit: :month, average_over: 3 },
   }
 
-  figures: List<(Str, Level)> = [("2025-11-01", 100), ("2026-01-01", 100)]
-  expect formula.path_through(figures, "2026-03-01") fails :no_figure(_, Period {
+  figures: List<(Date, Level)> = [(day(11, 1, 2025), 100), (day(1, 1), 100)]
+  expect formula.path_through(figures, day(3, 1)) fails :no_figure(_, Period {
     first: Date { month: 12, .. },
     ..,
   })

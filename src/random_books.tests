@@ -6,7 +6,7 @@ import ./amounts { Level, Money, PerUnit, Points, Price, Units }
 import ./contracts { CloseAfter, Contract, Replacement }
 import ./deliveries { Delivery }
 import ./editions { BaseChange, Edition, Indexes }
-import ./fixtures { day }
+import ../tests/fixtures { day }
 import ./gap_limits { MaxGap }
 import ./model
 import ./prices { Formula }
@@ -20,7 +20,7 @@ pub type Frequency = daily | weekly | monthly
 const history = 560
 
 fn nth_day(n: Int) -> Date {
-  day("2027-06-01").plus_days(n) else panic("the date is ordinary")
+  day(6, 1, 2027).plus_days(n) else panic("the date is ordinary")
 }
 
 fn Frequency.has_day(self, n: Int) -> Bool {

@@ -4,14 +4,7 @@ import repricing {
   Book, Charge, Contract, Delivery, Edition, Formula, Indexes, Level, Note, NoteKind, Price,
   Problem, Refusal, Schedule, reprice,
 }
-
-pub fn day(month: Int, day: Int, year: Int = 2026) -> Date {
-  Date.of(year, month, day) else panic("it's a real date")
-}
-
-pub fn edition_of(published: Date, levels: [(Date, Level)]) -> Edition {
-  Edition { published, levels: Map.of_pairs(levels) }
-}
+import ./fixtures { day, edition_of }
 
 // Its contract starts on 1 February at 2.00, and resets monthly on the month before. Its one
 // delivery is 1,000 units on 10 March, charged 2,000.00.

@@ -1,22 +1,16 @@
 // These import the library by its name, so they can use only what another project can.
-import time { Date }
 import repricing {
-  BaseChange, Book, CloseAfter, Contract, Correction, Delivery, Edition, Formula, Indexes, Level,
-  MaxGap, Money, Movement, Note, Outcome, PerUnit, Percentage, Period, Points, Problem, Refusal,
-  Replacement, Repriced, Reset, Schedule, Statement, StepRules, Unit, Units, reprice,
+  BaseChange, Book, CloseAfter, Contract, Correction, Delivery, Formula, Indexes, MaxGap, Money,
+  Movement, Note, Outcome, PerUnit, Percentage, Period, Points, Problem, Refusal, Replacement,
+  Repriced, Reset, Schedule, Statement, StepRules, Unit, Units, reprice,
 }
-
-fn day(month: Int, day: Int) -> Date { Date.of(2026, month, day) else panic("it's a real date") }
-
-fn edition_of(levels: [(Date, Level)]) -> Edition {
-  Edition { published: day(3, 1), levels: Map.of_pairs(levels) }
-}
+import ./fixtures { day, edition_of }
 
 // It has every part that a book can have. The numbers that a caller would work out are in units.
 fn full_book() -> Book {
   var indexes = Indexes()
-  indexes["old"] = [edition_of([(day(1, 1), Points.units(100_000_000))])]
-  indexes["new"] = [edition_of([(day(1, 1), 4), (day(2, 1), 5)])]
+  indexes["old"] = [edition_of(day(3, 1), [(day(1, 1), Points.units(100_000_000))])]
+  indexes["new"] = [edition_of(day(3, 1), [(day(1, 1), 4), (day(2, 1), 5)])]
   indexes["new"][0].rebased = BaseChange { from: 100, to: 4 }
   contract = Contract {
     id: "oil",

@@ -2,7 +2,8 @@ import repricing {
   BaseChange, Book, Charge, Delivery, Edition, Period, Price, Replacement, reprice,
 }
 import time { Date }
-import ./books { book_of, day, delivery_on, edition_of, expect_refused }
+import ./books { book_of, delivery_on, expect_refused }
+import ./fixtures { day, edition_of }
 
 // Each month's figure comes out on the 10th of the next, and is followed here by the `revisions`.
 // There's a delivery after each of the resets of 1 March and 1 April, which close after 30 days.

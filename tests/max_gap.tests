@@ -1,6 +1,7 @@
 import repricing { Book, Level, MaxGap, Period, Problem, Replacement }
 import time { Date }
-import ./books { book_of, day, edition_of, expect_priced, expect_refused }
+import ./books { book_of, expect_priced, expect_refused }
+import ./fixtures { day, edition_of }
 
 fn weekdays_at_100(first: Date, last: Date) -> List<(Date, Level)> {
   first.through(last).filter(date => 1 <= date.weekday() <= 5).map(date => (date, 100))

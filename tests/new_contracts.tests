@@ -1,5 +1,6 @@
 import repricing { Book, Contract, Money, Note, Period, Replacement, Reset, reprice }
-import ./books { book_of, day, edition_of, expect_priced, expect_refused }
+import ./books { book_of, expect_priced, expect_refused }
+import ./fixtures { day, edition_of }
 
 fn january() -> Period { Period { first: day(1, 1), last: day(1, 31) } }
 

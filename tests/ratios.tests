@@ -1,6 +1,7 @@
 // With `close_after`, and `carry_over` off, a reset is measured from a ratio that has closed.
 import repricing { BaseChange, Book, Charge, Level, Note, Price, Replacement, reprice }
-import ./books { day, delivery_on, edition_of, expect_priced, monthly_book }
+import ./books { delivery_on, expect_priced, monthly_book }
+import ./fixtures { day, edition_of }
 
 fn chained(levels: [Level]) -> Book {
   var book = monthly_book(levels)

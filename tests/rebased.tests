@@ -1,6 +1,7 @@
 import repricing { BaseChange, Book, Edition, Level, Replacement }
 import time { Date }
-import ./books { book_of, day, edition_of, expect_priced }
+import ./books { book_of, expect_priced }
+import ./fixtures { day, edition_of }
 
 fn rebased(published: Date, from: Level, to: Level, levels: [(Date, Level)] = []) -> Edition {
   Edition { ..edition_of(published, levels), rebased: BaseChange { from, to } }

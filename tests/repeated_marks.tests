@@ -1,6 +1,7 @@
 import repricing { BaseChange, Book, Edition, Replacement, reprice }
 import time { Date }
-import ./books { day, expect_priced, monthly_book }
+import ./books { expect_priced, monthly_book }
+import ./fixtures { day }
 
 // The market is flat, and the edition of 10 March halves the index's base.
 fn halved() -> Book {

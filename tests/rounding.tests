@@ -1,7 +1,8 @@
 import repricing {
   Book, Charge, Delivery, Level, Movement, Note, NoteKind, Outcome, PerUnit, Price, Reset, reprice,
 }
-import ./books { book_of, day, edition_of, expect_refused }
+import ./books { book_of, expect_refused }
+import ./fixtures { day, edition_of }
 
 // It's in whole cents, and has a delivery after each of the resets of 1 March and 1 April.
 fn in_cents(february: Level = 103.3, march: Level = 106.1) -> Book {
