@@ -6,28 +6,22 @@ import ./tests/fixtures { day, edition_of }
 import ./src/model
 import ./src/prices { Formula }
 import ./src/random_books { good_book, random_book, random_revision }
-import ./src/schedule { Schedule }
+import ./tests/books { book_of }
 
-// Each contract has one delivery, which should have cost 200.
-fn book_of(invoices: [(Str, Charge)]) -> Book {
-  var book = Book { indexes: Indexes(), contracts: [] }
-  book.indexes["oil"] = [edition_of(day(2, 1), [(day(1, 1), 100)])]
+// Each invoice gets a contract of its own, with one delivery that should have cost 200.
+fn invoiced(invoices: [(Str, Charge)]) -> Book {
+  var book = book_of([edition_of(day(2, 1), [(day(1, 1), 100)])])
+  terms = book.contracts.remove(0)
   for at, (supplier, charged) in invoices {
-    book.contracts.push(Contract {
-      id: "C{at}",
-      supplier,
-      index: "oil",
-      cutoff: day(12, 31),
-      formula: Formula { start: day(2, 1), opening_price: 2, schedule: Schedule { unit: :month } },
-      deliveries: [Delivery { id: "A", date: day(2, 1), quantity: 100, charged }],
-    })
+    delivery = Delivery { id: "A", date: day(2, 1), quantity: 100, charged }
+    book.contracts.push(Contract { ..terms, id: "C{at}", supplier, deliveries: [delivery] })
   }
 
   book
 }
 
 test "each supplier gets one note, netted over its contracts" {
-  book = book_of([("Mill", 190), ("Dairy", 200.01), ("Mill", 203), ("Farm", 199), ("Farm", 201)])
+  book = invoiced([("Mill", 190), ("Dairy", 200.01), ("Mill", 203), ("Farm", 199), ("Farm", 201)])
   expect reprice(book).notes == [
     Note { supplier: "Mill", kind: :debit, amount: 7 },
     Note { supplier: "Dairy", kind: :credit, amount: 0.01 },
@@ -36,11 +30,11 @@ test "each supplier gets one note, netted over its contracts" {
 }
 
 test "an empty book has an empty statement" {
-  expect reprice(book_of([])) == Statement { contracts: [], notes: [] }
+  expect reprice(invoiced([])) == Statement { contracts: [], notes: [] }
 }
 
 test "a refusal names its contract" {
-  var book = book_of([("Mill", 200), ("Dairy", 200)])
+  var book = invoiced([("Mill", 200), ("Dairy", 200)])
   book.contracts[1].index = "cheese"
   expect reprice(book) fails :in_contract("C1", :unknown_index("cheese"))
   book.contracts[1].id = "C0"
@@ -49,7 +43,7 @@ test "a refusal names its contract" {
 
 test "a total that doesn't fit is refused" {
   most = Money.units(Int.max_value())
-  expect reprice(book_of([("Mill", most), ("Mill", most)])) fails :note_too_large("Mill")
+  expect reprice(invoiced([("Mill", most), ("Mill", most)])) fails :note_too_large("Mill")
 }
 
 fn Note.signed_cents(self) -> Int {
@@ -181,7 +175,7 @@ fn expect_alike(contract: Contract, before: Indexes, after: Indexes) {
   }
 }
 
-fn expect_refused(contract: Contract, indexes: Indexes) {
+fn expect_refused_as_modeled(contract: Contract, indexes: Indexes) {
   expect contract.reprice(indexes) fails problem and model.problems(contract, indexes).has(problem)
 }
 
@@ -215,7 +209,7 @@ test "a contract with no reset yet fares the same with no editions, but for a pa
     if model.repeated_marks(contract, book.indexes).is_empty() {
       expect_alike(new_contract, book.indexes, unpublished)
     } else {
-      expect_refused(new_contract, book.indexes)
+      expect_refused_as_modeled(new_contract, book.indexes)
     }
   }
 }
@@ -290,7 +284,7 @@ test "nor does a marked move to a new base, from any edition on, unless it makes
     if model.repeated_marks(contract, indexes) == model.repeated_marks(contract, book.indexes) {
       expect_alike(contract, book.indexes, indexes)
     } else {
-      expect_refused(contract, indexes)
+      expect_refused_as_modeled(contract, indexes)
     }
   }
 }
@@ -478,7 +472,7 @@ test "after each round of revisions is posted, nothing more is owed" (seed: u64)
     if model.repeated_marks(extended, book.indexes).is_empty() {
       contract = extended
     } else {
-      expect_refused(extended, book.indexes)
+      expect_refused_as_modeled(extended, book.indexes)
     }
   }
 

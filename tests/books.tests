@@ -1,8 +1,8 @@
-// A small book for the tests in this folder to vary.
+// Two small books for the tests to vary, and what to expect of them.
 import time { Date }
 import repricing {
   Book, Charge, Contract, Delivery, Edition, Formula, Indexes, Level, Note, NoteKind, Price,
-  Problem, Refusal, Schedule, reprice,
+  Problem, Refusal, Reset, Schedule, reprice,
 }
 import ./fixtures { day, edition_of }
 
@@ -39,10 +39,29 @@ pub fn monthly_book(levels: [Level]) -> Book {
   book
 }
 
-pub fn expect_priced(book: Book, price: Price, kind: NoteKind, amount: Charge) {
-  statement = reprice(book)
-  expect statement.contracts[0].corrections[0].price == price
-  expect statement.notes == [Note { supplier: "Dairy", kind, amount }]
+// Returns the first contract's resets, without its opening line.
+pub fn resets_of(book: Book) -> List<Reset> { reprice(book).contracts[0].path[1..] }
+
+pub fn expect_note(book: Book, kind: NoteKind, amount: Charge) {
+  expect reprice(book).notes == [Note { supplier: "Dairy", kind, amount }]
+}
+
+// Expects these prices for the resets from 1 March on, and each delivery to be at the one in force.
+pub fn expect_prices(book: Book, prices: [Price], kind: NoteKind, amount: Charge) {
+  repriced = reprice(book).contracts[0]
+  expect repriced.path[1..].map(reset => reset.price) == prices
+  expect repriced.corrections.size == book.contracts[0].deliveries.size
+  for at, delivery in book.contracts[0].deliveries {
+    in_force = repriced.path.last_where(reset => reset.date <= delivery.date)
+    expect repriced.corrections[at].price == in_force?.price
+  }
+
+  expect_note(book, kind, amount)
+}
+
+pub fn expect_first_delivery_at(book: Book, price: Price, kind: NoteKind, amount: Charge) {
+  expect reprice(book).contracts[0].corrections[0].price == price
+  expect_note(book, kind, amount)
 }
 
 pub fn expect_refused(book: Book, problem: Problem) {

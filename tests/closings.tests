@@ -1,21 +1,15 @@
-import repricing {
-  BaseChange, Book, Charge, Delivery, Edition, Period, Price, Replacement, reprice,
-}
+import repricing { BaseChange, Book, Charge, Edition, Period, Price, Replacement, reprice }
 import time { Date }
-import ./books { book_of, delivery_on, expect_refused }
-import ./fixtures { day, edition_of }
+import ./books { book_of, delivery_on, expect_prices, expect_refused, monthly_book, resets_of }
+import ./fixtures { day, edition_of, weekdays_at_100 }
 
-// Each month's figure comes out on the 10th of the next, and is followed here by the `revisions`.
-// There's a delivery after each of the resets of 1 March and 1 April, which close after 30 days.
+// January to March are 100, 110 and 120, and are followed here by the `revisions`. The resets close
+// after 30 days, and their prices aren't rounded.
 fn running(revisions: [Edition] = []) -> Book {
-  var book = book_of([
-    edition_of(day(2, 10), [(day(1, 31), 100)]),
-    edition_of(day(3, 10), [(day(2, 28), 110)]),
-    edition_of(day(4, 10), [(day(3, 31), 120)]),
-  ])
+  var book = monthly_book([100, 110, 120])
   book.indexes["cheddar"].extend(revisions)
   book.contracts[0].close_after = 30
-  book.contracts[0].deliveries = [delivery_on(day(3, 15)), delivery_on(day(4, 15))]
+  book.contracts[0].formula.round_to = none
   book
 }
 
@@ -25,12 +19,9 @@ fn expect_resets(
   debit: Charge,
   closes: [Date?] = [day(3, 31), day(5, 1)],
 ) {
-  statement = reprice(book)
-  path = statement.contracts[0].path
-  expect path[0].closes is none
-  expect path[1..].map(reset => reset.price) == prices
-  expect path[1..].map(reset => reset.closes) == closes
-  expect statement.notes[0].kind is :debit and statement.notes[0].amount == debit
+  expect_prices(book, prices, :debit, debit)
+  expect reprice(book).contracts[0].path[0].closes is none
+  expect resets_of(book).map(reset => reset.closes) == closes
 }
 
 test "a revision counts on a reset's closing day, and not the day after" {
@@ -67,7 +58,7 @@ test "a limit is measured from the last price as it closed" {
   var book = running([edition_of(day(4, 1), [(day(2, 28), 100)])])
   book.contracts[0].formula.steps.max_rise = :percent(5)
   expect_resets(book, [2.1, 2.205], 305)
-  expect reprice(book).contracts[0].path[1..].all(reset => reset.outcome is :rise_limited)
+  expect resets_of(book).all(reset => reset.outcome is :rise_limited)
   book.contracts[0].close_after = none
   expect_resets(book, [2, 2.1], 100, [none, none])
 }
@@ -103,15 +94,10 @@ test "only a reset that reaches past an overlap waits for it, and links by its o
   expect_resets(book, [2.2, 2.4], 600, [day(3, 10), day(4, 20)])
 }
 
-fn weekdays_at_100(published: Date, first: Date, last: Date) -> Edition {
-  weekdays = first.through(last).filter(date => date.weekday() <= 5)
-  Edition { published, levels: Map.of(weekdays, date => (date, 100)) }
-}
-
 test "a daily index closes on part of a month, unless it has a max_gap" {
   var book = book_of([
-    weekdays_at_100(day(2, 3), day(1, 1), day(1, 31)),
-    weekdays_at_100(day(4, 2), day(2, 3), day(2, 28)),
+    edition_of(day(2, 3), weekdays_at_100(day(1, 1), day(1, 31))),
+    edition_of(day(4, 2), weekdays_at_100(day(2, 3), day(2, 28))),
   ])
   expect book.indexes["cheddar"][1].levels.size == 19
   book.indexes["cheddar"][0].levels[day(2, 2)] = 130

@@ -16,3 +16,7 @@ pub fn edition_of(published: Date, levels: [(Date, Level)]) -> Edition {
 pub fn millionths_of(levels: [(Date, Level)]) -> Map<Date, Integer> {
   Map.of(levels, ((date, level)) => (date, Integer.from_int(level.units)))
 }
+
+pub fn weekdays_at_100(first: Date, last: Date) -> List<(Date, Level)> {
+  first.through(last).filter(date => 1 <= date.weekday() <= 5).map(date => (date, 100))
+}

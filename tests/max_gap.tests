@@ -1,11 +1,7 @@
-import repricing { Book, Level, MaxGap, Period, Problem, Replacement }
+import repricing { Book, MaxGap, Period, Problem, Replacement }
 import time { Date }
-import ./books { book_of, expect_priced, expect_refused }
-import ./fixtures { day, edition_of }
-
-fn weekdays_at_100(first: Date, last: Date) -> List<(Date, Level)> {
-  first.through(last).filter(date => 1 <= date.weekday() <= 5).map(date => (date, 100))
-}
+import ./books { book_of, expect_first_delivery_at, expect_refused }
+import ./fixtures { day, edition_of, weekdays_at_100 }
 
 fn gap(index: Str, reset: Date, first: Date, last: Date) -> Problem {
   Problem.gap_too_long(index, reset, Period { first, last })
@@ -22,9 +18,9 @@ fn stopped_early(max_gap: MaxGap?) -> Book {
 
 test "an index that stops early is refused, if its gap is longer than the contract allows" {
   expect_refused(stopped_early(each(4, 25)), gap("cheddar", day(3, 1), day(2, 3), day(2, 28)))
-  expect_priced(stopped_early(26), 2.6, :debit, 600)
-  expect_priced(stopped_early(Int.max_value()), 2.6, :debit, 600)
-  expect_priced(stopped_early(none), 2.6, :debit, 600)
+  expect_first_delivery_at(stopped_early(26), 2.6, :debit, 600)
+  expect_first_delivery_at(stopped_early(Int.max_value()), 2.6, :debit, 600)
+  expect_first_delivery_at(stopped_early(none), 2.6, :debit, 600)
 }
 
 test "only figures that were published by the cutoff fill a gap" {
@@ -33,7 +29,7 @@ test "only figures that were published by the cutoff fill a gap" {
   book.contracts[0].cutoff = day(4, 1)
   expect_refused(book, gap("cheddar", day(3, 1), day(2, 3), day(2, 28)))
   book.contracts[0].cutoff = day(4, 2)
-  expect_priced(book, 2.03, :debit, 30)
+  expect_first_delivery_at(book, 2.03, :debit, 30)
 }
 
 fn replaced_by_weekly(max_gap: MaxGap?) -> Book {
@@ -46,8 +42,8 @@ fn replaced_by_weekly(max_gap: MaxGap?) -> Book {
 }
 
 test "a replacement has its own limit, and doesn't inherit one" {
-  expect_priced(replaced_by_weekly(6), 2.15, :debit, 150)
-  expect_priced(replaced_by_weekly(none), 2.15, :debit, 150)
+  expect_first_delivery_at(replaced_by_weekly(6), 2.15, :debit, 150)
+  expect_first_delivery_at(replaced_by_weekly(none), 2.15, :debit, 150)
   expect_refused(replaced_by_weekly(5), gap("weekly", day(3, 1), day(2, 3), day(2, 8)))
 }
 
@@ -56,14 +52,14 @@ test "the overlap day belongs to the old index" {
   book.contracts[0].replacements[0].overlap = day(2, 28)
   expect_refused(book, gap("cheddar", day(3, 1), day(2, 3), day(2, 28)))
   book.contracts[0].max_gap = 26
-  expect_priced(book, 2.6, :debit, 600)
+  expect_first_delivery_at(book, 2.6, :debit, 600)
 }
 
 test "a gap runs across the months of one averaging period, but not past its ends" {
   levels = weekdays_at_100(day(12, 1, 2025), day(1, 28)) + weekdays_at_100(day(2, 4), day(2, 27))
   var book = book_of([edition_of(day(3, 1), levels)])
   book.contracts[0].max_gap = 4
-  expect_priced(book, 2, :settled, 0)
+  expect_first_delivery_at(book, 2, :settled, 0)
   book.contracts[0].formula.schedule.average_over = 2
   expect_refused(book, gap("cheddar", day(3, 1), day(1, 29), day(2, 3)))
 }

@@ -1,5 +1,5 @@
 import repricing { Book, Contract, Money, Note, Period, Replacement, Reset, reprice }
-import ./books { book_of, expect_priced, expect_refused }
+import ./books { book_of, expect_first_delivery_at, expect_refused }
 import ./fixtures { day, edition_of }
 
 fn january() -> Period { Period { first: day(1, 1), last: day(1, 31) } }
@@ -14,7 +14,7 @@ fn new_book() -> Book {
 test "a contract needs no figures until a delivery comes on or after its first reset" {
   var book = new_book()
   if each(false, true) { book.contracts[0].max_gap = 4 }
-  expect_priced(book, 2, :settled, 0)
+  expect_first_delivery_at(book, 2, :settled, 0)
   expect reprice(book).contracts[0].path == [
     Reset { date: day(2, 1), averaged: january(), formula_price: 2, price: 2, outcome: :opening },
   ]
@@ -27,7 +27,7 @@ test "nor is its max_gap tested until then" {
   var book = new_book()
   book.indexes["cheddar"] = [edition_of(day(2, 1), [(day(1, 1), 100)])]
   book.contracts[0].max_gap = 4
-  expect_priced(book, 2, :settled, 0)
+  expect_first_delivery_at(book, 2, :settled, 0)
 }
 
 test "nor does it need overlap figures, and a wrong charge is still corrected" {
@@ -35,7 +35,7 @@ test "nor does it need overlap figures, and a wrong charge is still corrected" {
   book.indexes["blocks"] = []
   book.contracts[0].replacements = [Replacement { index: "blocks", overlap: day(1, 15) }]
   book.contracts[0].deliveries[0].charged = 2100
-  expect_priced(book, 2, :credit, 100)
+  expect_first_delivery_at(book, 2, :credit, 100)
 }
 
 test "a contract with no deliveries yet doesn't stop another supplier's note" {

@@ -1,6 +1,6 @@
 import repricing { BaseChange, Book, Edition, Replacement, reprice }
 import time { Date }
-import ./books { expect_priced, monthly_book }
+import ./books { expect_first_delivery_at, monthly_book }
 import ./fixtures { day }
 
 // The market is flat, and the edition of 10 March halves the index's base.
@@ -22,7 +22,7 @@ fn expect_pair(book: Book, index: Str = "cheddar") {
 
 test "a marked edition that's listed twice is refused, even if no figures are needed" {
   var book = halved()
-  expect_priced(book, 2, :settled, 0)
+  expect_first_delivery_at(book, 2, :settled, 0)
   marked = book.indexes["cheddar"][1]
   book.indexes["cheddar"].insert(each(0..4), marked)
   expect_pair(book)
@@ -39,20 +39,20 @@ test "so are two different marks on one day" {
 test "a pair counts in a planned replacement, but not in an index that no contract names" {
   var book = halved()
   book.indexes["blocks"] = [notice(day(3, 10)), notice(day(3, 10))]
-  expect_priced(book, 2, :settled, 0)
+  expect_first_delivery_at(book, 2, :settled, 0)
   book.contracts[0].replacements = [Replacement { index: "blocks", overlap: day(9, 30) }]
   expect_pair(book, "blocks")
 
   // Each of two indexes may have a mark on that day.
   book.indexes["blocks"].truncate(1)
-  expect_priced(book, 2, :settled, 0)
+  expect_first_delivery_at(book, 2, :settled, 0)
 }
 
 test "an unmarked edition may be listed twice, and a pair after the cutoff is ignored" {
   var book = halved()
   march = book.indexes["cheddar"][2]
   book.indexes["cheddar"] += [march, notice(day(1, 5, 2027)), notice(day(1, 5, 2027))]
-  expect_priced(book, 2, :settled, 0)
+  expect_first_delivery_at(book, 2, :settled, 0)
 }
 
 test "a pair on the cutoff counts, and of several pairs the earliest is named" {

@@ -1,44 +1,18 @@
-import repricing {
-  Book, Charge, Delivery, Level, Movement, Note, NoteKind, Outcome, PerUnit, Price, Reset, reprice,
-}
-import ./books { book_of, expect_refused }
+import repricing { Book, Movement, Outcome, PerUnit, reprice }
+import ./books { expect_prices, expect_refused, monthly_book, resets_of }
 import ./fixtures { day, edition_of }
 
-// It's in whole cents, and has a delivery after each of the resets of 1 March and 1 April.
-fn in_cents(february: Level = 103.3, march: Level = 106.1) -> Book {
-  var book = book_of([
-    edition_of(day(2, 10), [(day(1, 31), 100)]),
-    edition_of(day(3, 10), [(day(2, 28), february)]),
-    edition_of(day(4, 10), [(day(3, 31), march)]),
-  ])
-  book.contracts[0].formula.round_to = 0.01
-  book.contracts[0].deliveries = [
-    Delivery { id: "A", date: day(3, 15), quantity: 1000, charged: 2000 },
-    Delivery { id: "B", date: day(4, 15), quantity: 1000, charged: 2000 },
-  ]
-  book
-}
-
-fn resets(book: Book) -> List<Reset> { reprice(book).contracts[0].path[1..] }
-
-fn outcomes(book: Book) -> List<Outcome> { resets(book).map(reset => reset.outcome) }
-
-fn expect_prices(book: Book, prices: [Price], kind: NoteKind, amount: Charge) {
-  statement = reprice(book)
-  expect resets(book).map(reset => reset.price) == prices
-  expect statement.contracts[0].corrections.map(correction => correction.price) == prices
-  expect statement.notes == [Note { supplier: "Dairy", kind, amount }]
-}
+fn outcomes(book: Book) -> List<Outcome> { resets_of(book).map(reset => reset.outcome) }
 
 test "a rounded price still follows the index, and its formula price keeps four places" {
-  book = in_cents()
+  book = monthly_book([100, 103.3, 106.1])
   expect_prices(book, [2.07, 2.12], :debit, 190)
-  expect resets(book).map(reset => reset.formula_price) == [2.066, 2.122]
+  expect resets_of(book).map(reset => reset.formula_price) == [2.066, 2.122]
   expect outcomes(book) == [:followed, :followed]
 }
 
 test "an invoice in whole cents is adjusted only without round_to" {
-  var book = in_cents()
+  var book = monthly_book([100, 103.3, 106.1])
   book.contracts[0].deliveries[0].charged = 2070
   book.contracts[0].deliveries[1].charged = 2120
   expect_prices(book, [2.07, 2.12], :settled, 0)
@@ -52,7 +26,7 @@ test "an invoice in whole cents is adjusted only without round_to" {
 }
 
 test "prices can be in quarter cents, and rounding to the fourth place changes nothing" {
-  var book = in_cents()
+  var book = monthly_book([100, 103.3, 106.1])
   book.contracts[0].formula.round_to = 0.0025
   expect_prices(book, [2.065, 2.1225], :debit, 187.5)
 
@@ -63,53 +37,53 @@ test "prices can be in quarter cents, and rounding to the fourth place changes n
 }
 
 test "a half rounds up, from the price at four places" {
-  book = in_cents(each(100.25, 100.2475), 98.25)
-  expect resets(book).map(reset => reset.formula_price) == [2.005, 1.965]
+  book = monthly_book([100, each(100.25, 100.2475), 98.25])
+  expect resets_of(book).map(reset => reset.formula_price) == [2.005, 1.965]
   expect_prices(book, [2.01, 1.97], :credit, 20)
 }
 
 test "a move that's rounded away isn't held" {
-  first = resets(in_cents(100.2))[0]
+  first = resets_of(monthly_book([100, 100.2, 106.1]))[0]
   expect first.price == 2 and first.outcome is :followed
 }
 
 test "the minimum move is from the rounded price to the formula price" {
-  var book = in_cents(103.3, 105.9)
+  var book = monthly_book([100, 103.3, 105.9])
   book.contracts[0].formula.steps.min_move = :amount(0.05)
   expect_prices(book, [2.07, 2.07], :debit, 140)
   expect outcomes(book) == [:followed, :held]
 
-  book.indexes = in_cents(102.3, 105.9).indexes
-  expect resets(book)[0].formula_price == 2.046
+  book.indexes = monthly_book([100, 102.3, 105.9]).indexes
+  expect resets_of(book)[0].formula_price == 2.046
   expect_prices(book, [2, 2.12], :debit, 120)
   expect outcomes(book) == [:held, :followed]
 }
 
 test "with carry_over off, the next formula price starts from the rounded price" {
-  var book = in_cents()
+  var book = monthly_book([100, 103.3, 106.1])
   book.contracts[0].formula.carry_over = false
-  expect resets(book)[1].formula_price == 2.1261
+  expect resets_of(book)[1].formula_price == 2.1261
   expect_prices(book, [2.07, 2.13], :debit, 200)
 }
 
 test "what's rounded away comes through later only with carry_over" {
-  var book = in_cents(100.2, 100.4)
+  var book = monthly_book([100, 100.2, 100.4])
   expect_prices(book, [2, 2.01], :debit, 10)
   book.contracts[0].formula.carry_over = false
   expect_prices(book, [2, 2], :settled, 0)
 }
 
 test "a revised price and a closed one are rounded too" {
-  var book = in_cents()
+  var book = monthly_book([100, 103.3, 106.1])
   book.indexes["cheddar"].push(edition_of(day(4, 1), [(day(2, 28), 101.2)]))
   expect_prices(book, [2.02, 2.12], :debit, 140)
   book.contracts[0].close_after = 30
   expect_prices(book, [2.07, 2.12], :debit, 190)
-  expect resets(book).map(reset => reset.closes) == [day(3, 31), day(5, 1)]
+  expect resets_of(book).map(reset => reset.closes) == [day(3, 31), day(5, 1)]
 }
 
 test "rounding never takes a price past its limit" {
-  var book = in_cents(110, 80)
+  var book = monthly_book([100, 110, 80])
   book.contracts[0].close_after = each(none, 30)
   book.contracts[0].formula.steps.max_rise = each(Movement.percent(3.3), Movement.amount(0.065))
   book.contracts[0].formula.steps.max_fall = each(Movement.percent(2.3), Movement.amount(0.0499))
@@ -118,7 +92,7 @@ test "rounding never takes a price past its limit" {
 }
 
 test "a price is limited if only its rounding would pass the limit, and not if that reaches it" {
-  var book = in_cents(103.3, 99.7)
+  var book = monthly_book([100, 103.3, 99.7])
   book.contracts[0].formula.steps.max_rise = :amount(0.0699)
   book.contracts[0].formula.steps.max_fall = :amount(0.0699)
   expect_prices(book, [2.06, 2], :debit, 60)
@@ -131,7 +105,7 @@ test "a price is limited if only its rounding would pass the limit, and not if t
 }
 
 test "a limit that's below round_to keeps the price where it is" {
-  var book = in_cents(150, 50)
+  var book = monthly_book([100, 150, 50])
   book.contracts[0].formula.steps.max_rise = :amount(each(0.004, 0.009))
   book.contracts[0].formula.steps.max_fall = :amount(each(0.004, 0.009))
   expect_prices(book, [2, 2], :settled, 0)
@@ -139,8 +113,8 @@ test "a limit that's below round_to keeps the price where it is" {
 }
 
 test "a price that rounds to 0 is refused" {
-  expect_prices(in_cents(0.25), [0.01, 2.12], :credit, 1870)
-  var book = in_cents(0.2)
+  expect_prices(monthly_book([100, 0.25, 106.1]), [0.01, 2.12], :credit, 1870)
+  var book = monthly_book([100, 0.2, 106.1])
   book.contracts[0].close_after = each(none, 30)
   expect_refused(book, :price_out_of_range(day(3, 1)))
 
@@ -152,14 +126,14 @@ test "a price that rounds to 0 is refused" {
 }
 
 test "a price that's too large once it's rounded is refused" {
-  var book = in_cents(150)
+  var book = monthly_book([100, 150, 106.1])
   book.contracts[0].formula.opening_price = PerUnit.units(1 << 62)
   book.contracts[0].formula.round_to = PerUnit.units(1 << 62)
   expect_refused(book, :price_out_of_range(day(3, 1)))
 }
 
 test "the opening price has to be a multiple, even with no deliveries" {
-  var book = in_cents()
+  var book = monthly_book([100, 103.3, 106.1])
   if each(false, true) { book.contracts[0].deliveries.clear() }
   book.contracts[0].formula.opening_price = 2.005
   expect_refused(book, :opening_price_not_rounded)
