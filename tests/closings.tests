@@ -32,6 +32,18 @@ test "a revision counts on a reset's closing day, and not the day after" {
   expect_resets(late, [2.1, 2.4], 500, [none, none])
 }
 
+test "a figure that's revised and then put back counts as it stood on the closing day" {
+  var book = monthly_book([100, 100, 100])
+  book.indexes["cheddar"] += [
+    edition_of(day(3, 20), [(day(2, 28), 110)]),
+    edition_of(day(3, 30), [(day(2, 28), 100)]),
+  ]
+  book.contracts[0].close_after = each(18, 29)
+  expect_prices(book, [2, 2], :settled, 0)
+  book.contracts[0].close_after = each(19, 28)
+  expect_prices(book, [2.2, 2], :debit, 200)
+}
+
 test "a reset waits for its figure, and closes on the day that it comes out" {
   var book = running([edition_of(day(3, 11), [(day(2, 28), 105)])])
   book.contracts[0].close_after = 0
