@@ -50,7 +50,7 @@ test "a reset waits for its figure, and closes on the day that it comes out" {
   expect_resets(book, [2.2, 2.4], 600, [day(3, 10), day(4, 10)])
 }
 
-test "a reset waits for an earlier one's figure too, but not past the cutoff" {
+test "a reset waits for an earlier reset's figure, but not past the cutoff" {
   var book = running([edition_of(day(4, 15), [(day(3, 31), 125)])])
   book.contracts[0].close_after = 0
   book.indexes["cheddar"][1].published = day(4, 20)
@@ -157,7 +157,7 @@ test "a formula price is out of range only on its reset's own editions" {
   expect_refused(book, :price_out_of_range(day(3, 1)))
 }
 
-test "before its first reset, a contract still needs no figures" {
+test "a contract with close_after needs no figures before its first reset" {
   var book = running()
   book.indexes["cheddar"].clear()
   book.contracts[0].deliveries = [delivery_on(day(2, 28))]

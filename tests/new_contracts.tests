@@ -23,14 +23,14 @@ test "a contract needs no figures until a delivery comes on or after its first r
   expect_refused(book, :no_figure(day(2, 1), january()))
 }
 
-test "nor is its max_gap tested until then" {
+test "a new contract's max_gap isn't tested" {
   var book = new_book()
   book.indexes["cheddar"] = [edition_of(day(2, 1), [(day(1, 1), 100)])]
   book.contracts[0].max_gap = 4
   expect_first_delivery_at(book, 2, :settled, 0)
 }
 
-test "nor does it need overlap figures, and a wrong charge is still corrected" {
+test "a new contract needs no overlap figures, and its wrong charge is still corrected" {
   var book = new_book()
   book.indexes["blocks"] = []
   book.contracts[0].replacements = [Replacement { index: "blocks", overlap: day(1, 15) }]
@@ -55,7 +55,7 @@ test "a contract with no deliveries yet doesn't stop another supplier's note" {
   ]
 }
 
-test "every other reason to refuse a new contract stays" {
+test "a new contract is still refused for a mistake in its terms or deliveries" {
   // Each mistake is reported ahead of those that were made before it.
   var book = new_book()
   book.contracts[0].deliveries[0].adjustments = [Money.units(Int.max_value()), 1]

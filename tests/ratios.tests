@@ -30,7 +30,7 @@ test "a misprint that's corrected too late moves only the reset that closed on i
   expect_first_delivery_at(book, 2, :settled, 0)
 }
 
-test "a late revision moves the next price only if it's to the opening average" {
+test "a late revision moves the next price if it's to the opening average, but not to a closed one" {
   var book = chained([100, 110, 120])
   book.contracts[0].close_after = 30
   book.indexes["cheddar"].push(edition_of(day(4, 1), [(day(2, 28), 100)]))
@@ -41,7 +41,7 @@ test "a late revision moves the next price only if it's to the opening average" 
   expect_prices(book, [2.2, 2.5], :debit, 700)
 }
 
-test "or to an overlap's figure, since each ratio has its own links" {
+test "a late revision of an overlap's figure moves the next price, which is linked afresh" {
   var book = chained([100, 110])
   book.indexes["blocks"] = [edition_of(day(4, 10), [(day(2, 28), 50), (day(3, 31), 50)])]
   book.contracts[0].replacements = [Replacement { index: "blocks", overlap: day(2, 28) }]

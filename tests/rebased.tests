@@ -55,7 +55,7 @@ test "a rebased edition that's past the cutoff is ignored whole" {
   expect_first_delivery_at(book, 2.2, :debit, 200)
 }
 
-test "an overlap figure is put on the new base too" {
+test "a mark puts an earlier overlap figure on the new base" {
   var book = book_of([january_at_200(), rebased(day(2, 15), 7, 3)])
   book.indexes["blocks"] = [
     edition_of(day(2, 1), [(day(1, 1), 50)]),

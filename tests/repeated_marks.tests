@@ -30,7 +30,7 @@ test "a marked edition that's listed twice is refused, even if no figures are ne
   expect_pair(book)
 }
 
-test "so are two different marks on one day" {
+test "two different marks on one day are refused" {
   var book = halved()
   book.indexes["cheddar"].push(notice(day(3, 10)))
   expect_pair(book)

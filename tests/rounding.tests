@@ -73,7 +73,7 @@ test "what's rounded away comes through later only with carry_over" {
   expect_prices(book, [2, 2], :settled, 0)
 }
 
-test "a revised price and a closed one are rounded too" {
+test "a revised price and a closed one are both rounded" {
   var book = monthly_book([100, 103.3, 106.1])
   book.indexes["cheddar"].push(edition_of(day(4, 1), [(day(2, 28), 101.2)]))
   expect_prices(book, [2.02, 2.12], :debit, 140)

@@ -145,7 +145,8 @@ test "only a contract with close_after gets a last column of closing days" with 
   })
 }
 
-test "it has that column even before its first reset" with scenarios {
+test "a contract with close_after has the Closes column even before its first reset"
+    with scenarios {
   with_tool(() => {
     input = with_close_after("0").replace(`"average_over": 2`, `"reset_every": 12`)
     lines = run_command("", input).stdout.lines()
@@ -267,7 +268,7 @@ test "a bad level's message names its index and its date" with scenarios {
   })
 }
 
-test "any other bad value in an edition names its index, and a level's date as it's written"
+test "a bad date or mark in an edition names its index, and a level's date as it's written"
     with scenarios {
   with_tool(() => {
     a_date = "must be a date, such as 2026-01-02"
@@ -352,7 +353,7 @@ test "a book that's cut short, or has a stray comma or backslash, blames no valu
   })
 }
 
-test "a missing file, and help" with scenarios {
+test "a missing file ends the tool with 2, and --help shows its usage" with scenarios {
   with_tool(() => {
     expect run_command("x")
       == CommandResult { exit_code: 2, stderr: "reprice: \"x\": no such file or folder\n" }

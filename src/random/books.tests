@@ -2,17 +2,17 @@
 // Some contracts lack a figure or have a mistake.
 import random { Rng }
 import time { Date }
-import ./amounts { Level, Money, PerUnit, Points, Price, Units }
-import ./contracts { CloseAfter, Contract, Replacement }
-import ./deliveries { Delivery }
-import ./editions { BaseChange, Edition, Indexes }
-import ../tests/fixtures { day }
-import ./gap_limits { MaxGap }
-import ./model
-import ./prices { Formula }
-import ../repricing { Book }
-import ./schedule { Schedule, Unit }
-import ./steps { Movement, Percentage, StepRules }
+import ../amounts { Level, Money, PerUnit, Points, Price, Units }
+import ../contracts { CloseAfter, Contract, Replacement }
+import ../deliveries { Delivery }
+import ../editions { BaseChange, Edition, Indexes }
+import ../../tests/fixtures { day }
+import ../gap_limits { MaxGap }
+import ../model
+import ../prices { Formula }
+import ../../repricing { Book }
+import ../schedule { Schedule, Unit }
+import ../steps { Movement, Percentage, StepRules }
 
 pub type Frequency = daily | weekly | monthly
 
