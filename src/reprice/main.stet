@@ -38,13 +38,8 @@ fn main() -> u8 {
     return Failure.refused.report(explain(e, input))
   }
 
-  has_closings = book.contracts.map(contract => contract.close_after is not none)
   statement = reprice(book) catch e { return Failure.refused.report("{e}") }
-  output = if options.json {
-    json.encode(statement) + "\n"
-  } else {
-    report(statement, has_closings)
-  }
+  output = if options.json { json.encode(statement) + "\n" } else { report(book, statement) }
 
   io.with_stdout(print => print(output)) catch e {
     return Failure.output_lost.report("the output is incomplete: {e}")

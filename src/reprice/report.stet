@@ -1,19 +1,21 @@
 // Lays a statement out for a buyer to read.
 import printf
-import repricing { Note, Outcome, Repriced, Statement }
+import repricing { Book, Note, Outcome, Repriced, Statement }
 import time { Date }
 import unicode { format_table }
 
-// `has_closings` says which of the contracts have a `close_after`. The statement doesn't show that
-// of one that's before its first reset.
-pub fn report(statement: Statement, has_closings: [Bool]) -> Text {
+pub fn report(book: Book, statement: Statement) -> Text {
+  // A statement doesn't show that a contract has a `close_after` until it has a reset, so that's
+  // looked up in the book. No two of its contracts have the same id, or it would have been refused.
+  close_afters = Map.of(book.contracts, contract => (copy contract.id, contract.close_after))
   var sections = List<Text>()
-  for at, contract in statement.contracts {
+  for repriced in statement.contracts {
+    has_closings = close_afters[repriced.contract] is not none
     sections.push(
-      printf.replace_control_chars("{contract.contract} with {contract.supplier}") + "\n"
+      printf.replace_control_chars("{repriced.contract} with {repriced.supplier}") + "\n"
     )
-    sections.push(path_table(contract, has_closings[at]))
-    sections.push(deliveries_table(contract, has_closings[at]))
+    sections.push(path_table(repriced, has_closings))
+    sections.push(deliveries_table(repriced, has_closings))
   }
 
   sections.push(notes_table(statement.notes))
