@@ -154,7 +154,7 @@ The last two leave out a change that makes or removes a pair of marks on one day
 
 The proportion has to be exact. **If a publisher rounds the figures that it restates, that's a revision, and it can move a price,** even if the edition is marked `rebased`.
 
-The proofs stop at `reprice`. They don't show that it always finishes, or that it never crashes or runs out of memory, and they take the toolchain's claims about dates and big integers, and its model of Maps, as given. What a path has to be, and what counts as a problem, is written in [src/contract_specs.stet](src/contract_specs.stet), [src/closing_specs.stet](src/closing_specs.stet) and the spec functions that they call.
+The proofs stop at `reprice`. They don't show that it always finishes, or that it never crashes or runs out of memory, and they take the toolchain's claims about dates and big integers, and its model of Maps, as given. What a path has to be, and what counts as a problem, is written in [src/specs/](src/specs) and the spec functions that they call.
 
 ## What's checked at run time
 

@@ -4,23 +4,26 @@ pub module
 import json { Json }
 import ./src/amounts
 import ./src/contracts { has_single_marks }
-import ./src/cutoffs  // This has only proofs.
 import ./src/deliveries
 import ./src/editions
-import ./src/finality  // This has only proofs.
 import ./src/gap_limits
-import ./src/gaps            // This has only proofs.
-import ./src/late_revisions  // This has only proofs.
-import ./src/new_bases       // This has only proofs.
-import ./src/new_contracts   // This has only proofs.
+import ./src/lemmas/trimmed_contracts { trimming_changes_no_answer }
 import ./src/prices
 import ./src/problems
 import ./src/repeats { first_repeat }
-import ./src/rescaled_books  // This has only proofs.
 import ./src/schedule
 import ./src/steps
-import ./src/trimmed_books { trimming_changes_no_answer }
 import ./src/trimming { trim }
+
+// Nothing calls these. They're imported so that they're proved along with the library.
+import ./src/proofs/closed_resets
+import ./src/proofs/late_editions
+import ./src/proofs/late_revisions
+import ./src/proofs/missing_figures
+import ./src/proofs/new_bases
+import ./src/proofs/new_contracts
+import ./src/proofs/proportional_figures
+import ./src/proofs/rescaled_levels
 
 // The parts of a book.
 pub type Indexes = editions.Indexes

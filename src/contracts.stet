@@ -1,5 +1,7 @@
 // Reprices one contract, from what had been published by its cutoff or by each reset's closing day.
-part closing_proofs, closing_specs, closings, contract_specs, waiting
+part closings, waiting
+part specs/closings, specs/contracts
+part lemmas/closings
 
 import big { Integer }
 import time { Date, epoch_day }

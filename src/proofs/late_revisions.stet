@@ -1,14 +1,16 @@
 // Proves that revising a figure changes no price once every reset that averages it has closed,
 // unless it's in the opening average or is an overlap's. None of this code runs.
 import time { Date }
-import ./contracts { Contract, Scale, figure_at, figures_decide_the_level, more_figures_do_no_harm }
-import ./prices { Reset }
-import ./rebasing { Rebasing, ratio_is_kept, same_prefix }
-import ../repricing { Book, reprice }
-import ./rescaling { Rescaling, rescaling_changes_no_ratio }
-import ./schedule { Fixing, Period, fixings_are_unique }
-import ./series { Fraction, Series, days_of }
-import ./statements { change_for }
+import ../contracts {
+  Contract, Scale, figure_at, figures_decide_the_level, more_figures_do_no_harm,
+}
+import ../prices { Reset }
+import ../lemmas/proportions { Rebasing, ratio_is_kept, same_prefix }
+import ../../repricing { Book, reprice }
+import ../lemmas/fractions { Rescaling, rescaling_changes_no_ratio }
+import ../schedule { Fixing, Period, fixings_are_unique }
+import ../series { Fraction, Series, days_of }
+import ./proportional_figures { change_for }
 
 pub proof fn late_revisions_change_no_price(before: Book, after: Book, at: Size) {
   require identical(before.contracts, after.contracts), at < before.contracts.size

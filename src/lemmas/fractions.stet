@@ -1,10 +1,10 @@
 // Proves that merely rescaling an index changes no price. None of this code runs.
 import big { is_rounded_quotient }
 import time { Date }
-import ./amounts { Price }
-import ./prices { Formula, Reset, is_formula_price }
-import ./schedule { Fixing, Period }
-import ./series { Fraction, Series, days_of }
+import ../amounts { Price }
+import ../prices { Formula, Reset, is_formula_price }
+import ../schedule { Fixing, Period }
+import ../series { Fraction, Series, days_of }
 
 pub spec data Rescaling { before: Series, after: Series, times: Int, over: Int }
 

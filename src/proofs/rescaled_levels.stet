@@ -1,12 +1,14 @@
 // Proves that multiplying every level in an index's editions changes no statement. Each index may
 // have its own factor. None of this code runs.
 import time { Date }
-import ./contracts { Contract, has_single_marks }
-import ./editions { Edition, marks_on, same_marks }
+import ../contracts { Contract, has_single_marks }
+import ../editions { Edition, marks_on, same_marks }
 import ./new_bases { Move, are_in_proportion, timely_figures_scale }
-import ./rebasing { Factor }
-import ../repricing { Book, reprice }
-import ./statements { change_by, change_for, holds_on_each_day, rebasing_changes_no_statement }
+import ../lemmas/proportions { Factor }
+import ../../repricing { Book, reprice }
+import ./proportional_figures {
+  change_by, change_for, holds_on_each_day, rebasing_changes_no_statement,
+}
 
 // Whether the books differ only in that each index's levels have been multiplied by some factor.
 pub spec fn is_rescaled(before: Book, after: Book) -> Bool {

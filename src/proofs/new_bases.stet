@@ -1,11 +1,11 @@
 // Proves that moving an index to a new base from any edition on, and marking it so, changes no
 // statement. None of this code runs.
 import time { Date }
-import ./contracts { Contract }
-import ./editions { Edition, figure, source, timely, timely_grows, weight }
-import ./rebasing { Factor }
-import ../repricing { Book, reprice }
-import ./statements {
+import ../contracts { Contract }
+import ../editions { Edition, figure, source, timely, timely_grows, weight }
+import ../lemmas/proportions { Factor }
+import ../../repricing { Book, reprice }
+import ./proportional_figures {
   change_by, change_for, has_no_pair, holds_on_each_day, rebasing_changes_no_statement,
 }
 

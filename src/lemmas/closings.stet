@@ -1,4 +1,4 @@
-// The lemmas that show that closings.stet meets closing_specs.stet. None of this code runs.
+// The lemmas that show that src/closings.stet meets its specs. None of this code runs.
 part of contracts
 
 spec fn editions_in(histories: [History]) -> [List<Edition>] {

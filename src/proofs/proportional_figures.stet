@@ -1,16 +1,16 @@
 // Proves that a book's statement, or its refusal, doesn't depend on the scale of its indexes. None
 // of this code runs.
 import time { Date }
-import ./contracts { Contract, Repriced, has_single_marks, the_earlier_day_decides }
-import ./deliveries { Correction, Delivery }
-import ./prices { Reset }
-import ./rebasing {
+import ../contracts { Contract, Repriced, has_single_marks, the_earlier_day_decides }
+import ../deliveries { Correction, Delivery }
+import ../prices { Reset }
+import ../lemmas/proportions {
   Rebasing, no_change_is_a_rebasing, rebasing_can_be_undone, rebasing_keeps_the_path,
 }
-import ./refusals { rebasing_brings_no_problem }
-import ../repricing { Book, Refusal, Statement, owed_to, reprice, settles }
-import ./schedule { Fixing, fixings_are_in_order }
-import ./series { Series }
+import ../lemmas/no_new_problem { rebasing_brings_no_problem }
+import ../../repricing { Book, Refusal, Statement, owed_to, reprice, settles }
+import ../schedule { Fixing, fixings_are_in_order }
+import ../series { Series }
 
 // Whether the books differ only in the scale of the figures that count for each contract. That
 // covers an edition that restates every earlier figure on a new base.

@@ -1,19 +1,19 @@
 // Proves that a contract that can be priced has no problem, even once its indexes are rescaled. So
 // a contract is refused just when it has one. None of this code runs.
 import big { is_rounded_quotient }
-import ./amounts { Price }
-import ./contracts { Anchor, Repriced, anchor_at, has_single_marks, last_averaged }
-import ./deliveries { Correction, Delivery }
-import ./gap_limits { GapLimit }
-import ./prices { Formula, Reset, has_no_long_gap, is_formula_price, names_a_long_gap }
-import ./problems { Problem }
-import ./rebasing {
+import ../amounts { Price }
+import ../contracts { Anchor, Repriced, anchor_at, has_single_marks, last_averaged }
+import ../deliveries { Correction, Delivery }
+import ../gap_limits { GapLimit }
+import ../prices { Formula, Reset, has_no_long_gap, is_formula_price, names_a_long_gap }
+import ../problems { Problem }
+import ./proportions {
   Factor, Rebasing, Source, bases_are_rescaled, by_factor, rebasing_keeps_the_path,
   rebasing_reaches_every_reset, same_prefix, scaling_keeps_each_figure, growth_is_kept,
 }
-import ./rescaling { Rescaling, same_formula_price, sums_scale }
-import ./schedule { Fixing, fixings_are_in_order, fixings_are_unique }
-import ./series { Fraction, Series, days_of }
+import ./fractions { Rescaling, same_formula_price, sums_scale }
+import ../schedule { Fixing, fixings_are_in_order, fixings_are_unique }
+import ../series { Fraction, Series, days_of }
 
 pub proof fn rebasing_brings_no_problem(change: Rebasing, repriced: Repriced, problem: Problem) {
   require change.holds(), has_single_marks(change.after)

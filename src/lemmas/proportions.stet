@@ -1,14 +1,14 @@
 // Proves that rescaling a contract's indexes, each by its own factor, changes none of its prices.
 // None of this code runs.
 import time { Date }
-import ./contracts {
+import ../contracts {
   Anchor, Contract, Scale, anchor_at, as_of, figure_at, last_averaged, more_figures_do_no_harm,
 }
-import ./editions { Edition }
-import ./prices { Reset }
-import ./rescaling { Rescaling, rescaling_changes_no_ratio, same_formula_price, same_growth }
-import ./schedule { Fixing, Period, fixings_are_unique }
-import ./series { Fraction, Series, days_of }
+import ../editions { Edition }
+import ../prices { Reset }
+import ./fractions { Rescaling, rescaling_changes_no_ratio, same_formula_price, same_growth }
+import ../schedule { Fixing, Period, fixings_are_unique }
+import ../series { Fraction, Series, days_of }
 
 pub spec data Factor { times: Int, over: Int }
 

@@ -1,7 +1,7 @@
 // Proves that a contract needs no figures before its first reset. None of this code runs.
-import ./contracts { Contract }
-import ./editions { Indexes }
-import ./schedule { Fixing }
+import ../contracts { Contract }
+import ../editions { Indexes }
+import ../schedule { Fixing }
 
 // Whatever has been published, it isn't refused over a figure, and all is at the opening price.
 pub proof fn a_new_contract_needs_no_figures(contract: Contract, indexes: Indexes) {

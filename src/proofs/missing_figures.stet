@@ -2,12 +2,12 @@
 // contract allows. This goes by the book alone, and not by the levels, the limits or the fixings
 // that the code works out. None of this code runs.
 import time { Date, epoch_day }
-import ./contracts { Contract, figure_at, last_averaged }
-import ./editions { Edition, Indexes }
-import ./prices { Reset }
-import ../repricing { Book, reprice }
-import ./schedule { Fixing, Period, every_reset_has_a_fixing, fixings_are_in_order }
-import ./series { Series, days_of }
+import ../contracts { Contract, figure_at, last_averaged }
+import ../editions { Edition, Indexes }
+import ../prices { Reset }
+import ../../repricing { Book, reprice }
+import ../schedule { Fixing, Period, every_reset_has_a_fixing, fixings_are_in_order }
+import ../series { Series, days_of }
 
 // One of the weeks or months that the `n`th reset averages. The start counts as reset 0.
 pub spec data Need { n: Int, reset: Date, period: Period }
