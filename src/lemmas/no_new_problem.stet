@@ -8,15 +8,15 @@ import ../gap_limits { GapLimit }
 import ../prices { Formula, Reset, has_no_long_gap, is_formula_price, names_a_long_gap }
 import ../problems { Problem }
 import ./proportions {
-  Factor, Rebasing, Source, bases_are_rescaled, by_factor, rebasing_keeps_the_path,
-  rebasing_reaches_every_reset, same_prefix, scaling_keeps_each_figure, growth_is_kept,
+  Factor, Change, Source, bases_are_rescaled, by_factor, proportion_keeps_the_path,
+  proportion_keeps_every_ratio, same_prefix, scaling_keeps_each_figure, growth_is_kept,
 }
 import ./fractions { Rescaling, same_formula_price, sums_scale }
 import ../schedule { Fixing, fixings_are_in_order, fixings_are_unique }
 import ../series { Fraction, Series, days_of }
 
-pub proof fn rebasing_brings_no_problem(change: Rebasing, repriced: Repriced, problem: Problem) {
-  require change.holds(), has_single_marks(change.after)
+pub proof fn proportion_brings_no_problem(change: Change, repriced: Repriced, problem: Problem) {
+  require change.is_proportional(), has_single_marks(change.after)
   require change.contract.is_repriced_by(repriced),
     change.contract.is_path(change.before, repriced.path)
   claim not change.contract.has_problem(change.after, problem)
@@ -32,13 +32,15 @@ pub proof fn rebasing_brings_no_problem(change: Rebasing, repriced: Repriced, pr
 
 // Each problem contradicts some part of the answer that the contract already has.
 proof fn rule_out(
-  change: Rebasing,
+  change: Change,
   fixings: [Fixing],
   series: Series,
   repriced: Repriced,
   problem: Problem,
 ) {
-  require change.holds(), has_single_marks(change.after), change.contract.is_repriced_by(repriced)
+  require change.is_proportional(),
+    has_single_marks(change.after),
+    change.contract.is_repriced_by(repriced)
   require change.contract.is_path_on(change.before, fixings, series, repriced.path)
   claim not change.contract.has_problem(change.after, problem)
 
@@ -61,29 +63,29 @@ proof fn rule_out(
       }
     }
     :no_figure(_, period) => {
-      prove every other: List<Fixing>, rebased: Series {
-        if contract.is_basis(change.after, other, rebased) {
-          not formula.is_refused_for(rebased, other, problem)
+      prove every other: List<Fixing>, rescaled: Series {
+        if contract.is_basis(change.after, other, rescaled) {
+          not formula.is_refused_for(rescaled, other, problem)
         }
       } by {
-        bases_are_rescaled(change, fixings, series, other, rebased)
+        bases_are_rescaled(change, fixings, series, other, rescaled)
         prove every factor: Factor {
-          if by_factor(series, rebased, factor).holds() {
-            not formula.is_refused_for(rebased, fixings, problem)
+          if by_factor(series, rescaled, factor).holds() {
+            not formula.is_refused_for(rescaled, fixings, problem)
           }
         } by {
-          sums_scale(by_factor(series, rebased, factor), days_of(period))
+          sums_scale(by_factor(series, rescaled, factor), days_of(period))
         }
       }
     }
     :gap_too_long(_, _, _) => {
-      prove every other: List<Fixing>, rebased: Series {
-        if contract.is_basis(change.after, other, rebased) {
-          not names_a_long_gap(rebased, other, contract.limits(), problem)
+      prove every other: List<Fixing>, rescaled: Series {
+        if contract.is_basis(change.after, other, rescaled) {
+          not names_a_long_gap(rescaled, other, contract.limits(), problem)
         }
       } by {
-        bases_are_rescaled(change, fixings, series, other, rebased)
-        gaps_stay_short(series, rebased, fixings, contract.limits(), problem)
+        bases_are_rescaled(change, fixings, series, other, rescaled)
+        gaps_stay_short(series, rescaled, fixings, contract.limits(), problem)
       }
     }
     :price_out_of_range(_) => {
@@ -97,7 +99,7 @@ proof fn rule_out(
       prove every other: List<Reset> {
         if contract.is_path(change.after, other) { other == path }
       } by {
-        rebasing_keeps_the_path(change, path, other)
+        proportion_keeps_the_path(change, path, other)
       }
 
       prove every at, delivery in contract.deliveries {
@@ -110,15 +112,10 @@ proof fn rule_out(
   }
 }
 
-proof fn prices_stay_in_range(
-  change: Rebasing,
-  fixings: [Fixing],
-  path: [Reset],
-  earlier: [Reset],
-) {
+proof fn prices_stay_in_range(change: Change, fixings: [Fixing], path: [Reset], earlier: [Reset]) {
   spec contract = change.contract
 
-  require change.holds(),
+  require change.is_proportional(),
     path.size == fixings.size,
     contract.begins_path(change.before, fixings, path)
 
@@ -126,7 +123,7 @@ proof fn prices_stay_in_range(
 
   if not contract.leads_out_of_range(change.after, fixings, earlier) { return }
   spec at = earlier.size
-  rebasing_reaches_every_reset(change, fixings, path)
+  proportion_keeps_every_ratio(change, fixings, path)
   same_prefix(change, fixings, fixings, path, earlier, at)
   reset_stays_in_range(
     change,
@@ -139,7 +136,7 @@ proof fn prices_stay_in_range(
 }
 
 proof fn reset_stays_in_range(
-  change: Rebasing,
+  change: Change,
   fixings: [Fixing],
   at: Int,
   anchor: Anchor,
@@ -155,13 +152,13 @@ proof fn reset_stays_in_range(
   claim not contract.is_out_of_range_at(change.after, fixings, at, anchor, last)
 
   growth_is_kept(change, fixings, fixings, at, anchor, reset.closes)
-  prove every growth: Fraction, rebased: Fraction {
-    if growth.equals(rebased)
+  prove every growth: Fraction, rescaled: Fraction {
+    if growth.equals(rescaled)
         and contract.formula.is_reset(fixings[at], anchor.price, growth, last, reset) {
-      not contract.formula.cannot_price(anchor.price, rebased, last)
+      not contract.formula.cannot_price(anchor.price, rescaled, last)
     }
   } by {
-    stays_in_range(contract.formula, anchor.price, growth, rebased, last, reset.formula_price)
+    stays_in_range(contract.formula, anchor.price, growth, rescaled, last, reset.formula_price)
   }
 }
 

@@ -22,34 +22,35 @@ pub spec fn Factor.and_then(self, next: Factor) -> Factor {
 }
 
 // Two versions of the editions that count for a contract. Each has a list for each link.
-pub spec data Rebasing { contract: Contract, before: [List<Edition>], after: [List<Edition>] }
+pub spec data Change { contract: Contract, before: [List<Edition>], after: [List<Edition>] }
 
 // Whether the figures are in proportion at the cutoff, and on any day on which a reset may close.
-pub spec fn Rebasing.holds(self) -> Bool {
-  @scales_indexes() and if @contract.close_after is not none { @holds_until(@contract.cutoff) }
+pub spec fn Change.is_proportional(self) -> Bool {
+  @scales_indexes()
+    and if @contract.close_after is not none { @is_proportional_until(@contract.cutoff) }
 }
 
-pub spec fn Rebasing.holds_until(self, last: Date) -> Bool {
+pub spec fn Change.is_proportional_until(self, last: Date) -> Bool {
   every day: Date {
     if day <= last { @on(day).scales_indexes() }
   }
 }
 
-// Whether it holds for all that a reset with this closing day depends on.
-pub spec fn Rebasing.holds_for(self, closes: Date?) -> Bool {
-  if closes is some(day) { @holds_until(day) } else { @scales_indexes() }
+// Whether they're in proportion for all that a reset with this closing day depends on.
+pub spec fn Change.is_proportional_for(self, closes: Date?) -> Bool {
+  if closes is some(day) { @is_proportional_until(day) } else { @scales_indexes() }
 }
 
-pub spec fn Rebasing.on(self, day: Date) -> Rebasing {
-  Rebasing { contract: @contract, before: as_of(@before, day), after: as_of(@after, day) }
+pub spec fn Change.on(self, day: Date) -> Change {
+  Change { contract: @contract, before: as_of(@before, day), after: as_of(@after, day) }
 }
 
-spec fn Rebasing.undone(self) -> Rebasing {
-  Rebasing { contract: @contract, before: @after, after: @before }
+spec fn Change.undone(self) -> Change {
+  Change { contract: @contract, before: @after, after: @before }
 }
 
 // Whether all the figures of each index have been multiplied by one factor.
-pub spec fn Rebasing.scales_indexes(self) -> Bool {
+pub spec fn Change.scales_indexes(self) -> Bool {
   opaque
 
   every link in 0..=@contract.replacements.size {
@@ -57,44 +58,48 @@ pub spec fn Rebasing.scales_indexes(self) -> Bool {
   }
 }
 
-pub spec fn Rebasing.scales_figures(self, link: Int, factor: Factor) -> Bool {
+pub spec fn Change.scales_figures(self, link: Int, factor: Factor) -> Bool {
   factor.times > 0 and factor.over > 0 and every date: Date {
     factor.takes(figure_at(@before, link, date), figure_at(@after, link, date))
   }
 }
 
-spec fn Rebasing.scales_levels(self, links: Int, factor: Factor) -> Bool {
+spec fn Change.scales_levels(self, links: Int, factor: Factor) -> Bool {
   factor.times > 0 and factor.over > 0 and every date: Date {
     factor.takes(@contract.level(@before, links, date), @contract.level(@after, links, date))
   }
 }
 
-pub proof fn no_change_is_a_rebasing(change: Rebasing) {
+pub proof fn no_change_is_proportional(change: Change) {
   require identical(change.before, change.after)
-  claim change.holds()
+  claim change.is_proportional()
 
-  no_change_is_a_scaling(change)
+  no_change_scales_by_one(change)
 }
 
-pub proof fn no_change_is_a_scaling(change: Rebasing) {
+pub proof fn no_change_scales_by_one(change: Change) {
   require identical(change.before, change.after)
   claim change.scales_indexes()
 
   prove every link: Int { change.scales_figures(link, Factor { times: 1, over: 1 }) }
 }
 
-pub proof fn rebasing_can_be_undone(change: Rebasing) {
-  require change.holds()
-  claim Rebasing { contract: change.contract, before: change.after, after: change.before }.holds()
+pub proof fn proportion_goes_both_ways(change: Change) {
+  require change.is_proportional()
+  claim Change {
+    contract: change.contract,
+    before: change.after,
+    after: change.before,
+  }.is_proportional()
 
-  scaling_can_be_undone(change)
+  scaling_goes_both_ways(change)
   prove every day: Date {
     if change.on(day).scales_indexes() { change.undone().on(day).scales_indexes() }
   }
 }
 
 // It's undone by the reciprocal of each factor.
-proof fn scaling_can_be_undone(change: Rebasing) {
+proof fn scaling_goes_both_ways(change: Change) {
   require change.scales_indexes()
 
   spec back = change.undone()
@@ -107,8 +112,8 @@ proof fn scaling_can_be_undone(change: Rebasing) {
   }
 }
 
-pub proof fn rebasing_keeps_the_path(change: Rebasing, a: [Reset], b: [Reset]) {
-  require change.holds()
+pub proof fn proportion_keeps_the_path(change: Change, a: [Reset], b: [Reset]) {
+  require change.is_proportional()
   require change.contract.is_path(change.before, a), change.contract.is_path(change.after, b)
   claim a == b
 
@@ -126,13 +131,13 @@ pub proof fn rebasing_keeps_the_path(change: Rebasing, a: [Reset], b: [Reset]) {
       a_fixings,
       b_fixings,
     )
-    rebasing_reaches_every_reset(change, a_fixings, a)
+    proportion_keeps_every_ratio(change, a_fixings, a)
     same_prefix(change, a_fixings, b_fixings, a, b, a.size)
   }
 }
 
-pub proof fn rebasing_reaches_every_reset(change: Rebasing, fixings: [Fixing], path: [Reset]) {
-  require change.holds(), change.contract.begins_path(change.before, fixings, path)
+pub proof fn proportion_keeps_every_ratio(change: Change, fixings: [Fixing], path: [Reset]) {
+  require change.is_proportional(), change.contract.begins_path(change.before, fixings, path)
   claim every at, reset in path { change.keeps_ratio(fixings, fixings, at, reset.closes) } by {
     ratio_is_kept(change, fixings, fixings, at, reset.closes)
   }
@@ -144,7 +149,7 @@ pub spec fn begin_alike(a: [Fixing], b: [Fixing], count: Int) -> Bool {
 }
 
 // Whether the reset at `at` has the same closing day and the same ratio after the change.
-pub spec fn Rebasing.keeps_ratio(
+pub spec fn Change.keeps_ratio(
   self,
   a_fixings: [Fixing],
   b_fixings: [Fixing],
@@ -162,7 +167,7 @@ pub spec fn Rebasing.keeps_ratio(
 }
 
 pub proof fn same_prefix(
-  change: Rebasing,
+  change: Change,
   a_fixings: [Fixing],
   b_fixings: [Fixing],
   a: [Reset],
@@ -190,7 +195,7 @@ pub proof fn same_prefix(
 }
 
 proof fn same_step(
-  change: Rebasing,
+  change: Change,
   a_fixings: [Fixing],
   b_fixings: [Fixing],
   at: Int,
@@ -223,7 +228,7 @@ proof fn same_step(
 }
 
 pub proof fn growth_is_kept(
-  change: Rebasing,
+  change: Change,
   a_fixings: [Fixing],
   b_fixings: [Fixing],
   at: Int,
@@ -255,7 +260,7 @@ pub proof fn growth_is_kept(
 }
 
 pub proof fn ratio_is_kept(
-  change: Rebasing,
+  change: Change,
   a_fixings: [Fixing],
   b_fixings: [Fixing],
   at: Int,
@@ -263,7 +268,8 @@ pub proof fn ratio_is_kept(
 ) {
   spec contract = change.contract
 
-  require at == 0 or at > 0 and change.holds_for(closes), begin_alike(a_fixings, b_fixings, at + 1)
+  require at == 0 or at > 0 and change.is_proportional_for(closes),
+    begin_alike(a_fixings, b_fixings, at + 1)
 
   claim change.keeps_ratio(a_fixings, b_fixings, at, closes)
 
@@ -296,10 +302,10 @@ pub proof fn ratio_is_kept(
 pub spec data Source { fixings: [Fixing], closes: Date?, series: Series }
 
 // A reset closes on the same day, with levels that differ by a single factor.
-proof fn sources_are_rescaled(change: Rebasing, at: Int, a: Source, b: Source) {
+proof fn sources_are_rescaled(change: Change, at: Int, a: Source, b: Source) {
   spec contract = change.contract
 
-  require change.holds_for(a.closes), 0 < at, begin_alike(a.fixings, b.fixings, at + 1)
+  require change.is_proportional_for(a.closes), 0 < at, begin_alike(a.fixings, b.fixings, at + 1)
   require contract.is_source(change.before, a.fixings, at, a.closes, a.series)
   require contract.is_source(change.after, b.fixings, at, b.closes, b.series)
 
@@ -317,7 +323,7 @@ proof fn sources_are_rescaled(change: Rebasing, at: Int, a: Source, b: Source) {
 }
 
 proof fn same_closing_day(
-  change: Rebasing,
+  change: Change,
   a_fixings: [Fixing],
   b_fixings: [Fixing],
   at: Int,
@@ -326,7 +332,7 @@ proof fn same_closing_day(
 ) {
   spec contract = change.contract
 
-  require change.holds_until(a), begin_alike(a_fixings, b_fixings, at + 1)
+  require change.is_proportional_until(a), begin_alike(a_fixings, b_fixings, at + 1)
   require contract.is_closing_day(change.before, a_fixings, at, a)
   require contract.is_closing_day(change.after, b_fixings, at, b)
 
@@ -340,19 +346,13 @@ proof fn same_closing_day(
   more_figures_do_no_harm(contract, seen.after, seen.before)
 }
 
-pub proof fn scaling_keeps_each_figure(change: Rebasing) {
+pub proof fn scaling_keeps_each_figure(change: Change) {
   require change.scales_indexes()
   claim change.contract.keeps_figures(change.before, change.after)
   claim change.contract.keeps_figures(change.after, change.before)
 }
 
-proof fn comparisons_are_rescaled(
-  change: Rebasing,
-  from: Period,
-  to: Period,
-  a: Series,
-  b: Series,
-) {
+proof fn comparisons_are_rescaled(change: Change, from: Period, to: Period, a: Series, b: Series) {
   spec contract = change.contract
 
   require change.scales_indexes()
@@ -379,7 +379,7 @@ proof fn comparisons_are_rescaled(
 }
 
 proof fn period_is_rescaled(
-  change: Rebasing,
+  change: Change,
   links: Int,
   period: Period,
   factor: Factor,
@@ -404,7 +404,7 @@ pub spec fn by_factor(before: Series, after: Series, factor: Factor) -> Rescalin
 
 // The formula is given the same days, and levels that differ by a single factor.
 pub proof fn bases_are_rescaled(
-  change: Rebasing,
+  change: Change,
   a_fixings: [Fixing],
   a: Series,
   b_fixings: [Fixing],
@@ -429,7 +429,7 @@ pub proof fn bases_are_rescaled(
 }
 
 // The linked levels are multiplied by the product of the factors.
-proof fn levels_are_rescaled(change: Rebasing, links: Int) {
+proof fn levels_are_rescaled(change: Change, links: Int) {
   require change.scales_indexes(), 0 <= links <= change.contract.replacements.size
   claim any factor: Factor { change.scales_levels(links, factor) }
 

@@ -7,7 +7,7 @@ import ../deliveries { Correction, Delivery }
 import ../editions { Edition, Indexes, timely, timely_twice }
 import ../prices { Reset }
 import ../lemmas/proportions {
-  Rebasing, begin_alike, no_change_is_a_scaling, ratio_is_kept, same_prefix,
+  Change, begin_alike, no_change_scales_by_one, ratio_is_kept, same_prefix,
 }
 import ../schedule { Fixing, Period, every_reset_has_a_fixing, fixings_are_in_order }
 import ../series { Fraction, Series }
@@ -36,7 +36,7 @@ pub proof fn what_has_closed_is_final(today: Date, first: Entry, next: Entry) {
 
   if first.contract.reprice(first.indexes) returns a
       and next.contract.reprice(next.indexes) returns b {
-    spec change = Rebasing {
+    spec change = Change {
       contract: first.contract,
       before: first.contract.known(first.indexes),
       after: next.contract.known(next.indexes),
@@ -46,7 +46,7 @@ pub proof fn what_has_closed_is_final(today: Date, first: Entry, next: Entry) {
       if day <= today and day <= first.contract.cutoff { change.on(day).scales_indexes() }
     } by {
       same_editions(today, first, next, day)
-      no_change_is_a_scaling(change.on(day))
+      no_change_scales_by_one(change.on(day))
     }
 
     prove every a_fixings: List<Fixing>, a_series: Series, b_fixings: List<Fixing>, b_series: Series {
@@ -167,7 +167,7 @@ proof fn same_editions(today: Date, first: Entry, next: Entry, day: Date) {
 
 proof fn same_closed_resets(
   today: Date,
-  change: Rebasing,
+  change: Change,
   next: Contract,
   a_fixings: [Fixing],
   b_fixings: [Fixing],
@@ -176,7 +176,7 @@ proof fn same_closed_resets(
 ) {
   spec contract = change.contract
 
-  require has_same_terms(contract, next), change.holds_until(min(today, contract.cutoff))
+  require has_same_terms(contract, next), change.is_proportional_until(min(today, contract.cutoff))
   require contract.are_fixings(a_fixings), contract.begins_path(change.before, a_fixings, a)
   require next.are_fixings(b_fixings), next.begins_path(change.after, b_fixings, b)
 

@@ -2,9 +2,9 @@
 import time { Date }
 import ../contracts { Contract }
 import ../editions { Indexes, timely }
-import ../lemmas/proportions { no_change_is_a_rebasing }
+import ../lemmas/proportions { no_change_is_proportional }
 import ../../repricing { Book, reprice }
-import ./proportional_figures { change_for, rebasing_changes_no_statement }
+import ./proportional_figures { change_for, proportional_figures_change_no_statement }
 import ../trimming { trim, trimming_is_timely, trimming_is_unique }
 
 // Whether the indexes that are in both differ only in editions published after `cutoff`.
@@ -69,11 +69,13 @@ pub proof fn late_editions_change_no_statement(before: Book, after: Book) {
   claim if reprice(after) returns _ { reprice(before) never fails }
 
   // To each contract, that's a rescaling by 1.
-  prove every contract in before.contracts { change_for(contract, before, after).holds() } by {
-    no_change_is_a_rebasing(change_for(contract, before, after))
+  prove every contract in before.contracts {
+    change_for(contract, before, after).is_proportional()
+  } by {
+    no_change_is_proportional(change_for(contract, before, after))
   }
 
-  rebasing_changes_no_statement(before, after)
+  proportional_figures_change_no_statement(before, after)
 }
 
 // Whether each of the indexes that the contract uses has the same editions up to its cutoff.

@@ -5,7 +5,7 @@ import ../contracts {
   Contract, Scale, figure_at, figures_decide_the_level, more_figures_do_no_harm,
 }
 import ../prices { Reset }
-import ../lemmas/proportions { Rebasing, ratio_is_kept, same_prefix }
+import ../lemmas/proportions { Change, ratio_is_kept, same_prefix }
 import ../../repricing { Book, reprice }
 import ../lemmas/fractions { Rescaling, rescaling_changes_no_ratio }
 import ../schedule { Fixing, Period, fixings_are_unique }
@@ -30,12 +30,12 @@ pub proof fn late_revisions_change_no_price(before: Book, after: Book, at: Size)
 }
 
 // Whether the same dates have figures on each day, and those that are still open are unchanged.
-spec fn is_too_late(change: Rebasing, path: [Reset]) -> Bool {
+spec fn is_too_late(change: Change, path: [Reset]) -> Bool {
   change.contract.close_after is not none
     and every day: Date { revises_only_closed(change.on(day), path, day) }
 }
 
-spec fn revises_only_closed(seen: Rebasing, path: [Reset], day: Date) -> Bool {
+spec fn revises_only_closed(seen: Change, path: [Reset], day: Date) -> Bool {
   opaque
 
   every link in 0..=seen.contract.replacements.size {
@@ -56,7 +56,7 @@ spec fn is_open(contract: Contract, path: [Reset], date: Date, day: Date) -> Boo
   }
 }
 
-proof fn same_path(change: Rebasing, a: [Reset], b: [Reset]) {
+proof fn same_path(change: Change, a: [Reset], b: [Reset]) {
   spec contract = change.contract
 
   require is_too_late(change, a),
@@ -82,7 +82,7 @@ proof fn same_path(change: Rebasing, a: [Reset], b: [Reset]) {
   }
 }
 
-proof fn same_ratio(change: Rebasing, fixings: [Fixing], path: [Reset], at: Int) {
+proof fn same_ratio(change: Change, fixings: [Fixing], path: [Reset], at: Int) {
   require is_too_late(change, path), 0 <= at < path.size, path.size == fixings.size
 
   spec contract = change.contract
@@ -116,7 +116,7 @@ proof fn same_ratio(change: Rebasing, fixings: [Fixing], path: [Reset], at: Int)
 }
 
 proof fn same_comparison(
-  seen: Rebasing,
+  seen: Change,
   path: [Reset],
   at: Int,
   day: Date,

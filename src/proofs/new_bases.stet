@@ -6,7 +6,8 @@ import ../editions { Edition, figure, source, timely, timely_grows, weight }
 import ../lemmas/proportions { Factor }
 import ../../repricing { Book, reprice }
 import ./proportional_figures {
-  change_by, change_for, has_no_pair, holds_on_each_day, rebasing_changes_no_statement,
+  change_by, change_for, has_no_pair, proportion_on_each_day_is_enough,
+  proportional_figures_change_no_statement,
 }
 
 // A move to a new base, from the edition that's listed at `at` and was `published` on that day.
@@ -64,18 +65,20 @@ pub proof fn a_marked_new_base_changes_no_statement(before: Book, after: Book) {
   claim if reprice(before) returns _ and has_no_pair(after) { reprice(after) never fails }
   claim if reprice(after) returns _ and has_no_pair(before) { reprice(before) never fails }
 
-  prove every contract in before.contracts { change_for(contract, before, after).holds() } by {
+  prove every contract in before.contracts {
+    change_for(contract, before, after).is_proportional()
+  } by {
     prove every day: Date { change_by(day, contract, before, after).scales_indexes() } by {
-      new_bases_are_a_rebasing(day, contract, before, after)
+      new_bases_scale_the_figures(day, contract, before, after)
     }
 
-    holds_on_each_day(contract, before, after)
+    proportion_on_each_day_is_enough(contract, before, after)
   }
 
-  rebasing_changes_no_statement(before, after)
+  proportional_figures_change_no_statement(before, after)
 }
 
-proof fn new_bases_are_a_rebasing(day: Date, contract: Contract, before: Book, after: Book) {
+proof fn new_bases_scale_the_figures(day: Date, contract: Contract, before: Book, after: Book) {
   require has_new_bases(before, after)
 
   spec change = change_by(day, contract, before, after)

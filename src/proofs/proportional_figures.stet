@@ -5,19 +5,19 @@ import ../contracts { Contract, Repriced, has_single_marks, the_earlier_day_deci
 import ../deliveries { Correction, Delivery }
 import ../prices { Reset }
 import ../lemmas/proportions {
-  Rebasing, no_change_is_a_rebasing, rebasing_can_be_undone, rebasing_keeps_the_path,
+  Change, no_change_is_proportional, proportion_goes_both_ways, proportion_keeps_the_path,
 }
-import ../lemmas/no_new_problem { rebasing_brings_no_problem }
+import ../lemmas/no_new_problem { proportion_brings_no_problem }
 import ../../repricing { Book, Refusal, Statement, owed_to, reprice, settles }
 import ../schedule { Fixing, fixings_are_in_order }
 import ../series { Series }
 
 // Whether the books differ only in the scale of the figures that count for each contract. That
 // covers an edition that restates every earlier figure on a new base.
-pub spec fn is_rebased(before: Book, after: Book) -> Bool {
+pub spec fn has_proportional_figures(before: Book, after: Book) -> Bool {
   identical(before.contracts, after.contracts) and every contract in before.contracts {
     contract.finds_same_indexes(before.indexes, after.indexes)
-      and change_for(contract, before, after).holds()
+      and change_for(contract, before, after).is_proportional()
   }
 }
 
@@ -26,25 +26,21 @@ pub spec fn has_no_pair(book: Book) -> Bool {
   every contract in book.contracts { has_single_marks(contract.known(book.indexes)) }
 }
 
-pub spec fn change_for(contract: Contract, before: Book, after: Book) -> Rebasing {
-  Rebasing {
-    contract,
-    before: contract.known(before.indexes),
-    after: contract.known(after.indexes),
-  }
+pub spec fn change_for(contract: Contract, before: Book, after: Book) -> Change {
+  Change { contract, before: contract.known(before.indexes), after: contract.known(after.indexes) }
 }
 
-pub spec fn change_by(day: Date, contract: Contract, before: Book, after: Book) -> Rebasing {
-  Rebasing {
+pub spec fn change_by(day: Date, contract: Contract, before: Book, after: Book) -> Change {
+  Change {
     contract,
     before: contract.known_by(before.indexes, day),
     after: contract.known_by(after.indexes, day),
   }
 }
 
-pub proof fn holds_on_each_day(contract: Contract, before: Book, after: Book) {
+pub proof fn proportion_on_each_day_is_enough(contract: Contract, before: Book, after: Book) {
   require every day: Date { change_by(day, contract, before, after).scales_indexes() }
-  claim change_for(contract, before, after).holds()
+  claim change_for(contract, before, after).is_proportional()
 
   prove every day: Date {
     if day <= contract.cutoff { change_for(contract, before, after).on(day).scales_indexes() }
@@ -55,14 +51,16 @@ pub proof fn holds_on_each_day(contract: Contract, before: Book, after: Book) {
 }
 
 // Both books get the same statement, or both are refused, unless just one has a pair of marks.
-pub proof fn rebasing_changes_no_statement(before: Book, after: Book) {
-  require is_rebased(before, after)
+pub proof fn proportional_figures_change_no_statement(before: Book, after: Book) {
+  require has_proportional_figures(before, after)
   claim if reprice(before) returns a and reprice(after) returns b { a == b }
   claim if reprice(before) returns _ and has_no_pair(after) { reprice(after) never fails }
   claim if reprice(after) returns _ and has_no_pair(before) { reprice(before) never fails }
 
-  prove every contract in after.contracts { change_for(contract, after, before).holds() } by {
-    rebasing_can_be_undone(change_for(contract, before, after))
+  prove every contract in after.contracts {
+    change_for(contract, after, before).is_proportional()
+  } by {
+    proportion_goes_both_ways(change_for(contract, before, after))
   }
 
   if reprice(before) returns a and reprice(after) returns b {
@@ -84,15 +82,15 @@ pub proof fn a_problem_gives_no_statement(book: Book, refusal: Refusal) {
   claim not (reprice(book) returns _)
 
   // A book is a rescaling of itself, by 1.
-  prove every contract in book.contracts { change_for(contract, book, book).holds() } by {
-    no_change_is_a_rebasing(change_for(contract, book, book))
+  prove every contract in book.contracts { change_for(contract, book, book).is_proportional() } by {
+    no_change_is_proportional(change_for(contract, book, book))
   }
 
   if reprice(book) returns statement { no_refusal(book, book, statement, refusal) }
 }
 
 proof fn no_refusal(before: Book, after: Book, statement: Statement, refusal: Refusal) {
-  require is_rebased(before, after), has_no_pair(after)
+  require has_proportional_figures(before, after), has_no_pair(after)
   require before.is_repriced_by(statement.contracts), settles(statement.notes, statement.contracts)
   claim not after.is_refused_for(refusal)
 
@@ -102,7 +100,7 @@ proof fn no_refusal(before: Book, after: Book, statement: Statement, refusal: Re
       prove every at, contract in before.contracts {
         not contract.is_refused_for(after.indexes, problem)
       } by {
-        rebasing_brings_no_problem(
+        proportion_brings_no_problem(
           change_for(contract, before, after),
           statement.contracts[at],
           problem,
@@ -123,7 +121,7 @@ proof fn no_refusal(before: Book, after: Book, statement: Statement, refusal: Re
 }
 
 proof fn same_contracts(before: Book, after: Book, a: [Repriced], b: [Repriced]) {
-  require is_rebased(before, after), before.is_repriced_by(a), after.is_repriced_by(b)
+  require has_proportional_figures(before, after), before.is_repriced_by(a), after.is_repriced_by(b)
   claim a == b
 
   prove every at, contract in before.contracts { a[at] == b[at] } by {
@@ -131,14 +129,14 @@ proof fn same_contracts(before: Book, after: Book, a: [Repriced], b: [Repriced])
   }
 }
 
-proof fn same_contract(change: Rebasing, a: Repriced, b: Repriced) {
-  require change.holds()
+proof fn same_contract(change: Change, a: Repriced, b: Repriced) {
+  require change.is_proportional()
   require change.contract.is_repriced_by(a), change.contract.is_path(change.before, a.path)
   require change.contract.is_repriced_by(b), change.contract.is_path(change.after, b.path)
   claim a == b
 
   spec contract = change.contract
-  rebasing_keeps_the_path(change, a.path, b.path)
+  proportion_keeps_the_path(change, a.path, b.path)
 
   // Only one price is in force on each day, so the path decides the corrections.
   prove every fixings: List<Fixing>, series: Series {

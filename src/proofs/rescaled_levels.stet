@@ -7,7 +7,7 @@ import ./new_bases { Move, are_in_proportion, timely_figures_scale }
 import ../lemmas/proportions { Factor }
 import ../../repricing { Book, reprice }
 import ./proportional_figures {
-  change_by, change_for, holds_on_each_day, rebasing_changes_no_statement,
+  change_by, change_for, proportion_on_each_day_is_enough, proportional_figures_change_no_statement,
 }
 
 // Whether the books differ only in that each index's levels have been multiplied by some factor.
@@ -41,12 +41,14 @@ pub proof fn rescaling_changes_no_statement(before: Book, after: Book) {
   claim if reprice(before) returns _ { reprice(after) never fails }
   claim if reprice(after) returns _ { reprice(before) never fails }
 
-  prove every contract in before.contracts { change_for(contract, before, after).holds() } by {
+  prove every contract in before.contracts {
+    change_for(contract, before, after).is_proportional()
+  } by {
     prove every day: Date { change_by(day, contract, before, after).scales_indexes() } by {
-      rescaling_is_a_rebasing(day, contract, before, after)
+      rescaling_scales_the_figures(day, contract, before, after)
     }
 
-    holds_on_each_day(contract, before, after)
+    proportion_on_each_day_is_enough(contract, before, after)
   }
 
   prove every contract in before.contracts {
@@ -56,7 +58,7 @@ pub proof fn rescaling_changes_no_statement(before: Book, after: Book) {
     rescaling_makes_no_pair(contract, before, after)
   }
 
-  rebasing_changes_no_statement(before, after)
+  proportional_figures_change_no_statement(before, after)
 }
 
 proof fn rescaling_makes_no_pair(contract: Contract, before: Book, after: Book) {
@@ -80,7 +82,7 @@ proof fn rescaling_makes_no_pair(contract: Contract, before: Book, after: Book) 
   }
 }
 
-proof fn rescaling_is_a_rebasing(day: Date, contract: Contract, before: Book, after: Book) {
+proof fn rescaling_scales_the_figures(day: Date, contract: Contract, before: Book, after: Book) {
   require is_rescaled(before, after)
 
   spec change = change_by(day, contract, before, after)
