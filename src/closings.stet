@@ -39,7 +39,7 @@ fn Contract.closed_reading(
   links = @link_on(to.last)
   series =
     @series_on(histories, day, links, from.first.through(from.last) + to.first.through(to.last))
-  spec scale = Scale { times: late_scale(editions, day, links) }
+  spec scale = Factor { times: late_scale(editions, day, links), over: 1 }
   prove @shows(as_of(editions, day), links, from, scale, series)
   prove @shows(as_of(editions, day), links, to, scale, series)
   Reading { ratio: series.ratio(from, to), closes: day }

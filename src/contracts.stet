@@ -17,6 +17,7 @@ import ./problems { Problem }
 import ./repeats { first_repeat }
 import ./schedule { Fixing, Period, fixings_are_in_order }
 import ./series { Fraction, Series }
+import ./specs/factors { Factor }
 import ./steps { is_multiple }
 
 // An index that takes over on the day after `overlap`, a date for which both have a figure.

@@ -8,11 +8,12 @@ import ../gap_limits { GapLimit }
 import ../prices { Formula, Reset, has_no_long_gap, is_formula_price, names_a_long_gap }
 import ../problems { Problem }
 import ./proportions {
-  Factor, Change, Source, bases_are_rescaled, by_factor, proportion_keeps_the_path,
-  proportion_keeps_every_ratio, same_prefix, scaling_keeps_each_figure, growth_is_kept,
+  Change, Source, bases_are_rescaled, proportion_keeps_the_path, proportion_keeps_every_ratio,
+  same_prefix, scaling_keeps_each_figure, growth_is_kept,
 }
-import ./fractions { Rescaling, same_formula_price, sums_scale }
+import ./fractions { same_formula_price, sums_scale }
 import ../schedule { Fixing, fixings_are_in_order, fixings_are_unique }
+import ../specs/factors { Factor }
 import ../series { Fraction, Series, days_of }
 
 pub proof fn proportion_brings_no_problem(change: Change, repriced: Repriced, problem: Problem) {
@@ -70,11 +71,11 @@ proof fn rule_out(
       } by {
         bases_are_rescaled(change, fixings, series, other, rescaled)
         prove every factor: Factor {
-          if by_factor(series, rescaled, factor).holds() {
+          if factor.scales_series(series, rescaled) {
             not formula.is_refused_for(rescaled, fixings, problem)
           }
         } by {
-          sums_scale(by_factor(series, rescaled, factor), days_of(period))
+          sums_scale(factor, series, rescaled, days_of(period))
         }
       }
     }
@@ -169,7 +170,7 @@ proof fn gaps_stay_short(
   limits: [GapLimit],
   problem: Problem,
 ) {
-  require any factor: Factor { by_factor(before, after, factor).holds() }
+  require any factor: Factor { factor.scales_series(before, after) }
   require has_no_long_gap(before, fixings, limits)
   claim not names_a_long_gap(after, fixings, limits, problem)
 

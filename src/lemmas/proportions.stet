@@ -2,24 +2,14 @@
 // None of this code runs.
 import time { Date }
 import ../contracts {
-  Anchor, Contract, Scale, anchor_at, as_of, figure_at, last_averaged, more_figures_do_no_harm,
+  Anchor, Contract, anchor_at, as_of, figure_at, last_averaged, more_figures_do_no_harm,
 }
 import ../editions { Edition }
 import ../prices { Reset }
-import ./fractions { Rescaling, rescaling_changes_no_ratio, same_formula_price, same_growth }
+import ./fractions { rescaling_changes_no_ratio, same_formula_price, same_growth }
 import ../schedule { Fixing, Period, fixings_are_unique }
+import ../specs/factors { Factor }
 import ../series { Fraction, Series, days_of }
-
-pub spec data Factor { times: Int, over: Int }
-
-// Whether `after` is `before` times this factor.
-pub spec fn Factor.takes(self, before: Int, after: Int) -> Bool {
-  @times > 0 and @over > 0 and after * @over == before * @times
-}
-
-pub spec fn Factor.and_then(self, next: Factor) -> Factor {
-  Factor { times: @times * next.times, over: @over * next.over }
-}
 
 // Two versions of the editions that count for a contract. Each has a list for each link.
 pub spec data Change { contract: Contract, before: [List<Edition>], after: [List<Edition>] }
@@ -106,9 +96,7 @@ proof fn scaling_goes_both_ways(change: Change) {
   claim back.scales_indexes()
 
   prove every link: Int, factor: Factor {
-    if change.scales_figures(link, factor) {
-      back.scales_figures(link, Factor { times: factor.over, over: factor.times })
-    }
+    if change.scales_figures(link, factor) { back.scales_figures(link, factor.inverse()) }
   }
 }
 
@@ -291,9 +279,9 @@ pub proof fn ratio_is_kept(
       Source { fixings: b_fixings, closes: other, series: b_series },
     )
     prove every factor: Factor {
-      if by_factor(a_series, b_series, factor).holds_for(from, to) { a.equals(b) }
+      if factor.scales_periods(a_series, b_series, from, to) { a.equals(b) }
     } by {
-      rescaling_changes_no_ratio(by_factor(a_series, b_series, factor), from, to, a, b)
+      rescaling_changes_no_ratio(factor, a_series, b_series, from, to, a, b)
     }
   }
 }
@@ -312,7 +300,7 @@ proof fn sources_are_rescaled(change: Change, at: Int, a: Source, b: Source) {
   spec from = a.fixings[0].averaged
   spec to = a.fixings[at].averaged
   claim a.closes == b.closes
-  claim any factor: Factor { by_factor(a.series, b.series, factor).holds_for(from, to) }
+  claim any factor: Factor { factor.scales_periods(a.series, b.series, from, to) }
 
   if a.closes is some(day) and b.closes is some(other) {
     same_closing_day(change, a.fixings, b.fixings, at, day, other)
@@ -359,18 +347,17 @@ proof fn comparisons_are_rescaled(change: Change, from: Period, to: Period, a: S
   require contract.compares(change.before, from, to, a),
     contract.compares(change.after, from, to, b)
 
-  claim any factor: Factor { by_factor(a, b, factor).holds_for(from, to) }
+  claim any factor: Factor { factor.scales_periods(a, b, from, to) }
 
   spec links = contract.links_for(to.last)
   levels_are_rescaled(change, links)
-  prove every factor: Factor, a_scale: Scale, b_scale: Scale {
+  prove every factor: Factor, a_scale: Factor, b_scale: Factor {
     if change.scales_levels(links, factor)
         and contract.shows(change.before, links, from, a_scale, a)
         and contract.shows(change.before, links, to, a_scale, a)
         and contract.shows(change.after, links, from, b_scale, b)
         and contract.shows(change.after, links, to, b_scale, b) {
-      by_factor(a, b, factor.and_then(Factor { times: b_scale.times, over: a_scale.times }))
-        .holds_for(from, to)
+      factor.and_then(b_scale.and_then(a_scale.inverse())).scales_periods(a, b, from, to)
     }
   } by {
     period_is_rescaled(change, links, from, factor, a_scale, a, b_scale, b)
@@ -383,23 +370,19 @@ proof fn period_is_rescaled(
   links: Int,
   period: Period,
   factor: Factor,
-  a_scale: Scale,
+  a_scale: Factor,
   a: Series,
-  b_scale: Scale,
+  b_scale: Factor,
   b: Series,
 ) {
   require change.scales_levels(links, factor)
   require change.contract.shows(change.before, links, period, a_scale, a)
   require change.contract.shows(change.after, links, period, b_scale, b)
 
-  spec whole = factor.and_then(Factor { times: b_scale.times, over: a_scale.times })
-  claim by_factor(a, b, whole).holds_on(days_of(period))
+  spec whole = factor.and_then(b_scale.and_then(a_scale.inverse()))
+  claim whole.scales_days(a, b, days_of(period))
 
   prove every day in days_of(period) { whole.takes(a.on_day(day), b.on_day(day)) }
-}
-
-pub spec fn by_factor(before: Series, after: Series, factor: Factor) -> Rescaling {
-  Rescaling { before, after, times: factor.times, over: factor.over }
 }
 
 // The formula is given the same days, and levels that differ by a single factor.
@@ -414,7 +397,7 @@ pub proof fn bases_are_rescaled(
   require change.contract.is_basis(change.before, a_fixings, a)
   require change.contract.is_basis(change.after, b_fixings, b)
   claim a_fixings == b_fixings
-  claim any factor: Factor { by_factor(a, b, factor).holds() }
+  claim any factor: Factor { factor.scales_series(a, b) }
 
   spec formula = change.contract.formula
   fixings_are_unique(

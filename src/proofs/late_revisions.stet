@@ -1,14 +1,13 @@
 // Proves that revising a figure changes no price once every reset that averages it has closed,
 // unless it's in the opening average or is an overlap's. None of this code runs.
 import time { Date }
-import ../contracts {
-  Contract, Scale, figure_at, figures_decide_the_level, more_figures_do_no_harm,
-}
+import ../contracts { Contract, figure_at, figures_decide_the_level, more_figures_do_no_harm }
 import ../prices { Reset }
 import ../lemmas/proportions { Change, ratio_is_kept, same_prefix }
 import ../../repricing { Book, reprice }
-import ../lemmas/fractions { Rescaling, rescaling_changes_no_ratio }
+import ../lemmas/fractions { rescaling_changes_no_ratio }
 import ../schedule { Fixing, Period, fixings_are_unique }
+import ../specs/factors { Factor }
 import ../series { Fraction, Series, days_of }
 import ./proportional_figures { change_for }
 
@@ -147,7 +146,7 @@ proof fn same_comparison(
     figures_decide_the_level(contract, seen.before, seen.after, links, date)
   }
 
-  prove every a_scale: Scale, b_scale: Scale {
+  prove every a_scale: Factor, b_scale: Factor {
     if contract.shows(seen.before, links, from, a_scale, a_series)
         and contract.shows(seen.before, links, to, a_scale, a_series)
         and contract.shows(seen.after, links, from, b_scale, b_series)
@@ -155,15 +154,9 @@ proof fn same_comparison(
       a.equals(b)
     }
   } by {
-    spec scale = Rescaling {
-      before: a_series,
-      after: b_series,
-      times: b_scale.times,
-      over: a_scale.times,
-    }
-
-    prove scale.holds_on(days_of(from))
-    prove scale.holds_on(days_of(to))
-    rescaling_changes_no_ratio(scale, from, to, a, b)
+    spec factor = b_scale.and_then(a_scale.inverse())
+    prove factor.scales_days(a_series, b_series, days_of(from))
+    prove factor.scales_days(a_series, b_series, days_of(to))
+    rescaling_changes_no_ratio(factor, a_series, b_series, from, to, a, b)
   }
 }

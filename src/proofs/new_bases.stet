@@ -3,7 +3,7 @@
 import time { Date }
 import ../contracts { Contract }
 import ../editions { Edition, figure, source, timely, timely_grows, weight }
-import ../lemmas/proportions { Factor }
+import ../specs/factors { Factor }
 import ../../repricing { Book, reprice }
 import ./proportional_figures {
   change_by, change_for, has_no_pair, proportion_on_each_day_is_enough,

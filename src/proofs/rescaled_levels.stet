@@ -4,7 +4,8 @@ import time { Date }
 import ../contracts { Contract, has_single_marks }
 import ../editions { Edition, marks_on, same_marks }
 import ./new_bases { Move, are_in_proportion, timely_figures_scale }
-import ../lemmas/proportions { Factor }
+import ../series { Series }
+import ../specs/factors { Factor }
 import ../../repricing { Book, reprice }
 import ./proportional_figures {
   change_by, change_for, proportion_on_each_day_is_enough, proportional_figures_change_no_statement,
@@ -59,6 +60,19 @@ pub proof fn rescaling_changes_no_statement(before: Book, after: Book) {
   }
 
   proportional_figures_change_no_statement(before, after)
+}
+
+// Replacing an index with a rescaled copy of itself only rescales the series.
+pub proof fn replacing_by_a_copy_is_a_rescaling(
+  factor: Factor,
+  series: Series,
+  replacement: Series,
+  overlap: Date,
+) {
+  require factor.scales_series(series, replacement)
+  claim if series.linked_to(replacement, overlap) is some(linked) {
+    Factor { times: replacement.at(overlap), over: 1 }.scales_series(series, linked)
+  }
 }
 
 proof fn rescaling_makes_no_pair(contract: Contract, before: Book, after: Book) {

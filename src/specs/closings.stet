@@ -79,25 +79,24 @@ internal spec fn Contract.compares(
   to: Period,
   series: Series,
 ) -> Bool {
-  any scale: Scale {
+  any scale: Factor {
     @shows(seen, @links_for(to.last), from, scale, series)
       and @shows(seen, @links_for(to.last), to, scale, series)
   }
 }
 
-pub spec data Scale { times: Int }
-
+// Whether `series` has the period's linked levels, each multiplied by the same whole number.
 internal spec fn Contract.shows(
   self,
   seen: [List<Edition>],
   links: Int,
   period: Period,
-  scale: Scale,
+  scale: Factor,
   series: Series,
 ) -> Bool {
-  scale.times > 0 and every date: Date {
+  scale.times > 0 and scale.over == 1 and every date: Date {
     if period.first <= date <= period.last {
-      series.at(date) == @level(seen, links, date) * scale.times
+      scale.takes(@level(seen, links, date), series.at(date))
     }
   }
 }
