@@ -8,7 +8,8 @@ import time { Date, epoch_day }
 import ./amounts { Price }
 import ./deliveries { Correction, Delivery }
 import ./editions {
-  Edition, Indexes, day_marked_twice, figure, latest_levels, marks_on, published_by, timely_twice,
+  Edition, Indexes, day_marked_twice, figure, latest_levels, marks_on, published_by, timely,
+  timely_twice,
 }
 import ./gap_limits { GapLimit, MaxGap }
 import ./history { History, late_weight }
@@ -86,8 +87,7 @@ fn Contract.timely_editions(self, indexes: Indexes) -> List<List<Edition>> {
   claim identical(result, @known(indexes)) and @are_timely(result)
   claim result.size == @index_names().size
   claim every at, name in @index_names() {
-    indexes.has(name)
-      and identical(result[at], indexes[name].filter(edition => edition.published <= @cutoff))
+    indexes.has(name) and identical(result[at], timely(indexes[name], @cutoff))
   }
 
   @index_names().map(name => published_by(indexes[name], @cutoff))

@@ -15,7 +15,7 @@ pub data BaseChange { from: Level, to: Level }
 pub type Indexes = Map<Text, List<Edition>>
 
 pub fn published_by(editions: [Edition], cutoff: Date) -> List<Edition> {
-  claim identical(result, editions.filter(edition => edition.published <= cutoff))
+  claim identical(result, timely(editions, cutoff))
 
   editions.filter(edition => edition.published <= cutoff)
 }
@@ -169,6 +169,7 @@ pub spec fn source(editions: [Edition], date: Date) -> Int {
   }
 }
 
+// The editions that were published by `cutoff`, in the order in which they're listed.
 pub spec fn timely(editions: [Edition], cutoff: Date) -> [Edition] {
   editions.filter(edition => edition.published <= cutoff)
 }

@@ -11,10 +11,7 @@ import ../trimming { trim, trimming_is_timely, trimming_is_unique }
 pub spec fn agree_up_to(cutoff: Date, before: Indexes, after: Indexes) -> Bool {
   every name: Text {
     if before.has(name) and after.has(name) {
-      identical(
-        before[name].filter(edition => edition.published <= cutoff),
-        after[name].filter(edition => edition.published <= cutoff),
-      )
+      identical(timely(before[name], cutoff), timely(after[name], cutoff))
     }
   }
 }
@@ -82,12 +79,8 @@ pub proof fn late_editions_change_no_statement(before: Book, after: Book) {
 spec fn sees_no_change(contract: Contract, before: Indexes, after: Indexes) -> Bool {
   contract.finds_same_indexes(before, after) and every link in 0..=contract.replacements.size {
     identical(
-      (before.get(contract.index_at(link)) else []).filter(
-        edition => edition.published <= contract.cutoff
-      ),
-      (after.get(contract.index_at(link)) else []).filter(
-        edition => edition.published <= contract.cutoff
-      ),
+      timely(before.get(contract.index_at(link)) else [], contract.cutoff),
+      timely(after.get(contract.index_at(link)) else [], contract.cutoff),
     )
   }
 }

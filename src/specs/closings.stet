@@ -5,7 +5,7 @@
 part of contracts
 
 pub spec fn as_of(editions: [List<Edition>], day: Date) -> [List<Edition>] {
-  editions.map(each => each.filter(edition => edition.published <= day))
+  editions.map(each => timely(each, day))
 }
 
 // Whether `day` is the first on which the reset at `at` is due and has all that it needs.

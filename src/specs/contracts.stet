@@ -31,9 +31,8 @@ pub spec fn Contract.known(self, indexes: Indexes) -> [List<Edition>] {
 }
 
 pub spec fn Contract.known_by(self, indexes: Indexes, day: Date) -> [List<Edition>] {
-  range_list(0, @replacements.size + 1).map(link => {
-    (indexes.get(@index_at(link)) else []).filter(edition => edition.published <= day)
-  })
+  range_list(0, @replacements.size + 1)
+    .map(link => timely(indexes.get(@index_at(link)) else [], day))
 }
 
 // Whether no index has two new bases marked on one day.
