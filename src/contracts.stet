@@ -1,6 +1,6 @@
 // Reprices one contract, from what had been published by its cutoff or by each reset's closing day.
 part closings, waiting
-part specs/closings, specs/contracts
+part specs/closings, specs/contracts, specs/waiting
 part lemmas/closings
 
 import big { Integer }
@@ -9,14 +9,14 @@ import ./amounts { Price }
 import ./deliveries { Correction, Delivery }
 import ./editions {
   Edition, Indexes, day_marked_twice, figure, latest_levels, marks_on, published_by, timely,
-  timely_twice,
 }
 import ./gap_limits { GapLimit, MaxGap }
 import ./history { History, late_weight }
+import ./lemmas/figures { more_figures_do_no_harm }
 import ./prices { Formula, Reset, has_no_long_gap, names_a_long_gap }
 import ./problems { Problem }
 import ./repeats { first_repeat }
-import ./schedule { Fixing, Period, fixings_are_in_order }
+import ./schedule { Fixing, Period }
 import ./series { Fraction, Series }
 import ./specs/factors { Factor }
 import ./steps { is_multiple }

@@ -1,6 +1,6 @@
 // Trims each edition to the figures that it adds or revises. A publisher may list its whole series
 // every day, and each contract would otherwise go through all of those listings.
-part lemmas/trimming
+part specs/trimming, lemmas/trimming
 
 import time { Date, epoch_day }
 import ./amounts { Level }

@@ -1,27 +1,8 @@
 // The lemmas that show that src/closings.stet meets its specs. None of this code runs.
 part of contracts
 
-spec fn editions_in(histories: [History]) -> [List<Edition>] {
-  histories.map(history => history.editions)
-}
-
 spec fn Contract.can_compare(self, seen: [List<Edition>], opening: Fixing, fixing: Fixing) -> Bool {
   @can_average(seen, opening) and @can_average(seen, fixing)
-}
-
-spec fn Contract.has_figure(self, seen: [List<Edition>], date: Date) -> Bool {
-  figure_at(seen, @links_for(date), date) > 0
-}
-
-// Whether the averaged days have no longer gap than the limit allows.
-spec fn Contract.keeps_to(self, limit: GapLimit, seen: [List<Edition>], averaged: Period) -> Bool {
-  every gap: Period { not (limit.forbids(averaged, gap) and @is_blank(seen, gap)) }
-}
-
-spec fn Contract.are_timely(self, editions: [List<Edition>]) -> Bool {
-  editions.size == @replacements.size + 1 and every each in editions {
-    every edition in each { edition.published <= @cutoff }
-  }
 }
 
 // What the marks that came after `day` multiply that day's linked levels by.
@@ -49,36 +30,8 @@ proof fn one_more_link(
       * (contract.level(seen, at, min(date, overlap)) * late_scale(editions, day, at))
 }
 
-// Whether `more` has a figure wherever `fewer` has one.
-internal spec fn Contract.keeps_figures(
-  self,
-  fewer: [List<Edition>],
-  more: [List<Edition>],
-) -> Bool {
-  every link in 0..=@replacements.size {
-    every date: Date {
-      if figure_at(fewer, link, date) > 0 { figure_at(more, link, date) > 0 }
-    }
-  }
-}
-
-pub proof fn more_figures_do_no_harm(
-  contract: Contract,
-  fewer: [List<Edition>],
-  more: [List<Edition>],
-) {
-  require contract.keeps_figures(fewer, more)
-  claim every fixing: Fixing {
-    if contract.can_average(fewer, fixing) { contract.can_average(more, fixing) }
-  }
-
-  prove every period: Period {
-    if contract.is_blank(more, period) { contract.is_blank(fewer, period) }
-  }
-}
-
 // What can be averaged on `day` can be on `other`, if that's later or nothing came out in between.
-pub proof fn figures_stay(contract: Contract, editions: [List<Edition>], day: Date, other: Date) {
+proof fn figures_stay(contract: Contract, editions: [List<Edition>], day: Date, other: Date) {
   require every each in editions {
     every edition in each {
       if edition.published <= day { edition.published <= other }
@@ -134,38 +87,5 @@ proof fn it_closes_then(
     if other < day and contract.is_due(fixings[at].date, other) {
       not contract.is_ready(editions, fixings, at, other)
     }
-  }
-}
-
-// A date's level depends only on the figures for that date and for the overlaps.
-pub proof fn figures_decide_the_level(
-  contract: Contract,
-  a: [List<Edition>],
-  b: [List<Edition>],
-  links: Int,
-  date: Date,
-) {
-  require every link in 0..=contract.replacements.size {
-    figure_at(a, link, date) == figure_at(b, link, date) and every each in contract.replacements {
-      figure_at(a, link, each.overlap) == figure_at(b, link, each.overlap)
-    }
-  }
-
-  claim contract.level(a, links, date) == contract.level(b, links, date)
-
-  if not 1 <= links <= contract.replacements.size { return }
-  figures_decide_the_level(contract, a, b, links - 1, date)
-  figures_decide_the_level(contract, a, b, links - 1, contract.replacements[links - 1].overlap)
-}
-
-// Up to the cutoff, leaving out the editions that are past it makes no difference.
-pub proof fn the_earlier_day_decides(contract: Contract, indexes: Indexes, day: Date) {
-  require day <= contract.cutoff
-  claim identical(as_of(contract.known(indexes), day), contract.known_by(indexes, day))
-
-  prove every link in 0..=contract.replacements.size {
-    identical(as_of(contract.known(indexes), day)[link], contract.known_by(indexes, day)[link])
-  } by {
-    timely_twice(indexes.get(contract.index_at(link)) else [], contract.cutoff, day)
   }
 }

@@ -2,19 +2,19 @@
 // a contract is refused just when it has one. None of this code runs.
 import big { is_rounded_quotient }
 import ../amounts { Price }
-import ../contracts { Anchor, Repriced, anchor_at, has_single_marks, last_averaged }
+import ../contracts { Anchor, Repriced, anchor_at, has_single_marks }
 import ../deliveries { Correction, Delivery }
 import ../gap_limits { GapLimit }
 import ../prices { Formula, Reset, has_no_long_gap, is_formula_price, names_a_long_gap }
 import ../problems { Problem }
-import ./proportions {
-  Change, Source, bases_are_rescaled, proportion_keeps_the_path, proportion_keeps_every_ratio,
-  same_prefix, scaling_keeps_each_figure, growth_is_kept,
-}
-import ./fractions { same_formula_price, sums_scale }
 import ../schedule { Fixing, fixings_are_in_order, fixings_are_unique }
-import ../specs/factors { Factor }
 import ../series { Fraction, Series, days_of }
+import ../specs/factors { Factor }
+import ./fractions { same_formula_price, sums_scale }
+import ./proportions {
+  Change, bases_are_rescaled, growth_is_kept, proportion_keeps_every_ratio,
+  proportion_keeps_the_path, same_prefix, scaling_keeps_each_figure,
+}
 
 pub proof fn proportion_brings_no_problem(change: Change, repriced: Repriced, problem: Problem) {
   require change.is_proportional(), has_single_marks(change.after)

@@ -1,15 +1,14 @@
 // Proves that rescaling a contract's indexes, each by its own factor, changes none of its prices.
 // None of this code runs.
 import time { Date }
-import ../contracts {
-  Anchor, Contract, anchor_at, as_of, figure_at, last_averaged, more_figures_do_no_harm,
-}
+import ../contracts { Anchor, Contract, anchor_at, as_of, figure_at, last_averaged }
 import ../editions { Edition }
 import ../prices { Reset }
-import ./fractions { rescaling_changes_no_ratio, same_formula_price, same_growth }
 import ../schedule { Fixing, Period, fixings_are_unique }
-import ../specs/factors { Factor }
 import ../series { Fraction, Series, days_of }
+import ../specs/factors { Factor }
+import ./figures { keeps_figures, more_figures_do_no_harm }
+import ./fractions { rescaling_changes_no_ratio, same_formula_price, same_growth }
 
 // Two versions of the editions that count for a contract. Each has a list for each link.
 pub spec data Change { contract: Contract, before: [List<Edition>], after: [List<Edition>] }
@@ -336,8 +335,8 @@ proof fn same_closing_day(
 
 pub proof fn scaling_keeps_each_figure(change: Change) {
   require change.scales_indexes()
-  claim change.contract.keeps_figures(change.before, change.after)
-  claim change.contract.keeps_figures(change.after, change.before)
+  claim keeps_figures(change.contract, change.before, change.after)
+  claim keeps_figures(change.contract, change.after, change.before)
 }
 
 proof fn comparisons_are_rescaled(change: Change, from: Period, to: Period, a: Series, b: Series) {

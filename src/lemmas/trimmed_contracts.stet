@@ -1,16 +1,14 @@
 // Proves that what holds of a contract on its trimmed editions holds of it on those in the book.
 // None of this code runs.
 import time { Date }
-import ../contracts {
-  Anchor, Contract, as_of, figure_at, figures_decide_the_level, has_single_marks,
-  more_figures_do_no_harm,
-}
-import ../editions { Edition, Indexes, marks_on, same_marks, timely }
+import ../contracts { Anchor, Contract, as_of, figure_at, has_single_marks }
+import ../editions { Edition, Indexes, marks_on }
 import ../prices { Reset }
 import ../problems { Problem }
 import ../schedule { Fixing, Period }
 import ../series { Fraction, Series }
 import ../trimming { are_trimmed, is_trimmed, trimming_is_timely, trimming_keeps_each_figure }
+import ./figures { more_figures_do_no_harm }
 
 pub proof fn trimming_changes_no_answer(contract: Contract, indexes: Indexes, trimmed: Indexes) {
   require are_trimmed(indexes, trimmed)

@@ -2,12 +2,13 @@
 // contract allows. This goes by the book alone, and not by the levels, the limits or the fixings
 // that the code works out. None of this code runs.
 import time { Date, epoch_day }
-import ../contracts { Contract, figure_at, last_averaged }
-import ../editions { Edition, Indexes }
-import ../prices { Reset }
 import ../../repricing { Book, reprice }
+import ../contracts { Contract, figure_at, last_averaged }
+import ../editions { Indexes }
+import ../lemmas/figures { linking_fills_no_gap }
+import ../prices { Reset }
 import ../schedule { Fixing, Period, every_reset_has_a_fixing, fixings_are_in_order }
-import ../series { Series, days_of }
+import ../series { Series }
 
 // One of the weeks or months that the `n`th reset averages. The start counts as reset 0.
 pub spec data Need { n: Int, reset: Date, period: Period }
@@ -173,19 +174,4 @@ proof fn a_day_lacks_its_figure(
 proof fn no_figure_counts(contract: Contract, indexes: Indexes, date: Date) {
   require not is_published(contract, indexes, date)
   claim figure_at(contract.known(indexes), contract.links_for(date), date) == 0
-}
-
-// A later link only multiplies the level, so one that's missing stays missing.
-proof fn linking_fills_no_gap(
-  contract: Contract,
-  editions: [List<Edition>],
-  links: Int,
-  date: Date,
-) {
-  require contract.has_overlaps_in_order(),
-    contract.links_for(date) <= links <= contract.replacements.size
-  require figure_at(editions, contract.links_for(date), date) == 0
-  claim contract.level(editions, links, date) == 0
-
-  if links > contract.links_for(date) { linking_fills_no_gap(contract, editions, links - 1, date) }
 }

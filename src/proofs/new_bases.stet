@@ -1,10 +1,10 @@
 // Proves that moving an index to a new base from any edition on, and marking it so, changes no
 // statement. None of this code runs.
 import time { Date }
+import ../../repricing { Book, reprice }
 import ../contracts { Contract }
 import ../editions { Edition, figure, source, timely, timely_grows, weight }
 import ../specs/factors { Factor }
-import ../../repricing { Book, reprice }
 import ./proportional_figures {
   change_by, change_for, has_no_pair, proportion_on_each_day_is_enough,
   proportional_figures_change_no_statement,

@@ -1,14 +1,14 @@
 // Proves that a book's statement, or its refusal, doesn't depend on the scale of its indexes. None
 // of this code runs.
 import time { Date }
-import ../contracts { Contract, Repriced, has_single_marks, the_earlier_day_decides }
-import ../deliveries { Correction, Delivery }
-import ../prices { Reset }
+import ../../repricing { Book, Refusal, Statement, owed_to, reprice, settles }
+import ../contracts { Contract, Repriced, has_single_marks }
+import ../lemmas/figures { the_earlier_day_decides }
+import ../lemmas/no_new_problem { proportion_brings_no_problem }
 import ../lemmas/proportions {
   Change, no_change_is_proportional, proportion_goes_both_ways, proportion_keeps_the_path,
 }
-import ../lemmas/no_new_problem { proportion_brings_no_problem }
-import ../../repricing { Book, Refusal, Statement, owed_to, reprice, settles }
+import ../prices { Reset }
 import ../schedule { Fixing, fixings_are_in_order }
 import ../series { Series }
 

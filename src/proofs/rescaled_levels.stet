@@ -1,12 +1,12 @@
 // Proves that multiplying every level in an index's editions changes no statement. Each index may
 // have its own factor. None of this code runs.
 import time { Date }
+import ../../repricing { Book, reprice }
 import ../contracts { Contract, has_single_marks }
 import ../editions { Edition, marks_on, same_marks }
-import ./new_bases { Move, are_in_proportion, timely_figures_scale }
 import ../series { Series }
 import ../specs/factors { Factor }
-import ../../repricing { Book, reprice }
+import ./new_bases { Move, are_in_proportion, timely_figures_scale }
 import ./proportional_figures {
   change_by, change_for, proportion_on_each_day_is_enough, proportional_figures_change_no_statement,
 }

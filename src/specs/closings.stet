@@ -100,3 +100,7 @@ internal spec fn Contract.shows(
     }
   }
 }
+
+spec fn editions_in(histories: [History]) -> [List<Edition>] {
+  histories.map(history => history.editions)
+}

@@ -35,6 +35,13 @@ pub spec fn Contract.known_by(self, indexes: Indexes, day: Date) -> [List<Editio
     .map(link => timely(indexes.get(@index_at(link)) else [], day))
 }
 
+// Whether there's a list for each link, and none has a late edition.
+spec fn Contract.are_timely(self, editions: [List<Edition>]) -> Bool {
+  editions.size == @replacements.size + 1 and every each in editions {
+    every edition in each { edition.published <= @cutoff }
+  }
+}
+
 // Whether no index has two new bases marked on one day.
 pub spec fn has_single_marks(editions: [List<Edition>]) -> Bool {
   every each in editions {
