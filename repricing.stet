@@ -22,6 +22,7 @@ import ./src/proofs/late_revisions
 import ./src/proofs/missing_figures
 import ./src/proofs/new_bases
 import ./src/proofs/new_contracts
+import ./src/proofs/problems_are_found
 import ./src/proofs/proportional_figures
 import ./src/proofs/rescaled_levels
 

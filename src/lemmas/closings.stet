@@ -1,4 +1,4 @@
-// The lemmas that show that src/closings.stet meets its specs. None of this code runs.
+// Shows that src/closings.stet meets its specs.
 part of contracts
 
 spec fn Contract.can_compare(self, seen: [List<Edition>], opening: Fixing, fixing: Fixing) -> Bool {

@@ -1,4 +1,4 @@
-// How a contract's levels, and what it can average, depend on the figures of its indexes.
+// Shows how a contract's levels, and what it can average, depend on the figures of its indexes.
 import time { Date }
 import ../contracts { Contract, as_of, figure_at }
 import ../editions { Edition, Indexes, timely_twice }

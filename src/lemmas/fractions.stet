@@ -1,5 +1,4 @@
-// The arithmetic behind rescaling: a factor cancels out of a ratio, and equal ratios give one
-// price.
+// Shows that a factor cancels out of a ratio, and that equal ratios give the same formula price.
 import big { is_rounded_quotient }
 import ../amounts { Price }
 import ../prices { is_formula_price }

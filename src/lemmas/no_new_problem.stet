@@ -1,5 +1,5 @@
-// Proves that a contract that can be priced has no problem, even once its indexes are rescaled. So
-// a contract is refused just when it has one. None of this code runs.
+// Shows that a contract that can be priced has no problem, even after a change that leaves its
+// figures in proportion.
 import big { is_rounded_quotient }
 import ../amounts { Price }
 import ../contracts { Anchor, Repriced, anchor_at, has_single_marks }
@@ -9,11 +9,13 @@ import ../prices { Formula, Reset, has_no_long_gap, is_formula_price, names_a_lo
 import ../problems { Problem }
 import ../schedule { Fixing, fixings_are_in_order, fixings_are_unique }
 import ../series { Fraction, Series, days_of }
+import ../specs/changes { Change }
 import ../specs/factors { Factor }
 import ./fractions { same_formula_price, sums_scale }
+import ./kept_ratios { growth_is_kept, same_prefix }
 import ./proportions {
-  Change, bases_are_rescaled, growth_is_kept, proportion_keeps_every_ratio,
-  proportion_keeps_the_path, same_prefix, scaling_keeps_each_figure,
+  bases_are_rescaled, proportion_keeps_every_ratio, proportion_keeps_the_path,
+  scaling_keeps_each_figure,
 }
 
 pub proof fn proportion_brings_no_problem(change: Change, repriced: Repriced, problem: Problem) {

@@ -1,63 +1,16 @@
-// Proves that rescaling a contract's indexes, each by its own factor, changes none of its prices.
-// None of this code runs.
+// Shows that a change that leaves each index's figures in proportion keeps every reset's ratio and
+// closing day, and so the whole path.
 import time { Date }
-import ../contracts { Anchor, Contract, anchor_at, as_of, figure_at, last_averaged }
-import ../editions { Edition }
+import ../../repricing { Book }
+import ../contracts { Contract, last_averaged }
 import ../prices { Reset }
 import ../schedule { Fixing, Period, fixings_are_unique }
 import ../series { Fraction, Series, days_of }
+import ../specs/changes { Change, change_by, change_for }
 import ../specs/factors { Factor }
-import ./figures { keeps_figures, more_figures_do_no_harm }
-import ./fractions { rescaling_changes_no_ratio, same_formula_price, same_growth }
-
-// Two versions of the editions that count for a contract. Each has a list for each link.
-pub spec data Change { contract: Contract, before: [List<Edition>], after: [List<Edition>] }
-
-// Whether the figures are in proportion at the cutoff, and on any day on which a reset may close.
-pub spec fn Change.is_proportional(self) -> Bool {
-  @scales_indexes()
-    and if @contract.close_after is not none { @is_proportional_until(@contract.cutoff) }
-}
-
-pub spec fn Change.is_proportional_until(self, last: Date) -> Bool {
-  every day: Date {
-    if day <= last { @on(day).scales_indexes() }
-  }
-}
-
-// Whether they're in proportion for all that a reset with this closing day depends on.
-pub spec fn Change.is_proportional_for(self, closes: Date?) -> Bool {
-  if closes is some(day) { @is_proportional_until(day) } else { @scales_indexes() }
-}
-
-pub spec fn Change.on(self, day: Date) -> Change {
-  Change { contract: @contract, before: as_of(@before, day), after: as_of(@after, day) }
-}
-
-spec fn Change.undone(self) -> Change {
-  Change { contract: @contract, before: @after, after: @before }
-}
-
-// Whether all the figures of each index have been multiplied by one factor.
-pub spec fn Change.scales_indexes(self) -> Bool {
-  opaque
-
-  every link in 0..=@contract.replacements.size {
-    any factor: Factor { @scales_figures(link, factor) }
-  }
-}
-
-pub spec fn Change.scales_figures(self, link: Int, factor: Factor) -> Bool {
-  factor.times > 0 and factor.over > 0 and every date: Date {
-    factor.takes(figure_at(@before, link, date), figure_at(@after, link, date))
-  }
-}
-
-spec fn Change.scales_levels(self, links: Int, factor: Factor) -> Bool {
-  factor.times > 0 and factor.over > 0 and every date: Date {
-    factor.takes(@contract.level(@before, links, date), @contract.level(@after, links, date))
-  }
-}
+import ./figures { keeps_figures, more_figures_do_no_harm, the_earlier_day_decides }
+import ./fractions { rescaling_changes_no_ratio }
+import ./kept_ratios { begin_alike, same_prefix }
 
 pub proof fn no_change_is_proportional(change: Change) {
   require identical(change.before, change.after)
@@ -99,6 +52,18 @@ proof fn scaling_goes_both_ways(change: Change) {
   }
 }
 
+pub proof fn proportion_on_each_day_is_enough(contract: Contract, before: Book, after: Book) {
+  require every day: Date { change_by(day, contract, before, after).scales_indexes() }
+  claim change_for(contract, before, after).is_proportional()
+
+  prove every day: Date {
+    if day <= contract.cutoff { change_for(contract, before, after).on(day).scales_indexes() }
+  } by {
+    the_earlier_day_decides(contract, before.indexes, day)
+    the_earlier_day_decides(contract, after.indexes, day)
+  }
+}
+
 pub proof fn proportion_keeps_the_path(change: Change, a: [Reset], b: [Reset]) {
   require change.is_proportional()
   require change.contract.is_path(change.before, a), change.contract.is_path(change.after, b)
@@ -127,122 +92,6 @@ pub proof fn proportion_keeps_every_ratio(change: Change, fixings: [Fixing], pat
   require change.is_proportional(), change.contract.begins_path(change.before, fixings, path)
   claim every at, reset in path { change.keeps_ratio(fixings, fixings, at, reset.closes) } by {
     ratio_is_kept(change, fixings, fixings, at, reset.closes)
-  }
-}
-
-// Whether both lists begin with the same `count` fixings.
-pub spec fn begin_alike(a: [Fixing], b: [Fixing], count: Int) -> Bool {
-  count <= min(a.size, b.size) and every at in 0..count { a[at] == b[at] }
-}
-
-// Whether the reset at `at` has the same closing day and the same ratio after the change.
-pub spec fn Change.keeps_ratio(
-  self,
-  a_fixings: [Fixing],
-  b_fixings: [Fixing],
-  at: Int,
-  closes: Date?,
-) -> Bool {
-  opaque
-
-  every a: Fraction, other: Date?, b: Fraction {
-    if @contract.is_ratio(@before, a_fixings, at, closes, a)
-        and @contract.is_ratio(@after, b_fixings, at, other, b) {
-      other == closes and a.equals(b)
-    }
-  }
-}
-
-pub proof fn same_prefix(
-  change: Change,
-  a_fixings: [Fixing],
-  b_fixings: [Fixing],
-  a: [Reset],
-  b: [Reset],
-  size: Int,
-) {
-  spec contract = change.contract
-  spec formula = contract.formula
-
-  require 0 <= size <= min(a.size, b.size), begin_alike(a_fixings, b_fixings, size)
-  require every at in 0..size { change.keeps_ratio(a_fixings, b_fixings, at, a[at].closes) }
-  require contract.begins_path(change.before, a_fixings, a)
-  require contract.begins_path(change.after, b_fixings, b)
-
-  claim every at in 0..size { a[at] == b[at] }
-  claim formula.anchor(a, size) == formula.anchor(b, size)
-
-  if size == 0 { return }
-  at = size - 1
-  same_prefix(change, a_fixings, b_fixings, a, b, at)
-  if at > 0 {
-    spec anchor = anchor_at(a, formula.anchor(a, at))
-    same_step(change, a_fixings, b_fixings, at, anchor, a[at - 1], a[at], b[at])
-  }
-}
-
-proof fn same_step(
-  change: Change,
-  a_fixings: [Fixing],
-  b_fixings: [Fixing],
-  at: Int,
-  anchor: Anchor,
-  last: Reset,
-  a: Reset,
-  b: Reset,
-) {
-  spec contract = change.contract
-
-  require 0 < at, begin_alike(a_fixings, b_fixings, at + 1)
-  require change.keeps_ratio(a_fixings, b_fixings, at, a.closes)
-  require change.keeps_ratio(a_fixings, b_fixings, anchor.at, anchor.closes)
-  require contract.is_reset(change.before, a_fixings, at, anchor, last, a)
-  require contract.is_reset(change.after, b_fixings, at, anchor, last, b)
-
-  claim a == b
-
-  growth_is_kept(change, a_fixings, b_fixings, at, anchor, a.closes)
-  prove every a_growth: Fraction, b_growth: Fraction {
-    if contract.is_growth(change.before, a_fixings, at, anchor, a.closes, a_growth)
-        and contract.is_growth(change.after, b_fixings, at, anchor, b.closes, b_growth)
-        and contract.formula.is_reset(a_fixings[at], anchor.price, a_growth, last, a)
-        and contract.formula.is_reset(a_fixings[at], anchor.price, b_growth, last, b) {
-      a == b
-    }
-  } by {
-    same_formula_price(anchor.price, a_growth, b_growth, a.formula_price, b.formula_price)
-  }
-}
-
-pub proof fn growth_is_kept(
-  change: Change,
-  a_fixings: [Fixing],
-  b_fixings: [Fixing],
-  at: Int,
-  anchor: Anchor,
-  closes: Date?,
-) {
-  spec contract = change.contract
-
-  require change.keeps_ratio(a_fixings, b_fixings, at, closes)
-  require change.keeps_ratio(a_fixings, b_fixings, anchor.at, anchor.closes)
-
-  claim every a: Fraction, other: Date?, b: Fraction {
-    if contract.is_growth(change.before, a_fixings, at, anchor, closes, a)
-        and contract.is_growth(change.after, b_fixings, at, anchor, other, b) {
-      other == closes and a.equals(b)
-    }
-  } by {
-    prove every a_from: Fraction, a_to: Fraction, b_from: Fraction, b_to: Fraction {
-      if a.is_quotient(a_to, a_from)
-          and b.is_quotient(b_to, b_from)
-          and a_from.equals(b_from)
-          and a_to.equals(b_to) {
-        a.equals(b)
-      }
-    } by {
-      same_growth(a, a_from, a_to, b, b_from, b_to)
-    }
   }
 }
 
@@ -286,7 +135,7 @@ pub proof fn ratio_is_kept(
 }
 
 // What one reset is priced from.
-pub spec data Source { fixings: [Fixing], closes: Date?, series: Series }
+spec data Source { fixings: [Fixing], closes: Date?, series: Series }
 
 // A reset closes on the same day, with levels that differ by a single factor.
 proof fn sources_are_rescaled(change: Change, at: Int, a: Source, b: Source) {

@@ -1,5 +1,4 @@
-// Proves that what holds of a contract on its trimmed editions holds of it on those in the book.
-// None of this code runs.
+// Shows that a contract's path or problem on its trimmed editions is also one on those in the book.
 import time { Date }
 import ../contracts { Anchor, Contract, as_of, figure_at, has_single_marks }
 import ../editions { Edition, Indexes, marks_on }

@@ -1,16 +1,15 @@
-// Proves that what has closed stays as it was, and that resets close in order. None of this code
-// runs.
+// Proves that what has closed stays as it was, and that resets close in order.
 import time { Date }
 import ../contracts { Anchor, Contract, Repriced, anchor_at, as_of }
 import ../deliveries { Correction }
 import ../editions { Edition, Indexes, timely_twice }
 import ../lemmas/figures { the_earlier_day_decides }
-import ../lemmas/proportions {
-  Change, begin_alike, no_change_scales_by_one, ratio_is_kept, same_prefix,
-}
+import ../lemmas/kept_ratios { begin_alike, same_prefix }
+import ../lemmas/proportions { no_change_scales_by_one, ratio_is_kept }
 import ../prices { Reset }
 import ../schedule { Fixing, Period, every_reset_has_a_fixing, fixings_are_in_order }
 import ../series { Fraction, Series }
+import ../specs/changes { Change }
 import ./late_editions { agree_up_to }
 
 // A contract and its indexes, as they're entered for one statement.

@@ -1,11 +1,12 @@
-// Proves that an edition published after a cutoff reopens nothing. None of this code runs.
+// Proves that an edition published after a cutoff reopens nothing.
 import time { Date }
 import ../../repricing { Book, reprice }
 import ../contracts { Contract }
 import ../editions { Indexes, timely }
 import ../lemmas/proportions { no_change_is_proportional }
+import ../specs/changes { change_for }
 import ../trimming { trim, trimming_is_timely, trimming_is_unique }
-import ./proportional_figures { change_for, proportional_figures_change_no_statement }
+import ./proportional_figures { proportional_figures_change_no_statement }
 
 // Whether the indexes that are in both differ only in editions published after `cutoff`.
 pub spec fn agree_up_to(cutoff: Date, before: Indexes, after: Indexes) -> Bool {

@@ -1,16 +1,16 @@
 // Proves that revising a figure changes no price once every reset that averages it has closed,
-// unless it's in the opening average or is an overlap's. None of this code runs.
+// unless it's in the opening average or is an overlap's.
 import time { Date }
 import ../../repricing { Book, reprice }
 import ../contracts { Contract, figure_at }
 import ../lemmas/figures { figures_decide_the_level, more_figures_do_no_harm }
 import ../lemmas/fractions { rescaling_changes_no_ratio }
-import ../lemmas/proportions { Change, same_prefix }
+import ../lemmas/kept_ratios { same_prefix }
 import ../prices { Reset }
 import ../schedule { Fixing, fixings_are_unique }
 import ../series { Fraction, Series, days_of }
+import ../specs/changes { Change, change_for }
 import ../specs/factors { Factor }
-import ./proportional_figures { change_for }
 
 pub proof fn late_revisions_change_no_price(before: Book, after: Book, at: Size) {
   require identical(before.contracts, after.contracts), at < before.contracts.size

@@ -1,6 +1,6 @@
 // Proves that no price averages a week or month that has no figure, or a longer gap than its
 // contract allows. This goes by the book alone, and not by the levels, the limits or the fixings
-// that the code works out. None of this code runs.
+// that the code works out.
 import time { Date, epoch_day }
 import ../../repricing { Book, reprice }
 import ../contracts { Contract, figure_at, last_averaged }

@@ -1,14 +1,13 @@
 // Proves that moving an index to a new base from any edition on, and marking it so, changes no
-// statement. None of this code runs.
+// statement.
 import time { Date }
 import ../../repricing { Book, reprice }
 import ../contracts { Contract }
 import ../editions { Edition, figure, source, timely, timely_grows, weight }
+import ../lemmas/proportions { proportion_on_each_day_is_enough }
+import ../specs/changes { change_by, change_for }
 import ../specs/factors { Factor }
-import ./proportional_figures {
-  change_by, change_for, has_no_pair, proportion_on_each_day_is_enough,
-  proportional_figures_change_no_statement,
-}
+import ./proportional_figures { has_no_pair, proportional_figures_change_no_statement }
 
 // A move to a new base, from the edition that's listed at `at` and was `published` on that day.
 pub spec data Move { published: Date, at: Int, factor: Factor }

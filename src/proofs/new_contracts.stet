@@ -1,4 +1,4 @@
-// Proves that a contract needs no figures before its first reset. None of this code runs.
+// Proves that a contract needs no figures before its first reset.
 import ../contracts { Contract }
 import ../editions { Indexes }
 import ../schedule { Fixing }

@@ -1,16 +1,14 @@
-// Proves that a book's statement, or its refusal, doesn't depend on the scale of its indexes. None
-// of this code runs.
-import time { Date }
+// Proves that two books get the same statement if each index's figures are in proportion. The
+// proofs about late editions, rescaled levels and new bases each show that their change is one of
+// these.
 import ../../repricing { Book, Refusal, Statement, owed_to, reprice, settles }
-import ../contracts { Contract, Repriced, has_single_marks }
-import ../lemmas/figures { the_earlier_day_decides }
+import ../contracts { Repriced, has_single_marks }
 import ../lemmas/no_new_problem { proportion_brings_no_problem }
-import ../lemmas/proportions {
-  Change, no_change_is_proportional, proportion_goes_both_ways, proportion_keeps_the_path,
-}
+import ../lemmas/proportions { proportion_goes_both_ways, proportion_keeps_the_path }
 import ../prices { Reset }
 import ../schedule { Fixing, fixings_are_in_order }
 import ../series { Series }
+import ../specs/changes { Change, change_for }
 
 // Whether the books differ only in the scale of the figures that count for each contract. That
 // covers an edition that restates every earlier figure on a new base.
@@ -24,30 +22,6 @@ pub spec fn has_proportional_figures(before: Book, after: Book) -> Bool {
 // Whether none of the contracts has an index with two marks from one day, up to its cutoff.
 pub spec fn has_no_pair(book: Book) -> Bool {
   every contract in book.contracts { has_single_marks(contract.known(book.indexes)) }
-}
-
-pub spec fn change_for(contract: Contract, before: Book, after: Book) -> Change {
-  Change { contract, before: contract.known(before.indexes), after: contract.known(after.indexes) }
-}
-
-pub spec fn change_by(day: Date, contract: Contract, before: Book, after: Book) -> Change {
-  Change {
-    contract,
-    before: contract.known_by(before.indexes, day),
-    after: contract.known_by(after.indexes, day),
-  }
-}
-
-pub proof fn proportion_on_each_day_is_enough(contract: Contract, before: Book, after: Book) {
-  require every day: Date { change_by(day, contract, before, after).scales_indexes() }
-  claim change_for(contract, before, after).is_proportional()
-
-  prove every day: Date {
-    if day <= contract.cutoff { change_for(contract, before, after).on(day).scales_indexes() }
-  } by {
-    the_earlier_day_decides(contract, before.indexes, day)
-    the_earlier_day_decides(contract, after.indexes, day)
-  }
 }
 
 // Both books get the same statement, or both are refused, unless just one has a pair of marks.
@@ -76,20 +50,7 @@ pub proof fn proportional_figures_change_no_statement(before: Book, after: Book)
   }
 }
 
-// `reprice` claims that a refusal names a real problem. This is the other half: none is overlooked.
-pub proof fn a_problem_gives_no_statement(book: Book, refusal: Refusal) {
-  require book.is_refused_for(refusal)
-  claim not (reprice(book) returns _)
-
-  // A book is a rescaling of itself, by 1.
-  prove every contract in book.contracts { change_for(contract, book, book).is_proportional() } by {
-    no_change_is_proportional(change_for(contract, book, book))
-  }
-
-  if reprice(book) returns statement { no_refusal(book, book, statement, refusal) }
-}
-
-proof fn no_refusal(before: Book, after: Book, statement: Statement, refusal: Refusal) {
+pub proof fn no_refusal(before: Book, after: Book, statement: Statement, refusal: Refusal) {
   require has_proportional_figures(before, after), has_no_pair(after)
   require before.is_repriced_by(statement.contracts), settles(statement.notes, statement.contracts)
   claim not after.is_refused_for(refusal)

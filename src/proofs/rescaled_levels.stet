@@ -1,15 +1,15 @@
 // Proves that multiplying every level in an index's editions changes no statement. Each index may
-// have its own factor. None of this code runs.
+// have its own factor.
 import time { Date }
 import ../../repricing { Book, reprice }
 import ../contracts { Contract, has_single_marks }
 import ../editions { Edition, marks_on, same_marks }
+import ../lemmas/proportions { proportion_on_each_day_is_enough }
 import ../series { Series }
+import ../specs/changes { change_by, change_for }
 import ../specs/factors { Factor }
 import ./new_bases { Move, are_in_proportion, timely_figures_scale }
-import ./proportional_figures {
-  change_by, change_for, proportion_on_each_day_is_enough, proportional_figures_change_no_statement,
-}
+import ./proportional_figures { proportional_figures_change_no_statement }
 
 // Whether the books differ only in that each index's levels have been multiplied by some factor.
 pub spec fn is_rescaled(before: Book, after: Book) -> Bool {

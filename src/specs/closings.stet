@@ -1,5 +1,4 @@
-// Says when a reset has to close, and which levels it then has to be priced from. None of this code
-// runs.
+// Says when a reset has to close, and which levels it then has to be priced from.
 //
 // `seen` has, for each link, the editions that had been published by some day.
 part of contracts

@@ -1,4 +1,4 @@
-// Says what a contract's prices have to be, and when it may be refused. None of this code runs.
+// Says what a contract's prices have to be, and when it may be refused.
 //
 // A contract's indexes are numbered by link: 0 is the one that it starts on, and 1 is its first
 // replacement. `editions` has a list for each link.
