@@ -1,5 +1,5 @@
 // Reprices one contract, from what had been published by its cutoff or by each reset's closing day.
-part closings, waiting
+part checks, closings, waiting
 part specs/closings, specs/contracts, specs/waiting
 part lemmas/closings
 
@@ -105,29 +105,7 @@ fn Contract.reprice_from(self, editions: [List<Edition>]) -> Repriced {
 
   claim if fails problem { @has_problem(editions, problem) }
 
-  if first_repeat(@deliveries, delivery => delivery.id) is some(id) {
-    fail Problem.repeated_delivery(id)
-  }
-
-  if not @formula.is_rounded(@formula.opening_price) { fail Problem.opening_price_not_rounded }
-
-  through = @deliveries.max_by(delivery => delivery.date)?.date else @formula.start
-  fixings = @formula.schedule.fixings(@formula.start, through) else fail Problem.before_year_zero
-  if fixings.first_where(fixing => fixing.averaged.last > @cutoff) is some(fixing) {
-    fail Problem.open_at_cutoff(reset: fixing.date, period: fixing.averaged)
-  }
-
-  if not @replacements.map(each => each.overlap).is_sorted() { fail Problem.overlaps_out_of_order }
-
-  // A marked edition that was entered twice would change the base twice.
-  for at, name in @index_names() {
-    invariant has_single_marks(editions[..at])
-
-    if day_marked_twice(editions[at]) is some(day) { fail Problem.repeated_mark(name, day) }
-  }
-
-  // The fixings run to the last delivery.
-  prove through == @last_day()
+  fixings = @checked_fixings(editions)
   path = @path(editions, fixings)
   corrections = @deliveries.map(delivery => delivery.correction(path))
   Repriced { contract: @id, supplier: @supplier, path, corrections }
@@ -135,9 +113,7 @@ fn Contract.reprice_from(self, editions: [List<Edition>]) -> Repriced {
 
 // Returns a reset for each fixing. The first is the opening price.
 fn Contract.path(self, editions: [List<Edition>], fixings: [Fixing]) -> List<Reset> {
-  proved require @are_fixings(fixings), @has_overlaps_in_order(), @are_timely(editions)
-  proved require every fixing in fixings { fixing.averaged.last <= @cutoff }
-  proved require is_multiple(@formula.opening_price, @formula.round_to)
+  proved require @has_sound_terms(fixings), @are_timely(editions)
   claim if succeeds {
     @is_path(editions, result) and @formula.has_rounded_prices(result)
   }

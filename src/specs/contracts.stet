@@ -296,6 +296,14 @@ internal spec fn Contract.are_fixings(self, fixings: [Fixing]) -> Bool {
   @formula.schedule.are_fixings(@formula.start, @last_day(), fixings)
 }
 
+// Whether these are the contract's fixings, and nothing in its terms stops them from being priced.
+spec fn Contract.has_sound_terms(self, fixings: [Fixing]) -> Bool {
+  @are_fixings(fixings)
+    and @has_overlaps_in_order()
+    and is_multiple(@formula.opening_price, @formula.round_to)
+    and every fixing in fixings { fixing.averaged.last <= @cutoff }
+}
+
 // Whether it has no delivery on or after its first reset.
 internal spec fn Contract.is_new(self) -> Bool {
   every reset: Date {
