@@ -13,7 +13,7 @@ fn histories_of(editions: [List<Edition>]) -> List<History> {
   histories
 }
 
-// Reads the index for the reset that follows `path`. Its figures must all be there by the cutoff.
+// Reads the index for the reset that follows `path`.
 fn Contract.closed_reading(
   self,
   close_after: CloseAfter,
@@ -27,10 +27,12 @@ fn Contract.closed_reading(
   proved require @are_fixings(fixings), @has_overlaps_in_order(), @are_timely(editions)
   proved require 0 < path.size < fixings.size
   proved require @begins_path(editions, fixings, path)
+  proved require @can_compare(editions, fixings[0], fixings[path.size])
   claim @is_ratio(editions, fixings, path.size, result.closes, result.ratio)
 
   opening = fixings[0]
   fixing = fixings[path.size]
+  proof all_is_out_by_the_cutoff(self, editions)
   earliest = @earliest_closing(close_after, fixing.date, path[path.size - 1])
   day = @wait_for(histories, limits, fixing, @wait_for(histories, limits, opening, earliest))
   proof it_closes_then(self, editions, fixings, path, earliest, day)
@@ -42,6 +44,7 @@ fn Contract.closed_reading(
   spec scale = Factor { times: late_scale(editions, day, links), over: 1 }
   prove @shows(as_of(editions, day), links, from, scale, series)
   prove @shows(as_of(editions, day), links, to, scale, series)
+  proof both_have_a_figure(self, as_of(editions, day), fixings, path.size, links, scale, series)
   Reading { ratio: series.ratio(from, to), closes: day }
 }
 

@@ -1,7 +1,7 @@
 // Reprices one contract, from what had been published by its cutoff or by each reset's closing day.
 part checks, closings, paths, readings, waiting
 part specs/closings, specs/contracts, specs/paths, specs/waiting
-part lemmas/closings
+part lemmas/closings, lemmas/readings
 
 import big { Integer }
 import time { Date, epoch_day }
@@ -12,12 +12,14 @@ import ./editions {
 }
 import ./gap_limits { GapLimit, MaxGap }
 import ./history { History, late_weight }
-import ./lemmas/figures { more_figures_do_no_harm }
+import ./lemmas/figures { linking_fills_no_gap, linking_loses_no_figure, more_figures_do_no_harm }
 import ./prices { Formula, Reset, has_no_long_gap, names_a_long_gap }
 import ./problems { Problem }
 import ./repeats { first_repeat }
-import ./schedule { Fixing, Period }
-import ./series { Fraction, Series }
+import ./schedule {
+  Fixing, Period, a_fixing_needs_a_figure, every_reset_has_a_fixing, fixings_are_in_order,
+}
+import ./series { Fraction, Series, days_of }
 import ./specs/factors { Factor }
 import ./steps { is_multiple }
 

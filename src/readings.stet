@@ -50,6 +50,7 @@ fn Contract.reading(self, market: Market, fixings: [Fixing], path: [Reset]) -> R
   claim if fails problem { @has_problem(editions, problem) }
 
   @check_figures(market, fixings, path.size)
+  proof checked_figures_are_enough(self, market, fixings, path.size)
   match market.timing {
     :at_cutoff => Reading {
       ratio: market.series.ratio(fixings[0].averaged, fixings[path.size].averaged),

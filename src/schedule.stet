@@ -246,3 +246,22 @@ pub proof fn every_reset_has_a_fixing(
     }
   }
 }
+
+// Every fixing averages at least one week or month.
+pub proof fn a_fixing_needs_a_figure(schedule: Schedule, start: Date, n: Int, fixing: Fixing) {
+  require schedule.is_fixing(start, n, fixing)
+  claim any period: Period {
+    schedule.needs_figure(fixing.date, period)
+      and fixing.averaged.first <= period.first
+      and period.last <= fixing.averaged.last
+  }
+
+  // The oldest is one of them.
+  spec first = fixing.averaged.first
+  spec last = match schedule.unit {
+    :week => time.date_of_epoch_day(epoch_day(first) + 6)
+    :month => Date { ..first, day: month_length(first.year, first.month) }
+  }
+
+  prove schedule.needs_figure(fixing.date, Period { first, last }) and last <= fixing.averaged.last
+}

@@ -91,12 +91,13 @@ pub fn Series.average(self, period: Period) -> Fraction? {
   if count == 0 { none } else { Fraction { top: total, bottom: Integer.from_int(count) } }
 }
 
-// Returns the average of `period` over that of `opening`. Both must have a figure.
+// Returns the average of `period` over that of `opening`.
 pub fn Series.ratio(self, opening: Period, period: Period) -> Fraction {
+  proved require @count(opening) > 0, @count(period) > 0
   claim @has_ratio(opening, period, result)
 
-  from = @average(opening) else panic("the opening period was seen to have a figure")
-  to = @average(period) else panic("the period was seen to have a figure")
+  from = @average(opening) else panic("callers prove that it has a figure")
+  to = @average(period) else panic("callers prove that it has a figure")
   to.over(from)
 }
 

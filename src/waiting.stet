@@ -1,5 +1,8 @@
 // How long a reset has to wait for its figures. That's worked out from the day on which each first
-// came out, so a long wait costs no more than a short one. They must all be there by the cutoff.
+// came out, so a long wait costs no more than a short one.
+//
+// A wait for a figure that never came would have no end, so each function has its callers prove
+// that what it waits for was out by the cutoff.
 part of contracts
 
 // Returns the first day, from `earliest` on, by which the fixing has all that it needs.
@@ -12,6 +15,8 @@ fn Contract.wait_for(
 ) -> Date {
   spec editions = editions_in(histories)
   proved require @are_timely(editions), limits == @limits()
+  proved require @can_average(as_of(editions, @cutoff), fixing)
+  proved require not @formula.schedule.reaches_before_year_zero(fixing.date)
   claim earliest <= result <= max(earliest, @cutoff)
   claim every other: Date {
     if other >= earliest {
@@ -21,7 +26,7 @@ fn Contract.wait_for(
 
   var day = @wait_for_overlaps(histories, @link_on(fixing.averaged.last), earliest)
   spec linked = day
-  periods = @formula.schedule.averaged_periods(fixing.date) else panic("the fixing has its periods")
+  periods = @formula.schedule.averaged_periods(fixing.date) else panic("it isn't before the year 0")
   for at, period in periods {
     invariant linked <= day <= max(earliest, @cutoff)
     invariant every other: Date {
@@ -54,6 +59,7 @@ fn Contract.wait_for(
 fn Contract.wait_for_overlaps(self, histories: [History], links: Int, earliest: Date) -> Date {
   spec editions = editions_in(histories)
   proved require @are_timely(editions), 0 <= links <= @replacements.size
+  proved require @has_overlaps(as_of(editions, @cutoff), links)
   claim earliest <= result <= max(earliest, @cutoff)
   claim every other: Date {
     if other >= earliest {
@@ -68,7 +74,7 @@ fn Contract.wait_for_overlaps(self, histories: [History], links: Int, earliest: 
     (some(old_release), some(new_release)) = (
       histories[at].first_release(replacement.overlap),
       histories[at + 1].first_release(replacement.overlap),
-    ) else panic("the overlap was seen to have its figures by the cutoff")
+    ) else panic("callers prove that the overlap has its figures")
     prove every other: Date {
       (other >= max(old_release, new_release)) == @has_overlap(as_of(editions, other), at + 1)
     }
@@ -88,7 +94,7 @@ fn Contract.wait_for_gaps(
   earliest: Date,
 ) -> Date {
   spec editions = editions_in(histories)
-  proved require @are_timely(editions)
+  proved require @are_timely(editions), @keeps_to(limit, as_of(editions, @cutoff), averaged)
   claim earliest <= result <= max(earliest, @cutoff)
   claim every other: Date {
     if other >= earliest {
@@ -128,7 +134,7 @@ type Wait { ends: Date, date: Date }
 // Waits for any one figure in the period.
 fn Contract.wait_for_figure(self, histories: [History], period: Period, earliest: Date) -> Wait {
   spec editions = editions_in(histories)
-  proved require @are_timely(editions)
+  proved require @are_timely(editions), not @is_blank(as_of(editions, @cutoff), period)
   claim earliest <= result.ends <= max(earliest, @cutoff)
   claim period.first <= result.date <= period.last
   claim every other: Date {
@@ -170,7 +176,7 @@ fn Contract.wait_for_figure(self, histories: [History], period: Period, earliest
     if date <= period.last { epoch_day(date) <= epoch_day(period.last) }
   }
 
-  shortest else panic("the period was seen to have a figure by the cutoff")
+  shortest else panic("callers prove that the period has a figure")
 }
 
 // Returns the day on which the index that's in force on a date first gave a figure for it.

@@ -1,10 +1,6 @@
 // Shows that src/closings.stet meets its specs.
 part of contracts
 
-spec fn Contract.can_compare(self, seen: [List<Edition>], opening: Fixing, fixing: Fixing) -> Bool {
-  @can_average(seen, opening) and @can_average(seen, fixing)
-}
-
 // What the marks that came after `day` multiply that day's linked levels by.
 spec fn late_scale(editions: [List<Edition>], day: Date, links: Int) -> Int {
   claim result > 0
@@ -88,4 +84,11 @@ proof fn it_closes_then(
       not contract.is_ready(editions, fixings, at, other)
     }
   }
+}
+
+proof fn all_is_out_by_the_cutoff(contract: Contract, editions: [List<Edition>]) {
+  require contract.are_timely(editions)
+  claim identical(as_of(editions, contract.cutoff), editions)
+
+  prove every each in editions { identical(timely(each, contract.cutoff), each) }
 }

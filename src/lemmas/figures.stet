@@ -79,3 +79,43 @@ pub proof fn linking_fills_no_gap(
 
   if links > contract.links_for(date) { linking_fills_no_gap(contract, editions, links - 1, date) }
 }
+
+// Nor does linking lose a figure, so long as each overlap has both of its own.
+pub proof fn linking_loses_no_figure(
+  contract: Contract,
+  editions: [List<Edition>],
+  links: Int,
+  date: Date,
+) {
+  require contract.has_overlaps_in_order(), contract.has_overlaps(editions, links)
+  require contract.links_for(date) <= links <= contract.replacements.size
+  require figure_at(editions, contract.links_for(date), date) > 0
+  claim contract.level(editions, links, date) > 0
+
+  if links > contract.links_for(date) {
+    linking_loses_no_figure(contract, editions, links - 1, date)
+  } else {
+    the_last_link_keeps_its_figures(contract, editions, links, date)
+  }
+}
+
+proof fn the_last_link_keeps_its_figures(
+  contract: Contract,
+  editions: [List<Edition>],
+  links: Int,
+  date: Date,
+) {
+  require contract.has_overlaps_in_order(), contract.has_overlaps(editions, links)
+  require 0 <= links <= contract.replacements.size, figure_at(editions, links, date) > 0
+  require links == 0 or date >= contract.replacements[links - 1].overlap
+  claim contract.level(editions, links, date) > 0
+
+  if links == 0 { return }
+  prove contract.has_overlap(editions, links)
+  the_last_link_keeps_its_figures(
+    contract,
+    editions,
+    links - 1,
+    contract.replacements[links - 1].overlap,
+  )
+}

@@ -59,6 +59,11 @@ internal spec fn Contract.can_average(self, seen: [List<Edition>], fixing: Fixin
     }
 }
 
+// Whether it has all that a reset's ratio needs.
+spec fn Contract.can_compare(self, seen: [List<Edition>], opening: Fixing, fixing: Fixing) -> Bool {
+  @can_average(seen, opening) and @can_average(seen, fixing)
+}
+
 internal spec fn Contract.has_overlaps(self, seen: [List<Edition>], links: Int) -> Bool {
   every link in 1..=links { @has_overlap(seen, link) }
 }
