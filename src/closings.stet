@@ -44,7 +44,15 @@ fn Contract.closed_reading(
   spec scale = Factor { times: late_scale(editions, day, links), over: 1 }
   prove @shows(as_of(editions, day), links, from, scale, series)
   prove @shows(as_of(editions, day), links, to, scale, series)
-  proof both_have_a_figure(self, as_of(editions, day), fixings, path.size, links, scale, series)
+  proof both_averages_have_a_figure(
+    self,
+    as_of(editions, day),
+    fixings,
+    path.size,
+    links,
+    scale,
+    series,
+  )
   Reading { ratio: series.ratio(from, to), closes: day }
 }
 

@@ -103,6 +103,7 @@ fn Contract.reprice_from(self, editions: [List<Edition>]) -> Repriced {
 
   claim if fails problem { @has_problem(editions, problem) }
 
+  // Each of these can refuse the contract, so their order decides which problem is reported.
   fixings = @checked_fixings(editions)
   path = @path(editions, fixings)
   corrections = @deliveries.map(delivery => delivery.correction(path))

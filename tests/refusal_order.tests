@@ -28,6 +28,14 @@ test "a contract with several mistakes is refused for the one that's checked fir
   expect_refused(book, :repeated_delivery("2026-03-15"))
 }
 
+test "an opening price that isn't a multiple is reported ahead of a period before the year 0" {
+  var book = monthly_book([])
+  book.contracts[0].formula.start = day(1, 1, 0)
+  expect_refused(book, :before_year_zero)
+  book.contracts[0].formula.opening_price = 2.005
+  expect_refused(book, :opening_price_not_rounded)
+}
+
 test "a price that's out of range is reported ahead of a figure that only a later reset lacks" {
   var book = monthly_book([100, 0.2])
   book.contracts[0].close_after = each(none, 0)

@@ -13,8 +13,8 @@ proof fn checked_figures_are_enough(
   claim market.series.count(fixings[0].averaged) > 0
     and market.series.count(fixings[at].averaged) > 0
 
-  it_can_be_averaged(contract, market, fixings, 0)
-  it_can_be_averaged(contract, market, fixings, at)
+  checked_figures_can_be_averaged(contract, market, fixings, 0)
+  checked_figures_can_be_averaged(contract, market, fixings, at)
   spec links = contract.links_for(last_averaged(fixings))
   spec one = Factor { times: 1, over: 1 }
   fixings_are_in_order(
@@ -23,12 +23,17 @@ proof fn checked_figures_are_enough(
     contract.last_day(),
     fixings,
   )
-  it_has_a_figure(contract, market.editions, 0, fixings[0], links, one, market.series)
-  it_has_a_figure(contract, market.editions, at, fixings[at], links, one, market.series)
+  an_average_has_a_figure(contract, market.editions, 0, fixings[0], links, one, market.series)
+  an_average_has_a_figure(contract, market.editions, at, fixings[at], links, one, market.series)
 }
 
 // Whatever is blank in the editions is blank in the linked series, and so would have been refused.
-proof fn it_can_be_averaged(contract: Contract, market: Market, fixings: [Fixing], at: Int) {
+proof fn checked_figures_can_be_averaged(
+  contract: Contract,
+  market: Market,
+  fixings: [Fixing],
+  at: Int,
+) {
   require contract.is_market(fixings, market), 0 <= at < fixings.size
   require contract.has_figures_for(market, fixings[at])
   claim contract.can_average(market.editions, fixings[at])
@@ -92,7 +97,7 @@ proof fn blank_days_have_no_level(
   }
 }
 
-proof fn both_have_a_figure(
+proof fn both_averages_have_a_figure(
   contract: Contract,
   seen: [List<Edition>],
   fixings: [Fixing],
@@ -114,12 +119,12 @@ proof fn both_have_a_figure(
     contract.last_day(),
     fixings,
   )
-  it_has_a_figure(contract, seen, 0, fixings[0], links, scale, series)
-  it_has_a_figure(contract, seen, at, fixings[at], links, scale, series)
+  an_average_has_a_figure(contract, seen, 0, fixings[0], links, scale, series)
+  an_average_has_a_figure(contract, seen, at, fixings[at], links, scale, series)
 }
 
 // The oldest week or month that the `n`th reset averages has a figure, which linking keeps.
-proof fn it_has_a_figure(
+proof fn an_average_has_a_figure(
   contract: Contract,
   seen: [List<Edition>],
   n: Int,
