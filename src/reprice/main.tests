@@ -3,6 +3,7 @@ import server/scenarios { CommandResult, run_command, start_command }
 
 const example: Str = embed "../../examples/book.json"
 const example_statement: Str = embed "../../examples/statement.txt"
+const readme: Str = embed "../../README.md"
 
 fn with_tool(scene: fn()) {
   scenarios.run(main, autostart: false, files: [("book.json", example)], scene)
@@ -12,6 +13,24 @@ test "the example's statement, from a file or standard input" with scenarios {
   with_tool(() => {
     expect run_command("book.json") == CommandResult { stdout: example_statement }
     expect run_command("", input: example) == CommandResult { stdout: example_statement }
+  })
+}
+
+// Returns the text of README.md from the first `start` to the next `end`.
+fn readme_between(start: Str, end: Str) -> Text {
+  rest = readme.cut_text(start).1 else panic("README.md has no {start}")
+  rest.cut_text(end).0
+}
+
+test "README.md's first book gets the statement that it shows, and is settled once that's posted"
+    with scenarios {
+  with_tool(() => {
+    book = readme_between("<<'END'\n", "END\n")
+    expect run_command("", input: book)
+      == CommandResult { stdout: readme_between("```text\n", "```") }
+
+    posted = book.replace("2000.00", `2000.00, "adjustments": [80.00]`)
+    expect run_command("", input: posted).stdout.ends_with("0.00  settled\n")
   })
 }
 
