@@ -1,6 +1,6 @@
 // Short ways to write dates and figures. The tests in src/ use these too.
 import big { Integer }
-import repricing { Edition, Level, Period }
+import repricing { BaseChange, Edition, Level, Period }
 import time { Date }
 
 pub fn day(month: Int, day: Int, year: Int = 2026) -> Date {
@@ -19,4 +19,9 @@ pub fn millionths_of(levels: [(Date, Level)]) -> Map<Date, Integer> {
 
 pub fn weekdays_at_100(first: Date, last: Date) -> List<(Date, Level)> {
   first.through(last).filter(date => 1 <= date.weekday() <= 5).map(date => (date, 100))
+}
+
+// An edition that halves the index's base, and has no figures.
+pub fn notice(published: Date) -> Edition {
+  Edition { published, levels: Map(), rebased: BaseChange { from: 100, to: 50 } }
 }

@@ -1,7 +1,7 @@
 // Which problem a contract is refused for when it has several.
-import repricing { BaseChange, Edition, Replacement }
+import repricing { Replacement }
 import ./books { expect_refused, monthly_book }
-import ./fixtures { day, edition_of, period_of }
+import ./fixtures { day, notice, period_of }
 
 test "a contract with several mistakes is refused for the one that's checked first" {
   march = period_of(day(3, 1), day(3, 31))
@@ -9,8 +9,7 @@ test "a contract with several mistakes is refused for the one that's checked fir
   expect_refused(book, :no_figure(day(4, 1), march))
 
   // Each mistake is reported ahead of those that were made before it.
-  notice = Edition { ..edition_of(day(3, 10), []), rebased: BaseChange { from: 100, to: 50 } }
-  book.indexes["cheddar"] += [notice, notice]
+  book.indexes["cheddar"] += [notice(day(3, 10)), notice(day(3, 10))]
   expect_refused(book, :repeated_mark("cheddar", day(3, 10)))
 
   book.indexes["blocks"] = []
@@ -52,4 +51,17 @@ test "a missing overlap figure is reported ahead of an empty month or a gap" {
   book.indexes["blocks"] = []
   book.contracts[0].replacements = [Replacement { index: "blocks", overlap: day(2, 28) }]
   expect_refused(book, :no_overlap("cheddar", "blocks", day(2, 28)))
+}
+
+test "a pair of marks is reported ahead of a missing overlap figure" {
+  var book = monthly_book([100, 100, 100])
+  book.indexes["blocks"] = [notice(day(3, 10)), notice(day(3, 10))]
+  book.contracts[0].replacements = [Replacement { index: "blocks", overlap: day(2, 28) }]
+  expect_refused(book, :repeated_mark("blocks", day(3, 10)))
+}
+
+test "a price that's out of range is reported ahead of a delivery before the start" {
+  var book = monthly_book([100, 100, 0.2])
+  book.contracts[0].deliveries[0].date = day(1, 31)
+  expect_refused(book, :price_out_of_range(day(4, 1)))
 }

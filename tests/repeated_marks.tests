@@ -1,17 +1,12 @@
-import repricing { BaseChange, Book, Edition, Replacement, reprice }
-import time { Date }
+import repricing { BaseChange, Book, Replacement, reprice }
 import ./books { expect_first_delivery_at, monthly_book }
-import ./fixtures { day }
+import ./fixtures { day, notice }
 
 // The market is flat, and the edition of 10 March halves the index's base.
 fn halved() -> Book {
   var book = monthly_book([200, 100, 100])
   book.indexes["cheddar"][1].rebased = BaseChange { from: 200, to: 100 }
   book
-}
-
-fn notice(published: Date) -> Edition {
-  Edition { published, levels: Map(), rebased: BaseChange { from: 100, to: 50 } }
 }
 
 fn expect_pair(book: Book, index: Str = "cheddar") {
