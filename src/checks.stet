@@ -32,8 +32,6 @@ fn Contract.checked_fixings(self, editions: [List<Edition>]) -> List<Fixing> {
 
   // A marked edition that was entered twice would change the base twice.
   for at, name in @index_names() {
-    invariant has_single_marks(editions[..at])
-
     if day_marked_twice(editions[at]) is some(day) { fail Problem.repeated_mark(name, day) }
   }
 

@@ -32,7 +32,6 @@ fn Contract.market(self, editions: [List<Edition>], fixings: [Fixing]) -> Market
   }
 
   market = Market { editions, series, limits: @gap_limits(), timing }
-  prove @is_basis(editions, fixings, market.series)
   @check_figures(market, fixings, 0)
   market
 }

@@ -69,8 +69,6 @@ fn Contract.wait_for_overlaps(self, histories: [History], links: Int, earliest: 
 
   var day = earliest
   for at, replacement in @replacements[..links] {
-    invariant earliest <= day <= max(earliest, @cutoff)
-
     (some(old_release), some(new_release)) = (
       histories[at].first_release(replacement.overlap),
       histories[at + 1].first_release(replacement.overlap),

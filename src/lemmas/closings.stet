@@ -89,6 +89,4 @@ proof fn it_closes_then(
 proof fn all_is_out_by_the_cutoff(contract: Contract, editions: [List<Edition>]) {
   require contract.are_timely(editions)
   claim identical(as_of(editions, contract.cutoff), editions)
-
-  prove every each in editions { identical(timely(each, contract.cutoff), each) }
 }

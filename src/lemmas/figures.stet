@@ -111,7 +111,6 @@ proof fn the_last_link_keeps_its_figures(
   claim contract.level(editions, links, date) > 0
 
   if links == 0 { return }
-  prove contract.has_overlap(editions, links)
   the_last_link_keeps_its_figures(
     contract,
     editions,

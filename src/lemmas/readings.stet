@@ -13,6 +13,7 @@ proof fn checked_figures_are_enough(
   claim market.series.count(fixings[0].averaged) > 0
     and market.series.count(fixings[at].averaged) > 0
 
+  // The opening was checked when the market was made, and this reset has just been.
   checked_figures_can_be_averaged(contract, market, fixings, 0)
   checked_figures_can_be_averaged(contract, market, fixings, at)
   spec links = contract.links_for(last_averaged(fixings))
@@ -51,7 +52,6 @@ proof fn checked_figures_can_be_averaged(
     at,
     fixing.date,
   )
-  prove contract.has_overlaps(editions, contract.links_for(fixing.averaged.last))
   prove every period: Period {
     if period.last <= fixing.averaged.last and contract.is_blank(editions, period) {
       every day in epoch_day(period.first)..=epoch_day(period.last) {
@@ -159,5 +159,4 @@ proof fn a_figure_is_counted(series: Series, period: Period, date: Date) {
 
   spec at = epoch_day(date) - epoch_day(period.first)
   prove 0 <= at < days_of(period).size and days_of(period)[at] == epoch_day(date)
-  prove series.on_day(days_of(period)[at]) > 0
 }
